@@ -1,0 +1,42 @@
+# Notes
+
+## Open questions
+- **Should the group split when that seats nobody extra?** The brief suggests two parties whenever no place suits everyone. Here, if one table seats as many people as the best two would, they stay at one table. The same goes when no two parties of two can be made, as with three people.
+- **Who is the day's host?** The brief doesn't say. Here it's the first person to answer. The host or an organizer can hand the job to anyone else who's going.
+- **What if things change after the plan is confirmed?** Here answers are closed until the host reopens them, but anyone can drop out, and someone who has no seat can join a table. If a dropout would make the plan break a rule, it goes back to the host.
+
+## Rules that always hold
+### The plan
+- The group is never split while one place suits everybody.
+- Nobody is sent somewhere they didn't tick.
+- Nobody is sent to eat alone.
+- There are never more than two parties.
+- No plan that keeps those rules leaves fewer people out than the suggested one.
+- Everyone who's going has one answer, and their favorite is one of the places that they ticked.
+- Only the day's host confirms the plan.
+- The host can't confirm a plan if someone has joined, dropped out or changed an answer since it was shown.
+- Nobody answers for someone else.
+- Only today's lunch can be changed.
+
+### Who may see and do what
+- **A visitor** can make an account, sign in and reset their password.
+- **Anyone with an account** can change their own name, start a group, and join one by its invitation link. They see nothing of a group that they aren't in, except its name and size if they hold its link.
+- **A member** sees the group's people, link, places, answers, plans and past lunches. They can edit the places, answer for themselves and leave.
+- **The day's host** can also confirm the plan, reopen it and hand the job on.
+- **An organizer** can also rename the group, set its time zone, replace its link, remove people, make other organizers and change the day's host. Whoever starts a group is its first organizer.
+- Nobody sees anyone else's email address.
+
+## Other rules
+- Among plans that seat equally many, one table beats two. Next comes the plan that gives the most people their favorite, then the one whose places were visited least recently, and then the one whose places were ticked first.
+- Someone who ticked both places goes to their favorite, or to the smaller party if it's neither. If a table would be left with one person, the last to answer who can keep them company does.
+- Saving an answer unchanged doesn't stop the host from confirming. Changing it and changing it back does.
+- Joining a confirmed table counts as ticking its place.
+- If the host drops out, whoever answered earliest takes over.
+- A day runs from midnight to midnight in the group's time zone, which starts as its founder's.
+- A group has up to 50 people and 20 places, and a person is in up to 10 groups.
+- No two places in a group have the same name, whatever their capitals.
+- A place can't be renamed on a day when someone else has ticked it.
+- A removed place stays on today's list for as long as someone has it ticked. Adding its name again brings it back, with its visits.
+- Past lunches, and the counts of visits, cover the confirmed plans of the last 90 days.
+- Someone who leaves or is removed drops out of today's lunch. Removing someone also replaces the invitation link.
+- The only organizer can't leave while others remain. When the last person leaves, the group is deleted.
