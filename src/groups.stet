@@ -1,0 +1,48 @@
+// Starting a lunch group, and listing the ones that someone is in.
+import calls
+import tzdata
+import server/backend { Tx, User }
+import server/private_rows { Private }
+import ./access
+import ./state { Group, State }
+
+pub type GroupName = state.GroupName
+
+pub data ListedGroup { key id: Text, name: Text, size: Int }
+
+const max_groups_each = 10
+
+export query mine(user: User, db: State) -> List<ListedGroup> {
+  access.groups_of(db, user).map(id => listed(db, access.viewer(db, user, id)))
+}
+
+fn listed(db: State, me: access.Viewer) -> ListedGroup {
+  ListedGroup {
+    id: me.group,
+    name: access.group(db, me).name,
+    size: db.roles.count_under(me.group),
+  }
+}
+
+// Returns the new group's id. `zone` comes from the founder's device, so one that isn't known is no
+// mistake of theirs, and the group starts in UTC.
+export mutation start(
+  user: User,
+  edit db: State,
+  edit tx: Tx,
+  zone: Text,
+  name: GroupName,
+) -> Text {
+  check_can_join_another(db, user)
+  id = tx.new_id()
+  group = Group { name, zone: if tzdata.load(zone) is none { "UTC" } else { zone } }
+  db.groups.insert(id, Private(id, group))
+  db.roles.insert((id, user.id), :organizer)
+  id
+}
+
+pub fn check_can_join_another(db: State, user: User) {
+  if access.groups_of(db, user).size >= max_groups_each {
+    fail calls.invalid("You're already in {max_groups_each} groups. Leave one first.")
+  }
+}
