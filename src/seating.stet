@@ -1,0 +1,71 @@
+// What people answer, where a plan seats them, and what makes a plan fair. People and places go by
+// their ids.
+
+pub data Answer { person: Text, ticks: List<Text>, favorite: Text } where ticks.has(favorite)
+
+pub fn Answer.accepts(self, place: Str) -> Bool {
+  claim result == any tick in @ticks { tick == place }
+
+  @ticks.has(place)
+}
+
+// A plan is a list of these, with one for everyone who's going. Someone who's left out has no
+// place.
+pub data Seat { answer: Answer, place: Text? }
+
+pub fn answers_in(plan: [Seat]) -> List<Answer> { plan.map(seat => seat.answer) }
+
+pub fn party_size(plan: [Seat], place: Str) -> Int { plan.count(seat => seat.place == place) }
+
+pub fn seated_count(plan: [Seat]) -> Int { plan.count(seat => seat.place is not none) }
+
+// The places that a plan sends anyone to.
+pub fn places_in(plan: [Seat]) -> List<Text> {
+  var places = List<Text>()
+  for seat in plan {
+    if seat.place is some(place) and not places.has(place) { places.push(place) }
+  }
+
+  places
+}
+
+// The brief's promises, in its own terms. `is_fair` is the version that runs.
+pub spec fn keeps_promises(plan: [Seat]) -> Bool {
+  only_where_ticked = every seat in plan {
+    if seat.place is some(place) { seat.answer.ticks.has(place) }
+  }
+
+  nobody_alone = every seat in plan {
+    if seat.place is some(place) { plan.count(other => other.place == place) >= 2 }
+  }
+
+  one_suits_all = any place: Text {
+    every seat in plan { seat.answer.ticks.has(place) }
+  }
+
+  all_together = every a in plan {
+    every b in plan { a.place is none or b.place is none or a.place == b.place }
+  }
+
+  only_where_ticked and nobody_alone and (all_together or not one_suits_all)
+}
+
+pub fn is_fair(plan: [Seat]) -> Bool {
+  claim result == keeps_promises(plan)
+
+  plan.all(seat => is_content(seat, plan)) and not (is_split(plan) and has_common_place(plan))
+}
+
+fn is_content(seat: Seat, plan: [Seat]) -> Bool {
+  place = seat.place else return true
+  seat.answer.accepts(place) and party_size(plan, place) >= 2
+}
+
+fn is_split(plan: [Seat]) -> Bool {
+  plan.any(a => plan.any(b => a.place is not none and b.place is not none and a.place != b.place))
+}
+
+fn has_common_place(plan: [Seat]) -> Bool {
+  first = plan.first() else return false
+  first.answer.ticks.any(place => plan.all(seat => seat.answer.accepts(place)))
+}
