@@ -50,6 +50,23 @@ pub spec fn keeps_promises(plan: [Seat]) -> Bool {
   only_where_ticked and nobody_alone and (all_together or not one_suits_all)
 }
 
+pub spec fn only_uses(plan: [Seat], first: Str, second: Str) -> Bool {
+  every seat in plan {
+    seat.place is none or seat.place == first or seat.place == second
+  }
+}
+
+pub spec fn has_two_tables_at_most(plan: [Seat]) -> Bool {
+  any first: Text {
+    any second: Text { only_uses(plan, first, second) }
+  }
+}
+
+// The plan has a seat for each answer, in order, and for nobody else.
+pub spec fn is_for(plan: [Seat], answers: [Answer]) -> Bool {
+  plan.size == answers.size and every at in 0..plan.size { plan[at].answer == answers[at] }
+}
+
 pub fn is_fair(plan: [Seat]) -> Bool {
   claim result == keeps_promises(plan)
 

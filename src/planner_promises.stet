@@ -1,0 +1,60 @@
+// What the planner promises the people who use it, and the terms that its proofs use.
+part of planner
+
+// If two or more are going and one place suits them all, everyone is seated at one table.
+pub proof fn keeps_everyone_together(answers: [Answer], visits: LastVisits, common: Str) {
+  require answers.size >= 2 and every answer in answers { answer.ticks.has(common) }
+
+  spec plan = suggest(answers, visits)
+  claim every seat in plan { seat.place is not none and seat.place == plan[0].place }
+
+  prove takers(answers, common) == answers.size
+}
+
+// No other fair way to seat the same people, at one place or two, leaves fewer of them out.
+pub proof fn leaves_fewest_out(
+  answers: [Answer],
+  visits: LastVisits,
+  rival: [Seat],
+  first: Str,
+  second: Str,
+) {
+  require is_for(rival, answers) and keeps_promises(rival) and only_uses(rival, first, second)
+  require max(first.size, second.size) <= Size.max_items()  // Any text that fits in memory does.
+  claim suggest(answers, visits).count(seat => seat.place is none)
+    <= rival.count(seat => seat.place is none)
+
+  prove party_size(rival, first) <= takers(answers, first)
+  prove party_size(rival, second) <= takers(answers, second)
+  prove seated_count(rival) <= takers_of_either(answers, first, second)
+  prove if first == second {
+    seated_count(rival) == party_size(rival, first)
+  } else {
+    seated_count(rival) == party_size(rival, first) + party_size(rival, second)
+  }
+
+  prove party_size(rival, first) != 1 and party_size(rival, second) != 1
+
+  spec seated = seated_count(suggest(answers, visits))
+  prove beats_table(seated, answers, first) and beats_table(seated, answers, second)
+  prove beats_pair(seated, answers, first, second)
+  prove seated_count(rival) <= seated
+}
+
+spec fn is_workable(plan: [Seat], answers: [Answer]) -> Bool {
+  is_for(plan, answers) and has_two_tables_at_most(plan) and every seat in plan {
+    if seat.place is some(place) { seat.answer.accepts(place) and party_size(plan, place) >= 2 }
+  }
+}
+
+spec fn beats_table(seated: Int, answers: [Answer], place: Str) -> Bool {
+  takers(answers, place) < 2 or seated >= takers(answers, place)
+}
+
+spec fn beats_any_table(seated: Int, answers: [Answer]) -> Bool {
+  every place: Text { beats_table(seated, answers, place) }
+}
+
+spec fn beats_pair(seated: Int, answers: [Answer], first: Str, second: Str) -> Bool {
+  not can_split(answers, first, second) or seated >= takers_of_either(answers, first, second)
+}
