@@ -1,6 +1,7 @@
 // Who may see and do what. A group's rows are private, and only a Viewer can look inside them. So
 // queries and mutations get their rows from here, and don't test the user themselves.
 import calls
+import sha256
 import server/backend { User }
 import server/private_rows { Reader }
 import ./state { Group, Role, State }
@@ -29,4 +30,15 @@ pub fn groups_of(db: State, user: User) -> List<Text> {
 pub fn group(db: State, me: Viewer) -> Group {
   stored = db.groups.get(me.group) else fail not_in_group()
   stored.read(me.reader) else fail not_in_group()
+}
+
+// Returns the group's name, which is all of it that a link shows.
+pub fn invited_to(db: State, group: Str, code: Str) -> Text {
+  if db.groups.get(group) is some(stored)
+      and stored.read(private_rows.read_as(group)) is some(found)
+      and sha256.constant_time_eq(found.invitation_code, code) {
+    return found.name
+  }
+
+  fail calls.not_found("This invitation link doesn't work. Ask someone in the group for a new one.")
 }

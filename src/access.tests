@@ -3,19 +3,30 @@ import server/scenarios
 import ./account { joined }
 import ./main { play }
 import ./groups
+import ./invitations
 
 with scenarios
 
 // This finds each export by itself, and fails if someone can use it on a group that they aren't in.
 test "each route keeps groups apart" {
   set_time_limit(5m)
-  access_test.run(play, set_up_group, [:shared("/_calls/account/join"), :shared("/_calls/reset/*")])
+  access_test.run(play, set_up_group, [
+    :shared("/_calls/account/join"),
+    :shared("/_calls/reset/*"),
+
+    // A link works for whoever holds it. invitations.tests tries wrong ones.
+    :shared("/_calls/invitations/preview /_calls/invitations/accept"),
+  ])
 }
 
 // This is called for each of two groups, on one server.
 fn set_up_group(name: Str) -> Customer {
   (organizer, signed_out) = (joined(name), joined("old-{name}"))
   expect signed_out.post("/_calls/sign_out", "").status() == 204
-  _ = organizer.send(Server.groups.start("UTC", "{name}'s floor"))
-  Customer { people: [organizer], refused: [(signed_out, "/_calls/account/my_name")] }
+  group = organizer.send(Server.groups.start("UTC", "{name}'s floor"))
+  member = joined("new-{name}")
+  code = organizer.send(Server.invitations.code(group))
+  _ = member.send(Server.invitations.preview(group, code))
+  member.send(Server.invitations.accept(group, code))
+  Customer { people: [organizer, member], refused: [(signed_out, "/_calls/account/my_name")] }
 }

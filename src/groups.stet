@@ -10,6 +10,8 @@ pub type GroupName = state.GroupName
 
 pub data ListedGroup { key id: Text, name: Text, size: Int }
 
+pub data Details { name: GroupName }
+
 const max_groups_each = 10
 
 export query mine(user: User, db: State) -> List<ListedGroup> {
@@ -24,6 +26,10 @@ fn listed(db: State, me: access.Viewer) -> ListedGroup {
   }
 }
 
+export query details(user: User, db: State, group: Text) -> Details {
+  Details { name: access.group(db, access.viewer(db, user, group)).name }
+}
+
 // Returns the new group's id. `zone` comes from the founder's device, so one that isn't known is no
 // mistake of theirs, and the group starts in UTC.
 export mutation start(
@@ -35,7 +41,12 @@ export mutation start(
 ) -> Text {
   check_can_join_another(db, user)
   id = tx.new_id()
-  group = Group { name, zone: if tzdata.load(zone) is none { "UTC" } else { zone } }
+  group = Group {
+    name,
+    zone: if tzdata.load(zone) is none { "UTC" } else { zone },
+    invitation_code: tx.new_id(),
+  }
+
   db.groups.insert(id, Private(id, group))
   db.roles.insert((id, user.id), :organizer)
   id

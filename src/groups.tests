@@ -14,6 +14,11 @@ test "a newcomer makes an account and starts a group, which nobody else sees" wi
     expect tab.is_visible("Name the group in up to 40 characters.")
     tab.type("Group name", "Third floor")
     tab.click("Start the group")
+    address = tab.address()
+    tab.visit("/")
+    expect tab.address() == address
+    tab.click("Account")
+    tab.click("Your groups")
     expect tab.texts(css(".groups small")) == ["1 person"]
     expect joined("Bo").send(Server.groups.mine()).is_empty()
   })

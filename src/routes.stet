@@ -4,13 +4,15 @@ import server/http
 import ./account
 import ./account_mail
 import ./groups
+import ./invitations
+import ./people
 import ./reset
 import ./state { database }
 
 // To keep one user from filling the server, add `calls_per_tenant` (`stet doc OVERLOAD`).
 pub fn config() -> http.Config {
   http.Config {
-    logged_params: ["id"],  // The log shows each mutation's id, so it mustn't be a secret.
+    logged_params: ["group"],  // A group's id is no use without its invitation code.
   }
 }
 
@@ -18,6 +20,8 @@ pub fn config() -> http.Config {
 pub fn add(edit router: backend.Router) {
   account.add_routes(edit router)
   groups.add_routes(edit router)
+  invitations.add_routes(edit router)
+  people.add_routes(edit router)
   reset.add_routes(edit router)
   backend.add_sign_out(edit router, database)
   router.background(() => account_mail.send_codes(database))

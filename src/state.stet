@@ -13,7 +13,7 @@ pub type GroupName = Text
   where not it.is_blank() and it.char_count() <= 40, "Name the group in up to 40 characters."
 
 // A group's days begin and end in its time zone.
-pub data Group { name: GroupName, zone: Text }
+pub data Group { name: GroupName, zone: Text, invitation_code: Text }
 
 pub type Role = member | organizer
 
@@ -57,8 +57,10 @@ pub State is saved_state.Stored {
     kept_groups = tx.keeps_rule("only an organizer changes a group", organizers_edit)
     proved require kept_groups
 
-    organizers_give_roles =
-      roles.all_changes(before.roles, (key, _, _) => before.may_run(key.0, me))
+    organizers_give_roles = roles.all_changes(before.roles, (key, _, role) => {
+      before.may_run(key.0, me) or (key.1 == me and role != :organizer)
+    })
+
     kept_roles =
       tx.keeps_rule("only an organizer promotes or removes people", organizers_give_roles)
     proved require kept_roles

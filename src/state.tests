@@ -11,7 +11,7 @@ fn sample_state() -> State {
 }
 
 fn name_group(edit db: State, name: GroupName) {
-  db.groups.put("floor", Private("floor", Group { name, zone: "UTC" }))
+  db.groups.put("floor", Private("floor", Group { name, zone: "UTC", invitation_code: "code" }))
 }
 
 fn is_allowed(person: Str, make_edit: fn(edit State)) -> Bool {
@@ -34,6 +34,7 @@ test "only an organizer changes a group" {
 }
 
 test "only an organizer promotes or removes people" {
+  expect is_allowed("di", db => db.roles.put(("floor", "di"), :member))
   expect is_allowed("ann", db => db.roles.put(("floor", "bo"), :organizer))
   expect is_allowed("ann", db => db.roles.remove(("floor", "bo")))
   expect not is_allowed(each("bo", "cy"), db => db.roles.put(("floor", "bo"), :organizer))

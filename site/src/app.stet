@@ -5,6 +5,8 @@ import site
 import ./layout { Layout }
 import ./account_screen
 import ./groups_screen
+import ./join_screen
+import ./people_screen
 import ./reset_screens
 import ./sign_in { SignInForm }
 
@@ -16,9 +18,11 @@ const config = site.Config {}
 view ErrorPage(error: CallError) at else in Layout {
   // If a session has just ended, the layout is already offering a sign-in.
   if error.kind is :signed_out and not Server.session_ended {
-    <SignInForm/>
+    <main class="flow narrow"><SignInForm/></main>
   } else {
-    <h1>{error.message}</h1>
-    <a href="/">"Go to your groups"</a>
+    <section class="empty">
+      <h2>{error.message}</h2>
+      <a class="button" href="/groups">"Go to your groups"</a>
+    </section>
   }
 }
