@@ -14,6 +14,7 @@ body { background: light-dark(#fbf7f0, #171412) }
 main { overflow-wrap: anywhere }
 h1 { font-size: clamp(1.6rem, 4vw, 2.1rem) }
 h2 { font-size: 1.2rem }
+dialog { text-align: start; white-space: normal }
 
 .brand { min-width: 0; font-family: var(--font-heading); font-size: 1.1rem }
 .brand img { width: 1.75rem }
@@ -34,6 +35,10 @@ h2 { font-size: 1.2rem }
     light-dark(#fffaf2, #3a322d);
   border-radius: var(--radius);
 }
+
+.titled { display: grid; min-width: 0 }
+.titled b { font-weight: 600 }
+.titled small { color: var(--muted-foreground); font-weight: 400 }
 
 .groups { padding: 0; list-style: none }
 .groups a { color: inherit; text-decoration: none }

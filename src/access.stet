@@ -4,7 +4,7 @@ import calls
 import sha256
 import server/backend { User }
 import server/private_rows { Reader }
-import ./state { Group, Role, State }
+import ./state { Group, Place, Role, State }
 
 // Someone who is in a group. Only `viewer` makes one.
 pub check Viewer { pub readonly group: Text, pub readonly person: Text, role: Role, reader: Reader }
@@ -30,6 +30,21 @@ pub fn groups_of(db: State, user: User) -> List<Text> {
 pub fn group(db: State, me: Viewer) -> Group {
   stored = db.groups.get(me.group) else fail not_in_group()
   stored.read(me.reader) else fail not_in_group()
+}
+
+pub fn place(db: State, me: Viewer, id: Str) -> Place? {
+  stored = try db.places.get((me.group, id))
+  stored.read(me.reader)
+}
+
+// By id, including those that have been removed.
+pub fn places(db: State, me: Viewer) -> Map<Text, Place> {
+  var found = Map<Text, Place>()
+  for row in db.places.all().under(me.group) {
+    if row.value().read(me.reader) is some(saved) { found[row.key().1] = saved }
+  }
+
+  found
 }
 
 // Returns the group's name, which is all of it that a link shows.

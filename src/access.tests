@@ -2,6 +2,7 @@ import server/access_test { Customer }
 import server/scenarios
 import ./account { joined }
 import ./main { play }
+import ./office { Office }
 import ./groups
 import ./invitations
 
@@ -28,5 +29,8 @@ fn set_up_group(name: Str) -> Customer {
   code = organizer.send(Server.invitations.code(group))
   _ = member.send(Server.invitations.preview(group, code))
   member.send(Server.invitations.accept(group, code))
+  office = Office { id: group, ann: organizer }
+  for dish in ["pho", "tacos"] { office.add_place("{name}'s {dish}") }
+  _ = organizer.send(office.renaming("{name}'s tacos", "{name}'s deli"))
   Customer { people: [organizer, member], refused: [(signed_out, "/_calls/account/my_name")] }
 }

@@ -12,6 +12,15 @@ pub type UserName = Text
 pub type GroupName = Text
   where not it.is_blank() and it.char_count() <= 40, "Name the group in up to 40 characters."
 
+pub type PlaceName = Text
+  where not it.is_blank() and it.char_count() <= 40, "Name the place in up to 40 characters."
+
+pub type Note = Text where it.char_count() <= 100, "Keep it to 100 characters."
+pub type WalkMinutes = Int where 1 <= it <= 60, "Enter from 1 to 60 minutes."
+
+// A removed place keeps its row, since past lunches name it.
+pub data Place { name: PlaceName, note: Note, walk_minutes: WalkMinutes?, is_removed: Bool = false }
+
 // A group's days begin and end in its time zone.
 pub data Group { name: GroupName, zone: Text, invitation_code: Text }
 
@@ -30,6 +39,8 @@ pub type State {
 
   // By group and person. To have a role in a group is to be in it.
   pub roles: store.Table<(Text, Text), Role, store.InMemory, RoleIndexes> = store.Table(),
+
+  pub places: store.Table<(Text, Text), Private<Place>> = store.Table(),  // by group and id
 }
 
 pub State is store.Tables
@@ -47,7 +58,7 @@ pub State is saved_state.Stored {
 
   // This runs after every change. If a rule is broken, nothing is saved.
   fn rules(before: State, after: State, edit tx: saved_state.Tx) {
-    State { names, groups, roles } = after
+    State { names, groups, roles, places } = after
     me = copy tx.user_id
 
     only_own_name = names.all_changes(before.names, (person, _, _) => person == me)
@@ -64,6 +75,11 @@ pub State is saved_state.Stored {
     kept_roles =
       tx.keeps_rule("only an organizer promotes or removes people", organizers_give_roles)
     proved require kept_roles
+
+    members_edit_places =
+      places.all_changes(before.places, (key, _, _) => before.roles.has((key.0, me)))
+    kept_places = tx.keeps_rule("only a group's members change its places", members_edit_places)
+    proved require kept_places
   }
 }
 

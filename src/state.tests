@@ -40,3 +40,9 @@ test "only an organizer promotes or removes people" {
   expect not is_allowed(each("bo", "cy"), db => db.roles.put(("floor", "bo"), :organizer))
   expect not is_allowed("cy", db => db.roles.remove(("floor", "bo")))
 }
+
+test "only a group's members change its places" {
+  pho = Private("floor", Place { name: "Pho", note: "", walk_minutes: none })
+  expect is_allowed("bo", db => db.places.put(("floor", "pho"), pho))
+  expect not is_allowed("stranger", db => db.places.put(("floor", "pho"), pho))
+}

@@ -7,6 +7,7 @@ import ./account_screen
 import ./groups_screen
 import ./join_screen
 import ./people_screen
+import ./places_screen
 import ./reset_screens
 import ./sign_in { SignInForm }
 

@@ -55,6 +55,9 @@ pub view GroupLayout(group: Text, children: view()) at "/groups/{group}" in Layo
       </a>
       <nav>
         <NavLink href="/groups/{group}" section={none}><Icon name={icons.users}/>"People"</NavLink>
+        <NavLink href="/groups/{group}/places" section="places">
+          <Icon name={icons.map_pin}/>"Places"
+        </NavLink>
       </nav>
       <AccountMenu name={@name}/>
     </header>

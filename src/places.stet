@@ -1,0 +1,98 @@
+// A group's short list of places, which any member may edit.
+import calls { Edit, Seen }
+import unicode
+import server/backend { Tx, User }
+import server/private_rows { Private }
+import ./access { Viewer }
+import ./state { Note, Place, PlaceName, State, WalkMinutes }
+
+pub data Details { name: PlaceName, note: Note = "", walk_minutes: WalkMinutes? = none }
+pub data ShownPlace { key id: Text, details: Details }
+
+// The planner compares every pair of places at each answer, so the list has to stay short.
+const max_places = 20
+
+pub fn shown(id: Str, place: Place) -> ShownPlace {
+  Place { name, note, walk_minutes, .. } = place
+  ShownPlace { id, details: Details { name, note, walk_minutes } }
+}
+
+// The places that can be ticked, in order of name.
+pub fn on_offer(db: State, me: Viewer) -> List<ShownPlace> {
+  var offered = List<ShownPlace>()
+  for id, place in access.places(db, me) {
+    if not place.is_removed { offered.push(shown(id, place)) }
+  }
+
+  offered.sorted_by(place => unicode.name_key(place.details.name))
+}
+
+export query list(user: User, db: State, group: Text) -> List<ShownPlace> {
+  on_offer(db, access.viewer(db, user, group))
+}
+
+export mutation add(user: User, edit db: State, edit tx: Tx, group: Text, details: Details) {
+  me = access.viewer(db, user, group)
+  namesake = find_named(db, me, details.name)
+  if namesake is some((_, place)) and not place.is_removed { fail name_taken(place) }
+  id = namesake?.0 else tx.new_id()
+  if on_offer(db, me).count(other => other.id != id) >= max_places {
+    fail calls.invalid("The list is full at {max_places} places. Remove one first.")
+  }
+
+  save(edit db, me, id, details)
+}
+
+export mutation update(
+  user: User,
+  edit db: State,
+  group: Text,
+  id: Text,
+  change: Edit<Details>,
+) -> Details {
+  me = access.viewer(db, user, group)
+  saved = listed_place(db, me, id)
+  details = change.over(shown(id, saved).details)
+  if find_named(db, me, details.name) is some((other_id, other)) and other_id != id {
+    fail name_taken(other)
+  }
+
+  save(edit db, me, id, details)
+  details
+}
+
+export mutation remove(user: User, edit db: State, group: Text, seen: Seen<ShownPlace>) {
+  me = access.viewer(db, user, group)
+  id = seen.value.id
+  saved = listed_place(db, me, id)
+  seen.check_unchanged(shown(id, saved))
+  db.places.put((group, id), Private(group, Place { ..saved, is_removed: true }))
+}
+
+fn listed_place(db: State, me: Viewer, id: Str) -> Place {
+  if access.place(db, me, id) is some(place) and not place.is_removed { return place }
+  fail calls.not_found("That place has been removed from the list.")
+}
+
+fn find_named(db: State, me: Viewer, name: Str) -> (Text, Place)? {
+  for id, place in access.places(db, me) {
+    if unicode.name_key(place.name) == unicode.name_key(name) { return (id, place) }
+  }
+
+  none
+}
+
+fn name_taken(place: Place) -> calls.CallError {
+  reason = if place.is_removed {
+    "was removed. Add it again to bring it back"
+  } else {
+    "is already on the list"
+  }
+
+  calls.invalid("{place.name} {reason}.", field: "name")
+}
+
+fn save(edit db: State, me: Viewer, id: Str, details: Details) {
+  Details { name, note, walk_minutes } = details
+  db.places.put((me.group, id), Private(me.group, Place { name, note, walk_minutes }))
+}

@@ -1,0 +1,71 @@
+import test_tabs { BrowserTab, css }
+import server/scenarios
+import ./main { play }
+import ./office { Office }
+
+with scenarios
+
+fn add_by_form(tab: BrowserTab, name: Str, minutes: Str = "") {
+  tab.type("Name", name)
+  tab.type("Minutes on foot", minutes)
+  tab.click("Add to the list")
+}
+
+test "any member adds, edits and removes places" with test_tabs {
+  play(() => {
+    office = Office()
+    tab = office.open(office.hire("Bo"), "/places")
+    expect tab.is_visible("No places yet. Add the ones you already go to.")
+    add_by_form(tab, "Tacos", minutes: "7")
+    add_by_form(tab, "Deli")
+    expect tab.texts(css("tbody b")) == ["Deli", "Tacos"] and tab.is_visible("7 min")
+
+    tab.click("Edit Deli")
+    tab.type(css("dialog input[required]"), "Udon")
+    tab.click("Save")
+    tab.click("Remove Tacos")
+    tab.click("Remove")
+    expect tab.texts(css("tbody b")) == ["Udon"]
+  })
+}
+
+test "a mistake is explained, and what was typed stays" with test_tabs {
+  play(() => {
+    office = Office(places: "Pho")
+    tab = office.open(office.ann, "/places")
+    add_by_form(tab, " PHO ")
+    expect tab.is_visible("Pho is already on the list.")
+    add_by_form(tab, "Deli", minutes: "500")
+    expect tab.is_visible("Enter from 1 to 60 minutes.") and tab.value("Name") == "Deli"
+  })
+}
+
+test "a screen that's behind can't overwrite, remove or revive a place" {
+  play(() => {
+    office = Office(places: "Pho Deli")
+    (ann, bo, pho) = (office.ann, office.hire("Bo"), office.place("Pho"))
+    expect bo.send(office.renaming("Pho", "deli")) fails e
+      and e.message == "Deli is already on the list."
+    late_edit = office.renaming("Pho", "Soup")
+    _ = bo.send(office.renaming("Pho", "Ramen"))
+    expect ann.send(late_edit) fails e and e.code == "changed_elsewhere"
+    expect ann.send(Server.places.remove(office.id, Seen.of(pho))) fails e
+      and e.code == "changed_elsewhere"
+
+    later_edit = office.renaming("Ramen", "Soup")
+    office.remove_place("Ramen")
+    expect ann.send(later_edit) fails e
+      and e.message == "That place has been removed from the list."
+  })
+}
+
+test "the list is full at twenty, and a removed place comes back as itself" {
+  play(() => {
+    office = Office(places: "a b c d e f g h i j k l m n o p q r s t")
+    expect office.add_place("u") fails e and e.message.starts_with("The list is full")
+    before = office.place("a")
+    office.remove_place("a")
+    office.add_place("a")
+    expect office.place("a") == before
+  })
+}
