@@ -3,7 +3,7 @@
 ## Open questions
 - **Should the group split when that seats nobody extra?** The brief suggests two parties whenever no place suits everyone. Here, if one table seats as many people as the best two would, they stay at one table. The same goes when no two parties of two can be made, as with three people.
 - **Who is the day's host?** The brief doesn't say. Here it's the first person to answer. The host or an organizer can hand the job to anyone else who's going.
-- **What if things change after the plan is confirmed?** Here answers are closed until the host reopens them, but anyone can drop out, and someone who has no seat can join a table. If a dropout would make the plan break a rule, it goes back to the host.
+- **What if things change after the plan is confirmed?** Here answers are closed until the host reopens them, but anyone can drop out, and someone who has no seat can join a table. If either would make the plan break a rule, it goes back to the host.
 
 ## Rules that always hold
 ### The plan

@@ -1,0 +1,152 @@
+// One group's lunch on one day, and each way that it can change.
+import calls
+import ./planner
+import ./planner { LastVisits }
+import ./seating { Answer, answers_in, has_two_tables_at_most, keeps_promises, Seat, seated_count }
+
+pub type Stage =
+  | choosing
+  | confirmed(note: Text)
+  | upset(by: Text)  // It was confirmed, but no longer worked once this person came or went.
+
+// The answers are kept in the plan, so the two can't disagree. `revision` goes up whenever either
+// changes, which is how the host says which plan they were shown.
+pub type Lunch {
+  pub readonly plan: List<Seat>,
+  pub readonly revision: Int,
+  pub readonly stage: Stage,
+  pub readonly host: Text?,
+  pub readonly staying_in: List<Text>,
+}
+  claim keeps_promises(@plan) and has_two_tables_at_most(@plan)
+
+pub fn Lunch.new() -> Lunch {
+  plan = planner.suggest([], LastVisits())
+  Lunch { plan, revision: 0, stage: :choosing, host: none, staying_in: [] }
+}
+
+pub fn Lunch.is_confirmed(self) -> Bool { @stage is :confirmed(_) }
+
+pub fn Lunch.seat_of(self, person: Str) -> Seat? {
+  @plan.first_where(seat => seat.answer.person == person)
+}
+
+// Adds someone's answer, or replaces their earlier one. The first to answer is the host.
+pub fn Lunch.answer(edit self, answer: Answer, visits: LastVisits) {
+  claim fails == (old self).is_confirmed()
+  claim @revision > old @revision or identical(self, old self)
+
+  if @is_confirmed() {
+    fail calls.invalid(
+      "The plan has been confirmed, so answers are closed until the host reopens them."
+    )
+  }
+
+  var answers = answers_in(@plan)
+  if answers.has(answer) { return }
+  match answers.find_where(other => other.person == answer.person) {
+    some(at) => answers[at] = answer
+    none => answers.push(answer)
+  }
+
+  @replan(answers, visits)
+  @staying_in.retain(person => person != answer.person)
+  if @host is none { @host = answer.person }
+}
+
+pub fn Lunch.confirm(edit self, person: Str, seen_revision: Int, note: Str) {
+  claim succeeds
+    == (old @host == person
+      and seen_revision == old @revision
+      and not (old self).is_confirmed()
+      and any seat in old @plan { seat.place is not none })
+  claim identical(self, Lunch { ..old self, stage: @stage })
+  claim if succeeds { @stage is :confirmed(_) } else { @stage == old @stage }
+
+  if @host != person {
+    fail calls.forbidden("Only today's host can confirm the plan.")
+  }
+
+  if @is_confirmed() { fail calls.invalid("The plan has already been confirmed.") }
+  if seen_revision != @revision {
+    fail calls.invalid("The answers have changed since you saw this plan, so it wasn't confirmed.")
+  }
+
+  if seated_count(@plan) == 0 {
+    fail calls.invalid("There's no plan until two people share a place.")
+  }
+
+  @stage = :confirmed(note)
+}
+
+pub fn Lunch.reopen(edit self, person: Str, visits: LastVisits) {
+  claim succeeds == (old @host == person)
+  claim @revision > old @revision or identical(self, old self)
+
+  if @host != person {
+    fail calls.forbidden("Only today's host can reopen the answers.")
+  }
+
+  if not @is_confirmed() { return }
+  @stage = :choosing
+  @replan(answers_in(@plan), visits)
+}
+
+// Records that someone isn't coming, whether or not they had said that they were.
+pub fn Lunch.stay_in(edit self, person: Str, visits: LastVisits) {
+  claim @revision > old @revision or (@revision == old @revision and @plan == old @plan)
+
+  if not @staying_in.has(person) { @staying_in.push(person) }
+  if @seat_of(person) is none { return }
+  others = @plan.filter(seat => seat.answer.person != person)
+  if @host == person { @host = others.first()?.answer.person }
+  @amend(others, person, visits)
+}
+
+// Seats someone who has no seat at one of a confirmed plan's tables, which counts as ticking it.
+pub fn Lunch.join_table(edit self, person: Str, place: Str, visits: LastVisits) {
+  claim @revision > old @revision or identical(self, old self)
+
+  if not @is_confirmed() or not @plan.any(seat => seat.place == place) {
+    fail calls.invalid("The plan has changed, and there's no confirmed table at that place.")
+  }
+
+  earlier = @seat_of(person)
+  if earlier?.place is not none { fail calls.invalid("You already have a seat.") }
+
+  var answer = earlier?.answer else Answer { person, ticks: [place], favorite: place }
+  if not answer.accepts(place) { answer.ticks.push(place) }
+  var plan = @plan.filter(seat => seat.answer.person != person)
+  plan.push(Seat { answer, place })
+  @staying_in.retain(other => other != person)
+  @amend(plan, person, visits)
+}
+
+pub fn Lunch.hand_over(edit self, new_host: Str) {
+  claim identical(self, Lunch { ..old self, host: @host })
+
+  if @seat_of(new_host) is none {
+    fail calls.invalid("The host has to be someone who's going.")
+  }
+
+  @host = new_host
+}
+
+// People may already have set out, so a confirmed plan stands for as long as it's fair.
+fn Lunch.amend(edit self, take plan: List<Seat>, person: Str, visits: LastVisits) {
+  proved require has_two_tables_at_most(plan)
+
+  if @is_confirmed() and seating.is_fair(plan) {
+    @plan = plan
+    @revision += 1
+    return
+  }
+
+  if @is_confirmed() { @stage = :upset(person) }
+  @replan(answers_in(plan), visits)
+}
+
+fn Lunch.replan(edit self, answers: [Answer], visits: LastVisits) {
+  @plan = planner.suggest(answers, visits)
+  @revision += 1
+}

@@ -1,0 +1,107 @@
+import ./seating { ticking }
+
+const no_visits = LastVisits()
+const names: [Str] = ["ann", "bo", "cy", "di", "ed", "flo"]
+
+// Each word is one person's ticks, in the order of `names`. So Ann is the host.
+fn lunch_of(words: Str) -> Lunch {
+  var lunch = Lunch()
+  for at, letters in words.words().list() { lunch.answer(ticking(names[at], letters), no_visits) }
+  lunch
+}
+
+fn confirmed(words: Str) -> Lunch {
+  var lunch = lunch_of(words)
+  lunch.confirm("ann", lunch.revision, "")
+  lunch
+}
+
+fn places(lunch: Lunch) -> Text { lunch.plan.map(seat => seat.place else "-").join("") }
+
+test "a plan can't be confirmed after any change, even one that leaves it the same" {
+  var lunch = lunch_of("a a a")
+  seen = copy lunch.revision
+  match each(0..4) {
+    0 => lunch.answer(ticking("di", "z"), no_visits)
+    1 => lunch.answer(ticking("bo", "ab"), no_visits)
+    2 => lunch.stay_in("cy", no_visits)
+    else => for letters in ["b", "a"] { lunch.answer(ticking("bo", letters), no_visits) }
+  }
+
+  expect lunch.confirm("ann", seen, "") fails e and e.message.contains("answers have changed")
+  lunch.confirm("ann", lunch.revision, "")
+}
+
+test "the host isn't stopped by an unchanged answer, or by someone who was never going" {
+  var lunch = lunch_of("a a")
+  seen = copy lunch.revision
+  lunch.answer(ticking("bo", "a"), no_visits)
+  lunch.stay_in("cy", no_visits)
+  lunch.confirm("ann", seen, "")
+  expect lunch.is_confirmed()
+}
+
+test "a confirmed plan stands after a dropout if it's still fair" {
+  var lunch = confirmed("ab ab ba")
+  lunch.stay_in("ann", no_visits)
+  expect lunch.is_confirmed() and places(lunch) == "aa" and lunch.host == "bo"
+}
+
+test "a dropout never leaves someone eating alone" {
+  var lunch = confirmed("a a ba b")
+  lunch.stay_in("cy", no_visits)
+  expect lunch.stage == :upset("cy") and places(lunch) == "aa-"
+}
+
+test "a dropout never leaves the group split for no reason" {
+  var lunch = confirmed("a a ba ba b")
+  lunch.stay_in("ed", no_visits)
+  expect lunch.stage == :upset("ed") and places(lunch) == "aaaa"
+}
+
+test "a latecomer, or someone left out, joins a table that exists" {
+  var lunch = confirmed("a a b b z")
+  expect lunch.join_table("ed", "z", no_visits) fails _
+  expect lunch.join_table("bo", "b", no_visits) fails _
+  lunch.join_table("ed", "b", no_visits)
+  lunch.join_table("flo", "a", no_visits)
+  expect lunch.is_confirmed() and places(lunch) == "aabbba"
+}
+
+test "joining a table ends a split if that place then suits everybody" {
+  var lunch = confirmed("a a ba ba b z")
+  lunch.stay_in("ed", no_visits)
+  lunch.join_table("flo", "a", no_visits)
+  expect lunch.stage == :upset("flo") and places(lunch) == "aaaaa"
+}
+
+type Place = a | b | c
+type Step = answer(Place, Place) | stay_in | confirm | reopen | join_table(Place) | take_over
+
+fn take_step(edit lunch: Lunch, person: Str, step: Step) {
+  host = copy (lunch.host else "")
+  match step {
+    :answer(one, other) => lunch.answer(ticking(person, "{one.name}{other.name}"), no_visits)
+    :stay_in => lunch.stay_in(person, no_visits)
+    :confirm => lunch.confirm(host, copy lunch.revision, "")
+    :reopen => lunch.reopen(host, no_visits)
+    :join_table(place) => lunch.join_table(person, place.name, no_visits)
+    :take_over => lunch.hand_over(person)
+  }
+}
+
+test "whatever people do, each is listed once, the host is going, and others' answers stay" (
+  steps: List<(u8, Step)>,
+) {
+  var lunch = lunch_of("a ab b b")
+  for (who, step) in steps {
+    person = names[who % 6]
+    others = answers_in(lunch.plan).filter(answer => answer.person != person)
+    take_step(edit lunch, person, step) catch _ {}
+
+    listed = lunch.plan.map(seat => seat.answer.person) + lunch.staying_in
+    expect Set.of(listed).size == listed.size
+    expect lunch.plan.is_empty() or lunch.seat_of(lunch.host else "") is not none
+    expect answers_in(lunch.plan).filter(answer => answer.person != person) == others
+  }
+}
