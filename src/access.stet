@@ -2,8 +2,10 @@
 // queries and mutations get their rows from here, and don't test the user themselves.
 import calls
 import sha256
+import time
 import server/backend { User }
-import server/private_rows { Reader }
+import server/private_rows { Private, Reader }
+import ./lunch { Lunch }
 import ./state { Group, Place, Role, State }
 
 // Someone who is in a group. Only `viewer` makes one.
@@ -56,4 +58,34 @@ pub fn invited_to(db: State, group: Str, code: Str) -> Text {
   }
 
   fail calls.not_found("This invitation link doesn't work. Ask someone in the group for a new one.")
+}
+
+// ## Lunches
+
+const days_of_history = 90
+
+pub fn today(db: State, me: Viewer, now: Moment) -> time.Date { group(db, me).day_at(now) }
+
+pub fn lunch_on(db: State, me: Viewer, day: time.Date) -> Lunch {
+  db.lunches.get((me.group, day))?.read(me.reader) else Lunch()
+}
+
+// A screen that was left open overnight mustn't change yesterday's lunch, or today's by mistake.
+pub fn lunch_to_change(db: State, me: Viewer, now: Moment, day: time.Date) -> Lunch {
+  if day != today(db, me, now) {
+    fail calls.invalid("That lunch isn't today's, so it can't be changed.")
+  }
+
+  lunch_on(db, me, day)
+}
+
+pub fn save_lunch(edit db: State, me: Viewer, day: time.Date, take changed: Lunch) {
+  db.lunches.put((me.group, day), Private(me.group, changed))
+}
+
+// The recent lunches that were confirmed, oldest first.
+pub fn past_lunches(db: State, me: Viewer, before: time.Date) -> List<(time.Date, Lunch)> {
+  first_day = before.plus_days(-days_of_history) else before
+  days = db.lunches.all().from((me.group, first_day)).before((me.group, before)).keys()
+  days.map(key => (key.1, lunch_on(db, me, key.1))).filter(past => past.1.is_confirmed())
 }

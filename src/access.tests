@@ -30,7 +30,8 @@ fn set_up_group(name: Str) -> Customer {
   _ = member.send(Server.invitations.preview(group, code))
   member.send(Server.invitations.accept(group, code))
   office = Office { id: group, ann: organizer }
-  for dish in ["pho", "tacos"] { office.add_place("{name}'s {dish}") }
-  _ = organizer.send(office.renaming("{name}'s tacos", "{name}'s deli"))
+  for dish in ["pho", "tacos"] { office.add_place("{name}-{dish}") }
+  _ = organizer.send(office.renaming("{name}-tacos", "{name}-deli"))
+  for person in [copy organizer, copy member] { person.send(office.ticking("{name}-pho")) }
   Customer { people: [organizer, member], refused: [(signed_out, "/_calls/account/my_name")] }
 }

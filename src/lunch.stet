@@ -1,8 +1,9 @@
 // One group's lunch on one day, and each way that it can change.
 import calls
+import server/store
 import ./planner
 import ./planner { LastVisits }
-import ./seating { Answer, answers_in, has_two_tables_at_most, keeps_promises, Seat, seated_count }
+import ./seating { Answer, answers_in, has_two_tables_at_most, Seat, seated_count }
 
 pub type Stage =
   | choosing
@@ -18,7 +19,9 @@ pub type Lunch {
   pub readonly host: Text?,
   pub readonly staying_in: List<Text>,
 }
-  claim keeps_promises(@plan) and has_two_tables_at_most(@plan)
+  claim seating.is_fair(@plan) and seating.fits_two_tables(@plan)
+
+pub Lunch is store.Row
 
 pub fn Lunch.new() -> Lunch {
   plan = planner.suggest([], LastVisits())

@@ -17,7 +17,7 @@ import ./routes
 import ./state { database }
 
 // Only these can look inside a group's rows.
-claim never uses private_rows.read_as except [access.viewer, access.invited_to]
+claim never uses private_rows.read_as except [access.viewer, access.invited_to, state.State.rules]
 
 fn main() {
   system.private_file_modes()  // so that this machine's other users can't read what it saves

@@ -1,11 +1,17 @@
 // Sets the stage for other files' scenes.
 import calls { Edit, ExportCall, Seen }
 import test_tabs { BrowserTab }
+import time
 import server/scenarios { TestClient }
 import ./account { joined }
+import ./answers { Picks }
 import ./groups
 import ./invitations
 import ./places { Details, ShownPlace }
+import ./today { Today }
+
+// The day on which each scene starts.
+pub const monday = time.Date { year: 2027, month: 3, day: 1 }
 
 // A group called Third floor, which Ann organizes.
 pub data Office { id: Text, ann: TestClient }
@@ -47,4 +53,34 @@ pub fn Office.remove_place(self, name: Str) {
 pub fn Office.renaming(self, name: Str, new_name: Str) -> ExportCall<Details> {
   place = @place(name)
   Server.places.update(@id, place.id, Edit.of(place.details, Details { name: new_name }))
+}
+
+// ## Lunch
+
+pub fn Office.today(self) -> Today { @ann.send(Server.today.overview(@id)) }
+
+// Each party, as in "Pho: Ann Bo".
+pub fn Office.plan(self) -> List<Text> {
+  @today().plan.parties.map(party => {
+    "{party.place.details.name}: {party.guests.map(guest => guest.person.name).join(" ")}"
+  })
+}
+
+// Each word is a place to tick, and the first is the favorite.
+pub fn Office.ticking(self, names: Str) -> ExportCall<()> {
+  ticks = names.words().list().map(name => @place(name).id)
+  Server.answers.go_out(@id, @today().plan.day, Picks { favorite: ticks[0], ticks })
+}
+
+// Has Ann give the first answer, so that she's the host, and hires someone for each of the others.
+pub fn Office.gather(self, answers: [Str]) -> List<TestClient> {
+  names: [Str] = ["Ann", "Bo", "Cy", "Di", "Ed", "Flo"]
+  var members = List<TestClient>()
+  for at, ticks in answers {
+    member = if at == 0 { copy @ann } else { @hire(names[at]) }
+    member.send(@ticking(ticks))
+    members.push(member)
+  }
+
+  members
 }

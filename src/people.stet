@@ -15,11 +15,15 @@ pub fn shown(db: State, me: Viewer, id: Str) -> Person {
 }
 
 export query list(user: User, db: State, group: Text) -> List<Member> {
-  me = access.viewer(db, user, group)
-  members = db.roles.all().under(group).map(row => Member {
+  members(db, access.viewer(db, user, group))
+}
+
+// In order of name.
+pub fn members(db: State, me: Viewer) -> List<Member> {
+  everyone = db.roles.all().under(me.group).map(row => Member {
     person: shown(db, me, row.key().1),
     is_organizer: row.value() is :organizer,
   })
 
-  members.sorted_by(member => unicode.name_key(member.person.name))
+  everyone.sorted_by(member => unicode.name_key(member.person.name))
 }

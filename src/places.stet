@@ -1,9 +1,10 @@
 // A group's short list of places, which any member may edit.
 import calls { Edit, Seen }
 import unicode
-import server/backend { Tx, User }
+import server/backend { Now, Tx, User }
 import server/private_rows { Private }
 import ./access { Viewer }
+import ./lunch { Lunch }
 import ./state { Note, Place, PlaceName, State, WalkMinutes }
 
 pub data Details { name: PlaceName, note: Note = "", walk_minutes: WalkMinutes? = none }
@@ -12,23 +13,36 @@ pub data ShownPlace { key id: Text, details: Details }
 // The planner compares every pair of places at each answer, so the list has to stay short.
 const max_places = 20
 
-pub fn shown(id: Str, place: Place) -> ShownPlace {
+fn shown(id: Str, place: Place) -> ShownPlace {
   Place { name, note, walk_minutes, .. } = place
   ShownPlace { id, details: Details { name, note, walk_minutes } }
 }
 
-// The places that can be ticked, in order of name.
-pub fn on_offer(db: State, me: Viewer) -> List<ShownPlace> {
-  var offered = List<ShownPlace>()
+pub fn with_id(db: State, me: Viewer, id: Str) -> ShownPlace {
+  shown(id, access.place(db, me, id) else fail calls.not_found())
+}
+
+fn by_name(db: State, me: Viewer, is_wanted: fn(Str, Place) -> Bool) -> List<ShownPlace> {
+  var wanted = List<ShownPlace>()
   for id, place in access.places(db, me) {
-    if not place.is_removed { offered.push(shown(id, place)) }
+    if is_wanted(id, place) { wanted.push(shown(id, place)) }
   }
 
-  offered.sorted_by(place => unicode.name_key(place.details.name))
+  wanted.sorted_by(place => unicode.name_key(place.details.name))
+}
+
+// The places that can be ticked. Removing one changes nobody's answer, so it stays while it's
+// ticked.
+pub fn on_offer(db: State, me: Viewer, todays: Lunch) -> List<ShownPlace> {
+  by_name(
+    db,
+    me,
+    (id, place) => not place.is_removed or todays.plan.any(seat => seat.answer.accepts(id)),
+  )
 }
 
 export query list(user: User, db: State, group: Text) -> List<ShownPlace> {
-  on_offer(db, access.viewer(db, user, group))
+  by_name(db, access.viewer(db, user, group), (_, place) => not place.is_removed)
 }
 
 export mutation add(user: User, edit db: State, edit tx: Tx, group: Text, details: Details) {
@@ -36,7 +50,7 @@ export mutation add(user: User, edit db: State, edit tx: Tx, group: Text, detail
   namesake = find_named(db, me, details.name)
   if namesake is some((_, place)) and not place.is_removed { fail name_taken(place) }
   id = namesake?.0 else tx.new_id()
-  if on_offer(db, me).count(other => other.id != id) >= max_places {
+  if on_offer(db, me, todays_lunch(db, me, tx.now)).count(other => other.id != id) >= max_places {
     fail calls.invalid("The list is full at {max_places} places. Remove one first.")
   }
 
@@ -45,6 +59,7 @@ export mutation add(user: User, edit db: State, edit tx: Tx, group: Text, detail
 
 export mutation update(
   user: User,
+  now: Now,
   edit db: State,
   group: Text,
   id: Text,
@@ -57,6 +72,15 @@ export mutation update(
     fail name_taken(other)
   }
 
+  // Otherwise they could be sent somewhere that they didn't tick.
+  others = todays_lunch(db, me, now).plan.filter(seat => seat.answer.person != user.id)
+  if details.name != saved.name and others.any(seat => seat.answer.accepts(id)) {
+    fail calls.invalid(
+      "Someone has ticked {saved.name}, so it can't be renamed today.",
+      field: "name",
+    )
+  }
+
   save(edit db, me, id, details)
   details
 }
@@ -67,6 +91,10 @@ export mutation remove(user: User, edit db: State, group: Text, seen: Seen<Shown
   saved = listed_place(db, me, id)
   seen.check_unchanged(shown(id, saved))
   db.places.put((group, id), Private(group, Place { ..saved, is_removed: true }))
+}
+
+fn todays_lunch(db: State, me: Viewer, now: Moment) -> Lunch {
+  access.lunch_on(db, me, access.today(db, me, now))
 }
 
 fn listed_place(db: State, me: Viewer, id: Str) -> Place {

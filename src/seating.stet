@@ -73,6 +73,16 @@ pub fn is_fair(plan: [Seat]) -> Bool {
   plan.all(seat => is_content(seat, plan)) and not (is_split(plan) and has_common_place(plan))
 }
 
+pub fn fits_two_tables(plan: [Seat]) -> Bool {
+  claim result == has_two_tables_at_most(plan)
+
+  first = plan.first_where(seat => seat.place is not none)?.place else ""
+  second = plan.first_where(seat => seat.place is not none and seat.place != first)?.place else ""
+  fits = plan.all(seat => seat.place is none or seat.place == first or seat.place == second)
+  prove fits == only_uses(plan, first, second)
+  fits
+}
+
 fn is_content(seat: Seat, plan: [Seat]) -> Bool {
   place = seat.place else return true
   seat.answer.accepts(place) and party_size(plan, place) >= 2

@@ -1,9 +1,13 @@
 // What the server saves, and the rules that every change has to follow. access.stet says who may
 // see it.
+import time
+import tzdata
 import server/members
 import server/private_rows { Private }
 import server/saved_state
 import server/store
+import ./lunch { Lunch }
+import ./seating { answers_in }
 
 // A form shows the message that follows each `where`.
 pub type UserName = Text
@@ -24,6 +28,10 @@ pub data Place { name: PlaceName, note: Note, walk_minutes: WalkMinutes?, is_rem
 // A group's days begin and end in its time zone.
 pub data Group { name: GroupName, zone: Text, invitation_code: Text }
 
+pub fn Group.day_at(self, now: Moment) -> time.Date {
+  tzdata.load(@zone)?.to_local(now).date else time.date(now)
+}
+
 pub type Role = member | organizer
 
 pub data RoleIndexes { person: store.Index<Text> }
@@ -40,7 +48,8 @@ pub type State {
   // By group and person. To have a role in a group is to be in it.
   pub roles: store.Table<(Text, Text), Role, store.InMemory, RoleIndexes> = store.Table(),
 
-  pub places: store.Table<(Text, Text), Private<Place>> = store.Table(),  // by group and id
+  pub places: store.Table<(Text, Text), Private<Place>> = store.Table(),        // by group and id
+  pub lunches: store.Table<(Text, time.Date), Private<Lunch>> = store.Table(),  // by group and day
 }
 
 pub State is store.Tables
@@ -58,7 +67,7 @@ pub State is saved_state.Stored {
 
   // This runs after every change. If a rule is broken, nothing is saved.
   fn rules(before: State, after: State, edit tx: saved_state.Tx) {
-    State { names, groups, roles, places } = after
+    State { names, groups, roles, places, lunches } = after
     me = copy tx.user_id
 
     only_own_name = names.all_changes(before.names, (person, _, _) => person == me)
@@ -80,6 +89,50 @@ pub State is saved_state.Stored {
       places.all_changes(before.places, (key, _, _) => before.roles.has((key.0, me)))
     kept_places = tx.keeps_rule("only a group's members change its places", members_edit_places)
     proved require kept_places
+
+    members_edit_lunches =
+      lunches.all_changes(before.lunches, (key, _, _) => before.roles.has((key.0, me)))
+    kept_lunches = tx.keeps_rule("only a group's members change its lunches", members_edit_lunches)
+    proved require kept_lunches
+
+    _ = lunches.all_changes(before.lunches, (key, old_row, new_row) => {
+      (id, day) = key
+      reader = private_rows.read_as(id)
+
+      // A deleted group's lunches go with it.
+      group = groups.get(id)?.read(reader) else return true
+      tx.guard_rule("only today's lunch is changed", day == group.day_at(tx.now))
+
+      was = old_row?.read(reader) else Lunch()
+      is_now = new_row?.read(reader) else Lunch()
+      guard_answers(edit tx, was, is_now, person => roles.has((id, person)))
+      guard_confirmation(edit tx, was, is_now)
+      true
+    })
+  }
+}
+
+// Someone's answer goes with them if they're removed from the group.
+fn guard_answers(edit tx: saved_state.Tx, before: Lunch, after: Lunch, is_member: fn(Str) -> Bool) {
+  (old_answers, new_answers) = (answers_in(before.plan), answers_in(after.plan))
+  added = new_answers.filter(answer => not old_answers.has(answer))
+  removed = old_answers.filter(answer => not new_answers.has(answer) and is_member(answer.person))
+  is_own = (added + removed).all(answer => answer.person == tx.user_id)
+  tx.guard_rule("nobody answers for someone else", is_own)
+}
+
+fn guard_confirmation(edit tx: saved_state.Tx, before: Lunch, after: Lunch) {
+  is_same_plan = after.plan == before.plan and after.revision == before.revision
+  tx.guard_rule(
+    "a changed plan has a new revision",
+    is_same_plan or after.revision > before.revision,
+  )
+  if after.is_confirmed() and not before.is_confirmed() {
+    is_host = before.host == tx.user_id
+    tx.guard_rule(
+      "only the host confirms, and only the plan as it stands",
+      is_host and is_same_plan,
+    )
   }
 }
 

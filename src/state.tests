@@ -1,13 +1,31 @@
 // These tests break each rule in `State.rules` on purpose. The mutations never do, so nothing else
 // would notice if a rule were weakened or removed.
+import calls
+import ./planner { LastVisits }
+import ./seating { ticking }
 
-// Ann organizes the group "floor", and Bo and Cy are in it.
+const today = time.date(Moment.epoch())
+
+// Ann organizes the group "floor", and Bo and Cy are in it. They are both going, and Bo is the
+// host.
 fn sample_state() -> State {
   var sample = State {}
   name_group(edit sample, "Third floor")
   sample.roles.put(("floor", "ann"), :organizer)
   for person in ["bo", "cy"] { sample.roles.put(("floor", person), :member) }
+  put_lunch(edit sample, sample_lunch())
   sample
+}
+
+fn sample_lunch(cy_ticks: Str = "a") -> Lunch {
+  var sample = Lunch()
+  sample.answer(ticking("bo", "a"), LastVisits())
+  sample.answer(ticking("cy", cy_ticks), LastVisits())
+  sample
+}
+
+fn put_lunch(edit db: State, saved: Lunch, day: time.Date = today) {
+  db.lunches.put(("floor", day), Private("floor", saved))
 }
 
 fn name_group(edit db: State, name: GroupName) {
@@ -45,4 +63,38 @@ test "only a group's members change its places" {
   pho = Private("floor", Place { name: "Pho", note: "", walk_minutes: none })
   expect is_allowed("bo", db => db.places.put(("floor", "pho"), pho))
   expect not is_allowed("stranger", db => db.places.put(("floor", "pho"), pho))
+}
+
+fn may_change_lunch(person: Str, change: fn(edit Lunch) fails calls.CallError) -> Bool {
+  var changed = sample_lunch()
+  change(edit changed)
+  is_allowed(person, db => put_lunch(edit db, changed))
+}
+
+test "only a group's members change its lunches" {
+  expect not may_change_lunch("mal", it => it.answer(ticking("mal", "a"), LastVisits()))
+}
+
+test "only today's lunch is changed" {
+  expect not is_allowed("bo", db => put_lunch(edit db, Lunch(), day: today.with_day(2)))
+}
+
+test "nobody answers for someone else" {
+  expect may_change_lunch("cy", it => it.answer(ticking("cy", "b"), LastVisits()))
+  expect may_change_lunch("cy", it => it.stay_in("cy", LastVisits()))
+  expect not may_change_lunch("bo", it => it.answer(ticking(each("ann", "cy"), "b"), LastVisits()))
+  expect not may_change_lunch(each("ann", "bo"), it => it.stay_in("cy", LastVisits()))
+}
+
+test "a changed plan has a new revision" {
+  expect not is_allowed("cy", db => put_lunch(edit db, sample_lunch(cy_ticks: "b")))
+}
+
+test "only the host confirms, and only the plan as it stands" {
+  expect may_change_lunch("bo", it => it.confirm("bo", 2, ""))
+  expect not may_change_lunch(each("ann", "cy"), it => it.confirm("bo", 2, ""))
+  expect not may_change_lunch("bo", it => {
+    it.answer(ticking("bo", "ab"), LastVisits())
+    it.confirm("bo", 3, "")
+  })
 }

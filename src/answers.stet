@@ -1,0 +1,53 @@
+// What a member can say about today's lunch. Each mutation names the day that was on their screen.
+import calls
+import time
+import server/backend { Now, User }
+import ./access
+import ./history
+import ./places
+import ./seating { Answer }
+import ./state { State }
+
+// The ids of the places that someone would accept, and of the one they'd like best.
+pub data Picks { ticks: List<Text> = [], favorite: Text? = none }
+
+export mutation go_out(
+  user: User,
+  now: Now,
+  edit db: State,
+  group: Text,
+  day: time.Date,
+  picks: Picks,
+) {
+  me = access.viewer(db, user, group)
+  var lunch = access.lunch_to_change(db, me, now, day)
+  offered = places.on_offer(db, me, lunch).map(place => place.id)
+  lunch.answer(checked_answer(user.id, picks, offered), history.last_visits(db, me, day))
+  access.save_lunch(edit db, me, day, lunch)
+}
+
+export mutation stay_in(user: User, now: Now, edit db: State, group: Text, day: time.Date) {
+  me = access.viewer(db, user, group)
+  var lunch = access.lunch_to_change(db, me, now, day)
+  lunch.stay_in(user.id, history.last_visits(db, me, day))
+  access.save_lunch(edit db, me, day, lunch)
+}
+
+// The ticks are put in order, so that the same picks always make the same answer.
+fn checked_answer(person: Str, picks: Picks, offered: [Text]) -> Answer {
+  claim if succeeds {
+    every place: Text { result.ticks.has(place) == picks.ticks.has(place) }
+  }
+
+  if picks.ticks.is_empty() { fail calls.invalid("Tick at least one place.") }
+  if not picks.ticks.all(place => offered.has(place)) {
+    fail calls.invalid("A place that you ticked has been removed. Check your ticks, and try again.")
+  }
+
+  ticks = offered.filter(place => picks.ticks.has(place)).sorted()
+  if picks.favorite is some(favorite) and ticks.has(favorite) {
+    return Answer { person, ticks, favorite }
+  }
+
+  fail calls.invalid("Star one of the places that you ticked as your favorite.")
+}

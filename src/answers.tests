@@ -1,0 +1,85 @@
+import tasks
+import server/scenarios { kill, start, wait }
+import ./main { play }
+import ./office { monday, Office }
+
+with scenarios
+
+test "the plan follows the answers, and survives a restart" {
+  play(() => {
+    office = Office(places: "Pho Deli Tacos")
+    [_, _, cy, di] = office.gather(["Pho Tacos", "Pho Tacos", "Deli Tacos", "Deli"]) else never
+    expect office.plan() == ["Pho: Ann Bo", "Deli: Cy Di"]
+    di.send(office.ticking("Deli Tacos"))
+    kill()
+    start([])
+    expect office.plan() == ["Tacos: Ann Bo Cy Di"]
+    cy.send(Server.answers.stay_in(office.id, monday))
+    expect office.plan() == ["Tacos: Ann Bo Di"]
+  })
+}
+
+test "an answer needs ticks from the list, and a favorite among them" {
+  play(() => {
+    office = Office(places: "Pho Deli Gone")
+    (pho, deli, gone) = (office.place("Pho").id, office.place("Deli").id, office.place("Gone").id)
+    office.remove_place("Gone")
+    for (picks, reason) in [
+      (Picks {}, "Tick at least one"),
+      (Picks { ticks: [pho] }, "Star one"),
+      (Picks { ticks: [pho], favorite: deli }, "Star one"),
+      (Picks { ticks: [pho, gone], favorite: pho }, "has been removed"),
+      (Picks { ticks: ["made-up"], favorite: "made-up" }, "has been removed"),
+    ] {
+      expect office.ann.send(Server.answers.go_out(office.id, monday, picks)) fails e
+        and e.message.contains(reason)
+    }
+  })
+}
+
+test "answers that arrive at once are all counted" {
+  play(() => {
+    office = Office(places: "Pho")
+    (members, answer) = (["Bo", "Cy", "Di"].map(name => office.hire(name)), office.ticking("Pho"))
+    simulate(only: [], () => {
+      _ = tasks.map_index(members.size, at => members[at].post_call(answer))
+      expect office.today().plan.parties[0].guests.size == 3
+    })
+  })
+}
+
+// Scenes start at 09:00 UTC, which is 22:00 in Auckland.
+test "the day ends at the group's midnight, and only today can be answered" {
+  play(() => {
+    office = Office(places: "Pho", zone: "Pacific/Auckland")
+    (answer, tuesday) = (office.ticking("Pho"), monday.with_day(2))
+    expect office.ann.send(Server.answers.stay_in(office.id, tuesday)) fails e
+      and e.kind is :invalid
+    wait(119m)
+    office.ann.send(answer)
+    wait(1m)
+    expect office.ann.send(answer) fails e and e.message.contains("isn't today's")
+    expect office.today().plan.day == tuesday and office.today().going.is_empty()
+  })
+}
+
+test "a place can't be turned into another after someone else has ticked it" {
+  play(() => {
+    office = Office(places: "Salda")
+    _ = office.gather(["Salda"])
+    expect office.hire("Bo").send(office.renaming("Salda", "Steak")) fails e
+      and e.message.contains("can't be renamed")
+    _ = office.ann.send(office.renaming("Salda", "Salad"))
+  })
+}
+
+test "a removed place stays on the ballot while someone has it ticked" {
+  play(() => {
+    office = Office(places: "Pho Deli")
+    _ = office.gather(["Pho"])
+    office.remove_place("Pho")
+    expect office.today().ballot.size == 2
+    office.ann.send(office.ticking("Deli"))
+    expect office.today().ballot.size == 1
+  })
+}

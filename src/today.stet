@@ -1,0 +1,82 @@
+// Today's lunch, as a member sees it.
+import time
+import server/backend { Now, User }
+import ./access { Viewer }
+import ./account
+import ./answers { Picks }
+import ./lunch { Lunch }
+import ./people { Person }
+import ./places { ShownPlace }
+import ./seating { Seat }
+import ./state { State }
+
+// Someone who ticked a place, or is seated there.
+pub data Guest { person: Person, is_favorite: Bool }
+
+// A place and some people: on the ballot those who ticked it, and in a plan those who are sent
+// there.
+pub data Party { place: ShownPlace, guests: List<Guest> }
+
+pub data Plan { day: time.Date, revision: Int, parties: List<Party>, left_out: List<Person> }
+
+pub type Stage = choosing | confirmed(note: Text) | upset(by_name: Text)
+
+pub data Today {
+  plan: Plan,
+  stage: Stage,
+  ballot: List<Party>,
+  my_picks: Picks?,
+  host: Person?,
+  going: List<Person>,
+  staying_in: List<Person>,
+  undecided: List<Person>,
+}
+
+export query overview(user: User, now: Now, db: State, group: Text) -> Today {
+  me = access.viewer(db, user, group)
+  day = access.today(db, me, now)
+  saved = access.lunch_on(db, me, day)
+  going = saved.plan.map(seat => seat.answer.person)
+  members = people.members(db, me).map(member => member.person)
+  Today {
+    plan: shown_plan(db, me, day, saved),
+    stage: match saved.stage {
+      :choosing => :choosing
+      :confirmed(note) => :confirmed(note)
+      :upset(person) => :upset(account.name_of(db, person))
+    },
+    ballot: places.on_offer(db, me, saved).map(place => {
+      party(db, me, place, saved.plan.filter(seat => seat.answer.accepts(place.id)))
+    }),
+    my_picks: saved.seat_of(user.id).map(picks_of),
+    host: saved.host.map(id => people.shown(db, me, id)),
+    going: going.map(id => people.shown(db, me, id)),
+    staying_in: members.filter(person => saved.staying_in.has(person.id)),
+    undecided: members.filter(
+      person => not going.has(person.id) and not saved.staying_in.has(person.id)
+    ),
+  }
+}
+
+fn picks_of(seat: Seat) -> Picks {
+  Picks { ticks: seat.answer.ticks, favorite: seat.answer.favorite }
+}
+
+fn shown_plan(db: State, me: Viewer, day: time.Date, saved: Lunch) -> Plan {
+  parties = seating.places_in(saved.plan).map(id => {
+    party(db, me, places.with_id(db, me, id), saved.plan.filter(seat => seat.place == id))
+  })
+
+  unseated = saved.plan.filter(seat => seat.place is none)
+  left_out = unseated.map(seat => people.shown(db, me, seat.answer.person))
+  Plan { day, revision: saved.revision, parties, left_out }
+}
+
+fn party(db: State, me: Viewer, place: ShownPlace, seats: [Seat]) -> Party {
+  guests = seats.map(seat => Guest {
+    person: people.shown(db, me, seat.answer.person),
+    is_favorite: seat.answer.favorite == place.id,
+  })
+
+  Party { place, guests }
+}
