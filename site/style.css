@@ -4,16 +4,18 @@
 @palette { color: #c8442c; gray: warm }
 
 :root {
-  --radius: 0.75rem;
+  --radius: 0.625rem;
+  --font-size: 15px;
   --font-heading: "Iowan Old Style", Charter, Georgia, serif;
   --tomato: #c8442c;
   --basil: #3f7d58;
+  --gold: #f5b82e;
 }
 
 body { background: light-dark(#fbf7f0, #171412) }
 main { overflow-wrap: anywhere }
 h1 { font-size: clamp(1.6rem, 4vw, 2.1rem) }
-h2 { font-size: 1.2rem }
+h2 { font-family: var(--font-heading); font-size: 1.3rem }
 dialog { text-align: start; white-space: normal }
 
 .brand { min-width: 0; font-family: var(--font-heading); font-size: 1.1rem }
@@ -26,6 +28,8 @@ dialog { text-align: start; white-space: normal }
 @media (min-width: 60rem) {
   .beside { grid-template-columns: var(--beside, minmax(0, 1fr) 23rem) }
 }
+
+.today { --beside: minmax(0, 5fr) minmax(0, 6fr) }
 
 .cloth {
   --thread: color-mix(in srgb, var(--cloth, var(--tomato)) 45%, transparent);
@@ -45,6 +49,7 @@ dialog { text-align: start; white-space: normal }
 .groups a:hover { border-color: var(--primary) }
 
 .invitation { text-align: center }
+.invitation .row { justify-content: center }
 .invitation .cloth { height: 72px }
 
 .sign-in { width: 100%; max-width: 24rem; margin-inline: auto }

@@ -11,7 +11,7 @@ test "a visitor follows a link, makes an account, and joins the group" with test
   play(() => {
     office = Office()
     path: Text = "/join/{office.id}/{office.code()}"
-    link = office.open(office.ann).value("Invitation link")
+    link = office.open(office.ann, "/people").value("Invitation link")
     expect link.starts_with("http") and link.ends_with(path)
 
     tab = open_tab(path, browser: "phone")

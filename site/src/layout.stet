@@ -5,6 +5,7 @@ import router
 import widgets/dialog
 import widgets/menus
 import widgets/toasts
+import widgets/tooltips
 import ../../src/account
 import ../../src/groups
 import ./sign_in { SignInAgain }
@@ -18,6 +19,7 @@ pub view Layout(children: view()) {
   <div class.signed-out={Server.session_ended}>children()</div>
   <dialog.ConfirmDialog/>
   <toasts.ToastList/>
+  <tooltips.Tooltips/>
 
   // The last title wins, and the screen's may be private.
   if Server.session_ended { <title>"Sign in again"</title> }
@@ -54,9 +56,14 @@ pub view GroupLayout(group: Text, children: view()) at "/groups/{group}" in Layo
         <span>{@details.name}</span>
       </a>
       <nav>
-        <NavLink href="/groups/{group}" section={none}><Icon name={icons.users}/>"People"</NavLink>
+        <NavLink href="/groups/{group}" section={none}>
+          <Icon name={icons.utensils}/>"Today"
+        </NavLink>
         <NavLink href="/groups/{group}/places" section="places">
           <Icon name={icons.map_pin}/>"Places"
+        </NavLink>
+        <NavLink href="/groups/{group}/people" section="people">
+          <Icon name={icons.users}/>"People"
         </NavLink>
       </nav>
       <AccountMenu name={@name}/>

@@ -7,7 +7,7 @@ import ../../src/invitations
 import ../../src/people { Member }
 import ./layout { GroupLayout }
 
-view PeopleScreen(group: Text) at "/groups/{group}" in GroupLayout {
+view PeopleScreen(group: Text) at "/groups/{group}/people" in GroupLayout {
   live members = await Server.people.list(group)
   live code = await Server.invitations.code(group)
 

@@ -1,0 +1,139 @@
+// Where a member ticks the places that they'd accept, and stars their favorite.
+import avatar { Avatar }
+import icons { Icon }
+import locale
+import widgets/toasts
+import ../../src/answers { Picks }
+import ../../src/today { Guest, Party, Today }
+import ./wording
+
+pub view Ballot(group: Text, lunch: Today) {
+  var unsaved: Picks? = none
+  live picks = tidied(@unsaved else lunch.my_picks else Picks {}, lunch.ballot)
+  live is_saved = lunch.my_picks.map(saved => tidied(saved, lunch.ballot)) == @picks
+  live is_going = lunch.my_picks is not none
+  live is_staying_in = lunch.staying_in.any(person => person.is_me)
+
+  fn set_ticked(place: Str, is_ticked: Bool) {
+    var changed = @unsaved else lunch.my_picks else Picks {}
+    changed.ticks.retain(other => other != place)
+    if is_ticked { changed.ticks.push(place) }
+    @unsaved = changed
+  }
+
+  fn star(place: Text) {
+    @unsaved = Picks { ticks: @picks.ticks + [place], favorite: place }
+  }
+
+  fn save() {
+    sent = copy @picks
+    await Server.answers.go_out(group, lunch.plan.day, sent)
+    if @picks == sent { @unsaved = none }  // They may have ticked more while it was on its way.
+    toasts.show("Your answer is saved", kind: :success)
+  }
+
+  fn stay_in() {
+    await Server.answers.stay_in(group, lunch.plan.day)
+    @unsaved = none
+  }
+
+  <form class="card ballot" on.submit={await save()}>
+    <hgroup>
+      <h2>"Your answer"</h2>
+      <p>"Tick every place you'd accept, and star your favorite."</p>
+    </hgroup>
+    <ul>
+      for option in lunch.ballot key option.place.id {
+        <Option
+          option={option}
+          picks={@picks}
+          appeal={appeal(option, lunch)}
+          on.tick={set_ticked(option.place.id, value)}
+          on.star={star(option.place.id)}
+        />
+      }
+    </ul>
+    <div class="row">
+      <button class.primary={not @is_saved} disabled={@is_saved}>
+        if @is_going { "Save changes" } else { "I'm in" }
+      </button>
+      if not @is_staying_in {
+        <button type="button" class="ghost" on.click={await stay_in()}>"Not today"</button>
+      }
+      if @is_saved {
+        <span class="status success end">"You're in"</span>
+      } else if @unsaved is not none {
+        <span class="status warning end">"Not saved yet"</span>
+      } else if @is_staying_in {
+        <span class="status end">"You're not going"</span>
+      }
+    </div>
+  </form>
+}
+
+// Leaves out any place that's no longer offered. A lone tick is the favorite without being starred.
+fn tidied(picks: Picks, ballot: [Party]) -> Picks {
+  ticks = ballot.map(option => option.place.id).filter(id => picks.ticks.has(id))
+  Picks { favorite: ticks.first_where(id => ticks.size == 1 or picks.favorite == id), ticks }
+}
+
+type Appeal = everyone | all_but_me | fewer
+
+fn appeal(option: Party, lunch: Today) -> Appeal {
+  if lunch.going.size < 2 { return :fewer }
+  match lunch.going.filter(person => not option.guests.any(guest => guest.person.id == person.id)) {
+    [] => :everyone
+    [holdout] if holdout.is_me => :all_but_me
+    else => :fewer
+  }
+}
+
+view Option(option: Party, picks: Picks, appeal: Appeal, on.tick: Bool, on.star) {
+  live place = option.place.details
+  live is_ticked = picks.ticks.has(option.place.id)
+
+  <li class.ticked={@is_ticked}>
+    <label>
+      <input
+        type="checkbox"
+        aria-label={@place.name}
+        checked={@is_ticked}
+        on.change={on.tick(checked)}
+      />
+      <span class="titled">
+        <b>{@place.name}</b>
+        <small>{wording.about_place(@place)}</small>
+      </span>
+    </label>
+    <div class="support">
+      if not option.guests.is_empty() { <Takers guests={option.guests}/> }
+      match appeal {
+        :everyone => <small class="appeal success">"Suits everyone"</small>
+        :all_but_me => <small class="appeal warning">"Everyone but you"</small>
+        :fewer => {}
+      }
+    </div>
+    <button
+      type="button"
+      class="plain star"
+      aria-label="Make {@place.name} my favorite"
+      aria-pressed={picks.favorite == option.place.id}
+      on.click={on.star()}
+    >
+      <Icon name={icons.star}/>
+    </button>
+  </li>
+}
+
+const max_faces = 4
+
+view Takers(guests: [Guest]) {
+  live description: Text = "Ticked by {locale.list(guests.map(guest => guest.person.name))}"
+
+  <span class="takers" role="img" aria-label={@description} data-tip={@description}>
+    for guest in guests[..min(guests.size, max_faces)] key guest.person.id {
+      <Avatar class="face" name={guest.person.name}/>
+    }
+    <span class="count">{guests.size}</span>
+  </span>
+}
