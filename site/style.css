@@ -40,6 +40,12 @@ dialog { text-align: start; white-space: normal }
   border-radius: var(--radius);
 }
 
+.eyebrow { color: var(--primary-text); font-size: 0.75rem; font-weight: 600; letter-spacing: 0.06em; text-transform: uppercase }
+
+.attendance { display: grid; grid-template-columns: max-content minmax(0, 1fr); gap: 0.5rem 1.25rem; margin: 0 }
+.attendance > * { margin: 0; font-size: inherit }
+.attendance dt { color: var(--muted-foreground) }
+
 .titled { display: grid; min-width: 0 }
 .titled b { font-weight: 600 }
 .titled small { color: var(--muted-foreground); font-weight: 400 }

@@ -1,8 +1,9 @@
 // What today's screen shows, read back and compared with answers that were worked out by hand.
-import test_tabs { css }
+import test_tabs { BrowserTab, css }
 import server/scenarios { becomes_true, wait }
+import ./answers
 import ./main { play }
-import ./office { Office }
+import ./office { monday, Office }
 
 with scenarios, test_tabs
 
@@ -69,5 +70,63 @@ test "a screen that's open at midnight starts the new day with a blank ballot" {
     expect tab.is_visible("Monday, March 1, 2027")
     expect becomes_true(20s, () => tab.is_visible("Tuesday, March 2, 2027"))
     expect tab.count(css(".ticked")) == 0 and tab.count(css(".count")) == 0
+  })
+}
+
+// ## The suggested plan
+
+pub fn seated_at(tab: BrowserTab, place: Str) -> List<Text> {
+  tab.texts(css("[aria-label='Table at {place}'] .guest"))
+}
+
+test "two tables are drawn with the right people, stars and counts" {
+  play(() => {
+    office = Office(places: "Deli Pho Sushi")
+    members = office.gather(["Pho", "Deli", "Deli", "Deli Pho", "Sushi", "Deli"])
+    tab = office.open(members[1])
+    expect seated_at(tab, "Pho") == ["Ann", "Di"] and seated_at(tab, "Deli") == ["You", "Cy", "Flo"]
+    expect tab.texts(css(".party h3")) == ["Pho", "Deli"] and tab.is_visible("Two tables")
+    expect tab.texts(css(".size")) == ["Party of 2", "Party of 3"]
+    expect tab.texts(css(".pleased .guest")) == ["Ann", "You", "Cy", "Flo"]
+    expect tab.is_visible("No place suits everyone. These two seat 5 of 6, and no pair seats more.")
+    expect tab.is_visible("Left out: Ed didn't tick either place.")
+  })
+}
+
+fn explanation(answers: [Str]) -> Text {
+  office = Office(places: "Deli Pho")
+  _ = office.gather(answers)
+  office.open(office.ann).texts(css(".plan h2, .reason, .left-out")).join(" | ")
+}
+
+test "each kind of plan is explained" {
+  play(() => {
+    match each(0..6) {
+      0 => expect explanation([])
+        == "No plan yet | Nobody is going yet. The first to answer is today's host."
+      1 => expect explanation(["Pho"]) == "No plan yet | It takes two to make a table."
+      2 => expect explanation(["Pho", "Deli"])
+        .starts_with("No plan yet | No two people have ticked")
+      3 => expect explanation(["Pho", "Deli Pho"])
+        == "One table for everyone | Pho suits everyone who's going."
+      4 => expect explanation(["Pho", "Pho", "Deli", "Deli"])
+        == "Two tables | No place suits everyone, but these two seat all 4."
+      else => {
+        text = explanation(["Deli", "Pho", "Pho"])
+        expect text.starts_with("One table | No place suits everyone. This one seats 2 of 3,")
+        expect text.ends_with("| Left out: You didn't tick Pho.")
+      }
+    }
+  })
+}
+
+test "everyone in the group is listed as going, not going, or yet to answer" {
+  play(() => {
+    office = Office(places: "Pho")
+    members = office.gather(["Pho", "Pho", "Pho"])
+    members[1].send(Server.answers.stay_in(office.id, monday))
+    _ = office.hire("Di")
+    expect office.open(members[2]).texts(css(".attendance > *"))
+      == ["Going (2)", "You and Ann", "No answer yet (1)", "Di", "Not going (1)", "Bo"]
   })
 }

@@ -1,8 +1,11 @@
 // Today's lunch: the ballot, and the plan that the answers lead to.
 import locale
-import ../../src/today
+import ../../src/today { Today }
+import ./attendance { Attendance }
 import ./ballot { Ballot }
+import ./floor_plan { FloorPlan }
 import ./layout { GroupLayout }
+import ./wording
 
 view TodayScreen(group: Text) at "/groups/{group}" in GroupLayout {
   live lunch = await Server.today.overview(group)
@@ -17,8 +20,23 @@ view TodayScreen(group: Text) at "/groups/{group}" in GroupLayout {
   } else {
     <div class="beside today">
       <Ballot key={@lunch.plan.day} group={group} lunch={@lunch}/>
+      <div class="stack">
+        <Suggestion lunch={@lunch}/>
+        <Attendance lunch={@lunch}/>
+      </div>
     </div>
   }
+}
+
+view Suggestion(lunch: Today) {
+  <div class="card stack plan">
+    <hgroup aria-live="polite">
+      <small class="eyebrow">"Suggested so far"</small>
+      <h2>{wording.headline(lunch.plan)}</h2>
+      <p class="reason">{wording.reason(lunch.plan)}</p>
+    </hgroup>
+    <FloorPlan plan={lunch.plan}/>
+  </div>
 }
 
 view FirstSteps(group: Text) {

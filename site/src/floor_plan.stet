@@ -1,0 +1,54 @@
+// Draws a plan as tables, with people seated along both sides.
+import avatar { Avatar }
+import icons { Icon }
+import ../../src/today { Guest, Party, Plan }
+import ./wording
+
+pub view FloorPlan(plan: Plan) {
+  if plan.parties.is_empty() {
+    <div class="cloth bare"><Icon name={icons.utensils}/></div>
+  } else {
+    <div class="floor">
+      for party in plan.parties key party.place.id { <PartyTable party={party}/> }
+    </div>
+    if not plan.left_out.is_empty() {
+      <p class="alert warning left-out">{wording.left_out(plan)}</p>
+    }
+  }
+}
+
+view PartyTable(party: Party) {
+  live place = party.place.details
+  live far_side = party.guests.size.ceil_div(2)
+
+  <div class="party" role="group" aria-label="Table at {@place.name}">
+    <Chairs guests={party.guests[..@far_side]} class="far"/>
+    <div class="cloth">
+      <div class="place-card">
+        <h3>{@place.name}</h3>
+        <small class="size">"Party of {party.guests.size}"</small>
+      </div>
+    </div>
+    <Chairs guests={party.guests[@far_side..]}/>
+  </div>
+}
+
+view Chairs(guests: [Guest], ...ul) {
+  <ul ...>
+    for guest in guests key guest.person.id {
+      <li class.me={guest.person.is_me} class.pleased={guest.is_favorite}>
+        <span class="chair">
+          <Avatar name={guest.person.name}/>
+          if guest.is_favorite {
+            <span class="favorite" role="img" aria-label="Favorite" data-tip="Their favorite">
+              <Icon name={icons.star}/>
+            </span>
+          }
+        </span>
+        <span class="guest">
+          if guest.person.is_me { "You" } else { {guest.person.name} }
+        </span>
+      </li>
+    }
+  </ul>
+}
