@@ -42,6 +42,11 @@ dialog { text-align: start; white-space: normal }
 
 .eyebrow { color: var(--primary-text); font-size: 0.75rem; font-weight: 600; letter-spacing: 0.06em; text-transform: uppercase }
 
+.host-bar { padding-top: 1rem; border-top: 1px solid var(--border) }
+.host-bar > p { display: flex; flex: 1 1 auto; align-items: center; gap: 0.5rem }
+.review { width: 40rem }
+.outdated { opacity: 0.45 }
+
 .attendance { display: grid; grid-template-columns: max-content minmax(0, 1fr); gap: 0.5rem 1.25rem; margin: 0 }
 .attendance > * { margin: 0; font-size: inherit }
 .attendance dt { color: var(--muted-foreground) }

@@ -20,6 +20,10 @@ pub fn viewer(db: State, user: User, group: Str) -> Viewer {
   Viewer { group, person: user.id, role, reader: private_rows.read_as(group) }
 }
 
+pub fn Viewer.may_change_host(self, todays: Lunch) -> Bool {
+  @role is :organizer or todays.host == @person
+}
+
 fn not_in_group() -> calls.CallError {
   calls.not_found("You aren't in this group. Ask someone who is for its invitation link.")
 }

@@ -2,9 +2,10 @@ import server/access_test { Customer }
 import server/scenarios
 import ./account { joined }
 import ./main { play }
-import ./office { Office }
+import ./office { monday, Office }
 import ./groups
 import ./invitations
+import ./hosting
 
 with scenarios
 
@@ -33,5 +34,7 @@ fn set_up_group(name: Str) -> Customer {
   for dish in ["pho", "tacos"] { office.add_place("{name}-{dish}") }
   _ = organizer.send(office.renaming("{name}-tacos", "{name}-deli"))
   for person in [copy organizer, copy member] { person.send(office.ticking("{name}-pho")) }
+  organizer.send(office.confirming())
+  organizer.send(Server.hosting.reopen(group, monday))
   Customer { people: [organizer, member], refused: [(signed_out, "/_calls/account/my_name")] }
 }

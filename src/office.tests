@@ -6,7 +6,9 @@ import server/scenarios { TestClient }
 import ./account { joined }
 import ./answers { Picks }
 import ./groups
+import ./hosting
 import ./invitations
+import ./people
 import ./places { Details, ShownPlace }
 import ./today { Today }
 
@@ -31,6 +33,11 @@ pub fn Office.hire(self, name: Str) -> TestClient {
   newcomer = joined(name)
   newcomer.send(Server.invitations.accept(@id, @code()))
   newcomer
+}
+
+pub fn Office.id_of(self, name: Str) -> Text {
+  members = @ann.send(Server.people.list(@id))
+  members.first_where(member => member.person.name == name)?.person.id else panic("not a member")
 }
 
 pub fn Office.open(self, member: TestClient, screen: Str = "") -> BrowserTab {
@@ -70,6 +77,12 @@ pub fn Office.plan(self) -> List<Text> {
 pub fn Office.ticking(self, names: Str) -> ExportCall<()> {
   ticks = names.words().list().map(name => @place(name).id)
   Server.answers.go_out(@id, @today().plan.day, Picks { favorite: ticks[0], ticks })
+}
+
+// Confirms the plan as it is now.
+pub fn Office.confirming(self) -> ExportCall<()> {
+  shown = @today().plan
+  Server.hosting.confirm(@id, shown.day, shown.revision, "")
 }
 
 // Has Ann give the first answer, so that she's the host, and hires someone for each of the others.

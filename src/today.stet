@@ -27,6 +27,7 @@ pub data Today {
   ballot: List<Party>,
   my_picks: Picks?,
   host: Person?,
+  may_change_host: Bool,
   going: List<Person>,
   staying_in: List<Person>,
   undecided: List<Person>,
@@ -50,6 +51,7 @@ export query overview(user: User, now: Now, db: State, group: Text) -> Today {
     }),
     my_picks: saved.seat_of(user.id).map(picks_of),
     host: saved.host.map(id => people.shown(db, me, id)),
+    may_change_host: me.may_change_host(saved),
     going: going.map(id => people.shown(db, me, id)),
     staying_in: members.filter(person => saved.staying_in.has(person.id)),
     undecided: members.filter(

@@ -4,7 +4,9 @@ import ../../src/today { Today }
 import ./attendance { Attendance }
 import ./ballot { Ballot }
 import ./floor_plan { FloorPlan }
+import ./host_bar { HostBar }
 import ./layout { GroupLayout }
+import ./ticket { Ticket }
 import ./wording
 
 view TodayScreen(group: Text) at "/groups/{group}" in GroupLayout {
@@ -12,30 +14,42 @@ view TodayScreen(group: Text) at "/groups/{group}" in GroupLayout {
 
   <title>"Today's lunch"</title>
   <hgroup>
-    <h1>"Where's lunch?"</h1>
+    <h1>
+      if @lunch.stage is :confirmed(_) { "Lunch is on" } else { "Where's lunch?" }
+    </h1>
     <p>{locale.date(@lunch.plan.day, :full)}</p>
   </hgroup>
   if @lunch.ballot.is_empty() {
     <FirstSteps group={group}/>
   } else {
     <div class="beside today">
-      <Ballot key={@lunch.plan.day} group={group} lunch={@lunch}/>
+      if @lunch.stage is :confirmed(note) {
+        <Ticket lunch={@lunch} note={note}/>
+      } else {
+        <Ballot key={@lunch.plan.day} group={group} lunch={@lunch}/>
+      }
       <div class="stack">
-        <Suggestion lunch={@lunch}/>
+        <PlanCard group={group} lunch={@lunch}/>
         <Attendance lunch={@lunch}/>
       </div>
     </div>
   }
 }
 
-view Suggestion(lunch: Today) {
+view PlanCard(group: Text, lunch: Today) {
+  live is_confirmed = lunch.stage is :confirmed(_)
+
   <div class="card stack plan">
     <hgroup aria-live="polite">
-      <small class="eyebrow">"Suggested so far"</small>
+      <small class="eyebrow">
+        if @is_confirmed { "Confirmed" } else { "Suggested so far" }
+      </small>
       <h2>{wording.headline(lunch.plan)}</h2>
       <p class="reason">{wording.reason(lunch.plan)}</p>
     </hgroup>
     <FloorPlan plan={lunch.plan}/>
+    // The key closes the host's review once the plan is confirmed, or the day is over.
+    <HostBar key={(lunch.plan.day, @is_confirmed)} group={group} lunch={lunch}/>
   </div>
 }
 

@@ -1,0 +1,92 @@
+// Says who today's host is, and has their buttons.
+import icons { Icon }
+import widgets/dialog
+import widgets/menus
+import ../../src/hosting
+import ../../src/today { Plan, Today }
+import ./floor_plan { FloorPlan }
+import ./layout { Field }
+import ./wording
+
+pub view HostBar(group: Text, lunch: Today) {
+  var is_reviewing = false
+
+  fn reopen() {
+    detail = "The plan may change, and you'll have to confirm it again."
+    if await dialog.confirm("Reopen the answers?", detail: detail, accept: "Reopen") {
+      await Server.hosting.reopen(group, lunch.plan.day)
+    }
+  }
+
+  host = lunch.host else return
+
+  <div class="row host-bar">
+    <p>
+      <Icon name={icons.concierge_bell}/>
+      if host.is_me { "You're today's host" } else { "{host.name} is today's host" }
+    </p>
+    if lunch.may_change_host and lunch.going.size > 1 { <HostMenu group={group} lunch={lunch}/> }
+    if host.is_me and lunch.stage is :confirmed(_) {
+      <button on.click={await reopen()}>"Reopen answers"</button>
+    } else if host.is_me {
+      <button
+        class="primary"
+        disabled={lunch.plan.parties.is_empty()}
+        on.click={@is_reviewing = true}
+      >
+        "Review and confirm"
+      </button>
+      if @is_reviewing {
+        <Review group={group} lunch={lunch} on.close={@is_reviewing = false}/>
+      }
+    }
+  </div>
+}
+
+view HostMenu(group: Text, lunch: Today) {
+  <menus.Menu class="ghost">
+    view label() { "Change host" }
+    for person in lunch.going if person != lunch.host {
+      <menus.MenuItem on.click={await Server.hosting.hand_over(group, lunch.plan.day, person.id)}>
+        if person.is_me { "Take over" } else { "Hand over to {person.name}" }
+      </menus.MenuItem>
+    }
+  </menus.Menu>
+}
+
+// The screen's plan changes as answers come, so it could change just as the host pressed a button.
+// This one holds still, and it's the one that they confirm.
+view Review(group: Text, lunch: Today, on.close) {
+  var shown: Plan = lunch.plan
+  live is_outdated = (@shown.day, @shown.revision) != (lunch.plan.day, lunch.plan.revision)
+
+  <dialog.Dialog class="review" aria-label="Review the plan" on.close={on.close()}>
+    <form on.submit={await Server.hosting.confirm(group, @shown.day, @shown.revision, form)}>
+      <hgroup>
+        <h2>{wording.headline(@shown)}</h2>
+        <p>{wording.reason(@shown)}</p>
+      </hgroup>
+      <div class="stack" class.outdated={@is_outdated}><FloorPlan plan={@shown}/></div>
+      if not lunch.undecided.is_empty() {
+        <p class="muted">"No answer yet from {wording.names(lunch.undecided)}."</p>
+      }
+      <Field label="Note for everyone" name="note" placeholder="Lobby at 12:15" autocomplete="off"/>
+      if @is_outdated {
+        <div class="alert warning" role="alert">
+          <div class="row">
+            <p>"The answers have changed since you opened this."</p>
+            <button type="button" class="end" on.click={@shown = lunch.plan}>
+              "Show the new plan"
+            </button>
+          </div>
+        </div>
+      }
+      <footer>
+        <button type="button" on.click={on.close()}>"Not yet"</button>
+        <button class="primary" disabled={@is_outdated or @shown.parties.is_empty()}>
+          "Confirm the plan"
+        </button>
+      </footer>
+    </form>
+  </dialog.Dialog>
+}

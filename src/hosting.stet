@@ -1,0 +1,48 @@
+// What the day's host does.
+import calls
+import time
+import server/backend { Now, User }
+import ./access
+import ./history
+import ./state { Note, State }
+
+// `revision` is that of the plan that the host was shown.
+export mutation confirm(
+  user: User,
+  now: Now,
+  edit db: State,
+  group: Text,
+  day: time.Date,
+  revision: Int,
+  note: Note,
+) {
+  me = access.viewer(db, user, group)
+  var lunch = access.lunch_to_change(db, me, now, day)
+  lunch.confirm(user.id, revision, note)
+  access.save_lunch(edit db, me, day, lunch)
+}
+
+export mutation reopen(user: User, now: Now, edit db: State, group: Text, day: time.Date) {
+  me = access.viewer(db, user, group)
+  var lunch = access.lunch_to_change(db, me, now, day)
+  lunch.reopen(user.id, history.last_visits(db, me, day))
+  access.save_lunch(edit db, me, day, lunch)
+}
+
+export mutation hand_over(
+  user: User,
+  now: Now,
+  edit db: State,
+  group: Text,
+  day: time.Date,
+  new_host: Text,
+) {
+  me = access.viewer(db, user, group)
+  var lunch = access.lunch_to_change(db, me, now, day)
+  if not me.may_change_host(lunch) {
+    fail calls.forbidden("Only today's host or an organizer can change the host.")
+  }
+
+  lunch.hand_over(new_host)
+  access.save_lunch(edit db, me, day, lunch)
+}

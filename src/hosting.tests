@@ -1,0 +1,124 @@
+import tasks
+import test_tabs { css }
+import server/scenarios { becomes_true, wait }
+import ./main { play }
+import ./office { monday, Office }
+
+with scenarios
+
+test "the host confirms, and everyone sees where they're going and with whom" with test_tabs {
+  play(() => {
+    office = Office(places: "Pho Deli")
+    members = office.gather(["Pho", "Deli", "Pho", "Deli", "Deli"])
+    (ann, bo) = (office.open(members[0]), office.open(members[1]))
+    expect bo.is_visible("Ann is today's host") and bo.count(css(".host-bar button")) == 0
+    ann.click("Review and confirm")
+    ann.type("Note for everyone", "Lobby at noon")
+    ann.set_network(each(:ok, :lost_reply(1)))
+    ann.click("Confirm the plan")
+    wait(10s)
+    ticket = css(".destination, .company, .host-note")
+    expect ann.texts(ticket) == ["Pho", "with Cy", "Lobby at noon"]
+    expect bo.texts(ticket) == ["Deli", "with Di and Ed", "Lobby at noon"]
+    expect not ann.screen().contains("already been confirmed")
+    expect members[1].send(office.ticking("Pho")) fails e
+      and e.message.contains("answers are closed")
+
+    ann.click("Reopen answers")
+    ann.click("Reopen")
+    expect becomes_true(3s, () => bo.is_visible("Your answer")) and ann.count(css("dialog")) == 0
+  })
+}
+
+test "a plan that's being reviewed holds still, and can't be confirmed once it's old"
+    with test_tabs {
+  play(() => {
+    office = Office(places: "Pho Deli")
+    _ = office.gather(["Pho Deli", "Pho Deli"])
+    tab = office.open(office.ann)
+    tab.click("Review and confirm")
+    office.hire("Cy").send(office.ticking("Deli"))
+    wait(4s)
+    expect tab.is_disabled("Confirm the plan") and tab.texts(css("dialog h3")) == ["Pho"]
+    tab.click("Show the new plan")
+    expect tab.texts(css("dialog h3")) == ["Deli"]
+    tab.click("Confirm the plan")
+    expect tab.texts(css(".destination, .company")) == ["Deli", "with Bo and Cy"]
+  })
+}
+
+test "a confirmation that an answer overtakes is refused, and the host is told" with test_tabs {
+  play(() => {
+    office = Office(places: "Pho Deli")
+    [ann, bo] = office.gather(["Pho", "Pho"]) else never
+    tab = office.open(ann)
+    tab.click("Review and confirm")
+    tab.set_network(:late_request(1s))
+    tab.click("Confirm the plan")
+    bo.send(office.ticking("Deli Pho"))
+    expect becomes_true(9s, () => tab.screen().contains("so it wasn't confirmed"))
+    expect office.today().stage is :choosing
+  })
+}
+
+test "of a confirmation and a new answer that race, exactly one gets through" {
+  play(() => {
+    office = Office(places: "Pho Deli")
+    _ = office.gather(["Pho", "Pho"])
+    racers = [
+      office.ann.new_call(office.confirming()),
+      office.hire("Cy").new_call(office.ticking("Deli")),
+    ]
+    head_start = each(0, 1)
+    simulate(only: [], () => {
+      replies = tasks.map_index(2, at => racers[(at + head_start) % 2].send())
+      expect replies.count(reply => reply.status() == 200) == 1
+      lunch = office.today()
+      expect (lunch.stage is :choosing) == (lunch.going.size == 3)
+    })
+  })
+}
+
+test "a confirmation is saved once, even if the server crashes or its disk fails" {
+  play(() => {
+    office = Office(places: "Pho")
+    _ = office.gather(["Pho", "Pho"])
+    (same_call, confirming) = (office.ann.with_header("idempotency-key", "k1"), office.confirming())
+    _ = simulate(() => same_call.post_call(confirming))
+    same_call.send(confirming)
+    expect office.today().stage is :confirmed(_) and office.plan() == ["Pho: Ann Bo"]
+  })
+}
+
+test "only the host confirms or reopens, and only they or an organizer change the host"
+    with test_tabs {
+  play(() => {
+    office = Office(places: "Pho")
+    [ann, bo, cy] = office.gather(["Pho", "Pho", "Pho"]) else never
+    to_cy = Server.hosting.hand_over(office.id, monday, office.id_of("Cy"))
+    tab = office.open(ann)
+    tab.click("Change host")
+    tab.click("Hand over to Bo")
+    expect ann.send(office.confirming()) fails e and e.kind is :forbidden
+    bo.send(office.confirming())
+    expect ann.send(Server.hosting.reopen(office.id, monday)) fails e and e.kind is :forbidden
+    expect cy.send(to_cy) fails e and e.kind is :forbidden
+    (if each(true, false) { ann } else { bo }).send(to_cy)
+    expect office.today().host?.name == "Cy"
+  })
+}
+
+test "nobody confirms a table for one, or yesterday's plan, or hosts without going" {
+  play(() => {
+    office = Office(places: "Pho")
+    _ = office.gather(["Pho"])
+    (ann, bo) = (office.ann, office.hire("Bo"))
+    expect ann.send(office.confirming()) fails e and e.message.contains("two people share a place")
+    expect ann.send(Server.hosting.hand_over(office.id, monday, office.id_of("Bo"))) fails e
+      and e.message == "The host has to be someone who's going."
+    bo.send(office.ticking("Pho"))
+    confirming = office.confirming()
+    wait(24h)
+    expect ann.send(confirming) fails e and e.message.contains("isn't today's")
+  })
+}
