@@ -7,7 +7,7 @@
 
 ## Rules that always hold
 ### The plan
-- The group is never split while one place suits everybody.
+- The group is never split, and nobody is left out, while one place suits everybody.
 - Nobody is sent somewhere they didn't tick.
 - Nobody is sent to eat alone.
 - There are never more than two parties.

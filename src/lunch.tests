@@ -59,6 +59,12 @@ test "a dropout never leaves the group split for no reason" {
   expect lunch.stage == :upset("ed") and places(lunch) == "aaaa"
 }
 
+test "a dropout never leaves someone out of a lunch that everyone could share" {
+  var lunch = confirmed("ab ab a b")
+  lunch.stay_in("cy", no_visits)
+  expect lunch.stage == :upset("cy") and places(lunch) == "bbb"
+}
+
 test "a latecomer, or someone left out, joins a table that exists" {
   var lunch = confirmed("a a b b z")
   expect lunch.join_table("ed", "z", no_visits) fails _

@@ -44,10 +44,10 @@ pub spec fn keeps_promises(plan: [Seat]) -> Bool {
   }
 
   all_together = every a in plan {
-    every b in plan { a.place is none or b.place is none or a.place == b.place }
+    every b in plan { a.place is not none and a.place == b.place }
   }
 
-  only_where_ticked and nobody_alone and (all_together or not one_suits_all)
+  only_where_ticked and nobody_alone and (all_together or not one_suits_all or plan.size == 1)
 }
 
 pub spec fn only_uses(plan: [Seat], first: Str, second: Str) -> Bool {
@@ -88,8 +88,9 @@ fn is_content(seat: Seat, plan: [Seat]) -> Bool {
   seat.answer.accepts(place) and party_size(plan, place) >= 2
 }
 
+// Leaving someone out splits the group too.
 fn is_split(plan: [Seat]) -> Bool {
-  plan.any(a => plan.any(b => a.place is not none and b.place is not none and a.place != b.place))
+  plan.size > 1 and plan.any(seat => seat.place is none or seat.place != plan[0].place)
 }
 
 fn has_common_place(plan: [Seat]) -> Bool {

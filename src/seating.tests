@@ -30,3 +30,7 @@ test "it's unfair to send someone to eat alone" {
 test "it's unfair to split the group while one place suits everybody" {
   expect not is_fair(plan_of(each("a>a a>a ba>b ba>b", "ac>a ac>a bc>b bc>b")))
 }
+
+test "it's unfair to leave someone out while one place suits everybody" {
+  expect not is_fair(plan_of(each("ab>a ab>a b", "a a")))
+}
