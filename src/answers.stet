@@ -33,6 +33,21 @@ export mutation stay_in(user: User, now: Now, edit db: State, group: Text, day: 
   access.save_lunch(edit db, me, day, lunch)
 }
 
+// For someone who has no seat in a confirmed plan.
+export mutation join_table(
+  user: User,
+  now: Now,
+  edit db: State,
+  group: Text,
+  day: time.Date,
+  place: Text,
+) {
+  me = access.viewer(db, user, group)
+  var lunch = access.lunch_to_change(db, me, now, day)
+  lunch.join_table(user.id, place, history.last_visits(db, me, day))
+  access.save_lunch(edit db, me, day, lunch)
+}
+
 // The ticks are put in order, so that the same picks always make the same answer.
 fn checked_answer(person: Str, picks: Picks, offered: [Text]) -> Answer {
   claim if succeeds {

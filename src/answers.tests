@@ -1,5 +1,6 @@
 import tasks
-import server/scenarios { kill, start, wait }
+import test_tabs { css }
+import server/scenarios { becomes_true, kill, start, wait }
 import ./main { play }
 import ./office { monday, Office }
 
@@ -81,5 +82,38 @@ test "a removed place stays on the ballot while someone has it ticked" {
     expect office.today().ballot.size == 2
     office.ann.send(office.ticking("Deli"))
     expect office.today().ballot.size == 1
+  })
+}
+
+// ## After the plan is confirmed
+
+test "a latecomer, or someone who was left out, pulls up a chair" with test_tabs {
+  play(() => {
+    office = Office(places: "Pho Deli Sushi")
+    members = office.gather(["Pho", "Pho", "Deli", "Deli", "Sushi"])
+    extra = if each(true, false) { members[4] } else { office.hire("Flo") }
+    to_deli = Server.answers.join_table(office.id, monday, office.place("Deli").id)
+    expect extra.send(to_deli) fails e and e.message.contains("no confirmed table")
+    office.ann.send(office.confirming())
+    expect office.ann.send(to_deli) fails e and e.message == "You already have a seat."
+
+    tab = office.open(extra)
+    tab.click("Go to Deli")
+    expect tab.texts(css(".destination, .company")) == ["Deli", "with Cy and Di"]
+  })
+}
+
+test "whoever a dropout would leave eating alone is told that the plan is off" with test_tabs {
+  play(() => {
+    office = Office(places: "Pho Deli")
+    members = office.gather(["Pho", "Pho", "Deli Pho", "Deli"])
+    office.ann.send(office.confirming())
+    (cy, di) = (office.open(members[2]), office.open(members[3]))
+    di.click("I can't make it")
+    di.click("Drop out")
+    expect becomes_true(3s, () => cy.screen().contains("Di's plans changed"))
+    expect office.plan() == ["Pho: Ann Bo Cy"]
+    office.ann.send(office.confirming())
+    expect becomes_true(3s, () => cy.texts(css(".destination")) == ["Pho"])
   })
 }

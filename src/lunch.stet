@@ -118,7 +118,7 @@ pub fn Lunch.join_table(edit self, person: Str, place: Str, visits: LastVisits) 
   if earlier?.place is not none { fail calls.invalid("You already have a seat.") }
 
   var answer = earlier?.answer else Answer { person, ticks: [place], favorite: place }
-  if not answer.accepts(place) { answer.ticks.push(place) }
+  if not answer.accepts(place) { answer.ticks = (answer.ticks + [Text(place)]).sorted() }
   var plan = @plan.filter(seat => seat.answer.person != person)
   plan.push(Seat { answer, place })
   @staying_in.retain(other => other != person)

@@ -61,6 +61,7 @@ view Review(group: Text, lunch: Today, on.close) {
   live is_outdated = (@shown.day, @shown.revision) != (lunch.plan.day, lunch.plan.revision)
 
   <dialog.Dialog class="review" aria-label="Review the plan" on.close={on.close()}>
+    // allow(unchecked-edit): The note starts blank, and replaces nothing.
     <form on.submit={await Server.hosting.confirm(group, @shown.day, @shown.revision, form)}>
       <hgroup>
         <h2>{wording.headline(@shown)}</h2>

@@ -1,20 +1,32 @@
 // Once the plan is confirmed, this tells each person where they're going and with whom.
 import icons { Icon }
-import ../../src/today { Party, Today }
+import widgets/dialog
+import ../../src/answers
+import ../../src/today { Party, Plan, Today }
 import ./wording
 
-pub view Ticket(lunch: Today, note: Str) {
+pub view Ticket(group: Text, lunch: Today, note: Str) {
   live my_party =
     lunch.plan.parties.first_where(party => party.guests.any(guest => guest.person.is_me))
+
+  fn drop_out() {
+    detail = "If the plan doesn't work without you, it goes back to the host."
+    if await dialog.confirm("Drop out of today's lunch?", detail: detail, accept: "Drop out") {
+      await Server.answers.stay_in(group, lunch.plan.day)
+    }
+  }
 
   <div class="card stack ticket">
     if @my_party is some(party) {
       <MySeat party={party}/>
     } else {
-      <h2>"You don't have a seat"</h2>
+      <SpareChairs group={group} plan={lunch.plan}/>
     }
     if not note.is_blank() {
       <p class="host-note"><Icon name={icons.megaphone}/>{note}</p>
+    }
+    if lunch.my_picks is not none {
+      <div class="row"><button on.click={await drop_out()}>"I can't make it"</button></div>
     }
   </div>
 }
@@ -28,4 +40,28 @@ view MySeat(party: Party) {
     <p>{wording.about_place(party.place.details)}</p>
   </hgroup>
   <p class="company">"with {wording.names(@others)}"</p>
+}
+
+view SpareChairs(group: Text, plan: Plan) {
+  <hgroup>
+    <small class="eyebrow">"You don't have a seat"</small>
+    <h2>"Pull up a chair?"</h2>
+    <p>
+      if plan.left_out.any(person => person.is_me) {
+        "There's no table at a place that you ticked, but you're welcome to come along."
+      } else {
+        "The plan is settled, but you can still come along."
+      }
+    </p>
+  </hgroup>
+  <div class="row">
+    for party in plan.parties key party.place.id {
+      <button
+        class="primary"
+        on.click={await Server.answers.join_table(group, plan.day, party.place.id)}
+      >
+        "Go to {party.place.details.name}"
+      </button>
+    }
+  </div>
 }

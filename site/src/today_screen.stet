@@ -19,12 +19,17 @@ view TodayScreen(group: Text) at "/groups/{group}" in GroupLayout {
     </h1>
     <p>{locale.date(@lunch.plan.day, :full)}</p>
   </hgroup>
+  if @lunch.stage is :upset(name) {
+    <p class="alert warning" role="alert">
+      "{name}'s plans changed, and the confirmed seating no longer worked. Answers are open until the host confirms again."
+    </p>
+  }
   if @lunch.ballot.is_empty() {
     <FirstSteps group={group}/>
   } else {
     <div class="beside today">
       if @lunch.stage is :confirmed(note) {
-        <Ticket lunch={@lunch} note={note}/>
+        <Ticket group={group} lunch={@lunch} note={note}/>
       } else {
         <Ballot key={@lunch.plan.day} group={group} lunch={@lunch}/>
       }
@@ -45,7 +50,8 @@ view PlanCard(group: Text, lunch: Today) {
         if @is_confirmed { "Confirmed" } else { "Suggested so far" }
       </small>
       <h2>{wording.headline(lunch.plan)}</h2>
-      <p class="reason">{wording.reason(lunch.plan)}</p>
+      // People can come and go after it's confirmed, and then the reason may not hold.
+      if not @is_confirmed { <p class="reason">{wording.reason(lunch.plan)}</p> }
     </hgroup>
     <FloorPlan plan={lunch.plan}/>
     // The key closes the host's review once the plan is confirmed, or the day is over.
