@@ -6,6 +6,7 @@ import time
 import server/backend { User }
 import server/private_rows { Private, Reader }
 import ./lunch { Lunch }
+import ./seating { Seat }
 import ./state { Group, Place, Role, State }
 
 // Someone who is in a group. Only `viewer` makes one.
@@ -89,7 +90,21 @@ pub fn save_lunch(edit db: State, me: Viewer, day: time.Date, take changed: Lunc
 
 // The recent lunches that were confirmed, oldest first.
 pub fn past_lunches(db: State, me: Viewer, before: time.Date) -> List<(time.Date, Lunch)> {
-  first_day = before.plus_days(-days_of_history) else before
-  days = db.lunches.all().from((me.group, first_day)).before((me.group, before)).keys()
-  days.map(key => (key.1, lunch_on(db, me, key.1))).filter(past => past.1.is_confirmed())
+  lunches = recent_days(db, me, before).map(day => (day, lunch_on(db, me, day)))
+  lunches.filter(past => past.1.is_confirmed())
+}
+
+// The viewer's seat at the latest of those that they answered for.
+pub fn last_seat(db: State, me: Viewer, before: time.Date) -> Seat? {
+  for day in reverse recent_days(db, me, before) {
+    past = lunch_on(db, me, day)
+    if past.is_confirmed() and past.seat_of(me.person) is some(seat) { return seat }
+  }
+
+  none
+}
+
+fn recent_days(db: State, me: Viewer, before: time.Date) -> List<time.Date> {
+  first = before.plus_days(-days_of_history) else before
+  db.lunches.all().from((me.group, first)).before((me.group, before)).keys().map(key => key.1)
 }

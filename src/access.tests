@@ -6,6 +6,7 @@ import ./office { monday, Office }
 import ./groups
 import ./invitations
 import ./hosting
+import ./answers
 
 with scenarios
 
@@ -35,6 +36,11 @@ fn set_up_group(name: Str) -> Customer {
   _ = organizer.send(office.renaming("{name}-tacos", "{name}-deli"))
   for person in [copy organizer, copy member] { person.send(office.ticking("{name}-pho")) }
   organizer.send(office.confirming())
+  latecomer = office.hire("late-{name}")
+  latecomer.send(Server.answers.join_table(group, monday, office.place("{name}-pho").id))
   organizer.send(Server.hosting.reopen(group, monday))
-  Customer { people: [organizer, member], refused: [(signed_out, "/_calls/account/my_name")] }
+  Customer {
+    people: [organizer, member, latecomer],
+    refused: [(signed_out, "/_calls/account/my_name")],
+  }
 }

@@ -5,6 +5,7 @@ import ./account
 import ./account_mail
 import ./answers
 import ./groups
+import ./history
 import ./hosting
 import ./invitations
 import ./people
@@ -25,6 +26,7 @@ pub fn add(edit router: backend.Router) {
   account.add_routes(edit router)
   answers.add_routes(edit router)
   groups.add_routes(edit router)
+  history.add_routes(edit router)
   hosting.add_routes(edit router)
   invitations.add_routes(edit router)
   people.add_routes(edit router)

@@ -26,6 +26,7 @@ pub data Today {
   stage: Stage,
   ballot: List<Party>,
   my_picks: Picks?,
+  my_last_picks: Picks?,
   host: Person?,
   may_change_host: Bool,
   going: List<Person>,
@@ -50,6 +51,7 @@ export query overview(user: User, now: Now, db: State, group: Text) -> Today {
       party(db, me, place, saved.plan.filter(seat => seat.answer.accepts(place.id)))
     }),
     my_picks: saved.seat_of(user.id).map(picks_of),
+    my_last_picks: access.last_seat(db, me, day).map(picks_of),
     host: saved.host.map(id => people.shown(db, me, id)),
     may_change_host: me.may_change_host(saved),
     going: going.map(id => people.shown(db, me, id)),

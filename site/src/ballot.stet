@@ -42,6 +42,11 @@ pub view Ballot(group: Text, lunch: Today) {
       <h2>"Your answer"</h2>
       <p>"Tick every place you'd accept, and star your favorite."</p>
     </hgroup>
+    if not @is_going and lunch.my_last_picks is some(last) {
+      <button type="button" on.click={@unsaved = last}>
+        <Icon name={icons.repeat}/>"Same as last time"
+      </button>
+    }
     <ul>
       for option in lunch.ballot key option.place.id {
         <Option

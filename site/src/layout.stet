@@ -62,6 +62,9 @@ pub view GroupLayout(group: Text, children: view()) at "/groups/{group}" in Layo
         <NavLink href="/groups/{group}/places" section="places">
           <Icon name={icons.map_pin}/>"Places"
         </NavLink>
+        <NavLink href="/groups/{group}/history" section="history">
+          <Icon name={icons.calendar}/>"History"
+        </NavLink>
         <NavLink href="/groups/{group}/people" section="people">
           <Icon name={icons.users}/>"People"
         </NavLink>

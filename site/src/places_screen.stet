@@ -2,23 +2,34 @@
 import calls
 import fields
 import icons { Icon }
+import locale
+import time
 import extra/data_table
 import widgets/dialog
+import ../../src/history { Visit }
 import ../../src/places { ShownPlace }
 import ./layout { GroupLayout }
 import ./place_forms { NewPlaceForm, PlaceEditor }
 
-data Row { place: ShownPlace, name: Text, walk: Int? }
+data Row { place: ShownPlace, name: Text, walk: Int?, visits: Int, last_visit: time.Date? }
 
 Row is fields.Fields
 
+fn Row.new(place: ShownPlace, visits: [Visit]) -> Row {
+  days = visits.filter(visit => visit.place_id == place.id).map(visit => visit.day)
+  (name, walk) = (place.details.name, place.details.walk_minutes)
+  Row { place, name, walk, visits: days.size, last_visit: days.max() }
+}
+
 view PlacesScreen(group: Text) at "/groups/{group}/places" in GroupLayout {
   live listed = await Server.places.list(group)
-  live rows =
-    @listed.map(place => Row { place, name: place.details.name, walk: place.details.walk_minutes })
+  live visits = await Server.history.visits(group)
+  live rows = @listed.map(place => Row(place, @visits))
   live columns = [
     data_table.column("name", "Place", cell_class: "wrap"),
     data_table.column("walk", "Walk"),
+    data_table.column("visits", "Recent visits", cell_class: "visits"),
+    data_table.column("last_visit", "Latest", cell_class: "visits"),
     data_table.actions_column("Change", width: 96),
   ]
   live table = data_table.table(@rows, row => row.place.id, @columns, default_sort: "name")
@@ -40,6 +51,8 @@ view PlacesScreen(group: Text) at "/groups/{group}/places" in GroupLayout {
             <b>{row.name}</b><small>{row.place.details.note}</small>
           </div>
           "walk" => if row.walk is some(minutes) { "{minutes} min" }
+          "visits" => "{row.visits}"
+          "last_visit" => if row.last_visit is some(day) { {locale.date(day, :month_and_day)} }
           else => <PlaceButtons group={group} place={row.place}/>
         }
       }
