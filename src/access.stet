@@ -21,8 +21,18 @@ pub fn viewer(db: State, user: User, group: Str) -> Viewer {
   Viewer { group, person: user.id, role, reader: private_rows.read_as(group) }
 }
 
+pub fn organizer(db: State, user: User, group: Str) -> Viewer {
+  claim succeeds == (db.roles.row((group, user.id)) == :organizer)
+
+  me = viewer(db, user, group)
+  if not me.is_organizer() { fail calls.forbidden("Only an organizer can do that.") }
+  me
+}
+
+pub fn Viewer.is_organizer(self) -> Bool { @role is :organizer }
+
 pub fn Viewer.may_change_host(self, todays: Lunch) -> Bool {
-  @role is :organizer or todays.host == @person
+  @is_organizer() or todays.host == @person
 }
 
 fn not_in_group() -> calls.CallError {
@@ -37,6 +47,10 @@ pub fn groups_of(db: State, user: User) -> List<Text> {
 pub fn group(db: State, me: Viewer) -> Group {
   stored = db.groups.get(me.group) else fail not_in_group()
   stored.read(me.reader) else fail not_in_group()
+}
+
+pub fn save_group(edit db: State, me: Viewer, take changed: Group) {
+  db.groups.put(me.group, Private(me.group, changed))
 }
 
 pub fn place(db: State, me: Viewer, id: Str) -> Place? {

@@ -1,5 +1,6 @@
 import server/access_test { Customer }
-import server/scenarios
+import server/scenarios { TestClient, anonymous, move_clock }
+import server/two_worlds
 import ./account { joined }
 import ./main { play }
 import ./office { monday, Office }
@@ -7,6 +8,7 @@ import ./groups
 import ./invitations
 import ./hosting
 import ./answers
+import ./people
 
 with scenarios
 
@@ -22,25 +24,55 @@ test "each route keeps groups apart" {
   ])
 }
 
-// This is called for each of two groups, on one server.
+// This is called for each of two groups, on one server. Its requests are the test's examples.
 fn set_up_group(name: Str) -> Customer {
   (organizer, signed_out) = (joined(name), joined("old-{name}"))
   expect signed_out.post("/_calls/sign_out", "").status() == 204
-  group = organizer.send(Server.groups.start("UTC", "{name}'s floor"))
-  member = joined("new-{name}")
-  code = organizer.send(Server.invitations.code(group))
-  _ = member.send(Server.invitations.preview(group, code))
-  member.send(Server.invitations.accept(group, code))
-  office = Office { id: group, ann: organizer }
-  for dish in ["pho", "tacos"] { office.add_place("{name}-{dish}") }
-  _ = organizer.send(office.renaming("{name}-tacos", "{name}-deli"))
-  for person in [copy organizer, copy member] { person.send(office.ticking("{name}-pho")) }
-  organizer.send(office.confirming())
-  latecomer = office.hire("late-{name}")
-  latecomer.send(Server.answers.join_table(group, monday, office.place("{name}-pho").id))
-  organizer.send(Server.hosting.reopen(group, monday))
+  office = Office { id: organizer.send(Server.groups.start("UTC", "{name}'s")), ann: organizer }
+  [member, leaver, _] = ["new", "left", "temp"].map(kind => office.hire("{kind}-{name}")) else never
+  organizer.send(Server.people.remove(office.id, office.id_of("temp-{name}")))
+  _ = member.send(Server.invitations.preview(office.id, office.code()))
+  plan_lunch(office, name, guest: leaver, latecomer: member)
+
+  removal = Server.people.remove(office.id, office.id_of("left-{name}"))
   Customer {
-    people: [organizer, member, latecomer],
-    refused: [(signed_out, "/_calls/account/my_name")],
+    people: [organizer, member],
+    refused: [(signed_out, "/_calls/account/my_name"), (member, only_for_organizers)],
+    leavers: [(leaver, organizer.new_call(removal))],
   }
+}
+
+fn plan_lunch(office: Office, name: Str, guest: TestClient, latecomer: TestClient) {
+  for dish in ["pho", "tacos"] { office.add_place("{name}-{dish}") }
+  _ = office.ann.send(office.renaming("{name}-tacos", "{name}-deli"))
+  office.ann.send(office.ticking("{name}-pho"))
+  guest.send(office.ticking("{name}-pho"))
+  office.ann.send(office.confirming())
+  latecomer.send(Server.answers.join_table(office.id, monday, office.place("{name}-pho").id))
+  office.ann.send(Server.hosting.reopen(office.id, monday))
+}
+
+const only_for_organizers = """
+  /_calls/people/promote /_calls/people/remove /_calls/invitations/replace_link
+  """
+
+// This plays the scene twice, and fails if any route tells an outsider which time it is.
+test "neither a stranger nor a former member can tell where the group eats" {
+  set_time_limit(5m)
+  is_next_day = each(false, true)
+  two_worlds.run(play, worlds => {
+    office = Office(places: "Pho Deli")
+    [ann, bo, former] = office.gather(["Pho Deli", "Pho Deli", "Pho"]) else never
+    ann.send(Server.people.remove(office.id, office.id_of("Cy")))
+    (pho, deli) = (office.ticking("Pho"), office.ticking("Deli"))
+    _ = worlds.secretly_either(
+      owner: bo,
+      outsiders: [former, joined("Mal"), anonymous()],
+      () => bo.post_call(pho),
+      () => bo.post_call(deli),
+    )
+
+    ann.send(office.confirming())
+    if is_next_day { move_clock(24h) }
+  })
 }

@@ -57,3 +57,11 @@ pub fn check_can_join_another(db: State, user: User) {
     fail calls.invalid("You're already in {max_groups_each} groups. Leave one first.")
   }
 }
+
+// Call this when the group's last member leaves.
+pub fn delete(edit db: State, me: access.Viewer) {
+  _ = db.lunches.remove_range(:under(me.group))
+  _ = db.places.remove_range(:under(me.group))
+  db.roles.remove((me.group, me.person))
+  db.groups.remove(me.group)
+}

@@ -1,9 +1,9 @@
 // Joining a group by its link, which has the group's id and a code.
 import calls
-import server/backend { User }
-import ./access
+import server/backend { Tx, User }
+import ./access { Viewer }
 import ./groups
-import ./state { State }
+import ./state { Group, State }
 
 pub data Invitation { name: Text, size: Int }
 
@@ -11,6 +11,14 @@ const max_group_size = 50
 
 export query code(user: User, db: State, group: Text) -> Text {
   access.group(db, access.viewer(db, user, group)).invitation_code
+}
+
+export mutation replace_link(user: User, edit db: State, edit tx: Tx, group: Text) {
+  replace_code(edit db, edit tx, access.organizer(db, user, group))
+}
+
+pub fn replace_code(edit db: State, edit tx: Tx, me: Viewer) {
+  access.save_group(edit db, me, Group { ..access.group(db, me), invitation_code: tx.new_id() })
 }
 
 export query preview(_user: User, db: State, group: Text, code: Text) -> Invitation {

@@ -1,8 +1,12 @@
 // The people in a group.
+import calls
 import unicode
-import server/backend { User }
+import server/backend { Now, Tx, User }
 import ./access { Viewer }
 import ./account
+import ./groups
+import ./history
+import ./invitations
 import ./state { State }
 
 // Someone as the page shows them.
@@ -26,4 +30,46 @@ pub fn members(db: State, me: Viewer) -> List<Member> {
   })
 
   everyone.sorted_by(member => unicode.name_key(member.person.name))
+}
+
+export mutation promote(user: User, edit db: State, group: Text, person: Text) {
+  _ = access.organizer(db, user, group)
+  check_is_member(db, group, person)
+  db.roles.put((group, person), :organizer)
+}
+
+// The link is replaced too, or they could walk straight back in.
+export mutation remove(user: User, edit db: State, edit tx: Tx, group: Text, person: Text) {
+  me = access.organizer(db, user, group)
+  if person == user.id { fail calls.invalid("To remove yourself, leave the group.") }
+  check_is_member(db, group, person)
+  invitations.replace_code(edit db, edit tx, me)
+  see_out(edit db, me, person, tx.now)
+}
+
+export mutation leave(user: User, now: Now, edit db: State, group: Text) {
+  me = access.viewer(db, user, group)
+  roles = db.roles.all().under(group).values()
+  if me.is_organizer() and roles.count(role => role is :organizer) == 1 {
+    if roles.size == 1 { return groups.delete(edit db, me) }
+    fail calls.invalid("Make someone else an organizer before you leave.")
+  }
+
+  see_out(edit db, me, user.id, now)
+}
+
+fn check_is_member(db: State, group: Str, person: Str) {
+  if not db.roles.has((group, person)) { fail calls.not_found("They're no longer in the group.") }
+}
+
+// They drop out of today's lunch too, so that nobody counts on their company.
+fn see_out(edit db: State, me: Viewer, person: Str, now: Moment) {
+  day = access.today(db, me, now)
+  var lunch = access.lunch_on(db, me, day)
+  if lunch.seat_of(person) is not none {
+    lunch.stay_in(person, history.last_visits(db, me, day))
+    access.save_lunch(edit db, me, day, lunch)
+  }
+
+  db.roles.remove((me.group, person))
 }

@@ -2,6 +2,9 @@
 import avatar { Avatar }
 import browser
 import icons { Icon }
+import router
+import widgets/dialog
+import widgets/menus
 import widgets/toasts
 import ../../src/invitations
 import ../../src/people { Member }
@@ -10,6 +13,7 @@ import ./layout { GroupLayout }
 view PeopleScreen(group: Text) at "/groups/{group}/people" in GroupLayout {
   live members = await Server.people.list(group)
   live code = await Server.invitations.code(group)
+  live may_manage = @members.any(member => member.person.is_me and member.is_organizer)
 
   <title>"People"</title>
   <hgroup>
@@ -18,13 +22,15 @@ view PeopleScreen(group: Text) at "/groups/{group}/people" in GroupLayout {
   </hgroup>
   <div class="beside">
     <ul class="list card members">
-      for member in @members key member.person.id { <MemberRow member={member}/> }
+      for member in @members key member.person.id {
+        <MemberRow group={group} may_manage={@may_manage} member={member}/>
+      }
     </ul>
-    <div class="stack"><InvitationCard group={group} code={@code}/></div>
+    <div class="stack"><InvitationCard group={group} code={@code} may_manage={@may_manage}/></div>
   </div>
 }
 
-view MemberRow(member: Member) {
+view MemberRow(group: Text, member: Member, may_manage: Bool) {
   <li>
     <Avatar name={member.person.name}/>
     <div>
@@ -33,15 +39,82 @@ view MemberRow(member: Member) {
       </span>
       if member.is_organizer { <small>"Organizer"</small> }
     </div>
+    if member.person.is_me {
+      <button class="ghost" on.click={leave(group)}>"Leave the group"</button>
+    } else if may_manage {
+      <MemberMenu group={group} member={member}/>
+    }
   </li>
 }
 
-view InvitationCard(group: Text, code: Text) {
+// This isn't in a view, since the group's screens go as soon as its member does.
+action leave(group: Text) {
+  skip if running
+
+  detail = "You'll need the link to come back. If you're the last to leave, the group is deleted."
+  if await dialog.confirm(
+    "Leave the group?",
+    detail: detail,
+    accept: "Leave",
+    is_destructive: true,
+  ) {
+    await Server.people.leave(group)
+    router.replace("/groups")
+  }
+}
+
+view MemberMenu(group: Text, member: Member) {
+  live person = member.person
+
+  fn promote() {
+    detail = "They'll be able to remove anyone, including you."
+    if await dialog.confirm(
+      "Make {@person.name} an organizer?",
+      detail: detail,
+      accept: "Make organizer",
+    ) {
+      await Server.people.promote(group, @person.id)
+    }
+  }
+
+  fn remove() {
+    detail = "They'll drop out of today's lunch, and the invitation link will be replaced."
+    if await dialog.confirm(
+      "Remove {@person.name}?",
+      detail: detail,
+      accept: "Remove",
+      is_destructive: true,
+    ) {
+      await Server.people.remove(group, @person.id)
+    }
+  }
+
+  <menus.Menu class="ghost icon" aria-label="Manage {@person.name}">
+    view label() { <Icon name={icons.ellipsis}/> }
+    if not member.is_organizer {
+      <menus.MenuItem on.click={await promote()}>"Make an organizer"</menus.MenuItem>
+    }
+    <menus.MenuItem on.click={await remove()}>"Remove from the group"</menus.MenuItem>
+  </menus.Menu>
+}
+
+view InvitationCard(group: Text, code: Text, may_manage: Bool) {
   var origin = ""
   live link: Text = "{@origin}/join/{group}/{code}"
 
   // The server draws a visit's first screen, and has no window to ask.
   task find_origin { @origin = window.origin }
+
+  fn replace_link() {
+    if await dialog.confirm(
+      "Replace the link?",
+      detail: "The old one will stop working.",
+      accept: "Replace",
+    ) {
+      await Server.invitations.replace_link(group)
+      toasts.show("The link has been replaced")
+    }
+  }
 
   <div class="card stack">
     <h2>"Invite coworkers"</h2>
@@ -59,6 +132,9 @@ view InvitationCard(group: Text, code: Text) {
       >
         <Icon name={icons.link}/>"Copy the link"
       </button>
+      if may_manage {
+        <button class="ghost" on.click={await replace_link()}>"Replace it"</button>
+      }
     </div>
   </div>
 }
