@@ -32,7 +32,7 @@
 - Saving an answer unchanged doesn't stop the host from confirming. Changing it and changing it back does.
 - Joining a confirmed table counts as ticking its place.
 - If the host drops out, whoever answered earliest takes over.
-- A day runs from midnight to midnight in the group's time zone, which starts as its founder's.
+- A day runs from midnight to midnight in the group's time zone, which starts as its founder's. A change of zone that would change the date is refused if either day has answers.
 - A group has up to 50 people and 20 places, and a person is in up to 10 groups.
 - No two places in a group have the same name, whatever their capitals.
 - A place can't be renamed on a day when someone else has ticked it.

@@ -54,6 +54,7 @@ fn plan_lunch(office: Office, name: Str, guest: TestClient, latecomer: TestClien
 
 const only_for_organizers = """
   /_calls/people/promote /_calls/people/remove /_calls/invitations/replace_link
+  /_calls/groups/update
   """
 
 // This plays the scene twice, and fails if any route tells an outsider which time it is.

@@ -1,7 +1,7 @@
-// Starting a lunch group, and listing the ones that someone is in.
-import calls
+// Starting, listing, changing and deleting lunch groups.
+import calls { Edit }
 import tzdata
-import server/backend { Tx, User }
+import server/backend { Now, Tx, User }
 import server/private_rows { Private }
 import ./access
 import ./state { Group, State }
@@ -10,7 +10,8 @@ pub type GroupName = state.GroupName
 
 pub data ListedGroup { key id: Text, name: Text, size: Int }
 
-pub data Details { name: GroupName }
+// `zone` is none only while its field is blank.
+pub data Details { name: GroupName, zone: Text? }
 
 const max_groups_each = 10
 
@@ -27,7 +28,39 @@ fn listed(db: State, me: access.Viewer) -> ListedGroup {
 }
 
 export query details(user: User, db: State, group: Text) -> Details {
-  Details { name: access.group(db, access.viewer(db, user, group)).name }
+  saved = access.group(db, access.viewer(db, user, group))
+  Details { name: saved.name, zone: saved.zone }
+}
+
+export query zones(_user: User, _db: State) -> List<Text> { tzdata.names() }
+
+export mutation update(
+  user: User,
+  now: Now,
+  edit db: State,
+  group: Text,
+  change: Edit<Details>,
+) -> Details {
+  me = access.organizer(db, user, group)
+  saved = access.group(db, me)
+  typed = change.over(Details { name: saved.name, zone: saved.zone })
+  zone = typed.zone else ""
+  if tzdata.load(zone) is none {
+    fail calls.invalid("Choose a time zone from the list.", field: "zone")
+  }
+
+  // Otherwise today's answers would vanish, or yesterday's lunch would open again.
+  changed = Group { ..saved, name: typed.name, zone }
+  days = [saved.day_at(now), changed.day_at(now)]
+  if days[0] != days[1] and days.any(day => not access.lunch_on(db, me, day).plan.is_empty()) {
+    fail calls.invalid(
+      "It's another day there. Try again when both zones have the same date.",
+      field: "zone",
+    )
+  }
+
+  access.save_group(edit db, me, changed)
+  typed
 }
 
 // Returns the new group's id. `zone` comes from the founder's device, so one that isn't known is no

@@ -1,7 +1,8 @@
-import test_tabs { css, open_tab }
+import test_tabs { css, open_blank_tab, open_tab }
 import server/scenarios
-import ./account { join_by_form, joined }
+import ./account { join_by_form, joined, sign_in_by_form }
 import ./main { play }
+import ./office { Office }
 
 with scenarios
 
@@ -30,5 +31,41 @@ test "nobody is in more than ten groups" {
     for number in 1..=10 { _ = ann.send(Server.groups.start("UTC", "Floor {number}")) }
     expect ann.send(Server.groups.start("UTC", "Roof")) fails e
       and e.message == "You're already in 10 groups. Leave one first."
+  })
+}
+
+test "a group starts in its founder's time zone, which an organizer can change" with test_tabs {
+  play(() => {
+    ann = joined("Ann")
+    tab = open_blank_tab()
+    tab.set_time_zone("Asia/Tokyo")
+    tab.visit("/")
+    sign_in_by_form(tab, "Ann", "a-password")
+    tab.type("Group name", "Third floor")
+    for step in ["Start the group", "People"] { tab.click(step) }
+    expect tab.value("Time zone") == "Asia/Tokyo"
+    tab.type("Group name", "Roof")
+    tab.type("Time zone", "Europe/Paris")
+    tab.click("Save settings")
+    id = ann.send(Server.groups.mine())[0].id
+    expect ann.send(Server.groups.details(id)) == Details { name: "Roof", zone: "Europe/Paris" }
+  })
+}
+
+// Scenes start at 09:00 UTC, when it's still yesterday in Honolulu.
+test "a change of zone is refused if it's made up, would hide today's answers, or is a member's" {
+  play(() => {
+    office = Office(places: "Pho")
+    [ann, bo] = office.gather(["Pho", "Pho"]) else never
+    saved = ann.send(Server.groups.details(office.id))
+    (member, zone, reason) = each(
+      (ann, "Mars/Olympus", "Choose a time zone"),
+      (ann, "Pacific/Honolulu", "It's another day there"),
+      (bo, "Europe/Paris", "Only an organizer"),
+    )
+
+    change = Edit.of(saved, Details { ..saved, zone })
+    expect member.send(Server.groups.update(office.id, change)) fails e
+      and e.message.starts_with(reason)
   })
 }

@@ -6,13 +6,17 @@ import router
 import widgets/dialog
 import widgets/menus
 import widgets/toasts
+import ../../src/groups
 import ../../src/invitations
 import ../../src/people { Member }
+import ./group_settings { GroupSettings }
 import ./layout { GroupLayout }
 
 view PeopleScreen(group: Text) at "/groups/{group}/people" in GroupLayout {
   live members = await Server.people.list(group)
   live code = await Server.invitations.code(group)
+  live details = await Server.groups.details(group)
+  live zones = await Server.groups.zones()
   live may_manage = @members.any(member => member.person.is_me and member.is_organizer)
 
   <title>"People"</title>
@@ -26,7 +30,11 @@ view PeopleScreen(group: Text) at "/groups/{group}/people" in GroupLayout {
         <MemberRow group={group} may_manage={@may_manage} member={member}/>
       }
     </ul>
-    <div class="stack"><InvitationCard group={group} code={@code} may_manage={@may_manage}/></div>
+    <div class="stack">
+      <InvitationCard group={group} code={@code} may_manage={@may_manage}/> if @may_manage {
+        <GroupSettings group={group} details={@details} zones={@zones}/>
+      }
+    </div>
   </div>
 }
 
