@@ -63,7 +63,15 @@ dialog { text-align: start; white-space: normal }
 .invitation .row { justify-content: center }
 .invitation .cloth { height: 72px }
 
-.sign-in { width: 100%; max-width: 24rem; margin-inline: auto }
+.welcome { display: grid; align-content: center; gap: 2rem 4rem; max-width: 66rem; min-height: 100dvh; margin-inline: auto; padding: 2rem 1rem }
+.welcome h1 { font-size: clamp(2.2rem, 6vw, 3.5rem) }
+.welcome hgroup p { margin-top: 0.75rem; font-size: 1.15rem }
+@media (min-width: 60rem) {
+  .welcome { grid-template-columns: minmax(0, 1fr) 23rem }
+  .entrance { grid-row: span 2; align-self: center }
+}
+
+.sign-in { width: 100% }
 .signed-out { visibility: hidden }
 .sign-in-again { width: 26rem; border: 0; background: none; box-shadow: none }
 .sign-in-again[open] { display: grid; gap: 1rem }

@@ -72,3 +72,13 @@ test "nobody joins without the code that was mailed to their address" with scena
     expect anonymous().send(Server.account.sign_in("bo@example.com", "a-password")) fails _
   })
 }
+
+test "someone changes their name" with scenarios, test_tabs {
+  play(() => {
+    ann = joined("ann")
+    tab = ann.open_tab("/account")
+    tab.type("The name that coworkers see", "Ann K")
+    tab.click("Save name")
+    expect ann.send(Server.account.my_name()) == "Ann K"
+  })
+}

@@ -1,12 +1,28 @@
 // A user's own account.
+import editing { Draft }
+import widgets/toasts
 import ../../src/account
 import ./layout { Field, HomeLayout }
 
 view AccountScreen() at "/account" in HomeLayout {
+  live name = await Server.account.my_name()
+  var draft = Draft.of(@name)
   var is_changed = false
 
   <title>"Your account"</title>
   <h1>"Your account"</h1>
+  <form
+    class="card"
+    edits={edit @draft}
+    key={1}
+    on.submit={
+      await Server.account.rename(form)
+      toasts.show("Your name is saved", kind: :success)
+    }
+  >
+    <Field label="The name that coworkers see" value={edit @draft} required autocomplete="name"/>
+    <button>"Save name"</button>
+  </form>
   <form
     class="card"
     on.submit={
@@ -30,7 +46,7 @@ view AccountScreen() at "/account" in HomeLayout {
       required
       autocomplete="new-password"
     />
-    <button class="primary">"Change password"</button>
+    <button>"Change password"</button>
     <p role="status">
       if @is_changed { "Your password has been changed." }
     </p>

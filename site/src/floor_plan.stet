@@ -8,13 +8,17 @@ pub view FloorPlan(plan: Plan) {
   if plan.parties.is_empty() {
     <div class="cloth bare"><Icon name={icons.utensils}/></div>
   } else {
-    <div class="floor">
-      for party in plan.parties key party.place.id { <PartyTable party={party}/> }
-    </div>
+    <Tables parties={plan.parties}/>
     if not plan.left_out.is_empty() {
       <p class="alert warning left-out">{wording.left_out(plan)}</p>
     }
   }
+}
+
+pub view Tables(parties: [Party]) {
+  <div class="floor">
+    for party in parties key party.place.id { <PartyTable party={party}/> }
+  </div>
 }
 
 view PartyTable(party: Party) {
