@@ -7,13 +7,16 @@
   --radius: 0.625rem;
   --font-size: 15px;
   --font-heading: "Iowan Old Style", Charter, Georgia, serif;
+  --background: light-dark(#fbf7f0, #171412);
   --tomato: #c8442c;
   --basil: #3f7d58;
   --gold: #f5b82e;
 }
 
-body { background: light-dark(#fbf7f0, #171412) }
 main { overflow-wrap: anywhere }
+main.narrow { width: 100%; max-width: 36rem; margin-inline: auto; padding-inline: 1rem }
+form.card { max-width: none }
+label [role=combobox] { width: 100% }
 h1 { font-size: clamp(1.6rem, 4vw, 2.1rem) }
 h2 { font-family: var(--font-heading); font-size: 1.3rem }
 dialog { text-align: start; white-space: normal }
@@ -40,14 +43,27 @@ dialog { text-align: start; white-space: normal }
   border-radius: var(--radius);
 }
 
-.eyebrow { color: var(--primary-text); font-size: 0.75rem; font-weight: 600; letter-spacing: 0.06em; text-transform: uppercase }
+.eyebrow {
+  color: var(--primary-text);
+  font-size: 0.75rem;
+  font-weight: 600;
+  letter-spacing: 0.06em;
+  text-transform: uppercase;
+}
 
 .host-bar { padding-top: 1rem; border-top: 1px solid var(--border) }
 .host-bar > p { display: flex; flex: 1 1 auto; align-items: center; gap: 0.5rem }
 .review { width: 40rem }
+.review h2 { outline: none }
 .outdated { opacity: 0.45 }
 
-.attendance { display: grid; grid-template-columns: max-content minmax(0, 1fr); gap: 0.5rem 1.25rem; margin: 0 }
+.attendance {
+  display: grid;
+  grid-template-columns: max-content minmax(0, 1fr);
+  gap: 0.5rem 1.25rem;
+  margin: 0;
+}
+
 .attendance > * { margin: 0; font-size: inherit }
 .attendance dt { color: var(--muted-foreground) }
 
@@ -55,15 +71,30 @@ dialog { text-align: start; white-space: normal }
 .titled b { font-weight: 600 }
 .titled small { color: var(--muted-foreground); font-weight: 400 }
 
+.stats { display: grid; grid-template-columns: repeat(3, 1fr) }
+
+.row-buttons { display: flex; justify-content: end }
+.row-buttons > button { flex: none; width: 2.25rem; margin: 0 }
+
 .groups { padding: 0; list-style: none }
 .groups a { color: inherit; text-decoration: none }
 .groups a:hover { border-color: var(--primary) }
 
-.invitation { text-align: center }
+.invitation { width: 100%; max-width: 34rem; margin-inline: auto; text-align: center }
+.invitation > button { margin-inline: auto }
 .invitation .row { justify-content: center }
 .invitation .cloth { height: 72px }
 
-.welcome { display: grid; align-content: center; gap: 2rem 4rem; max-width: 66rem; min-height: 100dvh; margin-inline: auto; padding: 2rem 1rem }
+.welcome {
+  display: grid;
+  align-content: center;
+  gap: 2rem 4rem;
+  max-width: 66rem;
+  min-height: 100dvh;
+  margin-inline: auto;
+  padding: 2rem 1rem;
+}
+
 .welcome h1 { font-size: clamp(2.2rem, 6vw, 3.5rem) }
 .welcome hgroup p { margin-top: 0.75rem; font-size: 1.15rem }
 @media (min-width: 60rem) {

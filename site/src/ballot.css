@@ -30,7 +30,7 @@ input { flex: none; margin: 0 }
 .support { display: grid; justify-items: end; white-space: nowrap }
 .appeal { font-size: 0.72rem; font-weight: 600 }
 .takers { display: flex; align-items: center }
-.count { min-width: 1.2rem; font-weight: 600; text-align: end }
+.count { min-width: 1.5rem; font-weight: 600; text-align: end }
 
 .face {
   width: 1.5rem;
@@ -44,7 +44,15 @@ input { flex: none; margin: 0 }
   .face:nth-child(n + 3) { display: none }
 }
 
-.star { display: grid; flex: none; place-items: center; width: 2.75rem; height: 2.75rem; color: var(--muted-foreground) }
+.star {
+  display: grid;
+  flex: none;
+  place-items: center;
+  width: 2.75rem;
+  height: 2.75rem;
+  color: var(--muted-foreground);
+}
+
 .star :global(svg) { width: 1.3rem; height: 1.3rem }
 .star:hover, .star[aria-pressed=true] { color: light-dark(#a86a00, var(--gold)) }
 .star[aria-pressed=true] :global(svg) { fill: var(--gold) }

@@ -27,7 +27,7 @@ view HistoryScreen(group: Text) at "/groups/{group}/history" in GroupLayout {
     data_table.column("day", "Day"),
     data_table.column("place", "Place"),
     data_table.column("who", "Who went", sortable: false, cell_class: "wrap"),
-    data_table.column("size", "Party"),
+    data_table.column("size", "Party", cell_class: "wide-only"),
   ]
   live table =
     data_table.table(@rows, row => "{row.day} {row.place}", @columns, default_sort: "-day")
@@ -37,20 +37,20 @@ view HistoryScreen(group: Text) at "/groups/{group}/history" in GroupLayout {
     <h1>"Past lunches"</h1>
     <p>"The plans that were confirmed in the 90 days before today."</p>
   </hgroup>
-  if not @visits.is_empty() {
-    <Tally visits={@visits}/>
-    <data_table.Search table={@table}/>
-  }
-  <data_table.Table
-    table={@table}
-    label="Past lunches"
-    empty="None yet. Today's lunch will be here tomorrow."
-  >
-    view cell(row, field) {
-      if field == "day" { {locale.date(row.day)} } else { {@table.cell_text(row, field)} }
-    }
-  </data_table.Table>
-  if not @visits.is_empty() { <data_table.Footer table={@table}/> }
+  if not @visits.is_empty() { <Tally visits={@visits}/> }
+  <div class="card stack">
+    if not @visits.is_empty() { <data_table.Search table={@table}/> }
+    <data_table.Table
+      table={@table}
+      label="Past lunches"
+      empty="None yet. Today's lunch will be here tomorrow."
+    >
+      view cell(row, field) {
+        if field == "day" { {locale.date(row.day)} } else { {@table.cell_text(row, field)} }
+      }
+    </data_table.Table>
+    if not @visits.is_empty() { <data_table.Footer table={@table}/> }
+  </div>
 }
 
 view Tally(visits: [Visit]) {

@@ -64,7 +64,8 @@ view Review(group: Text, lunch: Today, on.close) {
     // allow(unchecked-edit): The note starts blank, and replaces nothing.
     <form on.submit={await Server.hosting.confirm(group, @shown.day, @shown.revision, form)}>
       <hgroup>
-        <h2>{wording.headline(@shown)}</h2>
+        // With the focus in the note, a phone's keyboard would cover the plan.
+        <h2 tabindex="-1" autofocus>{wording.headline(@shown)}</h2>
         <p>{wording.reason(@shown)}</p>
       </hgroup>
       <div class="stack" class.outdated={@is_outdated}><FloorPlan plan={@shown}/></div>

@@ -40,23 +40,25 @@ view PlacesScreen(group: Text) at "/groups/{group}/places" in GroupLayout {
     <p>"The short list that everyone ticks from. Anyone in the group can change it."</p>
   </hgroup>
   <div class="beside">
-    <data_table.Table
-      table={@table}
-      label="Places"
-      empty="No places yet. Add the ones you already go to."
-    >
-      view cell(row, field) {
-        match field {
-          "name" => <div class="titled">
-            <b>{row.name}</b><small>{row.place.details.note}</small>
-          </div>
-          "walk" => if row.walk is some(minutes) { "{minutes} min" }
-          "visits" => "{row.visits}"
-          "last_visit" => if row.last_visit is some(day) { {locale.date(day, :month_and_day)} }
-          else => <PlaceButtons group={group} place={row.place}/>
+    <div class="card">
+      <data_table.Table
+        table={@table}
+        label="Places"
+        empty="No places yet. Add the ones you already go to."
+      >
+        view cell(row, field) {
+          match field {
+            "name" => <div class="titled">
+              <b>{row.name}</b><small>{row.place.details.note}</small>
+            </div>
+            "walk" => if row.walk is some(minutes) { "{minutes} min" }
+            "visits" => "{row.visits}"
+            "last_visit" => if row.last_visit is some(day) { {locale.date(day, :month_and_day)} }
+            else => <PlaceButtons group={group} place={row.place}/>
+          }
         }
-      }
-    </data_table.Table>
+      </data_table.Table>
+    </div>
     <NewPlaceForm group={group}/>
   </div>
 }
@@ -66,20 +68,22 @@ view PlaceButtons(group: Text, place: ShownPlace) {
   live decision = calls.deciding_on(place)
   var is_editing = false
 
-  <button class="ghost icon" aria-label="Edit {@name}" on.click={@is_editing = true}>
-    <Icon name={icons.pencil}/>
-  </button>
-  <button
-    class="ghost icon"
-    aria-label="Remove {@name}"
-    on.click={
-      if await dialog.confirm("Remove {@name}?", accept: "Remove", is_destructive: true) {
-        await Server.places.remove(group, @decision.seen)
+  <div class="row-buttons">
+    <button class="ghost icon" aria-label="Edit {@name}" on.click={@is_editing = true}>
+      <Icon name={icons.pencil}/>
+    </button>
+    <button
+      class="ghost icon"
+      aria-label="Remove {@name}"
+      on.click={
+        if await dialog.confirm("Remove {@name}?", accept: "Remove", is_destructive: true) {
+          await Server.places.remove(group, @decision.seen)
+        }
       }
-    }
-  >
-    <Icon name={icons.trash}/>
-  </button>
+    >
+      <Icon name={icons.trash}/>
+    </button>
+  </div>
   if @is_editing {
     <PlaceEditor group={group} place={place} on.close={@is_editing = false}/>
   }

@@ -1,4 +1,8 @@
-.ticket { padding: clamp(1.1rem, 3vw, 1.75rem); border-color: color-mix(in srgb, var(--primary) 45%, transparent) }
+.ticket {
+  padding: clamp(1.1rem, 3vw, 1.75rem);
+  border-color: color-mix(in srgb, var(--primary) 45%, transparent);
+}
+
 .destination { font-size: clamp(2rem, 5vw, 2.75rem); line-height: 1.15 }
 .company { font-size: 1.15rem }
 
