@@ -1,4 +1,5 @@
 import server/access_test { Customer }
+import server/request_search
 import server/scenarios { TestClient, anonymous, move_clock }
 import server/two_worlds
 import ./account { joined }
@@ -9,6 +10,7 @@ import ./invitations
 import ./hosting
 import ./answers
 import ./people
+import ./history
 
 with scenarios
 
@@ -57,7 +59,7 @@ const only_for_organizers = """
   /_calls/groups/update
   """
 
-// This plays the scene twice, and fails if any route tells an outsider which time it is.
+// This plays the scene once for each place, and fails if any reply to an outsider differs.
 test "neither a stranger nor a former member can tell where the group eats" {
   set_time_limit(5m)
   is_next_day = each(false, true)
@@ -76,4 +78,28 @@ test "neither a stranger nor a former member can tell where the group eats" {
     ann.send(office.confirming())
     if is_next_day { move_clock(24h) }
   })
+}
+
+// The first test can't try these routes, which work only once or need an earlier day.
+test "someone who has left can't host, join a table, read the history or remove anyone" {
+  play(() => {
+    office = Office(places: "Pho")
+    [ann, _, cy] = office.gather(["Pho", "Pho", "Pho"]) else never
+    ann.send(Server.people.promote(office.id, office.id_of("Cy")))
+    ann.send(Server.hosting.hand_over(office.id, monday, office.id_of("Cy")))
+    cy.send(Server.people.leave(office.id))
+    expect cy.send(office.confirming()) fails e and e.kind is :not_found
+
+    ann.send(office.confirming())
+    joining = Server.answers.join_table(office.id, monday, office.place("Pho").id)
+    expect cy.send(joining) fails e and e.kind is :not_found
+    expect cy.send(Server.history.visits(office.id)) fails e and e.kind is :not_found
+    expect cy.send(Server.people.remove(office.id, office.id_of("Bo"))) fails e
+      and e.kind is :not_found
+  })
+}
+
+test "no request breaks a rule or panics" (seed: request_search.Seed) {
+  set_time_limit(10m)
+  request_search.run(play, seed, set_up_group)
 }
