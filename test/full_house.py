@@ -1,0 +1,103 @@
+#!/usr/bin/env python3
+"""Runs the largest lunch that's allowed, 50 people and 20 places, through the built server."""
+import itertools
+import json
+import os
+import random
+import re
+import subprocess
+import tempfile
+import time
+import urllib.request
+import uuid
+from concurrent.futures import ThreadPoolExecutor
+from pathlib import Path
+
+URL = os.environ["URL"].rstrip("/")
+
+
+def wait_for(find):
+    deadline = time.monotonic() + 30
+    while not (found := find()):
+        assert time.monotonic() < deadline, "timed out"
+        time.sleep(0.05)
+    return found
+
+
+def is_up():
+    try:
+        return urllib.request.urlopen(f"{URL}/healthz").status == 200
+    except OSError:
+        return False
+
+
+class Person:
+    def __init__(self, name, log):
+        """Makes an account. With SMTP=log, the server prints the code to its log."""
+        self.name = name
+        self.browser = urllib.request.build_opener(urllib.request.HTTPCookieProcessor())
+        account = dict(name=name, email=f"{name}@example.com", password="a-long-password")
+        self.call("account/join", **account)
+        mail = rf"{name}@example\.com.*?mail: +([\w-]+)\n"
+        code = wait_for(lambda: re.search(mail, log.read_text(), re.DOTALL))[1]
+        self.call("account/join", **account, code=code)
+
+    def call(self, export, **arguments):
+        headers = {"Content-Type": "application/json", "Idempotency-Key": str(uuid.uuid4())}
+        body = json.dumps(arguments).encode()
+        request = urllib.request.Request(f"{URL}/_calls/{export}", body, headers)
+        return json.loads(self.browser.open(request, timeout=30).read() or "null")
+
+
+def have_lunch(people):
+    host = people[0]
+    # It's near noon in this zone, so the day can't end during the test.
+    group = host.call("groups/start", zone=f"Etc/GMT{time.gmtime().tm_hour - 12:+d}", name="All")
+    code = host.call("invitations/code", group=group)
+    for number in range(20):
+        host.call("places/add", group=group, details={"name": f"Place {number}"})
+    places = [place["id"] for place in host.call("places/list", group=group)]
+    day = host.call("today/overview", group=group)["plan"]["day"]
+    dice = random.Random(1)
+    ticks = {person.name: dice.sample(places, 12) for person in people}
+
+    def answer(person):
+        person.call("invitations/accept", group=group, code=code)
+        picks = {"ticks": ticks[person.name], "favorite": ticks[person.name][0]}
+        person.call("answers/go_out", group=group, day=day, picks=picks)
+
+    started = time.monotonic()
+    answer(host)
+    with ThreadPoolExecutor(8) as pool:
+        list(pool.map(answer, people[1:]))
+    print(f"{len(people)} people joined and answered in {time.monotonic() - started:.2f} s")
+
+    plan = host.call("today/overview", group=group)["plan"]
+    host.call("hosting/confirm", group=group, day=day, revision=plan["revision"], note="")
+    most = max(
+        sum(first in ticked or second in ticked for ticked in ticks.values())
+        for first, second in itertools.combinations(places, 2)
+    )
+    assert sum(len(party["guests"]) for party in plan["parties"]) == most
+    assert len(plan["left_out"]) == len(people) - most
+
+
+with tempfile.TemporaryDirectory() as folder:
+    log = Path(folder, "log")
+    with log.open("w") as output:
+        server = subprocess.Popen(
+            os.environ["PROGRAM"],
+            env={**os.environ, "SMTP": "log"},
+            cwd=folder,
+            stdout=output,
+            stderr=output,
+        )
+    try:
+        wait_for(is_up)
+        have_lunch([Person(f"diner{number}", log) for number in range(50)])
+    except Exception:
+        print(log.read_text()[-2000:])
+        raise
+    finally:
+        server.terminate()
+        server.wait()
