@@ -32,6 +32,7 @@ export query details(user: User, db: State, group: Text) -> Details {
   Details { name: saved.name, zone: saved.zone }
 }
 
+// A page that follows changes would run this every two seconds if it didn't take the store.
 export query zones(_user: User, _db: State) -> List<Text> { tzdata.names() }
 
 export mutation update(
