@@ -25,6 +25,15 @@ test "a newcomer makes an account and starts a group, which nobody else sees" wi
   })
 }
 
+test "someone who is in several groups is shown each, with its size" with test_tabs {
+  play(() => {
+    bo = Office().hire("Bo")
+    _ = bo.send(Server.groups.start("UTC", "Roof"))
+    expect bo.open_tab("/").texts(css(".groups h2, .groups small"))
+      == ["Third floor", "2 people", "Roof", "1 person"]
+  })
+}
+
 test "nobody is in more than ten groups" {
   play(() => {
     ann = joined("Ann")

@@ -35,9 +35,10 @@ test "a plan that's being reviewed holds still, and can't be confirmed once it's
   play(() => {
     office = Office(places: "Pho Deli")
     _ = office.gather(["Pho Deli", "Pho Deli"])
-    tab = office.open(office.ann)
+    (cy, tab) = (office.hire("Cy"), office.open(office.ann))
     tab.click("Review and confirm")
-    office.hire("Cy").send(office.ticking("Deli"))
+    expect tab.is_visible("No answer yet from Cy.")
+    cy.send(office.ticking("Deli"))
     wait(4s)
     expect tab.is_disabled("Confirm the plan") and tab.texts(css("dialog h3")) == ["Pho"]
     tab.click("Show the new plan")

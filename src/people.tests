@@ -25,6 +25,7 @@ test "the only organizer has to promote someone before leaving" with test_tabs {
     office = Office(places: "Pho")
     [ann, bo] = office.gather(["Pho", "Pho"]) else never
     tab = office.open(ann, "/people")
+    expect tab.texts(css(".members .name, .members small")) == ["Ann (you)", "Organizer", "Bo"]
     for step in ["Leave the group", "Leave"] { tab.click(step) }
     expect tab.screen().contains("Make someone else an organizer before you leave.")
     for step in ["Manage Bo", "Make an organizer", "Make organizer", "Leave the group", "Leave"] {

@@ -29,6 +29,18 @@ test "any member adds, edits and removes places" with test_tabs {
   })
 }
 
+test "a place's walk and note are shown on the ballot" with test_tabs {
+  play(() => {
+    office = Office()
+    tab = office.open(office.ann)
+    tab.click("Add places")
+    tab.type("Good to know", "Cash only")
+    add_by_form(tab, "Tacos", minutes: "7")
+    tab.click("Today")
+    expect tab.texts(css(".titled > *")) == ["Tacos", "7 min walk · Cash only"]
+  })
+}
+
 test "a mistake is explained, and what was typed stays" with test_tabs {
   play(() => {
     office = Office(places: "Pho")
