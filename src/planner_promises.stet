@@ -33,12 +33,21 @@ pub proof fn leaves_fewest_out(
     seated_count(rival) == party_size(rival, first) + party_size(rival, second)
   }
 
-  prove party_size(rival, first) != 1 and party_size(rival, second) != 1
+  no_party_of_one(rival, first)
+  no_party_of_one(rival, second)
 
   spec seated = seated_count(suggest(answers, visits))
   prove beats_table(seated, answers, first) and beats_table(seated, answers, second)
   prove beats_pair(seated, answers, first, second)
   prove seated_count(rival) <= seated
+}
+
+proof fn no_party_of_one(plan: [Seat], place: Str) {
+  require every seat in plan {
+    if seat.place is some(sent) { plan.count(other => other.place == sent) >= 2 }
+  }
+
+  claim plan.count(seat => seat.place == place) != 1
 }
 
 spec fn is_workable(plan: [Seat], answers: [Answer]) -> Bool {
