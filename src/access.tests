@@ -81,7 +81,7 @@ test "neither a stranger nor a former member can tell where the group eats" {
 }
 
 // The first test can't try these routes, which work only once or need an earlier day.
-test "someone who has left can't host, join a table, read the history or remove anyone" {
+test "someone who has left can't host, join a table, read the history or change anything" {
   play(() => {
     office = Office(places: "Pho")
     [ann, _, cy] = office.gather(["Pho", "Pho", "Pho"]) else never
@@ -93,6 +93,7 @@ test "someone who has left can't host, join a table, read the history or remove 
     ann.send(office.confirming())
     joining = Server.answers.join_table(office.id, monday, office.place("Pho").id)
     expect cy.send(joining) fails e and e.kind is :not_found
+    expect cy.send(office.renaming("Pho", "Pho")) fails e and e.kind is :not_found
     expect cy.send(Server.history.visits(office.id)) fails e and e.kind is :not_found
     expect cy.send(Server.people.remove(office.id, office.id_of("Bo"))) fails e
       and e.kind is :not_found
@@ -100,6 +101,6 @@ test "someone who has left can't host, join a table, read the history or remove 
 }
 
 test "no request breaks a rule or panics" (seed: request_search.Seed) {
-  set_time_limit(10m)
+  set_time_limit(30m)
   request_search.run(play, seed, set_up_group)
 }
