@@ -16,6 +16,7 @@ It needs no settings. Make an account with the code that's printed, start a grou
 
 ## What's only tested
 - That the server hands those rules the right person, answers and revision, and saves what they decide.
+- That nobody is listed twice in a plan, and that the host is someone who's going.
 - How ties are broken, and who sits at which of two tables.
 - That nobody answers for someone else, and that only today's lunch changes. Both are also checked on every save.
 - That joining takes the current link, and that outsiders learn nothing of a group's lunches. The compiler also checks that only src/access.stet and the store's rules can open a group's saved settings, places and lunches.
