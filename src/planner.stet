@@ -119,10 +119,10 @@ fn better(take best: List<Seat>, take other: List<Seat>, visits: LastVisits) -> 
   }
 }
 
-// Orders plans that seat equally many: more favorites, and then older visits.
-fn appeal(plan: [Seat], visits: LastVisits) -> (Int, Int) {
-  places = places_in(plan)
+// Orders plans that seat equally many: more favorites, and then older visits. Of two places, the
+// one that was visited later is compared first.
+fn appeal(plan: [Seat], visits: LastVisits) -> (Int, List<Int>) {
   favorites = plan.count(seat => seat.place == seat.answer.favorite)
-  latest_visit = places.map(place => Int(visits.get(place)?.day_number() else 0)).max() else 0
-  (favorites, -latest_visit)
+  ages = places_in(plan).map(place => -Int(visits.get(place)?.day_number() else 0))
+  (favorites, ages.sorted())
 }
