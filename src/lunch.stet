@@ -119,8 +119,12 @@ pub fn Lunch.join_table(edit self, person: Str, place: Str, visits: LastVisits) 
 
   var answer = earlier?.answer else Answer { person, ticks: [place], favorite: place }
   if not answer.accepts(place) { answer.ticks = (answer.ticks + [Text(place)]).sorted() }
-  var plan = @plan.filter(seat => seat.answer.person != person)
-  plan.push(Seat { answer, place })
+  var plan = copy @plan
+  match plan.find_where(seat => seat.answer.person == person) {
+    some(at) => plan[at] = Seat { answer, place }
+    none => plan.push(Seat { answer, place })
+  }
+
   @staying_in.retain(other => other != person)
   @amend(plan, person, visits)
 }

@@ -81,6 +81,13 @@ test "joining a table ends a split if that place then suits everybody" {
   expect lunch.stage == :upset("flo") and places(lunch) == "aaaaa"
 }
 
+test "someone who was left out keeps their turn to host when they join a table" {
+  var lunch = confirmed("a z a a")
+  lunch.join_table("bo", "a", no_visits)
+  lunch.stay_in("ann", no_visits)
+  expect lunch.host == "bo"
+}
+
 type Place = a | b | c
 type Step = answer(Place, Place) | stay_in | confirm | reopen | join_table(Place) | take_over
 
