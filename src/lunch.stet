@@ -1,9 +1,11 @@
 // One group's lunch on one day, and each way that it can change.
+part lunch_promises
+
 import calls
 import server/store
 import ./planner
 import ./planner { LastVisits }
-import ./seating { Answer, answers_in, has_two_tables_at_most, Seat, seated_count }
+import ./seating { Answer, answers_in, has_two_tables_at_most, is_going, Seat, seated_count }
 
 pub type Stage =
   | choosing
@@ -20,6 +22,10 @@ pub type Lunch {
   pub readonly staying_in: List<Text>,
 }
   claim seating.is_fair(@plan) and seating.fits_two_tables(@plan)
+  // allow(slow-guard): A group has at most 50 people.
+  claim seating.lists_each_once(@plan)
+  claim every person in @staying_in { not is_going(@plan, person) }
+  claim if @host is some(host) { is_going(@plan, host) } else { @plan.is_empty() }
 
 pub Lunch is store.Row
 
@@ -53,8 +59,6 @@ pub fn Lunch.answer(edit self, answer: Answer, visits: LastVisits) {
   }
 
   @replan(answers, visits)
-  @staying_in.retain(person => person != answer.person)
-  if @host is none { @host = answer.person }
 }
 
 pub fn Lunch.confirm(edit self, person: Str, seen_revision: Int, note: Str) {
@@ -99,11 +103,11 @@ pub fn Lunch.reopen(edit self, person: Str, visits: LastVisits) {
 pub fn Lunch.stay_in(edit self, person: Str, visits: LastVisits) {
   claim @revision > old @revision or (@revision == old @revision and @plan == old @plan)
 
+  if is_going(@plan, person) {
+    @amend(@plan.filter(seat => seat.answer.person != person), person, visits)
+  }
+
   if not @staying_in.has(person) { @staying_in.push(person) }
-  if @seat_of(person) is none { return }
-  others = @plan.filter(seat => seat.answer.person != person)
-  if @host == person { @host = others.first()?.answer.person }
-  @amend(others, person, visits)
 }
 
 // Seats someone who has no seat at one of a confirmed plan's tables, which counts as ticking it.
@@ -118,6 +122,8 @@ pub fn Lunch.join_table(edit self, person: Str, place: Str, visits: LastVisits) 
   if earlier?.place is not none { fail calls.invalid("You already have a seat.") }
 
   var answer = earlier?.answer else Answer { person, ticks: [place], favorite: place }
+
+  // allow(slow-guard): A group has at most 20 places.
   if not answer.accepts(place) { answer.ticks = (answer.ticks + [Text(place)]).sorted() }
   var plan = copy @plan
   match plan.find_where(seat => seat.answer.person == person) {
@@ -125,7 +131,6 @@ pub fn Lunch.join_table(edit self, person: Str, place: Str, visits: LastVisits) 
     none => plan.push(Seat { answer, place })
   }
 
-  @staying_in.retain(other => other != person)
   @amend(plan, person, visits)
 }
 
@@ -141,19 +146,26 @@ pub fn Lunch.hand_over(edit self, new_host: Str) {
 
 // People may already have set out, so a confirmed plan stands for as long as it's fair.
 fn Lunch.amend(edit self, take plan: List<Seat>, person: Str, visits: LastVisits) {
-  proved require has_two_tables_at_most(plan)
+  proved require has_two_tables_at_most(plan) and seating.lists_each_once(plan)
 
-  if @is_confirmed() and seating.is_fair(plan) {
-    @plan = plan
-    @revision += 1
-    return
-  }
-
+  if @is_confirmed() and seating.is_fair(plan) { return @adopt(plan) }
   if @is_confirmed() { @stage = :upset(person) }
   @replan(answers_in(plan), visits)
 }
 
 fn Lunch.replan(edit self, answers: [Answer], visits: LastVisits) {
-  @plan = planner.suggest(answers, visits)
+  proved require answers.all_distinct(answer => answer.person)
+
+  @adopt(planner.suggest(answers, visits))
+}
+
+// If the host isn't in the new plan, whoever answered earliest takes over.
+fn Lunch.adopt(edit self, take plan: List<Seat>) {
+  proved require seating.keeps_promises(plan) and has_two_tables_at_most(plan)
+  proved require seating.lists_each_once(plan)
+
+  if not (@host is some(host) and is_going(plan, host)) { @host = plan.first()?.answer.person }
+  @staying_in.retain(person => not is_going(plan, person))
+  @plan = plan
   @revision += 1
 }

@@ -15,6 +15,12 @@ pub data Seat { answer: Answer, place: Text? }
 
 pub fn answers_in(plan: [Seat]) -> List<Answer> { plan.map(seat => seat.answer) }
 
+pub fn is_going(plan: [Seat], person: Str) -> Bool {
+  claim result == any seat in plan { seat.answer.person == person }
+
+  plan.any(seat => seat.answer.person == person)
+}
+
 pub fn party_size(plan: [Seat], place: Str) -> Int { plan.count(seat => seat.place == place) }
 
 pub fn seated_count(plan: [Seat]) -> Int { plan.count(seat => seat.place is not none) }
@@ -59,6 +65,12 @@ pub spec fn only_uses(plan: [Seat], first: Str, second: Str) -> Bool {
 pub spec fn has_two_tables_at_most(plan: [Seat]) -> Bool {
   any first: Text {
     any second: Text { only_uses(plan, first, second) }
+  }
+}
+
+pub spec fn lists_each_once(plan: [Seat]) -> Bool {
+  every later in 0..plan.size {
+    every earlier in 0..later { plan[earlier].answer.person != plan[later].answer.person }
   }
 }
 
