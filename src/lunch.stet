@@ -26,10 +26,16 @@ pub type Lunch {
   claim seating.lists_each_once(@plan)
   claim every person in @staying_in { not is_going(@plan, person) }
   claim if @host is some(host) { is_going(@plan, host) } else { @plan.is_empty() }
+  // A new lunch starts with this, so it's true after any number of changes.
+  claim every pub method {
+    if (old self).suggests_a_best_plan() { @suggests_a_best_plan() }
+  }
 
 pub Lunch is store.Row
 
 pub fn Lunch.new() -> Lunch {
+  claim result.plan.is_empty() and result.stage is :choosing and result.suggests_a_best_plan()
+
   plan = planner.suggest([], LastVisits())
   Lunch { plan, revision: 0, stage: :choosing, host: none, staying_in: [] }
 }
@@ -155,8 +161,10 @@ fn Lunch.amend(edit self, take plan: List<Seat>, person: Str, visits: LastVisits
 
 fn Lunch.replan(edit self, answers: [Answer], visits: LastVisits) {
   proved require answers.all_distinct(answer => answer.person)
+  claim seating.leaves_fewest_out(@plan)
 
   @adopt(planner.suggest(answers, visits))
+  proof planner.suggests_a_best_plan(answers, visits)
 }
 
 // If the host isn't in the new plan, whoever answered earliest takes over.

@@ -11,3 +11,8 @@ pub proof fn nobody_eats_alone(lunch: Lunch) {
     }
   }
 }
+
+// A confirmed plan is let off, since it stands for as long as it's fair.
+pub spec fn Lunch.suggests_a_best_plan(self) -> Bool {
+  @stage is :confirmed(_) or seating.leaves_fewest_out(@plan)
+}

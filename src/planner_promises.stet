@@ -11,6 +11,20 @@ pub proof fn keeps_everyone_together(answers: [Answer], visits: LastVisits, comm
   prove takers(answers, common) == answers.size
 }
 
+pub proof fn suggests_a_best_plan(answers: [Answer], visits: LastVisits) {
+  claim seating.leaves_fewest_out(suggest(answers, visits))
+
+  prove every rival: List<Seat> {
+    every first: Text {
+      every second: Text {
+        if is_for(rival, answers) and keeps_promises(rival) and only_uses(rival, first, second) {
+          suggest(answers, visits).count(seat => seat.place is none) <= rival.count(seat => seat.place is none)
+        }
+      }
+    }
+  } by { leaves_fewest_out(answers, visits, rival, first, second) }
+}
+
 // No other fair way to seat the same people, at one place or two, leaves fewer of them out.
 pub proof fn leaves_fewest_out(
   answers: [Answer],

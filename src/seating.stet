@@ -79,6 +79,21 @@ pub spec fn is_for(plan: [Seat], answers: [Answer]) -> Bool {
   plan.size == answers.size and every at in 0..plan.size { plan[at].answer == answers[at] }
 }
 
+// No other fair way to seat the same people, at one place or two, leaves fewer of them out.
+pub spec fn leaves_fewest_out(plan: [Seat]) -> Bool {
+  opaque
+
+  every rival: List<Seat> {
+    if has_same_answers(rival, plan) and keeps_promises(rival) and has_two_tables_at_most(rival) {
+      plan.count(seat => seat.place is none) <= rival.count(seat => seat.place is none)
+    }
+  }
+}
+
+pub spec fn has_same_answers(plan: [Seat], other: [Seat]) -> Bool {
+  plan.size == other.size and every at in 0..plan.size { plan[at].answer == other[at].answer }
+}
+
 pub fn is_fair(plan: [Seat]) -> Bool {
   claim result == keeps_promises(plan)
 
