@@ -30,6 +30,17 @@ pub type Lunch {
   claim every pub method {
     if (old self).suggests_a_best_plan() { @suggests_a_best_plan() }
   }
+  // A revision is never used for two plans.
+  claim every pub method {
+    @revision > old @revision or (@revision == old @revision and @plan == old @plan)
+  }
+  claim every pub method except [confirm] {
+    if @stage is :confirmed(_) { @stage == old @stage }
+  }
+  claim every pub method except [hand_over] { keeps_or_replaces_host(old self, self) }
+  claim every pub method {
+    if fails { identical(self, old self) }
+  }
 
 pub Lunch is store.Row
 
@@ -49,6 +60,9 @@ pub fn Lunch.seat_of(self, person: Str) -> Seat? {
 // Adds someone's answer, or replaces their earlier one. The first to answer is the host.
 pub fn Lunch.answer(edit self, answer: Answer, visits: LastVisits) {
   claim fails == (old self).is_confirmed()
+  claim if succeeds { @has_answer(answer) }
+  claim keeps_other_answers(old self, self, answer.person)
+  claim if (old self).has_answer(answer) { identical(self, old self) }
   claim @revision > old @revision or identical(self, old self)
 
   if @is_confirmed() {
@@ -94,6 +108,8 @@ pub fn Lunch.confirm(edit self, person: Str, seen_revision: Int, note: Str) {
 
 pub fn Lunch.reopen(edit self, person: Str, visits: LastVisits) {
   claim succeeds == (old @host == person)
+  claim if succeeds { not @is_confirmed() }
+  claim seating.has_same_answers(@plan, old @plan) and @staying_in == old @staying_in
   claim @revision > old @revision or identical(self, old self)
 
   if @host != person {
@@ -107,7 +123,12 @@ pub fn Lunch.reopen(edit self, person: Str, visits: LastVisits) {
 
 // Records that someone isn't coming, whether or not they had said that they were.
 pub fn Lunch.stay_in(edit self, person: Str, visits: LastVisits) {
-  claim @revision > old @revision or (@revision == old @revision and @plan == old @plan)
+  spec others = old @plan.filter(seat => seat.answer.person != person)
+  claim not is_going(@plan, person) and @staying_in.has(person)
+  claim keeps_other_answers(old self, self, person)
+  claim @is_confirmed() == ((old self).is_confirmed() and seating.keeps_promises(others))
+  claim if @is_confirmed() { keeps_other_seats(old self, self, person) }
+  claim if not is_going(old @plan, person) { @revision == old @revision }
 
   if is_going(@plan, person) {
     @amend(@plan.filter(seat => seat.answer.person != person), person, visits)
@@ -118,7 +139,22 @@ pub fn Lunch.stay_in(edit self, person: Str, visits: LastVisits) {
 
 // Seats someone who has no seat at one of a confirmed plan's tables, which counts as ticking it.
 pub fn Lunch.join_table(edit self, person: Str, place: Str, visits: LastVisits) {
+  spec has_table = any seat in old @plan { seat.place == place }
+  spec has_seat = any seat in old @plan { seat.answer.person == person and seat.place is not none }
+  claim succeeds == ((old self).is_confirmed() and has_table and not has_seat)
+  claim if succeeds { adds_tick(old self, self, person, place) }
+  claim keeps_other_answers(old self, self, person)
   claim @revision > old @revision or identical(self, old self)
+
+  // The plan only falls through if it would now split a group that one place suits.
+  spec is_split = any seat in old @plan { seat.answer.person != person and seat.place != place }
+  claim if succeeds {
+    @is_confirmed() == not (is_split and seating.one_suits_all(@plan))
+  }
+
+  claim if succeeds and @is_confirmed() {
+    @seats(person, place) and keeps_other_seats(old self, self, person)
+  }
 
   if not @is_confirmed() or not @plan.any(seat => seat.place == place) {
     fail calls.invalid("The plan has changed, and there's no confirmed table at that place.")
@@ -127,20 +163,20 @@ pub fn Lunch.join_table(edit self, person: Str, place: Str, visits: LastVisits) 
   earlier = @seat_of(person)
   if earlier?.place is not none { fail calls.invalid("You already have a seat.") }
 
-  var answer = earlier?.answer else Answer { person, ticks: [place], favorite: place }
-
-  // allow(slow-guard): A group has at most 20 places.
-  if not answer.accepts(place) { answer.ticks = (answer.ticks + [Text(place)]).sorted() }
+  answer = earlier?.answer else Answer { person, ticks: [place], favorite: place }
+  new_seat = Seat { answer: answer.with_tick(place), place }
   var plan = copy @plan
   match plan.find_where(seat => seat.answer.person == person) {
-    some(at) => plan[at] = Seat { answer, place }
-    none => plan.push(Seat { answer, place })
+    some(at) => plan[at] = new_seat
+    none => plan.push(new_seat)
   }
 
   @amend(plan, person, visits)
 }
 
 pub fn Lunch.hand_over(edit self, new_host: Str) {
+  claim succeeds == is_going(old @plan, new_host)
+  claim if succeeds { @host == new_host }
   claim identical(self, Lunch { ..old self, host: @host })
 
   if @seat_of(new_host) is none {
@@ -153,6 +189,14 @@ pub fn Lunch.hand_over(edit self, new_host: Str) {
 // People may already have set out, so a confirmed plan stands for as long as it's fair.
 fn Lunch.amend(edit self, take plan: List<Seat>, person: Str, visits: LastVisits) {
   proved require has_two_tables_at_most(plan) and seating.lists_each_once(plan)
+  claim @is_confirmed() == ((old self).is_confirmed() and seating.keeps_promises(plan))
+  claim if @is_confirmed() {
+    identical(@plan, plan) and @stage == old @stage
+  } else {
+    seating.leaves_fewest_out(@plan)
+  }
+
+  claim seating.has_same_answers(@plan, plan) and follows_new_plan(old self, self)
 
   if @is_confirmed() and seating.is_fair(plan) { return @adopt(plan) }
   if @is_confirmed() { @stage = :upset(person) }
@@ -161,7 +205,8 @@ fn Lunch.amend(edit self, take plan: List<Seat>, person: Str, visits: LastVisits
 
 fn Lunch.replan(edit self, answers: [Answer], visits: LastVisits) {
   proved require answers.all_distinct(answer => answer.person)
-  claim seating.leaves_fewest_out(@plan)
+  claim seating.is_for(@plan, answers) and seating.leaves_fewest_out(@plan)
+  claim @stage == old @stage and follows_new_plan(old self, self)
 
   @adopt(planner.suggest(answers, visits))
   proof planner.suggests_a_best_plan(answers, visits)

@@ -118,3 +118,16 @@ test "whatever people do, each is listed once, the host is going, and others' an
     expect answers_in(lunch.plan).filter(answer => answer.person != person) == others
   }
 }
+
+// Who takes over as host depends on this, and so does who gives up their favorite.
+test "whatever people do, they stay in the order that they answered in" (steps: List<(u8, Step)>) {
+  var lunch = confirmed("a z a b b")
+  for (who, step) in steps {
+    before = lunch.plan.map(seat => seat.answer.person)
+    take_step(edit lunch, names[who % 6], step) catch _ {}
+
+    after = lunch.plan.map(seat => seat.answer.person)
+    newcomers = after.filter(person => not before.has(person))
+    expect after == before.filter(person => after.has(person)) + newcomers
+  }
+}

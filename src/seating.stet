@@ -9,6 +9,16 @@ pub fn Answer.accepts(self, place: Str) -> Bool {
   @ticks.has(place)
 }
 
+pub fn Answer.with_tick(self, place: Str) -> Answer {
+  claim result.person == @person and result.favorite == @favorite
+  claim every tick: Text { result.ticks.has(tick) == (tick == place or @ticks.has(tick)) }
+
+  if @accepts(place) { return self }
+
+  // allow(slow-guard): A group has at most 20 places.
+  Answer { ..self, ticks: (@ticks + [Text(place)]).sorted() }
+}
+
 // A plan is a list of these, with one for everyone who's going. Someone who's left out has no
 // place.
 pub data Seat { answer: Answer, place: Text? }
@@ -45,15 +55,17 @@ pub spec fn keeps_promises(plan: [Seat]) -> Bool {
     if seat.place is some(place) { plan.count(other => other.place == place) >= 2 }
   }
 
-  one_suits_all = any place: Text {
-    every seat in plan { seat.answer.ticks.has(place) }
-  }
-
   all_together = every a in plan {
     every b in plan { a.place is not none and a.place == b.place }
   }
 
-  only_where_ticked and nobody_alone and (all_together or not one_suits_all or plan.size == 1)
+  only_where_ticked and nobody_alone and (all_together or not one_suits_all(plan) or plan.size == 1)
+}
+
+pub spec fn one_suits_all(plan: [Seat]) -> Bool {
+  any place: Text {
+    every seat in plan { seat.answer.ticks.has(place) }
+  }
 }
 
 pub spec fn only_uses(plan: [Seat], first: Str, second: Str) -> Bool {
