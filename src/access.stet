@@ -89,6 +89,23 @@ pub fn lunch_on(db: State, me: Viewer, day: time.Date) -> Lunch {
   db.lunches.get((me.group, day))?.read(me.reader) else Lunch()
 }
 
+// What's saved for a group's day. Claims read it this way, since they have no Viewer.
+pub spec fn saved_lunch(db: State, group: Str, day: time.Date) -> Lunch {
+  db.lunches.row((group, day))?.read(private_rows.read_as(group)) else Lunch()
+}
+
+// The person is in the group, and it's that day there.
+pub spec fn may_change_lunch(
+  db: State,
+  person: Str,
+  now: Moment,
+  group: Str,
+  day: time.Date,
+) -> Bool {
+  saved = db.groups.row(group)?.read(private_rows.read_as(group)) else return false
+  db.roles.row((group, person)) is not none and saved.day_at(now) == day
+}
+
 // A screen that was left open overnight mustn't change yesterday's lunch, or today's by mistake.
 pub fn lunch_to_change(db: State, me: Viewer, now: Moment, day: time.Date) -> Lunch {
   if day != today(db, me, now) {

@@ -16,6 +16,18 @@ export mutation confirm(
   revision: Int,
   note: Note,
 ) {
+  spec shown = access.saved_lunch(old db, group, day)
+  claim succeeds
+    == (access.may_change_lunch(old db, user.id, now, group, day)
+      and shown.host == user.id
+      and shown.revision == revision
+      and not shown.is_confirmed()
+      and any seat in shown.plan { seat.place is not none })
+  claim if succeeds {
+    saved = access.saved_lunch(db, group, day)
+    saved.stage == :confirmed(note) and saved.plan == shown.plan
+  }
+
   me = access.viewer(db, user, group)
   var lunch = access.lunch_to_change(db, me, now, day)
   lunch.confirm(user.id, revision, note)

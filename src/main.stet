@@ -13,11 +13,16 @@ import server/http
 import server/private_rows
 import server/saved_state
 import ./access
+import ./hosting
+import ./lunch
 import ./routes
 import ./state { database }
 
 // Only these can look inside a group's rows.
 claim never uses private_rows.read_as except [access.viewer, access.invited_to, state.State.rules]
+
+// So no other route can confirm a plan without the revision that the host named.
+claim never uses lunch.Lunch.confirm except [hosting.confirm]
 
 fn main() {
   system.private_file_modes()  // so that this machine's other users can't read what it saves

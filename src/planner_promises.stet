@@ -18,11 +18,14 @@ pub proof fn suggests_a_best_plan(answers: [Answer], visits: LastVisits) {
     every first: Text {
       every second: Text {
         if is_for(rival, answers) and keeps_promises(rival) and only_uses(rival, first, second) {
-          suggest(answers, visits).count(seat => seat.place is none) <= rival.count(seat => seat.place is none)
+          suggest(answers, visits).count(seat => seat.place is none)
+            <= rival.count(seat => seat.place is none)
         }
       }
     }
-  } by { leaves_fewest_out(answers, visits, rival, first, second) }
+  } by {
+    leaves_fewest_out(answers, visits, rival, first, second)
+  }
 }
 
 // No other fair way to seat the same people, at one place or two, leaves fewer of them out.

@@ -11,7 +11,9 @@ pub fn Answer.accepts(self, place: Str) -> Bool {
 
 pub fn Answer.with_tick(self, place: Str) -> Answer {
   claim result.person == @person and result.favorite == @favorite
-  claim every tick: Text { result.ticks.has(tick) == (tick == place or @ticks.has(tick)) }
+  claim every tick: Text {
+    result.ticks.has(tick) == (tick == place or @ticks.has(tick))
+  }
 
   if @accepts(place) { return self }
 
