@@ -15,7 +15,9 @@ pub check Viewer { pub readonly group: Text, pub readonly person: Text, role: Ro
 // A stranger is told the same whether or not the group exists.
 pub fn viewer(db: State, user: User, group: Str) -> Viewer {
   claim succeeds == (db.roles.row((group, user.id)) is not none)
-  claim if succeeds { result.reader.owner == group }
+  claim if succeeds {
+    result.reader.owner == result.group == group and result.person == user.id
+  }
 
   role = db.roles.get((group, user.id)) else fail not_in_group()
   Viewer { group, person: user.id, role, reader: private_rows.read_as(group) }
@@ -86,11 +88,15 @@ const days_of_history = 90
 pub fn today(db: State, me: Viewer, now: Moment) -> time.Date { group(db, me).day_at(now) }
 
 pub fn lunch_on(db: State, me: Viewer, day: time.Date) -> Lunch {
+  claim if me.reader.owner == me.group { identical(result, saved_lunch(db, me.group, day)) }
+
   db.lunches.get((me.group, day))?.read(me.reader) else Lunch()
 }
 
 // What's saved for a group's day. Claims read it this way, since they have no Viewer.
 pub spec fn saved_lunch(db: State, group: Str, day: time.Date) -> Lunch {
+  opaque
+
   db.lunches.row((group, day))?.read(private_rows.read_as(group)) else Lunch()
 }
 
@@ -116,6 +122,8 @@ pub fn lunch_to_change(db: State, me: Viewer, now: Moment, day: time.Date) -> Lu
 }
 
 pub fn save_lunch(edit db: State, me: Viewer, day: time.Date, take changed: Lunch) {
+  claim identical(saved_lunch(db, me.group, day), changed)
+
   db.lunches.put((me.group, day), Private(me.group, changed))
 }
 

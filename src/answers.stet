@@ -4,6 +4,7 @@ import time
 import server/backend { Now, User }
 import ./access
 import ./history
+import ./lunch { adds_tick, disturbs_nobody_else }
 import ./places
 import ./seating { Answer }
 import ./state { State }
@@ -19,6 +20,14 @@ export mutation go_out(
   day: time.Date,
   picks: Picks,
 ) {
+  spec before = access.saved_lunch(old db, group, day)
+  claim if succeeds { access.may_change_lunch(old db, user.id, now, group, day) }
+  claim if succeeds {
+    after = access.saved_lunch(db, group, day)
+    disturbs_nobody_else(before, after, user.id)
+      and any seat in after.plan { says(seat.answer, user.id, picks) }
+  }
+
   me = access.viewer(db, user, group)
   var lunch = access.lunch_to_change(db, me, now, day)
   offered = places.on_offer(db, me, lunch).map(place => place.id)
@@ -27,6 +36,13 @@ export mutation go_out(
 }
 
 export mutation stay_in(user: User, now: Now, edit db: State, group: Text, day: time.Date) {
+  spec before = access.saved_lunch(old db, group, day)
+  claim succeeds == access.may_change_lunch(old db, user.id, now, group, day)
+  claim if succeeds {
+    after = access.saved_lunch(db, group, day)
+    after.staying_in.has(user.id) and disturbs_nobody_else(before, after, user.id)
+  }
+
   me = access.viewer(db, user, group)
   var lunch = access.lunch_to_change(db, me, now, day)
   lunch.stay_in(user.id, history.last_visits(db, me, day))
@@ -42,17 +58,30 @@ export mutation join_table(
   day: time.Date,
   place: Text,
 ) {
+  spec before = access.saved_lunch(old db, group, day)
+  claim if succeeds { access.may_change_lunch(old db, user.id, now, group, day) }
+  claim if succeeds {
+    after = access.saved_lunch(db, group, day)
+    adds_tick(before, after, user.id, place)
+      and disturbs_nobody_else(before, after, user.id)
+      and (after.seats(user.id, place) or not after.is_confirmed())
+  }
+
   me = access.viewer(db, user, group)
   var lunch = access.lunch_to_change(db, me, now, day)
   lunch.join_table(user.id, place, history.last_visits(db, me, day))
   access.save_lunch(edit db, me, day, lunch)
 }
 
+spec fn says(answer: Answer, person: Str, picks: Picks) -> Bool {
+  answer.person == person
+    and answer.favorite == picks.favorite
+    and every place: Text { answer.ticks.has(place) == picks.ticks.has(place) }
+}
+
 // The ticks are put in order, so that the same picks always make the same answer.
 fn checked_answer(person: Str, picks: Picks, offered: [Text]) -> Answer {
-  claim if succeeds {
-    every place: Text { result.ticks.has(place) == picks.ticks.has(place) }
-  }
+  claim if succeeds { says(result, person, picks) }
 
   if picks.ticks.is_empty() { fail calls.invalid("Tick at least one place.") }
   if not picks.ticks.all(place => offered.has(place)) {

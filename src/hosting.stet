@@ -4,6 +4,7 @@ import time
 import server/backend { Now, User }
 import ./access
 import ./history
+import ./seating
 import ./state { Note, State }
 
 // `revision` is that of the plan that the host was shown.
@@ -35,6 +36,11 @@ export mutation confirm(
 }
 
 export mutation reopen(user: User, now: Now, edit db: State, group: Text, day: time.Date) {
+  spec before = access.saved_lunch(old db, group, day)
+  claim succeeds
+    == (access.may_change_lunch(old db, user.id, now, group, day) and before.host == user.id)
+  claim if succeeds { not access.saved_lunch(db, group, day).is_confirmed() }
+
   me = access.viewer(db, user, group)
   var lunch = access.lunch_to_change(db, me, now, day)
   lunch.reopen(user.id, history.last_visits(db, me, day))
@@ -49,6 +55,13 @@ export mutation hand_over(
   day: time.Date,
   new_host: Text,
 ) {
+  spec before = access.saved_lunch(old db, group, day)
+  claim succeeds
+    == (access.may_change_lunch(old db, user.id, now, group, day)
+      and (before.host == user.id or (old db).roles.row((group, user.id)) == :organizer)
+      and seating.is_going(before.plan, new_host))
+  claim if succeeds { access.saved_lunch(db, group, day).host == new_host }
+
   me = access.viewer(db, user, group)
   var lunch = access.lunch_to_change(db, me, now, day)
   if not me.may_change_host(lunch) {

@@ -61,7 +61,7 @@ pub fn Lunch.seat_of(self, person: Str) -> Seat? {
 pub fn Lunch.answer(edit self, answer: Answer, visits: LastVisits) {
   claim fails == (old self).is_confirmed()
   claim if succeeds { @has_answer(answer) }
-  claim keeps_other_answers(old self, self, answer.person)
+  claim disturbs_nobody_else(old self, self, answer.person)
   claim if (old self).has_answer(answer) { identical(self, old self) }
   claim @revision > old @revision or identical(self, old self)
 
@@ -125,9 +125,8 @@ pub fn Lunch.reopen(edit self, person: Str, visits: LastVisits) {
 pub fn Lunch.stay_in(edit self, person: Str, visits: LastVisits) {
   spec others = old @plan.filter(seat => seat.answer.person != person)
   claim not is_going(@plan, person) and @staying_in.has(person)
-  claim keeps_other_answers(old self, self, person)
+  claim disturbs_nobody_else(old self, self, person)
   claim @is_confirmed() == ((old self).is_confirmed() and seating.keeps_promises(others))
-  claim if @is_confirmed() { keeps_other_seats(old self, self, person) }
   claim if not is_going(old @plan, person) { @revision == old @revision }
 
   if is_going(@plan, person) {
@@ -143,7 +142,7 @@ pub fn Lunch.join_table(edit self, person: Str, place: Str, visits: LastVisits) 
   spec has_seat = any seat in old @plan { seat.answer.person == person and seat.place is not none }
   claim succeeds == ((old self).is_confirmed() and has_table and not has_seat)
   claim if succeeds { adds_tick(old self, self, person, place) }
-  claim keeps_other_answers(old self, self, person)
+  claim disturbs_nobody_else(old self, self, person)
   claim @revision > old @revision or identical(self, old self)
 
   // The plan only falls through if it would now split a group that one place suits.
@@ -152,9 +151,7 @@ pub fn Lunch.join_table(edit self, person: Str, place: Str, visits: LastVisits) 
     @is_confirmed() == not (is_split and seating.one_suits_all(@plan))
   }
 
-  claim if succeeds and @is_confirmed() {
-    @seats(person, place) and keeps_other_seats(old self, self, person)
-  }
+  claim if succeeds and @is_confirmed() { @seats(person, place) }
 
   if not @is_confirmed() or not @plan.any(seat => seat.place == place) {
     fail calls.invalid("The plan has changed, and there's no confirmed table at that place.")

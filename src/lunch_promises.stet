@@ -27,8 +27,13 @@ pub spec fn Lunch.seats(self, person: Str, place: Str) -> Bool {
 
 // ## How a lunch may change
 
+pub spec fn disturbs_nobody_else(before: Lunch, after: Lunch, person: Str) -> Bool {
+  keeps_other_answers(before, after, person)
+    and (keeps_other_seats(before, after, person) or after.stage is not :confirmed(_))
+}
+
 // No answer is added, changed or lost, except for this person's. Staying in counts as an answer.
-pub spec fn keeps_other_answers(before: Lunch, after: Lunch, person: Str) -> Bool {
+spec fn keeps_other_answers(before: Lunch, after: Lunch, person: Str) -> Bool {
   none_lost = every seat in before.plan {
     seat.answer.person == person or after.has_answer(seat.answer)
   }
@@ -45,7 +50,7 @@ pub spec fn keeps_other_answers(before: Lunch, after: Lunch, person: Str) -> Boo
 }
 
 // Everyone else is at the same table, or is still left out.
-pub spec fn keeps_other_seats(before: Lunch, after: Lunch, person: Str) -> Bool {
+spec fn keeps_other_seats(before: Lunch, after: Lunch, person: Str) -> Bool {
   every seat in before.plan { seat.answer.person == person or after.plan.has(seat) }
 }
 
