@@ -123,6 +123,7 @@ pub fn lunch_to_change(db: State, me: Viewer, now: Moment, day: time.Date) -> Lu
 
 pub fn save_lunch(edit db: State, me: Viewer, day: time.Date, take changed: Lunch) {
   claim identical(saved_lunch(db, me.group, day), changed)
+  claim db.lunches.differs_only_at(old db.lunches, (me.group, day))
 
   db.lunches.put((me.group, day), Private(me.group, changed))
 }

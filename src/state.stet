@@ -7,7 +7,6 @@ import server/private_rows { Private }
 import server/saved_state
 import server/store
 import ./lunch { Lunch }
-import ./seating { answers_in }
 
 // A form shows the message that follows each `where`.
 pub type UserName = Text
@@ -71,7 +70,8 @@ pub State is saved_state.Stored {
     me = copy tx.user_id
 
     only_own_name = names.all_changes(before.names, (person, _, _) => person == me)
-    tx.guard_rule("nobody sets someone else's name", only_own_name)
+    kept_names = tx.keeps_rule("nobody sets someone else's name", only_own_name)
+    proved require kept_names
 
     organizers_edit = groups.all_changes(before.groups, (group, _, _) => before.may_run(group, me))
     kept_groups = tx.keeps_rule("only an organizer changes a group", organizers_edit)
@@ -95,45 +95,66 @@ pub State is saved_state.Stored {
     kept_lunches = tx.keeps_rule("only a group's members change its lunches", members_edit_lunches)
     proved require kept_lunches
 
-    _ = lunches.all_changes(before.lunches, (key, old_row, new_row) => {
-      (id, day) = key
-      reader = private_rows.read_as(id)
+    only_today =
+      all_lunch_changes(before, after, change => change.day == change.group.day_at(tx.now))
+    kept_days = tx.keeps_rule("only today's lunch is changed", only_today)
+    proved require kept_days
 
-      // A deleted group's lunches go with it.
-      group = groups.get(id)?.read(reader) else return true
-      tx.guard_rule("only today's lunch is changed", day == group.day_at(tx.now))
-
-      was = old_row?.read(reader) else Lunch()
-      is_now = new_row?.read(reader) else Lunch()
-      guard_answers(edit tx, was, is_now, person => roles.has((id, person)))
-      guard_confirmation(edit tx, was, is_now)
-      true
+    own_answers = all_lunch_changes(before, after, change => {
+      has_only_answers_of(me, change, person => roles.has((change.group_id, person)))
     })
+
+    kept_answers = tx.keeps_rule("nobody answers for someone else", own_answers)
+    proved require kept_answers
+
+    revised = all_lunch_changes(before, after, change => {
+      change.keeps_plan() or change.after.revision > change.before.revision
+    })
+
+    kept_revisions = tx.keeps_rule("a changed plan has a new revision", revised)
+    proved require kept_revisions
+
+    host_confirms = all_lunch_changes(before, after, change => {
+      confirms = change.after.is_confirmed() and not change.before.is_confirmed()
+      not confirms or (change.before.host == me and change.keeps_plan())
+    })
+
+    kept_confirmations =
+      tx.keeps_rule("only the host confirms, and only the plan as it stands", host_confirms)
+    proved require kept_confirmations
   }
+}
+
+data LunchChange { group_id: Text, group: Group, day: time.Date, before: Lunch, after: Lunch }
+
+fn all_lunch_changes(before: State, after: State, passes: fn(LunchChange) -> Bool) -> Bool {
+  after.lunches.all_changes(before.lunches, (key, old_row, new_row) => {
+    (group_id, day) = key
+    reader = private_rows.read_as(group_id)
+
+    // A deleted group's lunches go with it.
+    group = after.groups.get(group_id)?.read(reader) else return true
+    was = old_row?.read(reader) else Lunch()
+    is_now = new_row?.read(reader) else Lunch()
+    passes(LunchChange { group_id, group, day, before: was, after: is_now })
+  })
+}
+
+fn LunchChange.keeps_plan(self) -> Bool {
+  @after.plan == @before.plan and @after.revision == @before.revision
 }
 
 // Someone's answer goes with them if they're removed from the group.
-fn guard_answers(edit tx: saved_state.Tx, before: Lunch, after: Lunch, is_member: fn(Str) -> Bool) {
-  (old_answers, new_answers) = (answers_in(before.plan), answers_in(after.plan))
-  added = new_answers.filter(answer => not old_answers.has(answer))
-  removed = old_answers.filter(answer => not new_answers.has(answer) and is_member(answer.person))
-  is_own = (added + removed).all(answer => answer.person == tx.user_id)
-  tx.guard_rule("nobody answers for someone else", is_own)
-}
-
-fn guard_confirmation(edit tx: saved_state.Tx, before: Lunch, after: Lunch) {
-  is_same_plan = after.plan == before.plan and after.revision == before.revision
-  tx.guard_rule(
-    "a changed plan has a new revision",
-    is_same_plan or after.revision > before.revision,
+fn has_only_answers_of(person: Str, change: LunchChange, is_member: fn(Str) -> Bool) -> Bool {
+  (before, after) = (change.before.plan, change.after.plan)
+  after.all(
+    seat => seat.answer.person == person or before.any(other => other.answer == seat.answer)
   )
-  if after.is_confirmed() and not before.is_confirmed() {
-    is_host = before.host == tx.user_id
-    tx.guard_rule(
-      "only the host confirms, and only the plan as it stands",
-      is_host and is_same_plan,
+    and before.all(
+      seat => seat.answer.person == person
+        or not is_member(seat.answer.person)
+        or after.any(other => other.answer == seat.answer)
     )
-  }
 }
 
 // A group that doesn't exist yet is run by whoever is starting it.
