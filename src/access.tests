@@ -1,8 +1,9 @@
+import calls { Edit }
 import server/access_test { Customer }
 import server/request_search
-import server/scenarios { TestClient, anonymous, move_clock }
+import server/scenarios { TestClient, anonymous, checkpoint, move_clock }
 import server/two_worlds
-import ./account { joined }
+import ./account { joined, mailed_code }
 import ./main { play }
 import ./office { monday, Office }
 import ./groups
@@ -11,32 +12,51 @@ import ./hosting
 import ./answers
 import ./people
 import ./history
+import ./places { Details }
+import ./reset
+import ./today
 
 with scenarios
 
 // This finds each export by itself, and fails if someone can use it on a group that they aren't in.
 test "each route keeps groups apart" {
   set_time_limit(5m)
-  access_test.run(play, set_up_group, [
+  access_test.run(play, set_up_groups, [
     :shared("/_calls/account/join"),
     :shared("/_calls/reset/*"),
+    :shared_reply("/_calls/groups/zones"),  // the world's time zones
 
     // A link works for whoever holds it. invitations.tests tries wrong ones.
     :shared("/_calls/invitations/preview /_calls/invitations/accept"),
   ])
 }
 
-// This is called for each of two groups, on one server. Its requests are the test's examples.
-fn set_up_group(name: Str) -> Customer {
-  (organizer, signed_out) = (joined(name), joined("old-{name}"))
+// This is called for each of two companies, on one server. Its requests are the test's examples.
+// A route may need a lunch that's past, one whose answers are closed, or one that's open, so a
+// company has a group for each.
+fn set_up_groups(name: Str) -> Customer {
+  [organizer, member, leaver, temp, signed_out] =
+    ["", "new-", "left-", "temp-", "old-"].map(kind => joined("{kind}{name}")) else never
   expect signed_out.post("/_calls/sign_out", "").status() == 204
-  office = Office { id: organizer.send(Server.groups.start("UTC", "{name}'s")), ann: organizer }
-  [member, leaver, _] = ["new", "left", "temp"].map(kind => office.hire("{kind}-{name}")) else never
-  organizer.send(Server.people.remove(office.id, office.id_of("temp-{name}")))
-  _ = member.send(Server.invitations.preview(office.id, office.code()))
-  plan_lunch(office, name, guest: leaver, latecomer: member)
 
-  removal = Server.people.remove(office.id, office.id_of("left-{name}"))
+  // It's an hour to midnight in this zone, so this lunch is past while the others are today's.
+  zone: Text = "Etc/GMT-{23 - Clock.now().ms() / 1h.ms() % 24}"
+  past = set_up_lunch("{name}-abroad", organizer, guest: temp, undecided: member, zone: zone)
+  organizer.send(past.confirming())
+  move_clock(1h)
+
+  closed = set_up_lunch("{name}-annex", organizer, guest: temp, undecided: member)
+  organizer.send(closed.confirming())
+  organizer.send(Server.hosting.reopen(closed.id, monday))
+  organizer.send(closed.confirming())
+  member.send(Server.answers.join_table(closed.id, monday, closed.place("{name}-annex-pho").id))
+  member.send(Server.answers.stay_in(closed.id, monday))
+
+  open = set_up_lunch(name, organizer, guest: leaver, undecided: member)
+  edit_places(open, name)
+  temp.send(Server.invitations.accept(open.id, open.code()))
+  removal = Server.people.remove(open.id, open.id_of("left-{name}"))
+  organizer.send(Server.people.remove(open.id, open.id_of("temp-{name}")))
   Customer {
     people: [organizer, member],
     refused: [(signed_out, "/_calls/account/my_name"), (member, only_for_organizers)],
@@ -44,14 +64,31 @@ fn set_up_group(name: Str) -> Customer {
   }
 }
 
-fn plan_lunch(office: Office, name: Str, guest: TestClient, latecomer: TestClient) {
-  for dish in ["pho", "tacos"] { office.add_place("{name}-{dish}") }
-  _ = office.ann.send(office.renaming("{name}-tacos", "{name}-deli"))
-  office.ann.send(office.ticking("{name}-pho"))
-  guest.send(office.ticking("{name}-pho"))
-  office.ann.send(office.confirming())
-  latecomer.send(Server.answers.join_table(office.id, monday, office.place("{name}-pho").id))
-  office.ann.send(Server.hosting.reopen(office.id, monday))
+// Starts a group whose organizer is going to lunch with a guest.
+fn set_up_lunch(
+  name: Str,
+  organizer: TestClient,
+  guest: TestClient,
+  undecided: TestClient,
+  zone: Str = "UTC",
+) -> Office {
+  office = Office { id: organizer.send(Server.groups.start(zone, "{name}'s")), ann: organizer }
+  code = office.code()
+  _ = undecided.send(Server.invitations.preview(office.id, code))
+  for member in [guest, undecided] { member.send(Server.invitations.accept(office.id, code)) }
+  office.add_place("{name}-pho")
+  answer = office.ticking("{name}-pho")
+  organizer.send(answer)
+  guest.send(answer)
+  office
+}
+
+fn edit_places(office: Office, name: Str) {
+  for dish in ["tacos", "sushi"] { office.add_place("{name}-{dish}") }
+  tacos = office.place("{name}-tacos")
+  details = Details { name: "{name}-deli", note: "Ask for {name}", walk_minutes: 5 }
+  _ = office.ann.send(Server.places.update(office.id, tacos.id, Edit.of(tacos.details, details)))
+  office.remove_place("{name}-sushi")
 }
 
 const only_for_organizers = """
@@ -64,23 +101,41 @@ test "neither a stranger nor a former member can tell where the group eats" {
   set_time_limit(5m)
   is_next_day = each(false, true)
   two_worlds.run(play, worlds => {
-    office = Office(places: "Pho Deli")
+    office = Office(places: "Pho Deli Sushi")
     [ann, bo, former] = office.gather(["Pho Deli", "Pho Deli", "Pho"]) else never
+    old_code = office.code()
     ann.send(Server.people.remove(office.id, office.id_of("Cy")))
-    (pho, deli) = (office.ticking("Pho"), office.ticking("Deli"))
+    (pho, deli) = (office.ticking("Pho Sushi"), office.ticking("Deli"))
+    outsiders = [former, joined("Mal"), anonymous()]
     _ = worlds.secretly_either(
       owner: bo,
-      outsiders: [former, joined("Mal"), anonymous()],
+      outsiders: outsiders,
       () => bo.post_call(pho),
       () => bo.post_call(deli),
     )
 
     ann.send(office.confirming())
+
+    // The test can't make up these calls. A member who renames a place is told if it's ticked.
+    renamings = ["Pho", "Sushi"].map(place => office.renaming(place, "Steak"))
+    for at, outsider in outsiders {
+      for renaming in renamings { _ = outsider.post_call(renaming) }
+      _ = outsider.post_call(Server.invitations.preview(office.id, old_code))
+      reset_password(outsider, "spare{at}")
+    }
+
     if is_next_day { move_clock(24h) }
   })
 }
 
-// The first test can't try these routes, which work only once or need an earlier day.
+// This uses a new account, since a reset signs its owner out.
+fn reset_password(client: TestClient, name: Str) {
+  (_, since) = (joined(name), checkpoint())
+  client.send(Server.reset.send_link("{name}@example.com"))
+  client.send(Server.reset.set_password(mailed_code(name, since), "another-password"))
+}
+
+// The first test's leaver was never the host or an organizer.
 test "someone who has left can't host, join a table, read the history or change anything" {
   play(() => {
     office = Office(places: "Pho")
@@ -100,7 +155,32 @@ test "someone who has left can't host, join a table, read the history or change 
   })
 }
 
+test "nobody is shown anyone else's email address" {
+  play(() => {
+    office = Office(places: "Pho")
+    [ann, bo] = office.gather(["Pho", "Pho"]) else never
+    ann.send(office.confirming())
+    move_clock(24h)
+    for member in [ann, bo] { member.send(office.ticking("Pho")) }
+    for member in [ann, bo] {
+      for reply in [
+        member.post_call(Server.groups.mine()),
+        member.post_call(Server.groups.details(office.id)),
+        member.post_call(Server.history.visits(office.id)),
+        member.post_call(Server.invitations.preview(office.id, office.code())),
+        member.post_call(Server.people.list(office.id)),
+        member.post_call(Server.places.list(office.id)),
+        member.post_call(Server.today.overview(office.id)),
+      ] {
+        expect reply.status() == 200 and not reply.contains("example.com")
+      }
+    }
+  })
+}
+
 test "no request breaks a rule or panics" (seed: request_search.Seed) {
   set_time_limit(30m)
-  request_search.run(play, seed, set_up_group)
+
+  // The search can't get a code out of a mail. reset.tests tries that route.
+  request_search.run(play, seed, set_up_groups, except: ["POST /_calls/reset/set_password"])
 }
