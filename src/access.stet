@@ -37,7 +37,7 @@ pub fn Viewer.may_change_host(self, todays: Lunch) -> Bool {
   @is_organizer() or todays.host == @person
 }
 
-fn not_in_group() -> calls.CallError {
+pub fn not_in_group() -> calls.CallError {
   calls.not_found("You aren't in this group. Ask someone who is for its invitation link.")
 }
 
