@@ -38,6 +38,18 @@ test "an answer needs ticks from the list, and a favorite among them" {
   })
 }
 
+test "the same ticks in another order don't stop the host from confirming" {
+  play(() => {
+    office = Office(places: "Pho Deli Tacos")
+    [ann, bo] = office.gather(["Pho", "Pho Deli Tacos"]) else never
+    confirming = office.confirming()
+    _ = bo.send(office.renaming("Deli", "Udon"))
+    bo.send(office.ticking("Pho Tacos Udon Tacos"))
+    ann.send(confirming)
+    expect office.today().stage is :confirmed(_)
+  })
+}
+
 test "answers that arrive at once are all counted" {
   play(() => {
     office = Office(places: "Pho")

@@ -1,5 +1,6 @@
 // Starting, listing, changing and deleting lunch groups.
 import calls { Edit }
+import time
 import tzdata
 import server/backend { Now, Tx, User }
 import server/private_rows { Private }
@@ -94,6 +95,10 @@ pub fn check_can_join_another(db: State, user: User) {
 
 // Call this when the group's last member leaves.
 pub fn delete(edit db: State, me: access.Viewer) {
+  claim db.groups.row(me.group) is none
+  claim every day: time.Date { db.lunches.row((me.group, day)) is none }
+  claim every id: Text { db.places.row((me.group, id)) is none }
+
   _ = db.lunches.remove_range(:under(me.group))
   _ = db.places.remove_range(:under(me.group))
   db.roles.remove((me.group, me.person))

@@ -1,8 +1,9 @@
 import test_tabs { css, open_blank_tab, open_tab }
-import server/scenarios
+import server/scenarios { move_clock }
 import ./account { join_by_form, joined, sign_in_by_form }
 import ./main { play }
-import ./office { Office }
+import ./office { monday, Office }
+import ./invitations
 
 with scenarios
 
@@ -40,6 +41,11 @@ test "nobody is in more than ten groups" {
     for number in 1..=10 { _ = ann.send(Server.groups.start("UTC", "Floor {number}")) }
     expect ann.send(Server.groups.start("UTC", "Roof")) fails e
       and e.message == "You're already in 10 groups. Leave one first."
+
+    bo = joined("Bo")
+    roof = bo.send(Server.groups.start("UTC", "Roof"))
+    expect ann.send(Server.invitations.accept(roof, bo.send(Server.invitations.code(roof)))) fails e
+      and e.message == "You're already in 10 groups. Leave one first."
   })
 }
 
@@ -76,5 +82,21 @@ test "a change of zone is refused if it's made up, would hide today's answers, o
     change = Edit.of(saved, Details { ..saved, zone })
     expect member.send(Server.groups.update(office.id, change)) fails e
       and e.message.starts_with(reason)
+  })
+}
+
+test "a change of zone can go back a day, but not to a lunch that has answers" {
+  play(() => {
+    office = Office(places: "Pho")
+    _ = office.gather(["Pho", "Pho"])
+    saved = office.ann.send(Server.groups.details(office.id))
+    change = Edit.of(saved, Details { ..saved, zone: "Pacific/Honolulu" })
+    move_clock(24h)
+    expect office.ann.send(Server.groups.update(office.id, change)) fails e
+      and e.message.starts_with("It's another day there")
+
+    move_clock(24h)
+    _ = office.ann.send(Server.groups.update(office.id, change))
+    expect office.today().plan.day == monday.with_day(2)
   })
 }

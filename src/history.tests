@@ -51,6 +51,19 @@ test "a tie goes to the place that the group has been away from longest" {
   })
 }
 
+test "a tie between pairs counts the visit of a split lunch's second party" {
+  play(() => {
+    office = after_a_week()
+    for (name, ticks) in [
+      ("Ann", "Pho"), ("Bo", "Pho"), ("Cy", "Deli Sushi"), ("Di", "Sushi Deli"),
+    ] {
+      signed_in(name).send(office.ticking(ticks))
+    }
+
+    expect office.plan() == ["Pho: Ann Bo", "Sushi: Cy Di"]
+  })
+}
+
 test "a member can start from their ticks at their last lunch" with test_tabs {
   play(() => {
     office = after_a_week()
