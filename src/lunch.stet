@@ -54,6 +54,9 @@ pub fn Lunch.new() -> Lunch {
 pub fn Lunch.is_confirmed(self) -> Bool { @stage is :confirmed(_) }
 
 pub fn Lunch.seat_of(self, person: Str) -> Seat? {
+  claim (result is not none) == is_going(@plan, person)
+  claim if result is some(seat) { @plan.has(seat) and seat.answer.person == person }
+
   @plan.first_where(seat => seat.answer.person == person)
 }
 

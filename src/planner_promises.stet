@@ -11,6 +11,7 @@ pub proof fn keeps_everyone_together(answers: [Answer], visits: LastVisits, comm
   prove takers(answers, common) == answers.size
 }
 
+// The lemma below, for every rival at once. A lunch claims it in this form.
 pub proof fn suggests_a_best_plan(answers: [Answer], visits: LastVisits) {
   claim seating.leaves_fewest_out(suggest(answers, visits))
 
