@@ -4,6 +4,7 @@
 - **Should the group split when that seats nobody extra?** The brief suggests two parties whenever no place suits everyone. Here, if one table seats as many people as the best two would, they stay at one table. The same goes when no two parties of two can be made, as with three people.
 - **Who is the day's host?** The brief doesn't say. Here it's the first person to answer. The host or an organizer can hand the job to anyone else who's going.
 - **What if things change after the plan is confirmed?** Here answers are closed until the host reopens them, but anyone can drop out, and someone who has no seat can join a table. If either would make the plan break a rule, it goes back to the host.
+- **Is a renamed place still the same place?** Here it is. So if it's renamed just before someone saves their tick, the tick counts for it under its new name.
 
 ## Rules that always hold
 ### The plan
@@ -31,7 +32,7 @@
 - Someone who ticked both places goes to their favorite, or to the smaller party if it's neither. If a table would be left with one person, the last to answer who can keep them company does.
 - Saving an answer unchanged doesn't stop the host from confirming. Changing it and changing it back does.
 - Joining a confirmed table counts as ticking its place.
-- If the host drops out, whoever answered earliest takes over.
+- If the host drops out, whoever answered earliest takes over. Changing an answer or joining a table doesn't lose someone their turn.
 - A day runs from midnight to midnight in the group's time zone, which starts as its founder's. A change of zone that would change the date is refused if either day has answers.
 - A group has up to 50 people and 20 places, and a person is in up to 10 groups.
 - No two places in a group have the same name, whatever their capitals.

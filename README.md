@@ -9,21 +9,33 @@ A lunch picker for coworkers. Each day, those going out tick every place they'd 
 It needs no settings. Make an account with the code that's printed, start a group, add some places, and send your coworkers the link from People. Each group runs itself, so the site has no admin. NOTES.md has the rules and the open questions.
 
 ## What's proved
-- No plan, suggested or confirmed, splits the group while one place suits everybody, sends someone where they didn't tick, sends someone to eat alone, or has more than two parties. That still holds after people drop out or join late.
-- If two or more are going and a place suits them all, the planner seats them all at one table. In any case, no plan that keeps those rules leaves fewer people out than the planner's.
-- A plan can be confirmed just when it seats someone, isn't confirmed yet, and the host names its current revision. Answering, dropping out and joining a table each raise the revision if they change any answer. Confirming moves nobody.
-- Only a group's members change its places and lunches. Only its organizers change its settings, promote people or remove others.
+- **Every plan is fair.** No plan, suggested or confirmed, splits the group while one place suits everybody, sends someone where they didn't tick, or has more than two parties. Nobody is listed twice, and whoever is sent somewhere has another person with them. If anyone is going, one of them is the host.
+- **An unconfirmed plan leaves the fewest out.** After each change, no fair plan for the same answers would seat more people.
+- **Your answer is saved, and nobody else's changes.** An accepted answer has just your ticks and your favorite. Dropping out takes you off the plan. Joining a table adds that tick, and seats you there unless the plan falls through.
+- **A confirmed plan survives a dropout or a late join just when it would still be fair,** and then nobody else moves.
+- **The host confirms the plan that they name.** The server accepts a confirmation just when it's from the day's host, it names the saved revision of today's plan, and that plan seats someone and isn't confirmed yet. Confirming moves nobody. Any change to the plan, or to the answer of someone who's going, raises the revision.
+- Only the host reopens the answers. They keep the job for as long as they're going, unless they or an organizer hand it on.
+- **No route can break the store's rules,** which are also checked on every save. Nobody answers for someone else or sets their name. Only today's lunch changes, and only its host confirms it. Only a group's members change its places and lunches. Only its organizers change its settings, promote people or remove others. Someone's answer goes with them if they're removed, and a deleted group's lunches and places go with it.
+- **An outsider learns nothing by asking about a group.** Each route that takes a group gives them the same refusal, whether or not it exists. The two that take an invitation's code are only tested.
+
+### Where the proofs stop
+- They're about calls that return, and don't rule out a panic. They trust Stet's store and its sign-in.
+- "Today" is whatever `Group.day_at` says. Finding the date in a time zone is only tested.
+- A place is its id. That its name can't change once someone else has ticked it is only tested.
+- Leaving the fewest out is proved of a new lunch and of each method that changes one. A lunch that's read from the disk is checked for the first rule above, and not for this one.
+- The proof about outsiders covers the routes that src/privacy.stet lists, which today is all that take a group and no code. It says nothing of timing, or of what someone learns by asking about a group of their own.
 
 ## What's only tested
-- That the server hands those rules the right person, answers and revision, and saves what they decide.
-- That nobody is listed twice in a plan, and that the host is someone who's going.
-- How ties are broken, and who sits at which of two tables.
-- That nobody answers for someone else, and that only today's lunch changes. Both are also checked on every save.
-- That joining takes the current link, and that outsiders learn nothing of a group's lunches. The compiler also checks that only src/access.stet and the store's rules can open a group's saved settings, places and lunches.
-- Everything on the page, and what happens with races, lost replies, crashes and midnight.
+- That the server accepts a valid answer or late join, and refuses a place that isn't on the list. That a favorite is one of the ticks is checked whenever an answer is made or read.
+- That the page shows the saved plan, and sends the revision that the host was shown.
+- How ties are broken, between places and between pairs, and who sits at which of two tables.
+- That people stay in the order that they answered in, which decides who takes over as host, and that someone who leaves the group drops out of lunch.
+- That joining takes the current link, that no group's data shows up in another's, and that no reply has an email address. The compiler also checks that only src/access.stet and the store's rules can open a group's saved settings, places and lunches.
+- The limits on people, places and groups, and that a group keeps an organizer.
+- Everything else on the page, and what happens with races, lost replies, crashes and midnight.
 
 ## Where to read
-Start with src/seating.stet, which says what makes a plan fair. src/planner.stet finds the best one, and src/lunch.stet has each way that a day's lunch can change. src/state.stet has what's saved, and src/access.stet says who may see it. Most other files in src/ export what the screens in site/src/ call.
+Start with src/seating.stet, which says what makes a plan fair. src/planner.stet finds the best one, and src/lunch.stet has each way that a day's lunch can change. The terms of its claims are in src/lunch_promises.stet. src/state.stet has what's saved, and src/access.stet says who may see it. Most other files in src/ export what the screens in site/src/ call.
 
 The page uses Stet's look, tables, dialogs, menus, toasts, tooltips, combobox, avatars and icons. The ballot is a list of checkboxes, and not a MultiSelect or a data table, since people need to see every place at once, and each has a star as well as a tick.
 
