@@ -86,6 +86,19 @@ test "a place can't be turned into another after someone else has ticked it" {
   })
 }
 
+test "a tick that isn't saved yet doesn't count for what its place is renamed to" with test_tabs {
+  play(() => {
+    office = Office(places: "Salad Deli")
+    _ = office.gather(["Salad"])
+    tab = office.open(office.hire("Bo"))
+    for step in ["Salad", "Make Deli my favorite"] { tab.click(step) }
+    _ = office.ann.send(office.renaming("Salad", "Steak"))
+    wait(each(0s, 5s))  // His screen may or may not have caught up.
+    tab.click("I'm in")
+    expect office.plan().is_empty() and tab.texts(css(".ticked b")) == ["Deli"]
+  })
+}
+
 test "a removed place stays on the ballot while someone has it ticked" {
   play(() => {
     office = Office(places: "Pho Deli")
@@ -112,6 +125,25 @@ test "a latecomer, or someone who was left out, pulls up a chair" with test_tabs
     tab = office.open(extra)
     tab.click("Go to Deli")
     expect tab.texts(css(".destination, .company")) == ["Deli", "with Cy and Di"]
+  })
+}
+
+test "a latecomer whose screen is behind isn't seated at what a place has been renamed to"
+    with test_tabs {
+  play(() => {
+    office = Office(places: "Salad")
+    [ann, bo] = office.gather(["Salad", "Salad"]) else never
+    ann.send(office.confirming())
+    tab = office.open(office.hire("Cy"))
+    tab.set_network(:offline)
+    bo.send(Server.answers.stay_in(office.id, monday))
+    _ = ann.send(office.renaming("Salad", "Steak"))
+    bo.send(office.ticking("Steak"))
+    ann.send(office.confirming())
+    tab.click("Go to Salad")
+    tab.set_network(:ok)
+    wait(10s)
+    expect office.plan() == ["Steak: Ann Bo"]
   })
 }
 
