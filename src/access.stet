@@ -60,6 +60,11 @@ pub fn place(db: State, me: Viewer, id: Str) -> Place? {
   stored.read(me.reader)
 }
 
+// The group has a place with this id and this name.
+pub spec fn has_place(db: State, group: Str, id: Str, name: Str) -> Bool {
+  db.places.row((group, id))?.read(private_rows.read_as(group))?.name == name
+}
+
 // By id, including those that have been removed.
 pub fn places(db: State, me: Viewer) -> Map<Text, Place> {
   var found = Map<Text, Place>()

@@ -49,7 +49,7 @@ fn set_up_groups(name: Str) -> Customer {
   organizer.send(closed.confirming())
   organizer.send(Server.hosting.reopen(closed.id, monday))
   organizer.send(closed.confirming())
-  member.send(Server.answers.join_table(closed.id, monday, closed.place("{name}-annex-pho").id))
+  member.send(Server.answers.join_table(closed.id, monday, closed.choice("{name}-annex-pho")))
   member.send(Server.answers.stay_in(closed.id, monday))
 
   open = set_up_lunch(name, organizer, guest: leaver, undecided: member)
@@ -146,7 +146,7 @@ test "someone who has left can't host, join a table, read the history or change 
     expect cy.send(office.confirming()) fails e and e.kind is :not_found
 
     ann.send(office.confirming())
-    joining = Server.answers.join_table(office.id, monday, office.place("Pho").id)
+    joining = Server.answers.join_table(office.id, monday, office.choice("Pho"))
     expect cy.send(joining) fails e and e.kind is :not_found
     expect cy.send(office.renaming("Pho", "Pho")) fails e and e.kind is :not_found
     expect cy.send(Server.history.visits(office.id)) fails e and e.kind is :not_found

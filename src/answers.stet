@@ -5,12 +5,12 @@ import server/backend { Now, User }
 import ./access
 import ./history
 import ./lunch { adds_tick, disturbs_nobody_else }
-import ./places
+import ./places { Choice }
 import ./seating { Answer }
 import ./state { State }
 
-// The ids of the places that someone would accept, and of the one they'd like best.
-pub data Picks { ticks: List<Text> = [], favorite: Text? = none }
+// The places that someone would accept, and the id of the one they'd like best.
+pub data Picks { ticks: List<Choice> = [], favorite: Text? = none }
 
 export mutation go_out(
   user: User,
@@ -26,6 +26,10 @@ export mutation go_out(
     after = access.saved_lunch(db, group, day)
     disturbs_nobody_else(before, after, user.id)
       and any seat in after.plan { says(seat.answer, user.id, picks) }
+  }
+
+  claim if succeeds {
+    every tick in picks.ticks { access.has_place(db, group, tick.id, tick.name) }
   }
 
   me = access.viewer(db, user, group)
@@ -56,27 +60,29 @@ export mutation join_table(
   edit db: State,
   group: Text,
   day: time.Date,
-  place: Text,
+  place: Choice,
 ) {
   spec before = access.saved_lunch(old db, group, day)
   claim if succeeds { access.may_change_lunch(old db, user.id, now, group, day) }
   claim if succeeds {
     after = access.saved_lunch(db, group, day)
-    adds_tick(before, after, user.id, place)
+    adds_tick(before, after, user.id, place.id)
       and disturbs_nobody_else(before, after, user.id)
-      and (after.seats(user.id, place) or not after.is_confirmed())
+      and (after.seats(user.id, place.id) or not after.is_confirmed())
   }
+
+  claim if succeeds { access.has_place(db, group, place.id, place.name) }
 
   me = access.viewer(db, user, group)
   var lunch = access.lunch_to_change(db, me, now, day)
-  lunch.join_table(user.id, place, history.last_visits(db, me, day))
+  lunch.join_table(user.id, place.id, history.last_visits(db, me, day))
   access.save_lunch(edit db, me, day, lunch)
 }
 
 spec fn says(answer: Answer, person: Str, picks: Picks) -> Bool {
-  answer.person == person
-    and answer.favorite == picks.favorite
-    and every place: Text { answer.ticks.has(place) == picks.ticks.has(place) }
+  answer.person == person and answer.favorite == picks.favorite and every place: Text {
+    answer.ticks.has(place) == picks.ticks.any(tick => tick.id == place)
+  }
 }
 
 // The ticks are put in order, so that the same picks always make the same answer.
@@ -84,11 +90,11 @@ fn checked_answer(person: Str, picks: Picks, offered: [Text]) -> Answer {
   claim if succeeds { says(result, person, picks) }
 
   if picks.ticks.is_empty() { fail calls.invalid("Tick at least one place.") }
-  if not picks.ticks.all(place => offered.has(place)) {
+  if not picks.ticks.all(tick => offered.has(tick.id)) {
     fail calls.invalid("A place that you ticked has been removed. Check your ticks, and try again.")
   }
 
-  ticks = offered.filter(place => picks.ticks.has(place)).sorted()
+  ticks = offered.filter(place => picks.ticks.any(tick => tick.id == place)).sorted()
   if picks.favorite is some(favorite) and ticks.has(favorite) {
     return Answer { person, ticks, favorite }
   }

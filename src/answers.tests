@@ -23,14 +23,14 @@ test "the plan follows the answers, and survives a restart" {
 test "an answer needs ticks from the list, and a favorite among them" {
   play(() => {
     office = Office(places: "Pho Deli Gone")
-    (pho, deli, gone) = (office.place("Pho").id, office.place("Deli").id, office.place("Gone").id)
+    (pho, deli, gone) = (office.choice("Pho"), office.choice("Deli"), office.choice("Gone"))
     office.remove_place("Gone")
     for (picks, reason) in [
       (Picks {}, "Tick at least one"),
       (Picks { ticks: [pho] }, "Star one"),
-      (Picks { ticks: [pho], favorite: deli }, "Star one"),
-      (Picks { ticks: [pho, gone], favorite: pho }, "has been removed"),
-      (Picks { ticks: ["made-up"], favorite: "made-up" }, "has been removed"),
+      (Picks { ticks: [pho], favorite: deli.id }, "Star one"),
+      (Picks { ticks: [pho, gone], favorite: pho.id }, "has been removed"),
+      (Picks { ticks: [Choice { ..pho, id: "made-up" }], favorite: "made-up" }, "has been removed"),
     ] {
       expect office.ann.send(Server.answers.go_out(office.id, monday, picks)) fails e
         and e.message.contains(reason)
@@ -117,7 +117,7 @@ test "a latecomer, or someone who was left out, pulls up a chair" with test_tabs
     office = Office(places: "Pho Deli Sushi")
     members = office.gather(["Pho", "Pho", "Deli", "Deli", "Sushi"])
     extra = if each(true, false) { members[4] } else { office.hire("Flo") }
-    to_deli = Server.answers.join_table(office.id, monday, office.place("Deli").id)
+    to_deli = Server.answers.join_table(office.id, monday, office.choice("Deli"))
     expect extra.send(to_deli) fails e and e.message.contains("no confirmed table")
     office.ann.send(office.confirming())
     expect office.ann.send(to_deli) fails e and e.message == "You already have a seat."

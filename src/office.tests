@@ -9,7 +9,7 @@ import ./groups
 import ./hosting
 import ./invitations
 import ./people
-import ./places { Details, ShownPlace }
+import ./places { Choice, Details, ShownPlace }
 import ./today { Today }
 
 // The day on which each scene starts.
@@ -53,6 +53,8 @@ pub fn Office.place(self, name: Str) -> ShownPlace {
   listed.first_where(place => place.details.name == name) else panic("there's no such place")
 }
 
+pub fn Office.choice(self, name: Str) -> Choice { Choice { id: @place(name).id, name } }
+
 pub fn Office.remove_place(self, name: Str) {
   @ann.send(Server.places.remove(@id, Seen.of(@place(name))))
 }
@@ -75,8 +77,8 @@ pub fn Office.plan(self) -> List<Text> {
 
 // Each word is a place to tick, and the first is the favorite.
 pub fn Office.ticking(self, names: Str) -> ExportCall<()> {
-  ticks = names.words().list().map(name => @place(name).id)
-  Server.answers.go_out(@id, @today().plan.day, Picks { favorite: ticks[0], ticks })
+  ticks = names.words().list().map(name => @choice(name))
+  Server.answers.go_out(@id, @today().plan.day, Picks { favorite: ticks[0].id, ticks })
 }
 
 // Confirms the plan as it is now.

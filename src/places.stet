@@ -10,6 +10,9 @@ import ./state { Note, Place, PlaceName, State, WalkMinutes }
 pub data Details { name: PlaceName, note: Note = "", walk_minutes: WalkMinutes? = none }
 pub data ShownPlace { key id: Text, details: Details }
 
+// A place as someone saw it when they chose it. Its id isn't enough, since it can be renamed.
+pub data Choice { id: Text, name: Text }
+
 // The planner compares every pair of places at each answer, so the list has to stay short.
 const max_places = 20
 

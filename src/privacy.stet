@@ -18,7 +18,7 @@ import ./today
 pub type Request =
   | go_out(time.Date, answers.Picks)
   | stay_in(time.Date)
-  | join_table(time.Date, Text)
+  | join_table(time.Date, places.Choice)
   | group_details
   | update_group(Edit<groups.Details>)
   | visits

@@ -6,7 +6,7 @@ import ./account
 import ./answers { Picks }
 import ./lunch { Lunch }
 import ./people { Person }
-import ./places { ShownPlace }
+import ./places { Choice, ShownPlace }
 import ./seating { Seat }
 import ./state { State }
 
@@ -50,8 +50,8 @@ export query overview(user: User, now: Now, db: State, group: Text) -> Today {
     ballot: places.on_offer(db, me, saved).map(place => {
       party(db, me, place, saved.plan.filter(seat => seat.answer.accepts(place.id)))
     }),
-    my_picks: saved.seat_of(user.id).map(picks_of),
-    my_last_picks: access.last_seat(db, me, day).map(picks_of),
+    my_picks: saved.seat_of(user.id).map(seat => picks_of(db, me, seat)),
+    my_last_picks: access.last_seat(db, me, day).map(seat => picks_of(db, me, seat)),
     host: saved.host.map(id => people.shown(db, me, id)),
     may_change_host: me.may_change_host(saved),
     going: going.map(id => people.shown(db, me, id)),
@@ -62,8 +62,9 @@ export query overview(user: User, now: Now, db: State, group: Text) -> Today {
   }
 }
 
-fn picks_of(seat: Seat) -> Picks {
-  Picks { ticks: seat.answer.ticks, favorite: seat.answer.favorite }
+fn picks_of(db: State, me: Viewer, seat: Seat) -> Picks {
+  ticks = seat.answer.ticks.map(id => Choice { id, name: places.with_id(db, me, id).details.name })
+  Picks { ticks, favorite: seat.answer.favorite }
 }
 
 fn shown_plan(db: State, me: Viewer, day: time.Date, saved: Lunch) -> Plan {

@@ -26,8 +26,8 @@ test "a member ticks, stars, changes their answer, and then stays in" {
     for place in ["Pho", "Deli"] { tab.click(place) }
     expect tab.is_visible("Not saved yet")
     tab.click("Save changes")
-    tacos = office.place("Tacos").id
-    expect office.today().my_picks == Picks { ticks: [tacos], favorite: tacos }
+    tacos = office.choice("Tacos")
+    expect office.today().my_picks == Picks { ticks: [tacos], favorite: tacos.id }
 
     tab.click("Not today")
     expect tab.is_visible("You're not going") and tab.count(css(".ticked")) == 0

@@ -56,14 +56,17 @@ def have_lunch(people):
     code = host.call("invitations/code", group=group)
     for number in range(20):
         host.call("places/add", group=group, details={"name": f"Place {number}"})
-    places = [place["id"] for place in host.call("places/list", group=group)]
+    places = [
+        {"id": place["id"], "name": place["details"]["name"]}
+        for place in host.call("places/list", group=group)
+    ]
     day = host.call("today/overview", group=group)["plan"]["day"]
     dice = random.Random(1)
     ticks = {person.name: dice.sample(places, 12) for person in people}
 
     def answer(person):
         person.call("invitations/accept", group=group, code=code)
-        picks = {"ticks": ticks[person.name], "favorite": ticks[person.name][0]}
+        picks = {"ticks": ticks[person.name], "favorite": ticks[person.name][0]["id"]}
         person.call("answers/go_out", group=group, day=day, picks=picks)
 
     started = time.monotonic()

@@ -4,6 +4,7 @@ import icons { Icon }
 import locale
 import widgets/toasts
 import ../../src/answers { Picks }
+import ../../src/places { Choice }
 import ../../src/today { Guest, Party, Today }
 import ./wording
 
@@ -14,15 +15,15 @@ pub view Ballot(group: Text, lunch: Today) {
   live is_going = lunch.my_picks is not none
   live is_staying_in = lunch.staying_in.any(person => person.is_me)
 
-  fn set_ticked(place: Str, is_ticked: Bool) {
+  fn set_ticked(place: Choice, is_ticked: Bool) {
     var changed = @unsaved else lunch.my_picks else Picks {}
-    changed.ticks.retain(other => other != place)
+    changed.ticks.retain(other => other.id != place.id)
     if is_ticked { changed.ticks.push(place) }
     @unsaved = changed
   }
 
-  fn star(place: Text) {
-    @unsaved = Picks { ticks: @picks.ticks + [place], favorite: place }
+  fn star(place: Choice) {
+    @unsaved = Picks { ticks: @picks.ticks + [place], favorite: place.id }
   }
 
   fn save() {
@@ -53,8 +54,8 @@ pub view Ballot(group: Text, lunch: Today) {
           option={option}
           picks={@picks}
           appeal={appeal(option, lunch)}
-          on.tick={set_ticked(option.place.id, value)}
-          on.star={star(option.place.id)}
+          on.tick={set_ticked(choice_of(option), value)}
+          on.star={star(choice_of(option))}
         />
       }
     </ul>
@@ -76,10 +77,15 @@ pub view Ballot(group: Text, lunch: Today) {
   </form>
 }
 
+pub fn choice_of(party: Party) -> Choice {
+  Choice { id: party.place.id, name: party.place.details.name }
+}
+
 // Leaves out any place that's no longer offered. A lone tick is the favorite without being starred.
 fn tidied(picks: Picks, ballot: [Party]) -> Picks {
-  ticks = ballot.map(option => option.place.id).filter(id => picks.ticks.has(id))
-  Picks { favorite: ticks.first_where(id => ticks.size == 1 or picks.favorite == id), ticks }
+  ticks = ballot.map(choice_of).filter(place => picks.ticks.any(tick => tick.id == place.id))
+  favorite = ticks.first_where(tick => ticks.size == 1 or picks.favorite == tick.id)
+  Picks { favorite: favorite?.id, ticks }
 }
 
 type Appeal = everyone | all_but_me | fewer
@@ -95,7 +101,7 @@ fn appeal(option: Party, lunch: Today) -> Appeal {
 
 view Option(option: Party, picks: Picks, appeal: Appeal, on.tick: Bool, on.star) {
   live place = option.place.details
-  live is_ticked = picks.ticks.has(option.place.id)
+  live is_ticked = picks.ticks.has(choice_of(option))
 
   <li class.ticked={@is_ticked}>
     <label>

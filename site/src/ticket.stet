@@ -3,6 +3,7 @@ import icons { Icon }
 import widgets/dialog
 import ../../src/answers
 import ../../src/today { Party, Plan, Today }
+import ./ballot { choice_of }
 import ./wording
 
 pub view Ticket(group: Text, lunch: Today, note: Str) {
@@ -58,7 +59,7 @@ view SpareChairs(group: Text, plan: Plan) {
     for party in plan.parties key party.place.id {
       <button
         class="primary"
-        on.click={await Server.answers.join_table(group, plan.day, party.place.id)}
+        on.click={await Server.answers.join_table(group, plan.day, choice_of(party))}
       >
         "Go to {party.place.details.name}"
       </button>
