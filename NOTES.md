@@ -4,7 +4,7 @@
 - **Should the group split when that seats nobody extra?** The brief suggests two parties whenever no place suits everyone. Here, if one table seats as many people as the best two would, they stay at one table. The same goes when no two parties of two can be made, as with three people.
 - **Who is the day's host?** The brief doesn't say. Here it's the first person to answer. The host or an organizer can hand the job to anyone else who's going.
 - **What if things change after the plan is confirmed?** Here answers are closed until the host reopens them, but anyone can drop out, and someone who has no seat can join a table. If either would make the plan break a rule, it goes back to the host.
-- **Is a renamed place still the same place?** Here it is. So if it's renamed just before someone saves their tick, the tick counts for it under its new name.
+- **Is a renamed place still the same place?** For a tick that isn't saved yet, it's not: the tick is dropped, and the person is told. For the past, it is: earlier lunches show the new name, and "Same as last time" ticks it. The alternative is to save each lunch's names with it.
 
 ## Rules that always hold
 ### The plan

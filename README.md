@@ -12,6 +12,7 @@ It needs no settings. Make an account with the code that's printed, start a grou
 - **Every plan is fair.** No plan, suggested or confirmed, splits the group while one place suits everybody, sends someone where they didn't tick, or has more than two parties. Nobody is listed twice, and whoever is sent somewhere has another person with them. If anyone is going, one of them is the host.
 - **An unconfirmed plan leaves the fewest out.** After each change, no fair plan for the same answers would seat more people.
 - **Your answer is saved, and nobody else's changes.** An accepted answer has just your ticks and your favorite. Dropping out takes you off the plan. Joining a table adds that tick, and seats you there unless the plan falls through.
+- **A tick is for the place that you saw.** The server accepts a tick or a late join only if the place has the name that was sent with it.
 - **A confirmed plan survives a dropout or a late join just when it would still be fair,** and then nobody else moves.
 - **The host confirms the plan that they name.** The server accepts a confirmation just when it's from the day's host, it names the saved revision of today's plan, and that plan seats someone and isn't confirmed yet. Confirming moves nobody. Any change to the plan, or to the answer of someone who's going, raises the revision.
 - Only the host reopens the answers. They keep the job for as long as they're going, unless they or an organizer hand it on.
@@ -21,13 +22,13 @@ It needs no settings. Make an account with the code that's printed, start a grou
 ### Where the proofs stop
 - They're about calls that return, and don't rule out a panic. They trust Stet's store and its sign-in.
 - "Today" is whatever `Group.day_at` says. Finding the date in a time zone is only tested.
-- A place is its id. That its name can't change once someone else has ticked it is only tested.
+- That a place's name can't change once someone else has ticked it is only tested.
 - Leaving the fewest out is proved of a new lunch and of each method that changes one. A lunch that's read from the disk is checked for the first rule above, and not for this one.
 - The proof about outsiders covers the routes that src/privacy.stet lists, which today is all that take a group and no code. It says nothing of timing, or of what someone learns by asking about a group of their own.
 
 ## What's only tested
 - That the server accepts a valid answer or late join, and refuses a place that isn't on the list. That a favorite is one of the ticks is checked whenever an answer is made or read.
-- That the page shows the saved plan, and sends the revision that the host was shown.
+- That the page shows the saved plan, and sends the revision that the host was shown and the name that each place had when it was ticked.
 - How ties are broken, between places and between pairs, and who sits at which of two tables.
 - That people stay in the order that they answered in, which decides who takes over as host, and that someone who leaves the group drops out of lunch.
 - That joining takes the current link, that no group's data shows up in another's, and that no reply has an email address. The compiler also checks that only src/access.stet and the store's rules can open a group's saved settings, places and lunches.

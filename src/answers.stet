@@ -35,7 +35,9 @@ export mutation go_out(
   me = access.viewer(db, user, group)
   var lunch = access.lunch_to_change(db, me, now, day)
   offered = places.on_offer(db, me, lunch).map(place => place.id)
-  lunch.answer(checked_answer(user.id, picks, offered), history.last_visits(db, me, day))
+  answer = checked_answer(user.id, picks, offered)
+  for tick in picks.ticks { places.check_not_renamed(db, me, tick) }
+  lunch.answer(answer, history.last_visits(db, me, day))
   access.save_lunch(edit db, me, day, lunch)
 }
 
@@ -75,6 +77,7 @@ export mutation join_table(
 
   me = access.viewer(db, user, group)
   var lunch = access.lunch_to_change(db, me, now, day)
+  places.check_not_renamed(db, me, place)
   lunch.join_table(user.id, place.id, history.last_visits(db, me, day))
   access.save_lunch(edit db, me, day, lunch)
 }

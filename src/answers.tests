@@ -93,9 +93,14 @@ test "a tick that isn't saved yet doesn't count for what its place is renamed to
     tab = office.open(office.hire("Bo"))
     for step in ["Salad", "Make Deli my favorite"] { tab.click(step) }
     _ = office.ann.send(office.renaming("Salad", "Steak"))
-    wait(each(0s, 5s))  // His screen may or may not have caught up.
+
+    // He may press the button before his screen has caught up.
+    if each(true, false) { tab.click("I'm in") } else { wait(5s) }
+    expect tab.is_visible("Salad has been renamed or removed, so it's no longer ticked.")
+    expect office.today().going.size == 1
     tab.click("I'm in")
     expect office.plan().is_empty() and tab.texts(css(".ticked b")) == ["Deli"]
+    expect tab.is_visible("You're in")
   })
 }
 

@@ -25,6 +25,13 @@ pub fn with_id(db: State, me: Viewer, id: Str) -> ShownPlace {
   shown(id, access.place(db, me, id) else fail calls.not_found())
 }
 
+pub fn check_not_renamed(db: State, me: Viewer, choice: Choice) {
+  name = with_id(db, me, choice.id).details.name
+  if name != choice.name {
+    fail calls.invalid("A place that you chose has been renamed {name}, so nothing was saved.")
+  }
+}
+
 fn by_name(db: State, me: Viewer, is_wanted: fn(Str, Place) -> Bool) -> List<ShownPlace> {
   var wanted = List<ShownPlace>()
   for id, place in access.places(db, me) {

@@ -10,16 +10,17 @@ import ./wording
 
 pub view Ballot(group: Text, lunch: Today) {
   var unsaved: Picks? = none
-  live picks = tidied(@unsaved else lunch.my_picks else Picks {}, lunch.ballot)
+  live entered = @unsaved else lunch.my_picks else Picks {}
+  live picks = tidied(@entered, lunch.ballot)
+  live lapsed = @entered.ticks.filter(tick => not @picks.ticks.has(tick))
   live is_saved = lunch.my_picks.map(saved => tidied(saved, lunch.ballot)) == @picks
   live is_going = lunch.my_picks is not none
   live is_staying_in = lunch.staying_in.any(person => person.is_me)
 
   fn set_ticked(place: Choice, is_ticked: Bool) {
-    var changed = @unsaved else lunch.my_picks else Picks {}
-    changed.ticks.retain(other => other.id != place.id)
-    if is_ticked { changed.ticks.push(place) }
-    @unsaved = changed
+    var ticks = @picks.ticks.filter(other => other != place)
+    if is_ticked { ticks.push(place) }
+    @unsaved = Picks { ticks, favorite: @entered.favorite }
   }
 
   fn star(place: Choice) {
@@ -59,6 +60,11 @@ pub view Ballot(group: Text, lunch: Today) {
         />
       }
     </ul>
+    for tick in @lapsed key tick.id {
+      <p class="alert warning" role="alert">
+        "{tick.name} has been renamed or removed, so it's no longer ticked."
+      </p>
+    }
     <div class="row">
       <button class.primary={not @is_saved} disabled={@is_saved}>
         if @is_going { "Save changes" } else { "I'm in" }
@@ -81,9 +87,10 @@ pub fn choice_of(party: Party) -> Choice {
   Choice { id: party.place.id, name: party.place.details.name }
 }
 
-// Leaves out any place that's no longer offered. A lone tick is the favorite without being starred.
+// Leaves out any place that's no longer offered under the name that was ticked. A lone tick is the
+// favorite without being starred.
 fn tidied(picks: Picks, ballot: [Party]) -> Picks {
-  ticks = ballot.map(choice_of).filter(place => picks.ticks.any(tick => tick.id == place.id))
+  ticks = ballot.map(choice_of).filter(place => picks.ticks.has(place))
   favorite = ticks.first_where(tick => ticks.size == 1 or picks.favorite == tick.id)
   Picks { favorite: favorite?.id, ticks }
 }
