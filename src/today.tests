@@ -48,6 +48,17 @@ test "the ballot counts each place's ticks as they come, and keeps mine that are
   })
 }
 
+test "ticks that aren't saved are still there after adding a place that was missing" {
+  play(() => {
+    office = Office(places: "Deli Pho")
+    tab = office.open(office.ann)
+    for step in ["Deli", "Make Pho my favorite", "Places"] { tab.click(step) }
+    tab.type("Name", "Tacos")
+    for step in ["Add to the list", "Today", "Tacos"] { tab.click(step) }
+    expect tab.texts(css(".ticked b")) == ["Deli", "Pho", "Tacos"]
+  })
+}
+
 test "an answer is saved once, whatever the network does" {
   play(() => {
     office = Office(places: "Pho")
