@@ -2,8 +2,10 @@
 import test_tabs { BrowserTab, css }
 import server/scenarios { becomes_true, wait }
 import ./answers
+import ./hosting
 import ./main { play }
 import ./office { monday, Office }
+import ./groups
 
 with scenarios, test_tabs
 
@@ -56,6 +58,49 @@ test "ticks that aren't saved are still there after adding a place that was miss
     tab.type("Name", "Tacos")
     for step in ["Add to the list", "Today", "Tacos"] { tab.click(step) }
     expect tab.texts(css(".ticked b")) == ["Deli", "Pho", "Tacos"]
+  })
+}
+
+type Interruption = reload | other_screen | other_group | confirmed_and_reopened
+
+test "no interruption loses a tick or a star that isn't saved" {
+  set_time_limit(120s)
+  interruptions = [each(Interruption.all), each(Interruption.all)]
+  play(() => {
+    office = Office(places: "Deli Pho Tacos")
+    [ann, _] = office.gather(["Tacos", "Tacos"]) else never
+    cy = office.hire("Cy")
+    Office { id: cy.send(Server.groups.start("UTC", "Roof")), ann: cy }.add_place("Soup")
+    tab = office.open(cy)
+
+    // They may have changed their mind while an earlier answer was on its way.
+    if each(false, true) {
+      tab.set_network(:late_request(2s))
+      tab.click("Not today")
+      tab.set_network(:ok)
+    }
+
+    for step in ["Deli", "Make Pho my favorite"] { tab.click(step) }
+    wait(3s)
+    for interruption in interruptions {
+      match interruption {
+        :reload => tab.reload()
+        :other_screen => for step in ["History", "Today"] { tab.click(step) }
+        :other_group => {
+          for step in ["Account", "Your groups", "Roof", "Soup"] { tab.click(step) }
+          for step in ["Account", "Your groups", "Third floor"] { tab.click(step) }
+        }
+        :confirmed_and_reopened => {
+          for call in [office.confirming(), Server.hosting.reopen(office.id, monday)] {
+            ann.send(call)
+            wait(3s)
+          }
+        }
+      }
+
+      expect tab.texts(css(".ticked b")) == ["Deli", "Pho"] and tab.is_visible("Not saved yet")
+      expect tab.attribute("Make Pho my favorite", "aria-pressed") == "true"
+    }
   })
 }
 
