@@ -30,6 +30,7 @@
 ## Other rules
 - Among plans that seat equally many, one table beats two. Next comes the plan that gives the most people their favorite, then the one whose places were visited least recently, and then the one whose places were ticked first. Two pairs of places are compared by the later visit of each, and then by the earlier.
 - Someone who ticked both places goes to their favorite, or to the smaller party if it's neither. If a table would be left with one person, the last to answer who can keep them company does.
+- Ticks that aren't saved stay in their tab until the day ends, the tab is closed or the person signs out.
 - Saving an answer unchanged doesn't stop the host from confirming. Changing it and changing it back does.
 - Joining a confirmed table counts as ticking its place.
 - If the host drops out, whoever answered earliest takes over. Changing an answer or joining a table doesn't lose someone their turn.

@@ -1,5 +1,6 @@
 // What a member can say about today's lunch. Each mutation names the day that was on their screen.
 import calls
+import json { Json }
 import time
 import server/backend { Now, User }
 import ./access
@@ -11,6 +12,8 @@ import ./state { State }
 
 // The places that someone would accept, and the id of the one they'd like best.
 pub data Picks { ticks: List<Choice> = [], favorite: Text? = none }
+
+pub Picks is Json
 
 export mutation go_out(
   user: User,

@@ -1,5 +1,6 @@
 // A group's short list of places, which any member may edit.
 import calls { Edit, Seen }
+import json { Json }
 import unicode
 import server/backend { Now, Tx, User }
 import server/private_rows { Private }
@@ -12,6 +13,8 @@ pub data ShownPlace { key id: Text, details: Details }
 
 // A place as someone saw it when they chose it. Its id isn't enough, since it can be renamed.
 pub data Choice { id: Text, name: Text }
+
+pub Choice is Json
 
 // The planner compares every pair of places at each answer, so the list has to stay short.
 const max_places = 20

@@ -2,6 +2,7 @@
 import avatar { Avatar }
 import icons { Icon }
 import locale
+import storage
 import widgets/toasts
 import ../../src/answers { Picks }
 import ../../src/places { Choice }
@@ -9,8 +10,9 @@ import ../../src/today { Guest, Party, Today }
 import ./wording
 
 pub view Ballot(group: Text, lunch: Today) {
-  var unsaved: Picks? = none
-  live entered = @unsaved else lunch.my_picks else Picks {}
+  // The tab keeps these, so that they outlast a reload or a visit to another screen.
+  live unsaved = storage.slot<Picks?>("picks {group} {lunch.plan.day}", none, area: :session)
+  live entered = @unsaved.value else lunch.my_picks else Picks {}
   live picks = tidied(@entered, lunch.ballot)
   live lapsed = @entered.ticks.filter(tick => not @picks.ticks.has(tick))
   live is_saved = lunch.my_picks.map(saved => tidied(saved, lunch.ballot)) == @picks
@@ -20,23 +22,29 @@ pub view Ballot(group: Text, lunch: Today) {
   fn set_ticked(place: Choice, is_ticked: Bool) {
     var ticks = @picks.ticks.filter(other => other != place)
     if is_ticked { ticks.push(place) }
-    @unsaved = Picks { ticks, favorite: @entered.favorite }
+    @unsaved.set(Picks { ticks, favorite: @entered.favorite })
   }
 
   fn star(place: Choice) {
-    @unsaved = Picks { ticks: @picks.ticks + [place], favorite: place.id }
+    @unsaved.set(Picks { ticks: @picks.ticks + [place], favorite: place.id })
   }
 
   fn save() {
     sent = copy @picks
     await Server.answers.go_out(group, lunch.plan.day, sent)
-    if @picks == sent { @unsaved = none }  // They may have ticked more while it was on its way.
+    finish_with(sent)
     toasts.show("Your answer is saved", kind: :success)
   }
 
   fn stay_in() {
+    abandoned = copy @picks
     await Server.answers.stay_in(group, lunch.plan.day)
-    @unsaved = none
+    finish_with(abandoned)
+  }
+
+  // They may have ticked more while their answer was on its way.
+  fn finish_with(earlier: Picks) {
+    if @picks == earlier { @unsaved.set(none) }
   }
 
   <form class="card ballot" on.submit={await save()}>
@@ -45,7 +53,7 @@ pub view Ballot(group: Text, lunch: Today) {
       <p>"Tick every place you'd accept, and star your favorite."</p>
     </hgroup>
     if not @is_going and lunch.my_last_picks is some(last) {
-      <button type="button" on.click={@unsaved = last}>
+      <button type="button" on.click={@unsaved.set(last)}>
         <Icon name={icons.repeat}/>"Same as last time"
       </button>
     }
@@ -74,7 +82,7 @@ pub view Ballot(group: Text, lunch: Today) {
       }
       if @is_saved {
         <span class="status success end">"You're in"</span>
-      } else if @unsaved is not none {
+      } else if @is_going or not @picks.ticks.is_empty() {
         <span class="status warning end">"Not saved yet"</span>
       } else if @is_staying_in {
         <span class="status end">"You're not going"</span>
