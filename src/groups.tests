@@ -3,6 +3,7 @@ import server/scenarios { move_clock }
 import ./account { join_by_form, joined, sign_in_by_form }
 import ./main { play }
 import ./office { monday, Office }
+import ./answers
 import ./invitations
 
 with scenarios
@@ -98,5 +99,16 @@ test "a change of zone can go back a day, but not to a lunch that has answers" {
     move_clock(24h)
     _ = office.ann.send(Server.groups.update(office.id, change))
     expect office.today().plan.day == monday.with_day(2)
+  })
+}
+
+test "a change of zone doesn't hide that someone isn't going" {
+  play(() => {
+    office = Office(places: "Pho")
+    office.hire("Bo").send(Server.answers.stay_in(office.id, monday))
+    saved = office.ann.send(Server.groups.details(office.id))
+    change = Edit.of(saved, Details { ..saved, zone: "Pacific/Honolulu" })
+    expect office.ann.send(Server.groups.update(office.id, change)) fails e
+      and e.message.starts_with("It's another day there")
   })
 }
