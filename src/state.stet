@@ -122,6 +122,18 @@ pub State is saved_state.Stored {
     kept_confirmations =
       tx.keeps_rule("only the host confirms, and only the plan as it stands", host_confirms)
     proved require kept_confirmations
+
+    same_answers = groups.all_changes(before.groups, (group, old_row, new_row) => {
+      old_group = old_row?.read(private_rows.read_as(group)) else return true
+      new_group = new_row?.read(private_rows.read_as(group)) else return true
+      (old_day, new_day) = (old_group.day_at(tx.now), new_group.day_at(tx.now))
+      if old_group.zone == new_group.zone or old_day == new_day { return true }
+      (was, is_now) = (before.lunch_on(group, old_day), after.lunch_on(group, new_day))
+      is_now.plan == was.plan and is_now.staying_in == was.staying_in
+    })
+
+    kept_zones = tx.keeps_rule("a change of zone leaves today's answers alone", same_answers)
+    proved require kept_zones
   }
 }
 
@@ -160,4 +172,8 @@ fn has_only_answers_of(person: Str, change: LunchChange, is_member: fn(Str) -> B
 // A group that doesn't exist yet is run by whoever is starting it.
 fn State.may_run(self, group: Str, person: Str) -> Bool {
   not @groups.has(group) or @roles.get((group, person)) == :organizer
+}
+
+fn State.lunch_on(self, group: Str, day: time.Date) -> Lunch {
+  @lunches.get((group, day))?.read(private_rows.read_as(group)) else Lunch()
 }

@@ -28,8 +28,8 @@ fn put_lunch(edit db: State, saved: Lunch, day: time.Date = today) {
   db.lunches.put(("floor", day), Private("floor", saved))
 }
 
-fn name_group(edit db: State, name: GroupName) {
-  db.groups.put("floor", Private("floor", Group { name, zone: "UTC", invitation_code: "code" }))
+fn name_group(edit db: State, name: GroupName, zone: Str = "UTC") {
+  db.groups.put("floor", Private("floor", Group { name, zone, invitation_code: "code" }))
 }
 
 fn is_allowed(person: Str, make_edit: fn(edit State)) -> Bool {
@@ -97,4 +97,10 @@ test "only the host confirms, and only the plan as it stands" {
     it.answer(ticking("bo", "ab"), LastVisits())
     it.confirm("bo", 3, "")
   })
+}
+
+// At the epoch it's still yesterday in Honolulu.
+test "a change of zone leaves today's answers alone" {
+  expect is_allowed("ann", db => name_group(edit db, "Roof", zone: "Europe/Paris"))
+  expect not is_allowed("ann", db => name_group(edit db, "Roof", zone: "Pacific/Honolulu"))
 }
