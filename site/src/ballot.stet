@@ -53,7 +53,7 @@ pub view Ballot(group: Text, lunch: Today) {
       <p>"Tick every place you'd accept, and star your favorite."</p>
     </hgroup>
     if not @is_going and lunch.my_last_picks is some(last) {
-      <button type="button" on.click={@unsaved.set(last)}>
+      <button type="button" on.click={@unsaved.set(copy last)}>
         <Icon name={icons.repeat}/>"Same as last time"
       </button>
     }
