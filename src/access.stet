@@ -47,11 +47,19 @@ pub fn groups_of(db: State, user: User) -> List<Text> {
 }
 
 pub fn group(db: State, me: Viewer) -> Group {
+  claim if succeeds and me.reader.owner == me.group {
+    db.groups.row(me.group)?.read(private_rows.read_as(me.group)) is some(saved)
+      and identical(saved, result)
+  }
+
   stored = db.groups.get(me.group) else fail not_in_group()
   stored.read(me.reader) else fail not_in_group()
 }
 
 pub fn save_group(edit db: State, me: Viewer, take changed: Group) {
+  claim db.groups.row(me.group)?.read(private_rows.read_as(me.group)) is some(saved)
+    and identical(saved, changed)
+
   db.groups.put(me.group, Private(me.group, changed))
 }
 

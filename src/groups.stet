@@ -54,7 +54,7 @@ export mutation update(
   // Otherwise today's answers would vanish, or yesterday's lunch would open again.
   changed = Group { ..saved, name: typed.name, zone }
   days = [saved.day_at(now), changed.day_at(now)]
-  if days[0] != days[1] and days.any(day => not access.lunch_on(db, me, day).plan.is_empty()) {
+  if days[0] != days[1] and days.any(day => access.lunch_on(db, me, day).has_answers()) {
     fail calls.invalid(
       "It's another day there. Try again when both zones have the same date.",
       field: "zone",

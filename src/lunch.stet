@@ -53,6 +53,9 @@ pub fn Lunch.new() -> Lunch {
 
 pub fn Lunch.is_confirmed(self) -> Bool { @stage is :confirmed(_) }
 
+// Staying in counts as an answer.
+pub fn Lunch.has_answers(self) -> Bool { not @plan.is_empty() or not @staying_in.is_empty() }
+
 pub fn Lunch.seat_of(self, person: Str) -> Seat? {
   claim (result is not none) == is_going(@plan, person)
   claim if result is some(seat) { @plan.has(seat) and seat.answer.person == person }
