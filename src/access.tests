@@ -26,6 +26,9 @@ test "each route keeps groups apart" {
     :shared("/_calls/reset/*"),
     :shared_reply("/_calls/groups/zones"),  // the world's time zones
 
+    // A tick is sent with its place's name, so the test takes that for an id. Any group may use it.
+    :shared_input("/_calls/places/update", "name"),
+
     // A link works for whoever holds it. invitations.tests tries wrong ones.
     :shared("/_calls/invitations/preview /_calls/invitations/accept"),
   ])
