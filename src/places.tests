@@ -81,3 +81,16 @@ test "the list is full at twenty, and a removed place comes back as itself" {
     expect office.place("a") == before
   })
 }
+
+test "removed places don't pile up" {
+  set_time_limit(120s)
+  play(() => {
+    office = Office()
+    for number in 0..70 {
+      office.add_place("Stall{number}")
+      office.remove_place("Stall{number}")
+    }
+
+    expect scenarios.stored_rows("places").size <= 60
+  })
+}
