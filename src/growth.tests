@@ -1,0 +1,48 @@
+// Anyone can make an account, so nothing that they can do over and over may fill the store.
+import server/scenarios { stored_rows }
+import ./answers
+import ./groups
+import ./hosting
+import ./invitations
+import ./main { play }
+import ./office { monday, Office }
+import ./people
+
+type Habit = remove_place | remove_ticked_place | rename_place | abandon_group | rejoin | reconfirm
+
+test "nothing that's done and undone all day keeps adding rows" with scenarios {
+  set_time_limit(5m)
+  habit = each(Habit.all)
+  play(() => {
+    office = Office(places: "Pho Cart0")
+    [ann, bo] = office.gather(["Pho", "Pho"]) else never
+    for round in 0..80 {
+      stall: Text = "Stall{round}"
+      match habit {
+        :remove_place | :remove_ticked_place => {
+          office.add_place(stall)
+          if habit is :remove_ticked_place { bo.send(office.ticking(stall)) }
+          office.remove_place(stall)
+        }
+        :rename_place => _ = bo.send(office.renaming("Cart{round}", "Cart{round + 1}"))
+        :abandon_group => {
+          roof = Office { id: bo.send(Server.groups.start("UTC", "Roof")), ann: bo }
+          roof.add_place(stall)
+          bo.send(roof.ticking(stall))
+          bo.send(Server.people.leave(roof.id))
+        }
+        :rejoin => {
+          ann.send(Server.people.remove(office.id, office.id_of("Bo")))
+          bo.send(Server.invitations.accept(office.id, office.code()))
+        }
+        :reconfirm => {
+          ann.send(office.confirming())
+          ann.send(Server.hosting.reopen(office.id, monday))
+        }
+      }
+    }
+
+    sizes = ["names", "groups", "roles", "lunches"].map(table => stored_rows(table).size)
+    expect sizes == [2, 1, 2, 1] and stored_rows("places").size <= 60
+  })
+}
