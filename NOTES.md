@@ -38,7 +38,7 @@
 - A group has up to 50 people and 20 places, and a person is in up to 10 groups.
 - No two places in a group have the same name, whatever their capitals.
 - A place can't be renamed on a day when someone else has ticked it.
-- A removed place stays on today's list for as long as someone has it ticked. Adding its name again brings it back, with its visits.
+- A removed place stays on today's list for as long as someone has it ticked. Adding its name again brings it back, with its visits. Once a group has saved over 60 places, the removed ones that aren't ticked in any lunch are deleted.
 - Past lunches, and the counts of visits, cover the confirmed plans of the last 90 days.
 - Someone who leaves or is removed drops out of today's lunch. Removing someone also replaces the invitation link.
 - The only organizer can't leave while others remain. When the last person leaves, the group is deleted.

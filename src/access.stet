@@ -157,6 +157,18 @@ pub fn last_seat(db: State, me: Viewer, before: time.Date) -> Seat? {
   none
 }
 
+// The ids of the places that are ticked in any of the group's lunches, however old.
+pub fn ever_ticked(db: State, me: Viewer) -> Set<Text> {
+  var ticked = Set<Text>()
+  for (_, day) in db.lunches.all().under(me.group).keys() {
+    for seat in lunch_on(db, me, day).plan {
+      for id in seat.answer.ticks { ticked.add(id) }
+    }
+  }
+
+  ticked
+}
+
 fn recent_days(db: State, me: Viewer, before: time.Date) -> List<time.Date> {
   first = before.plus_days(-days_of_history) else before
   db.lunches.all().from((me.group, first)).before((me.group, before)).keys().map(key => key.1)

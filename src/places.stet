@@ -19,6 +19,9 @@ pub Choice is Json
 // The planner compares every pair of places at each answer, so the list has to stay short.
 const max_places = 20
 
+// Most requests read all of a group's places, so removed ones mustn't pile up either.
+const size_to_tidy_at = 60
+
 fn shown(id: Str, place: Place) -> ShownPlace {
   Place { name, note, walk_minutes, .. } = place
   ShownPlace { id, details: Details { name, note, walk_minutes } }
@@ -68,6 +71,7 @@ export mutation add(user: User, edit db: State, edit tx: Tx, group: Text, detail
   }
 
   save(edit db, me, id, details)
+  if db.places.count_under(group) > size_to_tidy_at { forget_unused(edit db, me) }
 }
 
 export mutation update(
@@ -104,6 +108,14 @@ export mutation remove(user: User, edit db: State, group: Text, seen: Seen<Shown
   saved = listed_place(db, me, id)
   seen.check_unchanged(shown(id, saved))
   db.places.put((group, id), Private(group, Place { ..saved, is_removed: true }))
+}
+
+// Deletes the removed places that no lunch names.
+fn forget_unused(edit db: State, me: Viewer) {
+  ticked = access.ever_ticked(db, me)
+  for id, place in access.places(db, me) {
+    if place.is_removed and not ticked.has(id) { db.places.remove((me.group, id)) }
+  }
 }
 
 fn todays_lunch(db: State, me: Viewer, now: Moment) -> Lunch {

@@ -2,6 +2,7 @@ import test_tabs { BrowserTab, css }
 import server/scenarios
 import ./main { play }
 import ./office { Office }
+import ./history
 
 with scenarios
 
@@ -82,15 +83,36 @@ test "the list is full at twenty, and a removed place comes back as itself" {
   })
 }
 
+fn add_and_remove_many(office: Office) {
+  for number in 0..70 {
+    office.add_place("Stall{number}")
+    office.remove_place("Stall{number}")
+  }
+}
+
 test "removed places don't pile up" {
   set_time_limit(120s)
   play(() => {
     office = Office()
-    for number in 0..70 {
-      office.add_place("Stall{number}")
-      office.remove_place("Stall{number}")
-    }
-
+    add_and_remove_many(office)
     expect scenarios.stored_rows("places").size <= 60
+  })
+}
+
+test "clearing out removed places spares those that are listed, or ticked on any day" {
+  set_time_limit(120s)
+  play(() => {
+    office = Office(places: "Pho Deli Sushi Tacos")
+    [ann, bo] = office.gather(["Pho Deli", "Pho"]) else never
+    ann.send(office.confirming())
+    scenarios.move_clock(24h)
+    bo.send(office.ticking("Sushi"))
+    for name in ["Pho", "Deli", "Sushi"] { office.remove_place(name) }
+    add_and_remove_many(office)
+
+    lunch = office.today()
+    expect lunch.ballot.map(option => option.place.details.name) == ["Sushi", "Tacos"]
+    expect lunch.my_last_picks?.ticks.map(tick => tick.name) == ["Pho", "Deli"]
+    expect ann.send(Server.history.visits(office.id)).map(visit => visit.place_name) == ["Pho"]
   })
 }

@@ -21,7 +21,7 @@ pub type PlaceName = Text
 pub type Note = Text where it.char_count() <= 100, "Keep it to 100 characters."
 pub type WalkMinutes = Int where 1 <= it <= 60, "Enter from 1 to 60 minutes."
 
-// A removed place keeps its row, since past lunches name it.
+// A removed place keeps its row if a lunch names it.
 pub data Place { name: PlaceName, note: Note, walk_minutes: WalkMinutes?, is_removed: Bool = false }
 
 // A group's days begin and end in its time zone.
