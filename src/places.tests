@@ -53,6 +53,14 @@ test "a mistake is explained, and what was typed stays" with test_tabs {
   })
 }
 
+test "an extra space doesn't make another place" {
+  play(() => {
+    office = Office()
+    office.add_place("Pho Bar")
+    expect office.add_place("Pho  Bar") fails e and e.message == "Pho Bar is already on the list."
+  })
+}
+
 test "a screen that's behind can't overwrite, remove or revive a place" {
   play(() => {
     office = Office(places: "Pho Deli")
