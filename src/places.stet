@@ -85,13 +85,14 @@ export mutation update(
   me = access.viewer(db, user, group)
   saved = listed_place(db, me, id)
   details = change.over(shown(id, saved).details)
-  if find_named(db, me, details.name) is some((other_id, other)) and other_id != id {
+  is_renamed = details.name != saved.name
+  if is_renamed and find_named(db, me, details.name) is some((other_id, other)) and other_id != id {
     fail name_taken(other)
   }
 
   // Otherwise they could be sent somewhere that they didn't tick.
   others = todays_lunch(db, me, now).plan.filter(seat => seat.answer.person != user.id)
-  if details.name != saved.name and others.any(seat => seat.answer.accepts(id)) {
+  if is_renamed and others.any(seat => seat.answer.accepts(id)) {
     fail calls.invalid(
       "Someone has ticked {saved.name}, so it can't be renamed today.",
       field: "name",
@@ -129,7 +130,7 @@ fn listed_place(db: State, me: Viewer, id: Str) -> Place {
 
 fn find_named(db: State, me: Viewer, name: Str) -> (Text, Place)? {
   for id, place in access.places(db, me) {
-    if unicode.name_key(place.name) == unicode.name_key(name) { return (id, place) }
+    if place.is_called(name) { return (id, place) }
   }
 
   none

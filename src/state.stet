@@ -2,6 +2,7 @@
 // see it.
 import time
 import tzdata
+import unicode
 import server/members
 import server/private_rows { Private }
 import server/saved_state
@@ -23,6 +24,11 @@ pub type WalkMinutes = Int where 1 <= it <= 60, "Enter from 1 to 60 minutes."
 
 // A removed place keeps its row if a lunch names it.
 pub data Place { name: PlaceName, note: Note, walk_minutes: WalkMinutes?, is_removed: Bool = false }
+
+// Capitals and spacing don't make it another name.
+pub fn Place.is_called(self, name: Str) -> Bool { name_key(@name) == name_key(name) }
+
+fn name_key(name: Str) -> Text { unicode.name_key(unicode.words(name).join(" ")) }
 
 // A group's days begin and end in its time zone.
 pub data Group { name: GroupName, zone: Text, invitation_code: Text }
