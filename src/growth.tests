@@ -1,6 +1,5 @@
 // Anyone can make an account, so nothing that they can do over and over may fill the store.
 import server/scenarios { stored_rows }
-import ./answers
 import ./groups
 import ./hosting
 import ./invitations
