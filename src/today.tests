@@ -50,6 +50,17 @@ test "the ballot counts each place's ticks as they come, and keeps mine that are
   })
 }
 
+test "the keyboard can show who ticked a place" {
+  play(() => {
+    office = Office(places: "Deli Pho")
+    _ = office.gather(["Deli", "Pho", "Pho"])
+    tab = office.open(office.ann)
+    tab.press_in("Pho", "tab")
+    wait(1s)
+    expect tab.texts(css("[role=tooltip]")) == ["Ticked by Bo and Cy"]
+  })
+}
+
 test "ticks that aren't saved are still there after adding a place that was missing" {
   play(() => {
     office = Office(places: "Deli Pho")
