@@ -61,6 +61,16 @@ test "the keyboard can show who ticked a place" {
   })
 }
 
+// The star on a chair is let off, since the ballot says in plain sight what a star means.
+test "whatever has a tooltip can take the focus" {
+  play(() => {
+    office = Office(places: "Pho")
+    _ = office.gather(["Pho", "Pho"])
+    tab = office.open(office.ann, each("", "/places", "/history", "/people"))
+    expect tab.count(css("[data-tip]:not(a, button, input, [tabindex='0'], .favorite)")) == 0
+  })
+}
+
 test "ticks that aren't saved are still there after adding a place that was missing" {
   play(() => {
     office = Office(places: "Deli Pho")
