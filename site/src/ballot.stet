@@ -156,7 +156,7 @@ const max_faces = 4
 view Takers(guests: [Guest]) {
   live description: Text = "Ticked by {locale.list(guests.map(guest => guest.person.name))}"
 
-  <span class="takers" role="img" aria-label={@description} data-tip={@description}>
+  <span class="takers" role="img" tabindex="0" aria-label={@description} data-tip={@description}>
     for guest in guests[..min(guests.size, max_faces)] key guest.person.id {
       <Avatar class="face" name={guest.person.name}/>
     }
