@@ -113,6 +113,17 @@ pub State is saved_state.Stored {
     kept_answers = tx.keeps_rule("nobody answers for someone else", own_answers)
     proved require kept_answers
 
+    own_absence = all_lunch_changes(before, after, change => {
+      (was, is_now) = (change.before.staying_in, change.after.staying_in)
+      was.all(person => person == me or is_now.has(person))
+        and is_now.all(
+          person => person == me or was.has(person) or not roles.has((change.group_id, person))
+        )
+    })
+
+    kept_absences = tx.keeps_rule("nobody says whether someone else is staying in", own_absence)
+    proved require kept_absences
+
     revised = all_lunch_changes(before, after, change => {
       change.keeps_plan() or change.after.revision > change.before.revision
     })

@@ -33,7 +33,10 @@ fn name_group(edit db: State, name: GroupName, zone: Str = "UTC") {
 }
 
 fn is_allowed(person: Str, make_edit: fn(edit State)) -> Bool {
-  before = sample_state()
+  is_allowed_in(sample_state(), person, make_edit)
+}
+
+fn is_allowed_in(before: State, person: Str, make_edit: fn(edit State)) -> Bool {
   var after = copy before, tx = saved_state.fake_tx(person, Moment.epoch())
   make_edit(edit after)
   saved_state.run_rules(before, after, edit tx)
@@ -84,6 +87,16 @@ test "nobody answers for someone else" {
   expect may_change_lunch("cy", it => it.stay_in("cy", LastVisits()))
   expect not may_change_lunch("bo", it => it.answer(ticking(each("ann", "cy"), "b"), LastVisits()))
   expect not may_change_lunch(each("ann", "bo"), it => it.stay_in("cy", LastVisits()))
+}
+
+test "nobody says for someone else that they aren't going, or takes that back" {
+  expect may_change_lunch("ann", it => it.stay_in("ann", LastVisits()))
+  expect not may_change_lunch("bo", it => it.stay_in("ann", LastVisits()))
+
+  var before = sample_state(), without_ann = sample_lunch()
+  without_ann.stay_in("ann", LastVisits())
+  put_lunch(edit before, without_ann)
+  expect not is_allowed_in(before, "bo", db => put_lunch(edit db, sample_lunch()))
 }
 
 test "a changed plan has a new revision" {
