@@ -8,6 +8,7 @@ import server/private_rows { Private }
 import server/saved_state
 import server/store
 import ./lunch { Lunch }
+import ./seating { Seat }
 
 // A form shows the message that follows each `where`.
 pub type UserName = Text
@@ -151,6 +152,15 @@ pub State is saved_state.Stored {
 
     kept_zones = tx.keeps_rule("a change of zone leaves today's answers alone", same_answers)
     proved require kept_zones
+
+    // Otherwise their partner would eat alone.
+    leavers_drop_out = roles.all_changes(before.roles, (key, _, role) => {
+      role is not none
+        or not after.has_seat_today(key.0, tx.now, seat => seat.answer.person == key.1)
+    })
+
+    kept_seats = tx.keeps_rule("whoever leaves the group drops out of lunch", leavers_drop_out)
+    proved require kept_seats
   }
 }
 
@@ -173,7 +183,7 @@ fn LunchChange.keeps_plan(self) -> Bool {
   @after.plan == @before.plan and @after.revision == @before.revision
 }
 
-// Someone's answer goes with them if they're removed from the group.
+// Someone's answer may go with them if they're removed from the group.
 fn has_only_answers_of(person: Str, change: LunchChange, is_member: fn(Str) -> Bool) -> Bool {
   (before, after) = (change.before.plan, change.after.plan)
   after.all(
@@ -193,4 +203,9 @@ fn State.may_run(self, group: Str, person: Str) -> Bool {
 
 fn State.lunch_on(self, group: Str, day: time.Date) -> Lunch {
   @lunches.get((group, day))?.read(private_rows.read_as(group)) else Lunch()
+}
+
+fn State.has_seat_today(self, group: Str, now: Moment, is_wanted: fn(Seat) -> Bool) -> Bool {
+  saved = @groups.get(group)?.read(private_rows.read_as(group)) else return false
+  @lunch_on(group, saved.day_at(now)).plan.any(is_wanted)
 }

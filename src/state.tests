@@ -6,13 +6,13 @@ import ./seating { ticking }
 
 const today = time.date(Moment.epoch())
 
-// Ann organizes the group "floor", and Bo and Cy are in it. They are both going, and Bo is the
+// Ann organizes the group "floor", and Bo, Cy and Ed are in it. Bo and Cy are going, and Bo is the
 // host.
 fn sample_state() -> State {
   var sample = State {}
   name_group(edit sample, "Third floor")
   sample.roles.put(("floor", "ann"), :organizer)
-  for person in ["bo", "cy"] { sample.roles.put(("floor", person), :member) }
+  for person in ["bo", "cy", "ed"] { sample.roles.put(("floor", person), :member) }
   put_lunch(edit sample, sample_lunch())
   sample
 }
@@ -57,9 +57,9 @@ test "only an organizer changes a group" {
 test "only an organizer promotes or removes people" {
   expect is_allowed("di", db => db.roles.put(("floor", "di"), :member))
   expect is_allowed("ann", db => db.roles.put(("floor", "bo"), :organizer))
-  expect is_allowed("ann", db => db.roles.remove(("floor", "bo")))
+  expect is_allowed("ann", db => db.roles.remove(("floor", "ed")))
   expect not is_allowed(each("bo", "cy"), db => db.roles.put(("floor", "bo"), :organizer))
-  expect not is_allowed("cy", db => db.roles.remove(("floor", "bo")))
+  expect not is_allowed("cy", db => db.roles.remove(("floor", "ed")))
 }
 
 test "only a group's members change its places" {
@@ -116,4 +116,8 @@ test "only the host confirms, and only the plan as it stands" {
 test "a change of zone leaves today's answers alone" {
   expect is_allowed("ann", db => name_group(edit db, "Roof", zone: "Europe/Paris"))
   expect not is_allowed("ann", db => name_group(edit db, "Roof", zone: "Pacific/Honolulu"))
+}
+
+test "nobody who has left the group is still going to lunch" {
+  expect not is_allowed(each("ann", "bo"), db => db.roles.remove(("floor", "bo")))
 }
