@@ -16,14 +16,14 @@ It needs no settings. Make an account with the code that's printed, start a grou
 - **A confirmed plan survives a dropout or a late join just when it would still be fair,** and then nobody else moves.
 - **The host confirms the plan that they name.** The server accepts a confirmation just when it's from the day's host, it names the saved revision of today's plan, and that plan seats someone and isn't confirmed yet. Confirming moves nobody. Any change to the plan, or to the answer of someone who's going, raises the revision.
 - Only the host reopens the answers. They keep the job for as long as they're going, unless they or an organizer hand it on.
-- **No route can break the store's rules,** which are also checked on every save. Nobody answers for someone else or sets their name. Only today's lunch changes, and only its host confirms it. Only a group's members change its places and lunches. Only its organizers change its settings, promote people or remove others. Someone who leaves or is removed drops out of today's lunch. A change of time zone leaves today's answers alone.
+- **No route can break the store's rules,** which are also checked on every save. Nobody answers for someone else or sets their name. Only today's lunch changes, and only its host confirms it. Only a group's members change its places and lunches. Only its organizers change its settings, promote people or remove others. Someone who leaves or is removed drops out of today's lunch. A place keeps its name while someone else has it ticked. A change of time zone leaves today's answers alone.
 - `groups.delete` takes a group's lunches and places with it.
 - **An outsider learns nothing by asking about a group.** Each route that takes a group gives them the same refusal, whether or not it exists. The two that take an invitation's code are only tested.
 
 ### Where the proofs stop
 - They're about calls that return, and don't rule out a panic. They trust Stet's store and its sign-in.
 - "Today" is whatever `Group.day_at` says. Finding the date in a time zone is only tested.
-- That a place's name can't change once someone else has ticked it is only tested.
+- Two names are the same if `Place.is_called` says so. That it ignores just capitals and spacing is only tested.
 - Leaving the fewest out is proved of a new lunch and of each method that changes one. A lunch that's read from the disk is checked for the first rule above, and not for this one.
 - The proof about outsiders covers the routes that src/privacy.stet lists, which today is all that take a group and no code. It says nothing of timing, or of what someone learns by asking about a group of their own.
 

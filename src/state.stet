@@ -161,6 +161,21 @@ pub State is saved_state.Stored {
 
     kept_seats = tx.keeps_rule("whoever leaves the group drops out of lunch", leavers_drop_out)
     proved require kept_seats
+
+    // Otherwise they could be sent somewhere that they didn't tick.
+    same_names = places.all_changes(before.places, (key, old_row, new_row) => {
+      (group, id) = key
+      was = old_row?.read(private_rows.read_as(group)) else return true
+      new_row?.read(private_rows.read_as(group))?.is_called(was.name) == true
+        or not after.has_seat_today(
+          group,
+          tx.now,
+          seat => seat.answer.person != me and seat.answer.accepts(id),
+        )
+    })
+
+    kept_ticks = tx.keeps_rule("a place that someone else has ticked keeps its name", same_names)
+    proved require kept_ticks
   }
 }
 

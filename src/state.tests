@@ -121,3 +121,17 @@ test "a change of zone leaves today's answers alone" {
 test "nobody who has left the group is still going to lunch" {
   expect not is_allowed(each("ann", "bo"), db => db.roles.remove(("floor", "bo")))
 }
+
+test "a place keeps its name while someone else has it ticked" {
+  var before = sample_state()
+  put_lunch(edit before, sample_lunch(cy_ticks: "ab"))
+  name_place(edit before, "b", "Salad")
+  expect is_allowed_in(before, "cy", db => name_place(edit db, "b", "Steak"))
+  expect is_allowed_in(before, "bo", db => name_place(edit db, "b", "SALAD"))
+  expect not is_allowed_in(before, "bo", db => name_place(edit db, "b", "Steak"))
+  expect not is_allowed_in(before, "bo", db => db.places.remove(("floor", "b")))
+}
+
+fn name_place(edit db: State, id: Str, name: PlaceName) {
+  db.places.put(("floor", id), Private("floor", Place { name, note: "", walk_minutes: none }))
+}
