@@ -25,6 +25,9 @@ pub fn viewer(db: State, user: User, group: Str) -> Viewer {
 
 pub fn organizer(db: State, user: User, group: Str) -> Viewer {
   claim succeeds == (db.roles.row((group, user.id)) == :organizer)
+  claim if succeeds {
+    result.reader.owner == result.group == group and result.person == user.id
+  }
 
   me = viewer(db, user, group)
   if not me.is_organizer() { fail calls.forbidden("Only an organizer can do that.") }
@@ -75,6 +78,8 @@ pub spec fn has_place(db: State, group: Str, id: Str, name: Str) -> Bool {
 
 // By id, including those that have been removed.
 pub fn places(db: State, me: Viewer) -> Map<Text, Place> {
+  claim every id, found in result { identical(place(db, me, id), some(found)) }
+
   var found = Map<Text, Place>()
   for row in db.places.all().under(me.group) {
     if row.value().read(me.reader) is some(saved) { found[row.key().1] = saved }
@@ -159,14 +164,29 @@ pub fn last_seat(db: State, me: Viewer, before: time.Date) -> Seat? {
 
 // The ids of the places that are ticked in any of the group's lunches, however old.
 pub fn ever_ticked(db: State, me: Viewer) -> Set<Text> {
+  claim every day: time.Date { has_ticks_of(result, lunch_on(db, me, day)) }
+
+  keys = db.lunches.all().under(me.group).keys()
   var ticked = Set<Text>()
-  for (_, day) in db.lunches.all().under(me.group).keys() {
-    for seat in lunch_on(db, me, day).plan {
-      for id in seat.answer.ticks { ticked.add(id) }
-    }
+  for at, (_, day) in keys {
+    invariant every key in keys[..at] { has_ticks_of(ticked, lunch_on(db, me, key.1)) }
+
+    add_ticks(edit ticked, lunch_on(db, me, day))
   }
 
   ticked
+}
+
+fn add_ticks(edit ticked: Set<Text>, saved: Lunch) {
+  claim has_ticks_of(ticked, saved) and every id in old ticked { ticked.has(id) }
+
+  for id in saved.plan.flat_map(seat => seat.answer.ticks) { ticked.add(id) }
+}
+
+spec fn has_ticks_of(ticked: Set<Text>, saved: Lunch) -> Bool {
+  every seat in saved.plan {
+    every id in seat.answer.ticks { ticked.has(id) }
+  }
 }
 
 fn recent_days(db: State, me: Viewer, before: time.Date) -> List<time.Date> {

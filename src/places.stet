@@ -1,6 +1,7 @@
 // A group's short list of places, which any member may edit.
 import calls { Edit, Seen }
 import json { Json }
+import time
 import unicode
 import server/backend { Now, Tx, User }
 import server/private_rows { Private }
@@ -66,6 +67,7 @@ export mutation add(user: User, edit db: State, edit tx: Tx, group: Text, detail
   namesake = find_named(db, me, details.name)
   if namesake is some((_, place)) and not place.is_removed { fail name_taken(place) }
   id = namesake?.0 else tx.new_id()
+  if namesake is none and db.places.has((group, id)) { panic("a new id is in use") }
   if on_offer(db, me, todays_lunch(db, me, tx.now)).count(other => other.id != id) >= max_places {
     fail calls.invalid("The list is full at {max_places} places. Remove one first.")
   }
@@ -113,6 +115,14 @@ export mutation remove(user: User, edit db: State, group: Text, seen: Seen<Shown
 
 // Deletes the removed places that no lunch names.
 fn forget_unused(edit db: State, me: Viewer) {
+  claim identical(db.groups, old db.groups) and identical(db.lunches, old db.lunches)
+  claim every key: (Text, Text) {
+    identical(db.places.row(key), (old db).places.row(key))
+      or (key.0 == me.group and every day: time.Date {
+        every seat in access.lunch_on(old db, me, day).plan { not seat.answer.ticks.has(key.1) }
+      })
+  }
+
   ticked = access.ever_ticked(db, me)
   for id, place in access.places(db, me) {
     if place.is_removed and not ticked.has(id) { db.places.remove((me.group, id)) }
@@ -129,6 +139,10 @@ fn listed_place(db: State, me: Viewer, id: Str) -> Place {
 }
 
 fn find_named(db: State, me: Viewer, name: Str) -> (Text, Place)? {
+  claim if result is some((id, found)) {
+    identical(access.place(db, me, id), some(found)) and found.is_called(name)
+  }
+
   for id, place in access.places(db, me) {
     if place.is_called(name) { return (id, place) }
   }
@@ -147,6 +161,8 @@ fn name_taken(place: Place) -> calls.CallError {
 }
 
 fn save(edit db: State, me: Viewer, id: Str, details: Details) {
+  claim access.has_place(db, me.group, id, details.name)
+
   Details { name, note, walk_minutes } = details
   db.places.put((me.group, id), Private(me.group, Place { name, note, walk_minutes }))
 }

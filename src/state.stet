@@ -115,11 +115,7 @@ pub State is saved_state.Stored {
     proved require kept_answers
 
     own_absence = all_lunch_changes(before, after, change => {
-      (was, is_now) = (change.before.staying_in, change.after.staying_in)
-      was.all(person => person == me or is_now.has(person))
-        and is_now.all(
-          person => person == me or was.has(person) or not roles.has((change.group_id, person))
-        )
+      has_only_absence_of(me, change, person => roles.has((change.group_id, person)))
     })
 
     kept_absences = tx.keeps_rule("nobody says whether someone else is staying in", own_absence)
@@ -209,6 +205,13 @@ fn has_only_answers_of(person: Str, change: LunchChange, is_member: fn(Str) -> B
         or not is_member(seat.answer.person)
         or after.any(other => other.answer == seat.answer)
     )
+}
+
+fn has_only_absence_of(person: Str, change: LunchChange, is_member: fn(Str) -> Bool) -> Bool {
+  (before, after) = (change.before.staying_in, change.after.staying_in)
+  (before + after).all(
+    other => other == person or not is_member(other) or after.has(other) == before.has(other)
+  )
 }
 
 // A group that doesn't exist yet is run by whoever is starting it.
