@@ -25,6 +25,10 @@ claim never uses private_rows.read_as except [access.viewer, access.invited_to, 
 // So no other route can confirm a plan without the revision that the host named.
 claim never uses lunch.Lunch.confirm except [hosting.confirm]
 
+// Only these routes claim that the caller is allowed to.
+claim never uses lunch.Lunch.reopen except [hosting.reopen]
+claim never uses lunch.Lunch.hand_over except [hosting.hand_over]
+
 fn main() {
   system.private_file_modes()  // so that this machine's other users can't read what it saves
   host = settings.host("HOST") else "127.0.0.1"
