@@ -190,6 +190,6 @@ spec fn has_ticks_of(ticked: Set<Text>, saved: Lunch) -> Bool {
 }
 
 fn recent_days(db: State, me: Viewer, before: time.Date) -> List<time.Date> {
-  first = before.plus_days(-days_of_history) else before
+  first = before.plus_days(-days_of_history) else panic("the date is before the calendar's start")
   db.lunches.all().from((me.group, first)).before((me.group, before)).keys().map(key => key.1)
 }
