@@ -2,8 +2,12 @@
 
 ## Open questions
 - **Should the group split when that seats nobody extra?** The brief suggests two parties whenever no place suits everyone. Here, if one table seats as many people as the best two would, they stay at one table. The same goes when no two parties of two can be made, as with three people.
-- **Who is the day's host?** The brief doesn't say. Here it's the first person to answer. The host or an organizer can hand the job to anyone else who's going.
+- **Who is the day's host?** The brief doesn't say. Here it's the first person to answer. The host or an organizer can hand the job to anyone else who's going. So if they're all away from their desks, nobody can confirm. The alternative is to let anyone who's going take over.
 - **What if things change after the plan is confirmed?** Here answers are closed until the host reopens them, but anyone can drop out, and someone who has no seat can join a table. If either would make the plan break a rule, it goes back to the host.
+- **Should a dropout reopen a confirmed plan if another pair of places would now seat more?** Here it stands, since people may have set out. Say three tick only Pho, two tick Deli and Sushi, Bo ticks Deli, and Cy ticks Sushi. Pho and Deli are confirmed, and Bo drops out. Cy stays left out, though Pho and Sushi would seat everyone, and the host isn't told. The alternatives are to tell the host, or to send the plan back.
+- **Does "someone has joined" mean the lunch or the group?** Here it's the lunch. A new member who hasn't answered doesn't stop the host from confirming, though they're listed as having no answer yet.
+- **May two people in a group have the same name?** Here they may, and nothing tells them apart in a plan, or when an organizer removes one. The alternative is to make the second choose another.
+- **Should lunches be deleted after 90 days?** Here they're no longer shown, but everyone's answers are kept until the group is deleted.
 - **Is a renamed place still the same place?** For a tick that isn't saved yet, it's not: the tick is dropped, and the person is told. For the past, it is: earlier lunches show the new name, and "Same as last time" ticks it. The alternative is to save each lunch's names with it.
 
 ## Rules that always hold
@@ -32,11 +36,13 @@
 - Someone who ticked both places goes to their favorite, or to the smaller party if it's neither. If a table would be left with one person, the last to answer who can keep them company does.
 - Ticks that aren't saved stay in their tab until the day ends, the tab is closed or the person signs out.
 - Saving an answer unchanged doesn't stop the host from confirming. Changing it and changing it back does.
+- The host's note goes when the plan is reopened or falls through.
+- "Same as last time" ticks what the person had ticked at their latest confirmed lunch.
 - Joining a confirmed table counts as ticking its place.
 - If the host drops out, whoever answered earliest takes over. Changing an answer or joining a table doesn't lose someone their turn.
-- A day runs from midnight to midnight in the group's time zone, which starts as its founder's. A change of zone that would change the date is refused if either day has answers.
-- A group has up to 50 people and 20 places, and a person is in up to 10 groups.
-- No two places in a group have the same name, whatever their capitals.
+- A day runs from midnight to midnight in the group's time zone, which starts as its founder's. A change of zone that would change the date is refused if either day has answers, including "Not today".
+- A group has up to 50 people and 20 places, counting removed ones that are ticked today, and a person is in up to 10 groups.
+- No two places in a group have the same name, whatever their capitals or spacing. Punctuation counts, even the shape of an apostrophe.
 - A place can't be renamed on a day when someone else has ticked it.
 - A removed place stays on today's list for as long as someone has it ticked. Adding its name again brings it back, with its visits. Once a group has saved over 60 places, the removed ones that aren't ticked in any lunch are deleted.
 - Past lunches, and the counts of visits, cover the confirmed plans of the last 90 days.

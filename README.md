@@ -17,7 +17,7 @@ It needs no settings. Make an account with the code that's printed, start a grou
 - **The host confirms the plan that they name.** The server accepts a confirmation just when it's from the day's host, it names the saved revision of today's plan, and that plan seats someone and isn't confirmed yet. Confirming moves nobody. Any change to the plan, or to the answer of someone who's going, raises the revision.
 - Only the host reopens the answers. They keep the job for as long as they're going, unless they or an organizer hand it on.
 - **No route can break the store's rules,** which are also checked on every save. Nobody answers for someone else or sets their name. Only today's lunch changes, and only its host confirms it. Only a group's members change its places and lunches. Only its organizers change its settings, promote people or remove others. Someone who leaves or is removed drops out of today's lunch. A place keeps its name while someone else has it ticked. A change of time zone leaves today's answers alone.
-- `groups.delete` takes a group's lunches and places with it.
+- `groups.delete` takes a group's lunches and places with it. Clearing out removed places spares any that's ticked in a lunch.
 - **An outsider learns nothing by asking about a group.** Each route that takes a group gives them the same refusal, whether or not it exists. The two that take an invitation's code are only tested.
 
 ### Where the proofs stop
@@ -33,13 +33,13 @@ It needs no settings. Make an account with the code that's printed, start a grou
 - How ties are broken, between places and between pairs, and who sits at which of two tables.
 - That people stay in the order that they answered in, which decides who takes over as host.
 - That joining takes the current link, that no group's data shows up in another's, and that no reply has an email address. The compiler also checks that only src/access.stet and the store's rules can open a group's saved settings, places and lunches.
-- The limits on people, places and groups, and that a group keeps an organizer.
+- The limits on people, places and groups, that removed places don't pile up, and that a group keeps an organizer.
 - Everything else on the page, and what happens with races, lost replies, crashes and midnight.
 
 ## Where to read
 Start with src/seating.stet, which says what makes a plan fair. src/planner.stet finds the best one, and src/lunch.stet has each way that a day's lunch can change. The terms of its claims are in src/lunch_promises.stet. src/state.stet has what's saved, and src/access.stet says who may see it. Most other files in src/ export what the screens in site/src/ call.
 
-The page uses Stet's look, tables, dialogs, menus, toasts, tooltips, combobox, avatars and icons. The ballot is a list of checkboxes, and not a MultiSelect or a data table, since people need to see every place at once, and each has a star as well as a tick.
+The page uses Stet's look, tables, dialogs, menus, toasts, tooltips, combobox, avatars and icons. The ballot keeps its unsaved ticks in a storage slot, and not with `drafts.Autosave`, since its form has no draft to edit. It is a list of checkboxes, and not a MultiSelect or a data table, since people need to see every place at once, and each has a star as well as a tick.
 
 ## Putting it online
 Stet's pages are experimental, and `stet doc KNOWN.pages` lists their known bugs.
