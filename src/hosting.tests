@@ -123,3 +123,32 @@ test "nobody confirms a table for one, or yesterday's plan, or hosts without goi
     expect ann.send(confirming) fails e and e.message.contains("isn't today's")
   })
 }
+
+// ## Reopening
+
+test "an old Reopen doesn't undo a newer plan, and the host can ask again" with test_tabs {
+  play(() => {
+    office = Office(places: "Pho Deli")
+    [ann, bo] = office.gather(["Pho Deli", "Pho"]) else never
+    ann.send(office.confirming())
+    (first, second) = (office.open(ann), office.open(ann))
+    first.click("Reopen answers")
+    first.hide()
+    wait(1m)
+    for step in ["Reopen answers", "Reopen"] { second.click(step) }
+    bo.send(office.ticking("Deli"))
+    wait(3s)
+    second.click("Review and confirm")
+    second.type("Note for everyone", "Lobby")
+    second.click("Confirm the plan")
+    first.show()
+    wait(3s)
+    first.click("Reopen")
+    expect office.today().stage == :confirmed("Lobby") and office.plan() == ["Deli: Ann Bo"]
+    expect first.screen().contains("The plan has changed")
+
+    expect first.texts(css(".destination, .host-note")) == ["Deli", "Lobby"]
+    for step in ["Reopen answers", "Reopen"] { first.click(step) }
+    expect office.today().stage is :choosing and first.is_visible("Your answer")
+  })
+}
