@@ -50,7 +50,7 @@ fn set_up_groups(name: Str) -> Customer {
 
   closed = set_up_lunch("{name}-annex", organizer, guest: temp, undecided: member)
   organizer.send(closed.confirming())
-  organizer.send(Server.hosting.reopen(closed.id, monday))
+  organizer.send(closed.reopening())
   organizer.send(closed.confirming())
   member.send(Server.answers.join_table(closed.id, monday, closed.choice("{name}-annex-pho")))
   member.send(Server.answers.stay_in(closed.id, monday))

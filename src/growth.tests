@@ -1,7 +1,6 @@
 // Anyone can make an account, so nothing that they can do over and over may fill the store.
 import server/scenarios { stored_rows }
 import ./groups
-import ./hosting
 import ./invitations
 import ./main { play }
 import ./office { monday, Office }
@@ -36,7 +35,7 @@ test "nothing that's done and undone all day keeps adding rows" with scenarios {
         }
         :reconfirm => {
           ann.send(office.confirming())
-          ann.send(Server.hosting.reopen(office.id, monday))
+          ann.send(office.reopening())
         }
       }
     }

@@ -35,15 +35,28 @@ export mutation confirm(
   access.save_lunch(edit db, me, day, lunch)
 }
 
-export mutation reopen(user: User, now: Now, edit db: State, group: Text, day: time.Date) {
+// `revision` is that of the confirmed plan that the host was shown.
+export mutation reopen(
+  user: User,
+  now: Now,
+  edit db: State,
+  group: Text,
+  day: time.Date,
+  revision: Int,
+) {
   spec before = access.saved_lunch(old db, group, day)
   claim succeeds
-    == (access.may_change_lunch(old db, user.id, now, group, day) and before.host == user.id)
+    == (access.may_change_lunch(old db, user.id, now, group, day)
+      and before.host == user.id
+      and (before.revision == revision or not before.is_confirmed()))
   claim if succeeds { not access.saved_lunch(db, group, day).is_confirmed() }
+
+  // A plan that the host hasn't seen is never touched, and nor is its note.
+  claim if before.revision != revision { identical(access.saved_lunch(db, group, day), before) }
 
   me = access.viewer(db, user, group)
   var lunch = access.lunch_to_change(db, me, now, day)
-  lunch.reopen(user.id, history.last_visits(db, me, day))
+  lunch.reopen(user.id, revision, history.last_visits(db, me, day))
   access.save_lunch(edit db, me, day, lunch)
 }
 

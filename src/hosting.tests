@@ -1,8 +1,10 @@
 import tasks
 import test_tabs { css }
 import server/scenarios { becomes_true, wait }
+import ./answers
 import ./main { play }
 import ./office { monday, Office }
+import ./people
 
 with scenarios
 
@@ -102,7 +104,7 @@ test "only the host confirms or reopens, and only they or an organizer change th
     tab.click("Hand over to Bo")
     expect ann.send(office.confirming()) fails e and e.kind is :forbidden
     bo.send(office.confirming())
-    expect ann.send(Server.hosting.reopen(office.id, monday)) fails e and e.kind is :forbidden
+    expect ann.send(office.reopening()) fails e and e.kind is :forbidden
     expect cy.send(to_cy) fails e and e.kind is :forbidden
     (if each(true, false) { ann } else { bo }).send(to_cy)
     expect office.today().host?.name == "Cy"
@@ -150,5 +152,60 @@ test "an old Reopen doesn't undo a newer plan, and the host can ask again" with 
     expect first.texts(css(".destination, .host-note")) == ["Deli", "Lobby"]
     for step in ["Reopen answers", "Reopen"] { first.click(step) }
     expect office.today().stage is :choosing and first.is_visible("Your answer")
+  })
+}
+
+table Meanwhile        | changes_plan: Bool {
+  seated_drops_out     | true
+  left_out_drops_out   | true
+  seated_leaves_group  | true
+  left_out_joins       | true
+  latecomer_joins      | true
+  same_seats_confirmed | true
+  undecided_stays_in   | false
+  reopened             | false
+}
+
+test "whatever happens while the question is open, only the plan that was shown is reopened"
+    with test_tabs {
+  set_time_limit(120s)
+  (event, is_hidden) = (each(Meanwhile.all), each(true, false))
+  play(() => {
+    office = Office(places: "Pho Deli")
+    [ann, _, cy, di] = office.gather(["Pho", "Pho", "Pho", "Deli"]) else never
+    ed = office.hire("Ed")
+    staying_in = Server.answers.stay_in(office.id, monday)
+    joining = Server.answers.join_table(office.id, monday, office.choice("Pho"))
+    ann.send(office.confirming())
+    tab = office.open(ann)
+    tab.click("Reopen answers")
+    if is_hidden { tab.hide() }
+    wait(1m)
+    match event {
+      :seated_drops_out => cy.send(staying_in)
+      :left_out_drops_out => di.send(staying_in)
+      :seated_leaves_group => cy.send(Server.people.leave(office.id))
+      :left_out_joins => di.send(joining)
+      :latecomer_joins => ed.send(joining)
+      :undecided_stays_in => ed.send(staying_in)
+      :reopened => ann.send(office.reopening())
+      :same_seats_confirmed => {
+        ann.send(office.reopening())
+        wait(3s)
+        ann.send(office.confirming())
+      }
+    }
+
+    if is_hidden { tab.show() }
+    wait(3s)
+    before = office.today()
+    tab.click("Reopen")
+    if event.changes_plan {
+      expect office.today() == before and before.stage is :confirmed(_)
+    } else {
+      expect office.today().stage is :choosing
+    }
+
+    expect tab.screen().contains("The plan has changed") == event.changes_plan
   })
 }

@@ -34,6 +34,10 @@ pub type Lunch {
   claim every pub method {
     @revision > old @revision or (@revision == old @revision and @plan == old @plan)
   }
+  // Nor is it used for two confirmations, even of the same seats.
+  claim every pub method {
+    if (old self).is_confirmed() { @revision > old @revision or @stage == old @stage }
+  }
   claim every pub method except [confirm] {
     if @stage is :confirmed(_) { @stage == old @stage }
   }
@@ -112,9 +116,11 @@ pub fn Lunch.confirm(edit self, person: Str, seen_revision: Int, note: Str) {
   @stage = :confirmed(note)
 }
 
-pub fn Lunch.reopen(edit self, person: Str, visits: LastVisits) {
-  claim succeeds == (old @host == person)
+pub fn Lunch.reopen(edit self, person: Str, seen_revision: Int, visits: LastVisits) {
+  spec was_open = not (old self).is_confirmed()
+  claim succeeds == (old @host == person and (was_open or seen_revision == old @revision))
   claim if succeeds { not @is_confirmed() }
+  claim if was_open { identical(self, old self) }
   claim seating.has_same_answers(@plan, old @plan) and @staying_in == old @staying_in
   claim @revision > old @revision or identical(self, old self)
 

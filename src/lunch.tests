@@ -97,7 +97,7 @@ fn take_step(edit lunch: Lunch, person: Str, step: Step) {
     :answer(one, other) => lunch.answer(ticking(person, "{one.name}{other.name}"), no_visits)
     :stay_in => lunch.stay_in(person, no_visits)
     :confirm => lunch.confirm(host, copy lunch.revision, "")
-    :reopen => lunch.reopen(host, no_visits)
+    :reopen => lunch.reopen(host, copy lunch.revision, no_visits)
     :join_table(place) => lunch.join_table(person, place.name, no_visits)
     :take_over => lunch.hand_over(person)
   }

@@ -87,6 +87,12 @@ pub fn Office.confirming(self) -> ExportCall<()> {
   Server.hosting.confirm(@id, shown.day, shown.revision, "")
 }
 
+// Reopens the plan as it is now.
+pub fn Office.reopening(self) -> ExportCall<()> {
+  shown = @today().plan
+  Server.hosting.reopen(@id, shown.day, shown.revision)
+}
+
 // Has Ann give the first answer, so that she's the host, and hires someone for each of the others.
 pub fn Office.gather(self, answers: [Str]) -> List<TestClient> {
   names: [Str] = ["Ann", "Bo", "Cy", "Di", "Ed", "Flo"]

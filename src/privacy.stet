@@ -23,7 +23,7 @@ pub type Request =
   | update_group(Edit<groups.Details>)
   | visits
   | confirm(time.Date, Int, Note)
-  | reopen(time.Date)
+  | reopen(time.Date, Int)
   | hand_over(time.Date, Text)
   | code
   | replace_link
@@ -66,7 +66,7 @@ fn send(user: User, now: Now, edit db: State, edit tx: Tx, group: Text, request:
     :update_group(change) => _ = groups.update(user, now, edit db, group, change)
     :visits => _ = history.visits(user, now, db, group)
     :confirm(day, revision, note) => hosting.confirm(user, now, edit db, group, day, revision, note)
-    :reopen(day) => hosting.reopen(user, now, edit db, group, day)
+    :reopen(day, revision) => hosting.reopen(user, now, edit db, group, day, revision)
     :hand_over(day, person) => hosting.hand_over(user, now, edit db, group, day, person)
     :code => _ = invitations.code(user, db, group)
     :replace_link => invitations.replace_link(user, edit db, edit tx, group)

@@ -2,7 +2,6 @@
 import test_tabs { BrowserTab, css }
 import server/scenarios { becomes_true, wait }
 import ./answers
-import ./hosting
 import ./main { play }
 import ./office { monday, Office }
 import ./groups
@@ -112,7 +111,7 @@ test "no interruption loses a tick or a star that isn't saved" {
           for step in ["Account", "Your groups", "Third floor"] { tab.click(step) }
         }
         :confirmed_and_reopened => {
-          for call in [office.confirming(), Server.hosting.reopen(office.id, monday)] {
+          for call in [office.confirming(), office.reopening()] {
             ann.send(call)
             wait(3s)
           }

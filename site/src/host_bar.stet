@@ -14,7 +14,7 @@ pub view HostBar(group: Text, lunch: Today) {
   fn reopen() {
     detail = "The plan may change, and you'll have to confirm it again."
     if await dialog.confirm("Reopen the answers?", detail: detail, accept: "Reopen") {
-      await Server.hosting.reopen(group, lunch.plan.day)
+      await Server.hosting.reopen(group, lunch.plan.day, lunch.plan.revision)
     }
   }
 
