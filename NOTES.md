@@ -20,6 +20,7 @@
 - Everyone who's going has one answer, and their favorite is one of the places that they ticked.
 - Only the day's host confirms the plan.
 - The host can't confirm a plan if someone has joined, dropped out or changed an answer since it was shown.
+- The host never reopens a confirmed plan other than the one that they were shown.
 - Nobody answers for someone else.
 - Only today's lunch can be changed.
 
@@ -36,6 +37,7 @@
 - Someone who ticked both places goes to their favorite, or to the smaller party if it's neither. If a table would be left with one person, the last to answer who can keep them company does.
 - Ticks that aren't saved stay in their tab until the day ends, the tab is closed or the person signs out.
 - Saving an answer unchanged doesn't stop the host from confirming. Changing it and changing it back does.
+- Reopening is refused if, since the host pressed "Reopen answers", a later plan has been confirmed, even with the same seats, or someone has dropped out or joined a table. The plan and its note stay, and the host is told and can ask again. Reopening a lunch that's already open does nothing, and a tab that sees it open withdraws the question.
 - The host's note goes when the plan is reopened or falls through.
 - "Same as last time" ticks what the person had ticked at their latest confirmed lunch.
 - Joining a confirmed table counts as ticking its place.

@@ -136,7 +136,6 @@ test "an old Reopen doesn't undo a newer plan, and the host can ask again" with 
     (first, second) = (office.open(ann), office.open(ann))
     first.click("Reopen answers")
     first.hide()
-    wait(1m)
     for step in ["Reopen answers", "Reopen"] { second.click(step) }
     bo.send(office.ticking("Deli"))
     wait(3s)
@@ -180,7 +179,6 @@ test "whatever happens while the question is open, only the plan that was shown 
     tab = office.open(ann)
     tab.click("Reopen answers")
     if is_hidden { tab.hide() }
-    wait(1m)
     match event {
       :seated_drops_out => cy.send(staying_in)
       :left_out_drops_out => di.send(staying_in)
@@ -199,13 +197,54 @@ test "whatever happens while the question is open, only the plan that was shown 
     if is_hidden { tab.show() }
     wait(3s)
     before = office.today()
-    tab.click("Reopen")
+
+    // A tab that sees the answers open withdraws the question.
+    if event is :reopened or (event is :same_seats_confirmed and not is_hidden) {
+      expect tab.count(css("dialog")) == 0
+        and tab.screen().contains("changed before you could answer")
+    } else {
+      tab.click("Reopen")
+      expect tab.screen().contains("The plan has changed") == event.changes_plan
+    }
+
     if event.changes_plan {
       expect office.today() == before and before.stage is :confirmed(_)
     } else {
       expect office.today().stage is :choosing
     }
+  })
+}
 
-    expect tab.screen().contains("The plan has changed") == event.changes_plan
+test "a Reopen that arrives once the lunch is open does nothing" {
+  play(() => {
+    office = Office(places: "Pho Deli")
+    [ann, bo] = office.gather(["Pho Deli", "Pho"]) else never
+    ann.send(office.confirming())
+    reopening = office.reopening()
+    ann.send(reopening)
+    bo.send(office.ticking("Deli"))
+    before = office.today()
+    ann.send(reopening)
+    expect office.today() == before
+  })
+}
+
+test "of a Reopen and a late join that race, exactly one gets through" {
+  play(() => {
+    office = Office(places: "Pho")
+    _ = office.gather(["Pho", "Pho"])
+    office.ann.send(office.confirming())
+    racers = [
+      office.ann.new_call(office.reopening()),
+      office.hire("Cy")
+        .new_call(Server.answers.join_table(office.id, monday, office.choice("Pho"))),
+    ]
+    head_start = each(0, 1)
+    simulate(only: [], () => {
+      replies = tasks.map_index(2, at => racers[(at + head_start) % 2].send())
+      expect replies.count(reply => reply.status() == 200) == 1
+      lunch = office.today()
+      expect (lunch.stage is :choosing) == (lunch.going.size == 2)
+    })
   })
 }

@@ -129,6 +129,10 @@ pub fn Lunch.reopen(edit self, person: Str, seen_revision: Int, visits: LastVisi
   }
 
   if not @is_confirmed() { return }
+  if seen_revision != @revision {
+    fail calls.invalid("The plan has changed since you saw it, so the answers weren't reopened.")
+  }
+
   @stage = :choosing
   @replan(answers_in(@plan), visits)
 }
