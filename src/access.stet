@@ -40,6 +40,10 @@ pub fn Viewer.may_change_host(self, todays: Lunch) -> Bool {
   @is_organizer() or todays.host == @person
 }
 
+pub fn Viewer.may_take_over(self, todays: Lunch) -> Bool {
+  seating.is_going(todays.plan, @person) and todays.host != @person and not todays.is_confirmed()
+}
+
 pub fn not_in_group() -> calls.CallError {
   calls.not_found("You aren't in this group. Ask someone who is for its invitation link.")
 }

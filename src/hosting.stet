@@ -1,4 +1,4 @@
-// What the day's host does.
+// What the day's host does, and how the job changes hands.
 import calls
 import time
 import server/backend { Now, User }
@@ -60,6 +60,7 @@ export mutation reopen(
   access.save_lunch(edit db, me, day, lunch)
 }
 
+// To take over, someone names themselves.
 export mutation hand_over(
   user: User,
   now: Now,
@@ -69,16 +70,29 @@ export mutation hand_over(
   new_host: Text,
 ) {
   spec before = access.saved_lunch(old db, group, day)
+  spec is_in_charge = before.host == user.id or (old db).roles.row((group, user.id)) == :organizer
   claim succeeds
     == (access.may_change_lunch(old db, user.id, now, group, day)
-      and (before.host == user.id or (old db).roles.row((group, user.id)) == :organizer)
+      and (is_in_charge or (new_host == user.id and not before.is_confirmed()))
       and seating.is_going(before.plan, new_host))
-  claim if succeeds { access.saved_lunch(db, group, day).host == new_host }
+  claim if succeeds {
+    after = access.saved_lunch(db, group, day)
+    after.host == new_host
+      and after.plan == before.plan
+      and after.staying_in == before.staying_in
+      and after.stage == before.stage
+  }
 
   me = access.viewer(db, user, group)
   var lunch = access.lunch_to_change(db, me, now, day)
   if not me.may_change_host(lunch) {
-    fail calls.forbidden("Only today's host or an organizer can change the host.")
+    if new_host != user.id {
+      fail calls.forbidden("Only today's host or an organizer can make someone else the host.")
+    }
+
+    if not me.may_take_over(lunch) {
+      fail calls.forbidden("You can only take over if you're going and the plan isn't confirmed.")
+    }
   }
 
   lunch.hand_over(new_host)

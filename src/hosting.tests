@@ -13,7 +13,8 @@ test "the host confirms, and everyone sees where they're going and with whom" wi
     office = Office(places: "Pho Deli")
     members = office.gather(["Pho", "Deli", "Pho", "Deli", "Deli"])
     (ann, bo) = (office.open(members[0]), office.open(members[1]))
-    expect bo.is_visible("Ann is today's host") and bo.count(css(".host-bar button")) == 0
+    expect bo.is_visible("Ann is today's host")
+      and bo.texts(css(".host-bar button")) == ["Take over"]
     ann.click("Review and confirm")
     ann.type("Note for everyone", "Lobby at noon")
     ann.set_network(each(:ok, :lost_reply(1)))
@@ -98,7 +99,7 @@ test "only the host confirms or reopens, and only they or an organizer change th
   play(() => {
     office = Office(places: "Pho")
     [ann, bo, cy] = office.gather(["Pho", "Pho", "Pho"]) else never
-    to_cy = Server.hosting.hand_over(office.id, monday, office.id_of("Cy"))
+    to_cy = office.handing_to("Cy")
     tab = office.open(ann)
     tab.click("Change host")
     tab.click("Hand over to Bo")
@@ -117,7 +118,7 @@ test "nobody confirms a table for one, or yesterday's plan, or hosts without goi
     _ = office.gather(["Pho"])
     (ann, bo) = (office.ann, office.hire("Bo"))
     expect ann.send(office.confirming()) fails e and e.message.contains("two people share a place")
-    expect ann.send(Server.hosting.hand_over(office.id, monday, office.id_of("Bo"))) fails e
+    expect ann.send(office.handing_to("Bo")) fails e
       and e.message == "The host has to be someone who's going."
     bo.send(office.ticking("Pho"))
     confirming = office.confirming()
@@ -245,6 +246,98 @@ test "of a Reopen and a late join that race, exactly one gets through" {
       expect replies.count(reply => reply.status() == 200) == 1
       lunch = office.today()
       expect (lunch.stage is :choosing) == (lunch.going.size == 2)
+    })
+  })
+}
+
+// ## Taking over
+
+test "someone who's left out takes over, and the former host's open review can't confirm"
+    with test_tabs {
+  play(() => {
+    office = Office(places: "Pho Deli")
+    members = office.gather(["", "Pho", "Pho", "Deli"])
+    [ann, bo, _, di] = members.map(member => office.open(member)) else never
+    before = office.today()
+    bo.click("Review and confirm")
+
+    // His confirmation may already be on its way.
+    has_pressed = each(false, true)
+    if has_pressed {
+      bo.set_network(:late_request(2s))
+      bo.click("Confirm the plan")
+    }
+
+    di.click("Take over")
+    wait(10s)
+    expect [ann, bo].all(tab => tab.is_visible("Di is today's host"))
+    expect bo.count(css("dialog")) == 0
+    expect bo.screen().contains("Only today's host can confirm") == has_pressed
+    after = office.today()
+    expect after.stage is :choosing and after.plan == before.plan and after.ballot == before.ballot
+
+    for step in ["Review and confirm", "Confirm the plan"] { di.click(step) }
+    expect office.today().stage is :confirmed(_) and office.plan() == ["Pho: Bo Cy"]
+  })
+}
+
+test "a former host who takes the job back starts with their review closed" with test_tabs {
+  play(() => {
+    office = Office(places: "Pho")
+    [_, bo, cy] = office.gather(["", "Pho", "Pho"]) else never
+    tab = office.open(bo)
+    tab.click("Review and confirm")
+    cy.send(office.handing_to("Cy"))
+    wait(4s)
+    tab.click("Take over")
+    expect tab.texts(css(".host-bar button")) == ["Change host", "Review and confirm"]
+    expect tab.count(css("dialog")) == 0
+  })
+}
+
+test "nobody takes over without going, or on someone else's behalf" with test_tabs {
+  play(() => {
+    office = Office(places: "Pho")
+    [_, _, cy, _, ed, flo] = office.gather(["", "Pho", "Pho", "Pho", "", ""]) else never
+    flo.send(Server.answers.stay_in(office.id, monday))
+    for (member, name) in [(ed, "Ed"), (flo, "Flo")] {
+      expect office.open(member).texts(css(".host-bar > *")) == ["Bo is today's host"]
+      expect member.send(office.handing_to(name)) fails e and e.kind is :forbidden
+    }
+
+    expect cy.send(office.handing_to("Di")) fails e and e.kind is :forbidden
+    expect office.today().host?.name == "Bo"
+  })
+}
+
+test "nobody takes over a confirmed plan until it falls through or is reopened" with test_tabs {
+  play(() => {
+    office = Office(places: "Pho Deli")
+    [_, bo, cy, _, ed] = office.gather(["", "Pho", "Pho", "Deli", "Deli"]) else never
+    bo.send(office.confirming())
+    tab = office.open(cy)
+    expect tab.texts(css(".host-bar > *")) == ["Bo is today's host"]
+    expect cy.send(office.handing_to("Cy")) fails e and e.kind is :forbidden
+
+    if each(false, true) { bo.send(office.reopening()) }
+    ed.send(Server.answers.stay_in(office.id, monday))
+    wait(4s)
+    for step in ["Take over", "Review and confirm", "Confirm the plan"] { tab.click(step) }
+    expect office.today().stage is :confirmed(_) and office.plan() == ["Pho: Bo Cy"]
+  })
+}
+
+test "of a confirmation and a takeover that race, exactly one gets through" {
+  play(() => {
+    office = Office(places: "Pho")
+    [_, bo, cy] = office.gather(["", "Pho", "Pho"]) else never
+    racers = [bo.new_call(office.confirming()), cy.new_call(office.handing_to("Cy"))]
+    head_start = each(0, 1)
+    simulate(only: [], () => {
+      replies = tasks.map_index(2, at => racers[(at + head_start) % 2].send())
+      expect replies.count(reply => reply.status() == 200) == 1
+      lunch = office.today()
+      expect lunch.host?.name == if lunch.stage is :choosing { "Cy" } else { "Bo" }
     })
   })
 }

@@ -93,13 +93,18 @@ pub fn Office.reopening(self) -> ExportCall<()> {
   Server.hosting.reopen(@id, shown.day, shown.revision)
 }
 
+pub fn Office.handing_to(self, name: Str) -> ExportCall<()> {
+  Server.hosting.hand_over(@id, @today().plan.day, @id_of(name))
+}
+
 // Has Ann give the first answer, so that she's the host, and hires someone for each of the others.
+// Someone whose ticks are "" doesn't answer.
 pub fn Office.gather(self, answers: [Str]) -> List<TestClient> {
   names: [Str] = ["Ann", "Bo", "Cy", "Di", "Ed", "Flo"]
   var members = List<TestClient>()
   for at, ticks in answers {
     member = if at == 0 { copy @ann } else { @hire(names[at]) }
-    member.send(@ticking(ticks))
+    if not ticks.is_empty() { member.send(@ticking(ticks)) }
     members.push(member)
   }
 

@@ -29,6 +29,7 @@ pub data Today {
   my_last_picks: Picks?,
   host: Person?,
   may_change_host: Bool,
+  may_take_over: Bool,
   going: List<Person>,
   staying_in: List<Person>,
   undecided: List<Person>,
@@ -54,6 +55,7 @@ export query overview(user: User, now: Now, db: State, group: Text) -> Today {
     my_last_picks: access.last_seat(db, me, day).map(seat => picks_of(db, me, seat)),
     host: saved.host.map(id => people.shown(db, me, id)),
     may_change_host: me.may_change_host(saved),
+    may_take_over: me.may_take_over(saved),
     going: going.map(id => people.shown(db, me, id)),
     staying_in: members.filter(person => saved.staying_in.has(person.id)),
     undecided: members.filter(

@@ -9,8 +9,6 @@ import ./layout { Field }
 import ./wording
 
 pub view HostBar(group: Text, lunch: Today) {
-  var is_reviewing = false
-
   fn reopen() {
     detail = "The plan may change, and you'll have to confirm it again."
     if await dialog.confirm("Reopen the answers?", detail: detail, accept: "Reopen") {
@@ -25,20 +23,15 @@ pub view HostBar(group: Text, lunch: Today) {
       <Icon name={icons.concierge_bell}/>
       if host.is_me { "You're today's host" } else { "{host.name} is today's host" }
     </p>
-    if lunch.may_change_host and lunch.going.size > 1 { <HostMenu group={group} lunch={lunch}/> }
+    if lunch.may_change_host and lunch.going.size > 1 {
+      <HostMenu group={group} lunch={lunch}/>
+    } else if lunch.may_take_over and lunch.going.first_where(person => person.is_me) is some(me) {
+      <button on.click={await Server.hosting.hand_over(group, lunch.plan.day, me.id)}>"Take over"</button>
+    }
     if host.is_me and lunch.stage is :confirmed(_) {
       <button on.click={await reopen()}>"Reopen answers"</button>
     } else if host.is_me {
-      <button
-        class="primary"
-        disabled={lunch.plan.parties.is_empty()}
-        on.click={@is_reviewing = true}
-      >
-        "Review and confirm"
-      </button>
-      if @is_reviewing {
-        <Review group={group} lunch={lunch} on.close={@is_reviewing = false}/>
-      }
+      <ReviewButton group={group} lunch={lunch}/>
     }
   </div>
 }
@@ -52,6 +45,22 @@ view HostMenu(group: Text, lunch: Today) {
       </menus.MenuItem>
     }
   </menus.Menu>
+}
+
+// The review closes when someone takes over, and stays closed if the job comes back.
+view ReviewButton(group: Text, lunch: Today) {
+  var is_reviewing = false
+
+  <button
+    class="primary"
+    disabled={lunch.plan.parties.is_empty()}
+    on.click={@is_reviewing = true}
+  >
+    "Review and confirm"
+  </button>
+  if @is_reviewing {
+    <Review group={group} lunch={lunch} on.close={@is_reviewing = false}/>
+  }
 }
 
 // The screen's plan changes as answers come, so it could change just as the host pressed a button.
