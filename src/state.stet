@@ -137,6 +137,17 @@ pub State is saved_state.Stored {
       tx.keeps_rule("only the host confirms, and only the plan as it stands", host_confirms)
     proved require kept_confirmations
 
+    // A lunch's own claim adds that its host is going.
+    only_takes_over = all_lunch_changes(before, after, change => {
+      is_in_charge = change.before.host == me or before.may_run(change.group_id, me)
+      takes_over = change.after.host == me and not change.before.is_confirmed()
+      change.after.host == change.before.host or is_in_charge or takes_over
+    })
+
+    kept_hosts =
+      tx.keeps_rule("others change the host only by taking over an open lunch", only_takes_over)
+    proved require kept_hosts
+
     same_answers = groups.all_changes(before.groups, (group, old_row, new_row) => {
       old_group = old_row?.read(private_rows.read_as(group)) else return true
       new_group = new_row?.read(private_rows.read_as(group)) else return true

@@ -112,6 +112,18 @@ test "only the host confirms, and only the plan as it stands" {
   })
 }
 
+test "others change the host only by taking over an open lunch" {
+  is_confirmed = each(false, true)
+  var before = sample_state(), todays = sample_lunch()
+  todays.answer(ticking("ed", "a"), LastVisits())
+  if is_confirmed { todays.confirm("bo", 3, "") }
+  put_lunch(edit before, todays)
+  todays.hand_over("cy")
+  expect is_allowed_in(before, each("ann", "bo"), db => put_lunch(edit db, todays))
+  expect is_allowed_in(before, "cy", db => put_lunch(edit db, todays)) == not is_confirmed
+  expect not is_allowed_in(before, "ed", db => put_lunch(edit db, todays))
+}
+
 // At the epoch it's still yesterday in Honolulu.
 test "a change of zone leaves today's answers alone" {
   expect is_allowed("ann", db => name_group(edit db, "Roof", zone: "Europe/Paris"))
