@@ -67,6 +67,17 @@ pub fn Lunch.seat_of(self, person: Str) -> Seat? {
   @plan.first_where(seat => seat.answer.person == person)
 }
 
+// How many a confirmed plan seats, how many reopening would seat, and how many are going.
+pub data Shortfall { seated: Int, would_seat: Int, going: Int }
+
+// This is none unless reopening would seat more people.
+pub fn Lunch.shortfall(self) -> Shortfall? {
+  (seated, going) = (seated_count(@plan), @plan.size)
+  if not @is_confirmed() or seated == going { return none }
+  would_seat = planner.most_seated(answers_in(@plan))
+  if would_seat > seated { Shortfall { seated, would_seat, going } } else { none }
+}
+
 // Adds someone's answer, or replaces their earlier one. The first to answer is the host.
 pub fn Lunch.answer(edit self, answer: Answer, visits: LastVisits) {
   claim fails == (old self).is_confirmed()

@@ -1,7 +1,7 @@
 import ./seating { ticking }
 
 const no_visits = LastVisits()
-const names: [Str] = ["ann", "bo", "cy", "di", "ed", "flo"]
+const names: [Str] = ["ann", "bo", "cy", "di", "ed", "flo", "gus"]
 
 // Each word is one person's ticks, in the order of `names`. So Ann is the host.
 fn lunch_of(words: Str) -> Lunch {
@@ -88,6 +88,14 @@ test "someone who was left out keeps their turn to host when they join a table" 
   expect lunch.host == "bo"
 }
 
+test "there's no shortfall if reopening would only give more people their favorite" {
+  var lunch = confirmed("a a cb cb b b c")
+  lunch.stay_in("flo", no_visits)
+  expect lunch.is_confirmed() and places(lunch) == "aabbb-" and lunch.shortfall() is none
+  lunch.reopen("ann", copy lunch.revision, no_visits)
+  expect places(lunch) == "aacc-c"
+}
+
 type Place = a | b | c
 type Step = answer(Place, Place) | stay_in | confirm | reopen | join_table(Place) | take_over
 
@@ -129,5 +137,20 @@ test "whatever people do, they stay in the order that they answered in" (steps: 
     after = lunch.plan.map(seat => seat.answer.person)
     newcomers = after.filter(person => not before.has(person))
     expect after == before.filter(person => after.has(person)) + newcomers
+  }
+}
+
+test "whatever people do, there's a shortfall just when reopening seats more" (
+  steps: List<(u8, Step)>,
+) {
+  var lunch = confirmed(each("a ab b", "a a a bc bc b c"))
+  for (who, step) in steps {
+    take_step(edit lunch, names[who % 7], step) catch _ {}
+
+    var reopened = copy lunch
+    if lunch.is_confirmed() { take_step(edit reopened, "", :reopen) }
+    (seated, would_seat) = (seated_count(lunch.plan), seated_count(reopened.plan))
+    expected = Shortfall { seated, would_seat, going: lunch.plan.size }
+    expect lunch.shortfall() == if would_seat > seated { some(expected) } else { none }
   }
 }

@@ -100,7 +100,7 @@ pub fn Office.handing_to(self, name: Str) -> ExportCall<()> {
 // Has Ann give the first answer, so that she's the host, and hires someone for each of the others.
 // Someone whose ticks are "" doesn't answer.
 pub fn Office.gather(self, answers: [Str]) -> List<TestClient> {
-  names: [Str] = ["Ann", "Bo", "Cy", "Di", "Ed", "Flo"]
+  names: [Str] = ["Ann", "Bo", "Cy", "Di", "Ed", "Flo", "Gus"]
   var members = List<TestClient>()
   for at, ticks in answers {
     member = if at == 0 { copy @ann } else { @hire(names[at]) }

@@ -25,6 +25,23 @@ pub fn suggest(answers: [Answer], visits: LastVisits) -> List<Seat> {
   if seated_count(apart) > seated_count(together) { apart } else { together }
 }
 
+// How many people `suggest` would seat. Each open screen keeps asking, so this builds no plans.
+pub fn most_seated(answers: [Answer]) -> Int {
+  places = ticked_places(answers)
+  var most = 0
+  for place in places {
+    seated = takers(answers, place)
+    if seated > most and seated >= 2 { most = seated }
+  }
+
+  for (first, second) in pairs_of(places) {
+    seated = takers_of_either(answers, first, second)
+    if seated > most and can_split(answers, first, second) { most = seated }
+  }
+
+  most
+}
+
 fn best_table(answers: [Answer], visits: LastVisits) -> List<Seat> {
   claim is_workable(result, answers) and any place: Text { only_uses(result, place, place) }
   claim beats_any_table(seated_count(result), answers)

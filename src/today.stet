@@ -4,7 +4,7 @@ import server/backend { Now, User }
 import ./access { Viewer }
 import ./account
 import ./answers { Picks }
-import ./lunch { Lunch }
+import ./lunch { Lunch, Shortfall }
 import ./people { Person }
 import ./places { Choice, ShownPlace }
 import ./seating { Seat }
@@ -24,6 +24,7 @@ pub type Stage = choosing | confirmed(note: Text) | upset(by_name: Text)
 pub data Today {
   plan: Plan,
   stage: Stage,
+  shortfall: Shortfall?,
   ballot: List<Party>,
   my_picks: Picks?,
   my_last_picks: Picks?,
@@ -48,6 +49,7 @@ export query overview(user: User, now: Now, db: State, group: Text) -> Today {
       :confirmed(note) => :confirmed(note)
       :upset(person) => :upset(account.name_of(db, person))
     },
+    shortfall: saved.shortfall(),
     ballot: places.on_offer(db, me, saved).map(place => {
       party(db, me, place, saved.plan.filter(seat => seat.answer.accepts(place.id)))
     }),

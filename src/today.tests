@@ -206,3 +206,64 @@ test "everyone in the group is listed as going, not going, or yet to answer" {
       == ["Going (2)", "You and Ann", "No answer yet (1)", "Di", "Not going (1)", "Bo"]
   })
 }
+
+// ## The notice that reopening would seat more
+
+fn notices(tab: BrowserTab) -> List<Text> { tab.texts(css(".plan .shortfall")) }
+
+// The best plan for these leaves Gus out.
+const seven_answers: [Str] = ["Pho", "Pho", "Pho", "Deli Sushi", "Deli Sushi", "Deli", "Sushi"]
+
+test "after a dropout everyone sees the notice, until the host reopens or Gus joins a table" {
+  play(() => {
+    office = Office(places: "Pho Deli Sushi")
+    members = office.gather(seven_answers)
+    office.ann.send(office.confirming())
+    (ann, gus) = (office.open(members[0]), office.open(members[6]))
+    expect office.plan() == ["Pho: Ann Bo Cy", "Deli: Di Ed Flo"]
+    expect notices(ann).is_empty() and notices(gus).is_empty()
+
+    members[5].send(Server.answers.stay_in(office.id, monday))
+    wait(3s)
+    for tab in [ann, gus] {
+      expect notices(tab) == ["Reopening would seat 6 of 6. This plan seats 5."]
+    }
+
+    expect gus.is_visible("Confirmed") and office.plan() == ["Pho: Ann Bo Cy", "Deli: Di Ed"]
+    expect not gus.is_visible("Reopen answers")
+    if each(true, false) {
+      for step in ["Reopen answers", "Reopen"] { ann.click(step) }
+      expect office.plan() == ["Pho: Ann Bo Cy", "Sushi: Di Ed Gus"]
+    } else {
+      gus.click("Go to Deli")
+      expect gus.is_visible("Confirmed") and office.plan() == ["Pho: Ann Bo Cy", "Deli: Di Ed Gus"]
+    }
+
+    expect becomes_true(3s, () => notices(ann).is_empty() and notices(gus).is_empty())
+  })
+}
+
+// Without Cy, Sushi would seat as many as Deli does.
+test "there's no notice after a dropout if reopening would seat the same number" {
+  play(() => {
+    office = Office(places: "Pho Deli Sushi")
+    members = office.gather(seven_answers)
+    office.ann.send(office.confirming())
+    members[2].send(Server.answers.stay_in(office.id, monday))
+    tab = office.open(office.ann)
+    expect tab.is_visible("Confirmed") and notices(tab).is_empty()
+  })
+}
+
+test "a late join can bring the notice, which counts those who would still be left out" {
+  play(() => {
+    office = Office(places: "Pho Deli Sushi")
+    (eds_ticks, going) = each(("", 4), ("Sushi", 5))
+    [ann, _, _, di, ed] = office.gather(["Pho", "Pho Deli", "Deli", "", eds_ticks]) else never
+    ann.send(office.confirming())
+    tab = office.open(ed)
+    di.send(Server.answers.join_table(office.id, monday, office.choice("Pho")))
+    wait(3s)
+    expect notices(tab) == ["Reopening would seat 4 of {going}. This plan seats 3."]
+  })
+}

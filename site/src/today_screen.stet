@@ -54,6 +54,11 @@ view PlanCard(group: Text, lunch: Today) {
       if not @is_confirmed { <p class="reason">{wording.reason(lunch.plan)}</p> }
     </hgroup>
     <FloorPlan plan={lunch.plan}/>
+    if lunch.shortfall is some(shortfall) {
+      <p class="alert shortfall" role="alert">
+        "Reopening would seat {shortfall.would_seat} of {shortfall.going}. This plan seats {shortfall.seated}."
+      </p>
+    }
     // The key closes the host's review once the plan is confirmed, or the day is over.
     <HostBar key={(lunch.plan.day, @is_confirmed)} group={group} lunch={lunch}/>
   </div>
