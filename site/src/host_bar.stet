@@ -26,7 +26,9 @@ pub view HostBar(group: Text, lunch: Today) {
     if lunch.may_change_host and lunch.going.size > 1 {
       <HostMenu group={group} lunch={lunch}/>
     } else if lunch.may_take_over and lunch.going.first_where(person => person.is_me) is some(me) {
-      <button on.click={await Server.hosting.hand_over(group, lunch.plan.day, me.id)}>"Take over"</button>
+      <button on.click={await Server.hosting.hand_over(group, lunch.plan.day, me.id)}>
+        "Take over"
+      </button>
     }
     if host.is_me and lunch.stage is :confirmed(_) {
       <button on.click={await reopen()}>"Reopen answers"</button>
@@ -51,11 +53,7 @@ view HostMenu(group: Text, lunch: Today) {
 view ReviewButton(group: Text, lunch: Today) {
   var is_reviewing = false
 
-  <button
-    class="primary"
-    disabled={lunch.plan.parties.is_empty()}
-    on.click={@is_reviewing = true}
-  >
+  <button class="primary" disabled={lunch.plan.parties.is_empty()} on.click={@is_reviewing = true}>
     "Review and confirm"
   </button>
   if @is_reviewing {
