@@ -16,8 +16,9 @@ It needs no settings. Make an account with the code that's printed, start a grou
 - **A confirmed plan survives a dropout or a late join just when it would still be fair,** and then nobody else moves.
 - **The host confirms the plan that they name.** The server accepts a confirmation just when it's from the day's host, it names the saved revision of today's plan, and that plan seats someone and isn't confirmed yet. Confirming moves nobody. Any change to the plan, or to the answer of someone who's going, raises the revision.
 - **The host reopens the plan that they name.** The server reopens today's confirmed plan just when the day's host names its saved revision. No revision is confirmed twice, even with the same seats. A request that names any other changes nothing.
-- The host keeps the job for as long as they're going, unless they or an organizer hand it on.
-- **No route can break the store's rules,** which are also checked on every save. Nobody answers for someone else or sets their name. Only today's lunch changes, and only its host confirms it. Only a group's members change its places and lunches. Only its organizers change its settings, promote people or remove others. Someone who leaves or is removed drops out of today's lunch. A place keeps its name while someone else has it ticked. A change of time zone leaves today's answers alone.
+- **The notice is right.** The server sends it just when reopening the plan would seat more people. It says how many are going and how many are seated, and reopening then seats as many as it said.
+- **Anyone who's going can take over, until the plan is confirmed.** The server accepts a new host for today just when they're going, and either the host or an organizer asks, or they ask for themselves while the plan isn't confirmed. That changes no answer and no seat. Otherwise the first to answer is the host, and a host keeps the job for as long as they're going.
+- **No route can break the store's rules,** which are also checked on every save. Nobody answers for someone else or sets their name. Only today's lunch changes, and only its host confirms it. Someone who's neither the host nor an organizer can change the host only to themselves, and only while the plan isn't confirmed. Only a group's members change its places and lunches. Only its organizers change its settings, promote people or remove others. Someone who leaves or is removed drops out of today's lunch. A place keeps its name while someone else has it ticked. A change of time zone leaves today's answers alone.
 - `groups.delete` takes a group's lunches and places with it. Clearing out removed places spares any that's ticked in a lunch.
 - **An outsider learns nothing by asking about a group.** Each route that takes a group gives them the same refusal, whether or not it exists. The two that take an invitation's code are only tested.
 
@@ -30,7 +31,7 @@ It needs no settings. Make an account with the code that's printed, start a grou
 
 ## What's only tested
 - That the server accepts a valid answer or late join, and refuses a place that isn't on the list. That a favorite is one of the ticks is checked whenever an answer is made or read.
-- That the page shows the saved plan, and sends the revision that the host was shown, to confirm or to reopen, and the name that each place had when it was ticked.
+- That the page shows the saved plan, its host and its notice, and offers "Take over" to the right people. That it sends the revision that the host was shown, to confirm or to reopen, and the name that each place had when it was ticked.
 - How ties are broken, between places and between pairs, and who sits at which of two tables.
 - That people stay in the order that they answered in, which decides who takes over as host.
 - That joining takes the current link, that no group's data shows up in another's, and that no reply has an email address. The compiler also checks that only src/access.stet and the store's rules can open a group's saved settings, places and lunches.

@@ -4,6 +4,7 @@ import time
 import server/backend { Now, User }
 import ./access
 import ./history
+import ./lunch { foretells }
 import ./seating
 import ./state { Note, State }
 
@@ -49,7 +50,10 @@ export mutation reopen(
     == (access.may_change_lunch(old db, user.id, now, group, day)
       and before.host == user.id
       and (before.revision == revision or not before.is_confirmed()))
-  claim if succeeds { not access.saved_lunch(db, group, day).is_confirmed() }
+  claim if succeeds {
+    after = access.saved_lunch(db, group, day)
+    not after.is_confirmed() and foretells(before.shortfall(), before, after)
+  }
 
   // A plan that the host hasn't seen is never touched, and nor is its note.
   claim if before.revision != revision { identical(access.saved_lunch(db, group, day), before) }

@@ -82,6 +82,7 @@ pub fn Lunch.shortfall(self) -> Shortfall? {
 pub fn Lunch.answer(edit self, answer: Answer, visits: LastVisits) {
   claim fails == (old self).is_confirmed()
   claim if succeeds { @has_answer(answer) }
+  claim if succeeds { @host == ((old self).host else answer.person) }
   claim disturbs_nobody_else(old self, self, answer.person)
   claim if (old self).has_answer(answer) { identical(self, old self) }
   claim @revision > old @revision or identical(self, old self)
@@ -132,6 +133,7 @@ pub fn Lunch.reopen(edit self, person: Str, seen_revision: Int, visits: LastVisi
   claim succeeds == (old @host == person and (was_open or seen_revision == old @revision))
   claim if succeeds { not @is_confirmed() }
   claim if was_open { identical(self, old self) }
+  claim if succeeds { foretells((old self).shortfall(), old self, self) }
   claim seating.has_same_answers(@plan, old @plan) and @staying_in == old @staying_in
   claim @revision > old @revision or identical(self, old self)
 
@@ -144,6 +146,7 @@ pub fn Lunch.reopen(edit self, person: Str, seen_revision: Int, visits: LastVisi
     fail calls.invalid("The plan has changed since you saw it, so the answers weren't reopened.")
   }
 
+  proof planner.counts_the_suggested_plan(answers_in(@plan), visits)
   @stage = :choosing
   @replan(answers_in(@plan), visits)
 }
@@ -155,6 +158,7 @@ pub fn Lunch.stay_in(edit self, person: Str, visits: LastVisits) {
   claim disturbs_nobody_else(old self, self, person)
   claim @is_confirmed() == ((old self).is_confirmed() and seating.keeps_promises(others))
   claim if not is_going(old @plan, person) { @revision == old @revision }
+  claim @host == old @host or old @host == person
 
   if is_going(@plan, person) {
     @amend(@plan.filter(seat => seat.answer.person != person), person, visits)
@@ -171,6 +175,7 @@ pub fn Lunch.join_table(edit self, person: Str, place: Str, visits: LastVisits) 
   claim if succeeds { adds_tick(old self, self, person, place) }
   claim disturbs_nobody_else(old self, self, person)
   claim @revision > old @revision or identical(self, old self)
+  claim @host == old @host
 
   // The plan only falls through if it would now split a group that one place suits.
   spec is_split = any seat in old @plan { seat.answer.person != person and seat.place != place }

@@ -66,6 +66,17 @@ pub spec fn adds_tick(before: Lunch, after: Lunch, person: Str, place: Str) -> B
   }
 }
 
+// There was a notice just if reopening seated more people, and then its numbers were right.
+pub spec fn foretells(notice: Shortfall?, before: Lunch, reopened: Lunch) -> Bool {
+  seated = before.plan.count(seat => seat.place is not none)
+  now_seated = reopened.plan.count(seat => seat.place is not none)
+  said = notice else return now_seated <= seated
+  now_seated > seated
+    and said.seated == seated
+    and said.would_seat == now_seated
+    and said.going == before.plan.size
+}
+
 // The host keeps the job for as long as they're going. After that, the first in the plan has it.
 pub spec fn keeps_or_replaces_host(before: Lunch, after: Lunch) -> Bool {
   if before.host is some(host) and is_going(after.plan, host) { return after.host == host }

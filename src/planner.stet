@@ -27,14 +27,31 @@ pub fn suggest(answers: [Answer], visits: LastVisits) -> List<Seat> {
 
 // How many people `suggest` would seat. Each open screen keeps asking, so this builds no plans.
 pub fn most_seated(answers: [Answer]) -> Int {
+  claim beats_any_plan(result, answers)
+  claim every other: Int {
+    if beats_any_plan(other, answers) { result <= other }
+  }
+
   places = ticked_places(answers)
   var most = 0
-  for place in places {
+  for at, place in places {
+    invariant every tried in places[..at] { beats_table(most, answers, tried) }
+    invariant most >= 0 and every other: Int {
+      if beats_any_plan(other, answers) { most <= other }
+    }
+
     seated = takers(answers, place)
     if seated > most and seated >= 2 { most = seated }
   }
 
-  for (first, second) in pairs_of(places) {
+  pairs = pairs_of(places)
+  for at, (first, second) in pairs {
+    invariant beats_any_table(most, answers)
+    invariant every tried in pairs[..at] { beats_pair(most, answers, tried.0, tried.1) }
+    invariant most >= 0 and every other: Int {
+      if beats_any_plan(other, answers) { most <= other }
+    }
+
     seated = takers_of_either(answers, first, second)
     if seated > most and can_split(answers, first, second) { most = seated }
   }

@@ -42,6 +42,29 @@ pub proof fn leaves_fewest_out(
   claim suggest(answers, visits).count(seat => seat.place is none)
     <= rival.count(seat => seat.place is none)
 
+  seats_at_most(seated_count(suggest(answers, visits)), answers, rival, first, second)
+}
+
+// Past visits make no difference to how many are seated.
+pub proof fn counts_the_suggested_plan(answers: [Answer], visits: LastVisits) {
+  spec plan = suggest(answers, visits)
+  claim most_seated(answers) == seated_count(plan)
+
+  prove beats_any_plan(seated_count(plan), answers)
+  prove every first: Text {
+    every second: Text {
+      if only_uses(plan, first, second) { seated_count(plan) <= most_seated(answers) }
+    }
+  } by {
+    seats_at_most(most_seated(answers), answers, plan, first, second)
+  }
+}
+
+proof fn seats_at_most(seated: Int, answers: [Answer], rival: [Seat], first: Str, second: Str) {
+  require is_for(rival, answers) and keeps_promises(rival) and only_uses(rival, first, second)
+  require max(first.size, second.size) <= Size.max_items() and beats_any_plan(seated, answers)
+  claim seated_count(rival) <= seated
+
   prove party_size(rival, first) <= takers(answers, first)
   prove party_size(rival, second) <= takers(answers, second)
   prove seated_count(rival) <= takers_of_either(answers, first, second)
@@ -54,10 +77,8 @@ pub proof fn leaves_fewest_out(
   no_party_of_one(rival, first)
   no_party_of_one(rival, second)
 
-  spec seated = seated_count(suggest(answers, visits))
   prove beats_table(seated, answers, first) and beats_table(seated, answers, second)
   prove beats_pair(seated, answers, first, second)
-  prove seated_count(rival) <= seated
 }
 
 proof fn no_party_of_one(plan: [Seat], place: Str) {
@@ -84,4 +105,10 @@ spec fn beats_any_table(seated: Int, answers: [Answer]) -> Bool {
 
 spec fn beats_pair(seated: Int, answers: [Answer], first: Str, second: Str) -> Bool {
   not can_split(answers, first, second) or seated >= takers_of_either(answers, first, second)
+}
+
+spec fn beats_any_plan(seated: Int, answers: [Answer]) -> Bool {
+  seated >= 0 and beats_any_table(seated, answers) and every first: Text {
+    every second: Text { beats_pair(seated, answers, first, second) }
+  }
 }

@@ -37,6 +37,11 @@ pub data Today {
 }
 
 export query overview(user: User, now: Now, db: State, group: Text) -> Today {
+  claim if succeeds {
+    stored = access.saved_lunch(db, group, result.plan.day)
+    result.shortfall == stored.shortfall() and result.plan.revision == stored.revision
+  }
+
   me = access.viewer(db, user, group)
   day = access.today(db, me, now)
   saved = access.lunch_on(db, me, day)
