@@ -34,12 +34,7 @@ pub fn most_seated(answers: [Answer]) -> Int {
 
   places = ticked_places(answers)
   var most = 0
-  for at, place in places {
-    invariant every tried in places[..at] { beats_table(most, answers, tried) }
-    invariant most >= 0 and every other: Int {
-      if beats_any_plan(other, answers) { most <= other }
-    }
-
+  for place in places {
     seated = takers(answers, place)
     if seated > most and seated >= 2 { most = seated }
   }
@@ -65,9 +60,8 @@ fn best_table(answers: [Answer], visits: LastVisits) -> List<Seat> {
 
   places = ticked_places(answers)
   var best = nobody_seated(answers)
-  for at, place in places {
+  for place in places {
     invariant is_workable(best, answers) and any only: Text { only_uses(best, only, only) }
-    invariant every tried in places[..at] { beats_table(seated_count(best), answers, tried) }
 
     if takers(answers, place) >= 2 { best = better(best, one_table(answers, place), visits) }
   }

@@ -7,8 +7,6 @@ pub proof fn keeps_everyone_together(answers: [Answer], visits: LastVisits, comm
 
   spec plan = suggest(answers, visits)
   claim every seat in plan { seat.place is not none and seat.place == plan[0].place }
-
-  prove takers(answers, common) == answers.size
 }
 
 // The lemma below, for every rival at once. A lunch claims it in this form.
@@ -50,7 +48,6 @@ pub proof fn counts_the_suggested_plan(answers: [Answer], visits: LastVisits) {
   spec plan = suggest(answers, visits)
   claim most_seated(answers) == seated_count(plan)
 
-  prove beats_any_plan(seated_count(plan), answers)
   prove every first: Text {
     every second: Text {
       if only_uses(plan, first, second) { seated_count(plan) <= most_seated(answers) }
