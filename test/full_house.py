@@ -83,6 +83,26 @@ def have_lunch(people):
     )
     assert sum(len(party["guests"]) for party in plan["parties"]) == most
     assert len(plan["left_out"]) == len(people) - most
+    host.call("hosting/reopen", group=group, day=day, revision=plan["revision"])
+    seat_one_more(people, places, group, day)
+
+
+def seat_one_more(people, places, group, day):
+    """Whoever is left out takes over, and gets a seat by reopening after a dropout."""
+    dropout, host = people[-2:]
+    ticks = [places[2:]] * 24 + [places[:2]] * 24 + [[places[0]], [places[1]]]
+    for person, ticked in zip(people, ticks):
+        picks = {"ticks": ticked, "favorite": ticked[0]["id"]}
+        person.call("answers/go_out", group=group, day=day, picks=picks)
+
+    plan = host.call("today/overview", group=group)["plan"]
+    host.call("hosting/hand_over", group=group, day=day, new_host=plan["left_out"][0]["id"])
+    host.call("hosting/confirm", group=group, day=day, revision=plan["revision"], note="")
+    dropout.call("answers/stay_in", group=group, day=day)
+    lunch = host.call("today/overview", group=group)
+    assert lunch["shortfall"] == {"seated": 48, "would_seat": 49, "going": 49}
+    host.call("hosting/reopen", group=group, day=day, revision=lunch["plan"]["revision"])
+    assert host.call("today/overview", group=group)["plan"]["left_out"] == []
 
 
 with tempfile.TemporaryDirectory() as folder:
