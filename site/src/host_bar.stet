@@ -9,6 +9,7 @@ import ./layout { Field }
 import ./wording
 
 pub view HostBar(group: Text, lunch: Today) {
+  // While this waits for an answer, its `lunch` stays as it was when the button was pressed.
   fn reopen() {
     detail = "The plan may change, and you'll have to confirm it again."
     if await dialog.confirm("Reopen the answers?", detail: detail, accept: "Reopen") {
