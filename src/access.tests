@@ -144,11 +144,15 @@ test "someone who has left can't host, join a table, read the history or change 
     office = Office(places: "Pho")
     [ann, _, cy] = office.gather(["Pho", "Pho", "Pho"]) else never
     ann.send(Server.people.promote(office.id, office.id_of("Cy")))
-    ann.send(Server.hosting.hand_over(office.id, monday, office.id_of("Cy")))
+    to_cy = office.handing_to("Cy")
+    ann.send(to_cy)
     cy.send(Server.people.leave(office.id))
     expect cy.send(office.confirming()) fails e and e.kind is :not_found
+    expect cy.send(office.ticking("Pho")) fails e and e.kind is :not_found
+    expect cy.send(to_cy) fails e and e.kind is :not_found
 
     ann.send(office.confirming())
+    expect cy.send(office.reopening()) fails e and e.kind is :not_found
     joining = Server.answers.join_table(office.id, monday, office.choice("Pho"))
     expect cy.send(joining) fails e and e.kind is :not_found
     expect cy.send(office.renaming("Pho", "Pho")) fails e and e.kind is :not_found
