@@ -115,14 +115,19 @@ pub fn lunch_on(db: State, me: Viewer, day: time.Date) -> Lunch {
   db.lunches.get((me.group, day))?.read(me.reader) else Lunch()
 }
 
-// What's saved for a group's day. Claims read it this way, since they have no Viewer.
+// What's saved for a group. Claims read it this way, since they have no Viewer.
+pub spec fn saved_group(db: State, group: Str) -> Group? {
+  db.groups.row(group)?.read(private_rows.read_as(group))
+}
+
+// What's saved for a group's day.
 pub spec fn saved_lunch(db: State, group: Str, day: time.Date) -> Lunch {
   opaque
 
   db.lunches.row((group, day))?.read(private_rows.read_as(group)) else Lunch()
 }
 
-// The person is in the group, and it's that day there.
+// The person is in the group, it's that day there, and its lunch isn't final.
 pub spec fn may_change_lunch(
   db: State,
   person: Str,
@@ -131,7 +136,9 @@ pub spec fn may_change_lunch(
   day: time.Date,
 ) -> Bool {
   saved = db.groups.row(group)?.read(private_rows.read_as(group)) else return false
-  db.roles.row((group, person)) is not none and saved.day_at(now) == day
+  db.roles.row((group, person)) is not none
+    and saved.day_at(now) == day
+    and not saved_lunch(db, group, day).is_final(now)
 }
 
 // A screen that was left open overnight mustn't change yesterday's lunch, or today's by mistake.
@@ -140,7 +147,12 @@ pub fn lunch_to_change(db: State, me: Viewer, now: Moment, day: time.Date) -> Lu
     fail calls.invalid("That lunch isn't today's, so it can't be changed.")
   }
 
-  lunch_on(db, me, day)
+  todays = lunch_on(db, me, day)
+  if todays.is_final(now) {
+    fail calls.invalid("The leaving time has come, so today's lunch is final.")
+  }
+
+  todays
 }
 
 pub fn save_lunch(edit db: State, me: Viewer, day: time.Date, take changed: Lunch) {

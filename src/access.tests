@@ -8,7 +8,6 @@ import ./main { play }
 import ./office { monday, Office }
 import ./groups
 import ./invitations
-import ./hosting
 import ./answers
 import ./people
 import ./history

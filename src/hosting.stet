@@ -4,6 +4,7 @@ import time
 import server/backend { Now, User }
 import ./access
 import ./history
+import ./local_time { Minute }
 import ./lunch { foretells }
 import ./seating
 import ./state { Note, State }
@@ -17,23 +18,39 @@ export mutation confirm(
   day: time.Date,
   revision: Int,
   note: Note,
+  leave_at: Minute?,
 ) {
   spec shown = access.saved_lunch(old db, group, day)
+  spec leaves_at = leaving_moment(old db, group, day, leave_at, now)
   claim succeeds
     == (access.may_change_lunch(old db, user.id, now, group, day)
+      and (leave_at is none or leaves_at is not none)
       and shown.host == user.id
       and shown.revision == revision
       and not shown.is_confirmed()
       and any seat in shown.plan { seat.place is not none })
   claim if succeeds {
     saved = access.saved_lunch(db, group, day)
-    saved.stage == :confirmed(note) and saved.plan == shown.plan
+    saved.stage == :confirmed(note)
+      and saved.leaves_at == leaves_at
+      and saved.plan == shown.plan
+      and not saved.is_final(now)
   }
 
   me = access.viewer(db, user, group)
   var lunch = access.lunch_to_change(db, me, now, day)
-  lunch.confirm(user.id, revision, note)
+  clocks = access.group(db, me).clocks()
+  moment = if leave_at is some(at) { local_time.still_ahead(clocks, day, at, now) } else { none }
+  lunch.confirm(user.id, revision, note, leaves_at: moment)
+  if leave_at is not none and moment is none {
+    fail calls.invalid("Enter a time that's later today, or leave it blank.", field: "leave_at")
+  }
+
   access.save_lunch(edit db, me, day, lunch)
+}
+
+spec fn leaving_moment(db: State, group: Str, day: time.Date, at: Minute?, now: Moment) -> Moment? {
+  local_time.still_ahead((try access.saved_group(db, group)).clocks(), day, try at, now)
 }
 
 // `revision` is that of the confirmed plan that the host was shown.

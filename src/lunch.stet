@@ -20,12 +20,14 @@ pub type Lunch {
   pub readonly stage: Stage,
   pub readonly host: Text?,
   pub readonly staying_in: List<Text>,
+  pub readonly leaves_at: Moment? = none,
 }
   claim seating.is_fair(@plan) and seating.fits_two_tables(@plan)
   // allow(slow-guard): A group has at most 50 people.
   claim seating.lists_each_once(@plan)
   claim every person in @staying_in { not is_going(@plan, person) }
   claim if @host is some(host) { is_going(@plan, host) } else { @plan.is_empty() }
+  claim @leaves_at is none or @stage is :confirmed(_)
   // A new lunch starts with this, so it's true after any number of changes.
   claim every pub method {
     if (old self).suggests_a_best_plan() { @suggests_a_best_plan() }
@@ -39,7 +41,7 @@ pub type Lunch {
     if (old self).is_confirmed() { @revision > old @revision or @stage == old @stage }
   }
   claim every pub method except [confirm] {
-    if @stage is :confirmed(_) { @stage == old @stage }
+    if @stage is :confirmed(_) { @stage == old @stage and @leaves_at == old @leaves_at }
   }
   claim every pub method except [hand_over] { keeps_or_replaces_host(old self, self) }
   claim every pub method {
@@ -56,6 +58,9 @@ pub fn Lunch.new() -> Lunch {
 }
 
 pub fn Lunch.is_confirmed(self) -> Bool { @stage is :confirmed(_) }
+
+// Once people have left for lunch, it's never changed again.
+pub fn Lunch.is_final(self, now: Moment) -> Bool { @leaves_at is some(at) and at <= now }
 
 // Staying in counts as an answer.
 pub fn Lunch.has_answers(self) -> Bool { not @plan.is_empty() or not @staying_in.is_empty() }
@@ -103,14 +108,24 @@ pub fn Lunch.answer(edit self, answer: Answer, visits: LastVisits) {
   @replan(answers, visits)
 }
 
-pub fn Lunch.confirm(edit self, person: Str, seen_revision: Int, note: Str) {
+pub fn Lunch.confirm(
+  edit self,
+  person: Str,
+  seen_revision: Int,
+  note: Str,
+  leaves_at: Moment? = none,
+) {
   claim succeeds
     == (old @host == person
       and seen_revision == old @revision
       and not (old self).is_confirmed()
       and any seat in old @plan { seat.place is not none })
-  claim identical(self, Lunch { ..old self, stage: @stage })
-  claim if succeeds { @stage is :confirmed(_) } else { @stage == old @stage }
+  claim identical(self, Lunch { ..old self, stage: @stage, leaves_at: @leaves_at })
+  claim if succeeds {
+    @stage is :confirmed(_) and @leaves_at == leaves_at
+  } else {
+    @stage == old @stage
+  }
 
   if @host != person {
     fail calls.forbidden("Only today's host can confirm the plan.")
@@ -126,6 +141,7 @@ pub fn Lunch.confirm(edit self, person: Str, seen_revision: Int, note: Str) {
   }
 
   @stage = :confirmed(note)
+  @leaves_at = leaves_at
 }
 
 pub fn Lunch.reopen(edit self, person: Str, seen_revision: Int, visits: LastVisits) {
@@ -148,6 +164,7 @@ pub fn Lunch.reopen(edit self, person: Str, seen_revision: Int, visits: LastVisi
 
   proof planner.counts_the_suggested_plan(answers_in(@plan), visits)
   @stage = :choosing
+  @leaves_at = none
   @replan(answers_in(@plan), visits)
 }
 
@@ -220,7 +237,7 @@ fn Lunch.amend(edit self, take plan: List<Seat>, person: Str, visits: LastVisits
   proved require has_two_tables_at_most(plan) and seating.lists_each_once(plan)
   claim @is_confirmed() == ((old self).is_confirmed() and seating.keeps_promises(plan))
   claim if @is_confirmed() {
-    identical(@plan, plan) and @stage == old @stage
+    identical(@plan, plan) and @stage == old @stage and @leaves_at == old @leaves_at
   } else {
     seating.leaves_fewest_out(@plan)
   }
@@ -229,6 +246,7 @@ fn Lunch.amend(edit self, take plan: List<Seat>, person: Str, visits: LastVisits
 
   if @is_confirmed() and seating.is_fair(plan) { return @adopt(plan) }
   if @is_confirmed() { @stage = :upset(person) }
+  @leaves_at = none
   @replan(answers_in(plan), visits)
 }
 

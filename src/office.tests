@@ -2,14 +2,18 @@
 import calls { Edit, ExportCall, Seen }
 import test_tabs { BrowserTab }
 import time
-import server/scenarios { TestClient }
+import tzdata
+import zone { LocalTime }
+import server/scenarios { checkpoint, move_clock, TestClient, wait }
 import ./account { joined }
 import ./answers { Picks }
 import ./groups
 import ./hosting
 import ./invitations
+import ./local_time { Minute }
 import ./people
 import ./places { Choice, Details, ShownPlace }
+import ./state { Note }
 import ./today { Today }
 
 // The day on which each scene starts.
@@ -42,6 +46,37 @@ pub fn Office.id_of(self, name: Str) -> Text {
 
 pub fn Office.open(self, member: TestClient, screen: Str = "") -> BrowserTab {
   member.open_tab("/groups/{@id}{screen}")
+}
+
+pub fn Office.move_to(self, zone_name: Str) {
+  saved = @ann.send(Server.groups.details(@id))
+  _ = @ann.send(Server.groups.update(@id, Edit.of(saved, groups.Details {
+    ..saved,
+    zone: zone_name,
+  })))
+}
+
+// ## Time
+
+pub const new_york = "America/New_York"
+
+pub fn minute(text: Str) -> Minute {
+  Minute.of(time.TimeOfDay.parse(text) else panic("not a time")) else panic("not a whole minute")
+}
+
+// Moves the clock on to this time in New York, on a day of March. `monday` is the first.
+pub fn jump_to(at: Str, day: Int = 1) {
+  clocks = tzdata.load(new_york) else never
+  wall = LocalTime { date: monday.with_day(day), time: time.TimeOfDay.parse(at) else never }
+  :unique(moment) = clocks.to_moment(wall) else never
+  expect moment.ms() >= checkpoint().at
+  move_clock(Duration.from_ms(moment.ms() - checkpoint().at))
+}
+
+// The same, and then gives the server a moment for whatever is due.
+pub fn skip_to(at: Str, day: Int = 1) {
+  jump_to(at, day: day)
+  wait(5s)
 }
 
 // ## Places
@@ -82,9 +117,10 @@ pub fn Office.ticking(self, names: Str) -> ExportCall<()> {
 }
 
 // Confirms the plan as it is now.
-pub fn Office.confirming(self) -> ExportCall<()> {
+pub fn Office.confirming(self, leave_at: Str = "", note: Note = "") -> ExportCall<()> {
   shown = @today().plan
-  Server.hosting.confirm(@id, shown.day, shown.revision, "")
+  leaving_time = if leave_at.is_empty() { none } else { some(minute(leave_at)) }
+  Server.hosting.confirm(@id, shown.day, shown.revision, note, leaving_time)
 }
 
 // Reopens the plan as it is now.
@@ -109,4 +145,13 @@ pub fn Office.gather(self, answers: [Str]) -> List<TestClient> {
   }
 
   members
+}
+
+// It's 11:30 in New York. Ann and Bo have a table at Pho, and Cy and Di at Deli. Ed is left out,
+// and Flo hasn't answered.
+pub fn two_tables() -> (Office, List<TestClient>) {
+  office = Office(places: "Pho Deli Sushi", zone: new_york)
+  members = office.gather(["Pho", "Pho", "Deli", "Deli", "Sushi", ""])
+  skip_to("11:30")
+  (office, members)
 }

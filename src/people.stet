@@ -62,11 +62,11 @@ fn check_is_member(db: State, group: Str, person: Str) {
   if not db.roles.has((group, person)) { fail calls.not_found("They're no longer in the group.") }
 }
 
-// They drop out of today's lunch too, so that nobody counts on their company.
+// They drop out of today's lunch too, so that nobody counts on their company, unless it's final.
 fn see_out(edit db: State, me: Viewer, person: Str, now: Moment) {
   day = access.today(db, me, now)
   var lunch = access.lunch_on(db, me, day)
-  if lunch.seat_of(person) is not none {
+  if lunch.seat_of(person) is not none and not lunch.is_final(now) {
     lunch.stay_in(person, history.last_visits(db, me, day))
     access.save_lunch(edit db, me, day, lunch)
   }

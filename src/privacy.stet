@@ -8,6 +8,7 @@ import ./groups
 import ./history
 import ./hosting
 import ./invitations
+import ./local_time { Minute }
 import ./people
 import ./places
 import ./state { Note, State }
@@ -22,7 +23,7 @@ pub type Request =
   | group_details
   | update_group(Edit<groups.Details>)
   | visits
-  | confirm(time.Date, Int, Note)
+  | confirm(time.Date, Int, Note, Minute?)
   | reopen(time.Date, Int)
   | hand_over(time.Date, Text)
   | code
@@ -65,7 +66,8 @@ fn send(user: User, now: Now, edit db: State, edit tx: Tx, group: Text, request:
     :group_details => _ = groups.details(user, db, group)
     :update_group(change) => _ = groups.update(user, now, edit db, group, change)
     :visits => _ = history.visits(user, now, db, group)
-    :confirm(day, revision, note) => hosting.confirm(user, now, edit db, group, day, revision, note)
+    :confirm(day, revision, note, leave_at) =>
+      hosting.confirm(user, now, edit db, group, day, revision, note, leave_at)
     :reopen(day, revision) => hosting.reopen(user, now, edit db, group, day, revision)
     :hand_over(day, person) => hosting.hand_over(user, now, edit db, group, day, person)
     :code => _ = invitations.code(user, db, group)

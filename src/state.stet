@@ -3,6 +3,7 @@
 import time
 import tzdata
 import unicode
+import zone
 import server/members
 import server/private_rows { Private }
 import server/saved_state
@@ -37,6 +38,8 @@ pub data Group { name: GroupName, zone: Text, invitation_code: Text }
 pub fn Group.day_at(self, now: Moment) -> time.Date {
   tzdata.load(@zone)?.to_local(now).date else time.date(now)
 }
+
+pub fn Group.clocks(self) -> zone.Zone { tzdata.load(@zone) else zone.Zone.new_utc() }
 
 pub type Role = member | organizer
 
@@ -107,6 +110,10 @@ pub State is saved_state.Stored {
     kept_days = tx.keeps_rule("only today's lunch is changed", only_today)
     proved require kept_days
 
+    final_stays = all_lunch_changes(before, after, change => not change.before.is_final(tx.now))
+    kept_final = tx.keeps_rule("a lunch that's final never changes", final_stays)
+    proved require kept_final
+
     own_answers = all_lunch_changes(before, after, change => {
       has_only_answers_of(me, change, person => roles.has((change.group_id, person)))
     })
@@ -162,11 +169,14 @@ pub State is saved_state.Stored {
 
     // Otherwise their partner would eat alone.
     leavers_drop_out = roles.all_changes(before.roles, (key, _, role) => {
+      todays = after.todays_lunch(key.0, tx.now) else return true
       role is not none
-        or not after.has_seat_today(key.0, tx.now, seat => seat.answer.person == key.1)
+        or todays.is_final(tx.now)
+        or not todays.plan.any(seat => seat.answer.person == key.1)
     })
 
-    kept_seats = tx.keeps_rule("whoever leaves the group drops out of lunch", leavers_drop_out)
+    kept_seats =
+      tx.keeps_rule("whoever leaves drops out of a lunch that isn't final", leavers_drop_out)
     proved require kept_seats
 
     // Otherwise they could be sent somewhere that they didn't tick.
@@ -234,7 +244,11 @@ fn State.lunch_on(self, group: Str, day: time.Date) -> Lunch {
   @lunches.get((group, day))?.read(private_rows.read_as(group)) else Lunch()
 }
 
+fn State.todays_lunch(self, group: Str, now: Moment) -> Lunch? {
+  saved = try @groups.get(group)?.read(private_rows.read_as(group))
+  @lunch_on(group, saved.day_at(now))
+}
+
 fn State.has_seat_today(self, group: Str, now: Moment, is_wanted: fn(Seat) -> Bool) -> Bool {
-  saved = @groups.get(group)?.read(private_rows.read_as(group)) else return false
-  @lunch_on(group, saved.day_at(now)).plan.any(is_wanted)
+  @todays_lunch(group, now) is some(todays) and todays.plan.any(is_wanted)
 }

@@ -82,6 +82,21 @@ test "only today's lunch is changed" {
   expect not is_allowed("bo", db => put_lunch(edit db, Lunch(), day: today.with_day(2)))
 }
 
+test "a lunch that's final never changes, and keeps someone who leaves the group" {
+  is_final = each(false, true)
+  var before = sample_state(), todays = sample_lunch()
+  todays.confirm("bo", 2, "", leaves_at: Moment.epoch() + if is_final { 0s } else { 1ms })
+  put_lunch(edit before, todays)
+  expect is_allowed_in(before, "cy", db => db.roles.remove(("floor", "cy"))) == is_final
+  match each(0..3) {
+    0 => todays.stay_in("bo", LastVisits())
+    1 => todays.reopen("bo", 2, LastVisits())
+    else => todays.hand_over("cy")
+  }
+
+  expect is_allowed_in(before, "bo", db => put_lunch(edit db, todays)) == not is_final
+}
+
 test "nobody answers for someone else" {
   expect may_change_lunch("cy", it => it.answer(ticking("cy", "b"), LastVisits()))
   expect may_change_lunch("cy", it => it.stay_in("cy", LastVisits()))

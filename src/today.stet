@@ -24,6 +24,8 @@ pub type Stage = choosing | confirmed(note: Text) | upset(by_name: Text)
 pub data Today {
   plan: Plan,
   stage: Stage,
+  leaving_time: time.TimeOfDay?,
+  is_final: Bool,
   shortfall: Shortfall?,
   ballot: List<Party>,
   my_picks: Picks?,
@@ -39,12 +41,16 @@ pub data Today {
 export query overview(user: User, now: Now, db: State, group: Text) -> Today {
   claim if succeeds {
     stored = access.saved_lunch(db, group, result.plan.day)
-    result.shortfall == stored.shortfall() and result.plan.revision == stored.revision
+    result.is_final == stored.is_final(now)
+      and result.shortfall == (if result.is_final { none } else { stored.shortfall() })
+      and result.plan.revision == stored.revision
   }
 
   me = access.viewer(db, user, group)
-  day = access.today(db, me, now)
+  settings = access.group(db, me)
+  day = settings.day_at(now)
   saved = access.lunch_on(db, me, day)
+  is_final = saved.is_final(now)
   going = saved.plan.map(seat => seat.answer.person)
   members = people.members(db, me).map(member => member.person)
   Today {
@@ -54,14 +60,16 @@ export query overview(user: User, now: Now, db: State, group: Text) -> Today {
       :confirmed(note) => :confirmed(note)
       :upset(person) => :upset(account.name_of(db, person))
     },
-    shortfall: saved.shortfall(),
+    leaving_time: saved.leaves_at.map(at => settings.clocks().to_local(at).time),
+    is_final,
+    shortfall: if is_final { none } else { saved.shortfall() },
     ballot: places.on_offer(db, me, saved).map(place => {
       party(db, me, place, saved.plan.filter(seat => seat.answer.accepts(place.id)))
     }),
     my_picks: saved.seat_of(user.id).map(seat => picks_of(db, me, seat)),
     my_last_picks: access.last_seat(db, me, day).map(seat => picks_of(db, me, seat)),
     host: saved.host.map(id => people.shown(db, me, id)),
-    may_change_host: me.may_change_host(saved),
+    may_change_host: me.may_change_host(saved) and not is_final,
     may_take_over: me.may_take_over(saved),
     going: going.map(id => people.shown(db, me, id)),
     staying_in: members.filter(person => saved.staying_in.has(person.id)),

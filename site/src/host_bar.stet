@@ -32,7 +32,9 @@ pub view HostBar(group: Text, lunch: Today) {
       </button>
     }
     if host.is_me and lunch.stage is :confirmed(_) {
-      <button on.click={await reopen()}>"Reopen answers"</button>
+      if not lunch.is_final {
+        <button on.click={await reopen()}>"Reopen answers"</button>
+      }
     } else if host.is_me {
       <ReviewButton group={group} lunch={lunch}/>
     }
@@ -69,7 +71,7 @@ view Review(group: Text, lunch: Today, on.close) {
   live is_outdated = (@shown.day, @shown.revision) != (lunch.plan.day, lunch.plan.revision)
 
   <dialog.Dialog class="review" aria-label="Review the plan" on.close={on.close()}>
-    // allow(unchecked-edit): The note starts blank, and replaces nothing.
+    // allow(unchecked-edit): The note and the time are new, and replace nothing.
     <form on.submit={await Server.hosting.confirm(group, @shown.day, @shown.revision, form)}>
       <hgroup>
         // With the focus in the note, a phone's keyboard would cover the plan.
@@ -80,7 +82,21 @@ view Review(group: Text, lunch: Today, on.close) {
       if not lunch.undecided.is_empty() {
         <p class="muted">"No answer yet from {wording.names(lunch.undecided)}."</p>
       }
-      <Field label="Note for everyone" name="note" placeholder="Lobby at 12:15" autocomplete="off"/>
+      <div>
+        <label>
+          "Leaving time"
+          <input name="leave_at" type="time" aria-label="Leaving time"/>
+          <small>
+            "The lunch is final from then. If it's blank, it can be changed until midnight."
+          </small>
+        </label>
+      </div>
+      <Field
+        label="Note for everyone"
+        name="note"
+        placeholder="Meet in the lobby"
+        autocomplete="off"
+      />
       if @is_outdated {
         <div class="alert warning" role="alert">
           <div class="row">

@@ -86,7 +86,7 @@ view MemberMenu(group: Text, member: Member) {
   }
 
   fn remove() {
-    detail = "They'll drop out of today's lunch, and the invitation link will be replaced."
+    detail = "They'll drop out of today's lunch unless it's final, and the invitation link will be replaced."
     if await dialog.confirm(
       "Remove {@person.name}?",
       detail: detail,

@@ -5,6 +5,7 @@
 
 .destination { font-size: clamp(2rem, 5vw, 2.75rem); line-height: 1.15 }
 .company { font-size: 1.15rem }
+.leaving { display: flex; align-items: center; gap: 0.6rem; font-weight: 600 }
 
 .host-note {
   display: flex;

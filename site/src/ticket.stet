@@ -1,5 +1,6 @@
 // Once the plan is confirmed, this tells each person where they're going and with whom.
 import icons { Icon }
+import locale
 import widgets/dialog
 import ../../src/answers
 import ../../src/today { Party, Plan, Today }
@@ -20,13 +21,23 @@ pub view Ticket(group: Text, lunch: Today, note: Str) {
   <div class="card stack ticket">
     if @my_party is some(party) {
       <MySeat party={party}/>
+    } else if lunch.is_final {
+      <hgroup>
+        <small class="eyebrow">"You don't have a seat"</small>
+        <h2>"It's too late to join"</h2>
+      </hgroup>
     } else {
       <SpareChairs group={group} plan={lunch.plan}/>
+    }
+    if lunch.leaving_time is some(at) {
+      <p class="leaving"><Icon name={icons.clock}/>"Leaving at {locale.time(at)}"</p>
     }
     if not note.is_blank() {
       <p class="host-note"><Icon name={icons.megaphone}/>{note}</p>
     }
-    if lunch.my_picks is not none {
+    if lunch.is_final {
+      <p class="muted" role="status">"The leaving time has come, so this lunch is final."</p>
+    } else if lunch.my_picks is not none {
       <div class="row"><button on.click={await drop_out()}>"I can't make it"</button></div>
     }
   </div>

@@ -47,7 +47,13 @@ view PlanCard(group: Text, lunch: Today) {
   <div class="card stack plan">
     <hgroup aria-live="polite">
       <small class="eyebrow">
-        if @is_confirmed { "Confirmed" } else { "Suggested so far" }
+        if lunch.is_final {
+          "Final"
+        } else if @is_confirmed {
+          "Confirmed"
+        } else {
+          "Suggested so far"
+        }
       </small>
       <h2>{wording.headline(lunch.plan)}</h2>
       // People can come and go after it's confirmed, and then the reason may not hold.
