@@ -51,6 +51,10 @@ dialog { text-align: start; white-space: normal }
   text-transform: uppercase;
 }
 
+.timetable { --gap: 0.5rem 1.5rem; font-weight: 600 }
+.timetable > span { display: flex; align-items: center; gap: 0.5rem }
+.weekdays { display: flex; flex-wrap: wrap; gap: 0.5rem 1rem }
+
 .host-bar { padding-top: 1rem; border-top: 1px solid var(--border) }
 .host-bar > p { display: flex; flex: 1 1 auto; align-items: center; gap: 0.5rem }
 .review { width: 40rem }

@@ -5,7 +5,7 @@ import server/scenarios { TestClient, anonymous, checkpoint, move_clock }
 import server/two_worlds
 import ./account { joined, mailed_code }
 import ./main { play }
-import ./office { monday, Office }
+import ./office { monday, Office, weekdays }
 import ./groups
 import ./invitations
 import ./answers
@@ -56,6 +56,7 @@ fn set_up_groups(name: Str) -> Customer {
 
   open = set_up_lunch(name, organizer, guest: leaver, undecided: member)
   edit_places(open, name)
+  open.set_schedule(weekdays())
   temp.send(Server.invitations.accept(open.id, open.code()))
   removal = Server.people.remove(open.id, open.id_of("left-{name}"))
   organizer.send(Server.people.remove(open.id, open.id_of("temp-{name}")))
@@ -95,7 +96,7 @@ fn edit_places(office: Office, name: Str) {
 
 const only_for_organizers = """
   /_calls/people/promote /_calls/people/remove /_calls/invitations/replace_link
-  /_calls/groups/update
+  /_calls/groups/update /_calls/scheduling/update
   """
 
 // This plays the scene once for each place, and fails if any reply to an outsider differs.

@@ -5,7 +5,7 @@ import server/scenarios { wait }
 import ./answers
 import ./history
 import ./main { play }
-import ./office { jump_to, minute, monday, skip_to, two_tables }
+import ./office { jump_to, minute, monday, skip_to, two_tables, weekdays }
 import ./people
 
 with scenarios
@@ -18,6 +18,7 @@ test "a leaving time has to be later today, and everyone sees it" with test_tabs
     skip_to("12:20")
     tab = office.open(office.ann)
     tab.click("Review and confirm")
+    expect tab.value("Leaving time") == ""
     for past in ["12:10", "12:20"] {
       tab.type("Leaving time", past)
       tab.click("Confirm the plan")
@@ -30,6 +31,32 @@ test "a leaving time has to be later today, and everyone sees it" with test_tabs
     for member in members {
       expect office.open(member).texts(css(".leaving")) == ["Leaving at 12:30 PM"]
     }
+  })
+}
+
+test "the review starts with the schedule's time, which the host may change or clear"
+    with test_tabs {
+  play(() => {
+    (office, _) = two_tables()
+    tab = office.open(office.ann)
+    tab.click("Review and confirm")
+    expect tab.value("Leaving time") == "12:15"
+    (typed, shown) =
+      each(("12:15", "Leaving at 12:15 PM"), ("11:31", "Leaving at 11:31 AM"), ("", ""))
+    if typed != "12:15" { tab.type("Leaving time", typed) }
+    tab.click("Confirm the plan")
+    expect tab.is_visible("Lunch is on") and tab.texts(css(".leaving")).join("") == shown
+  })
+}
+
+test "a time that passes while the review is open is refused, and not left out" with test_tabs {
+  play(() => {
+    (office, _) = two_tables()
+    tab = office.open(office.ann)
+    tab.click("Review and confirm")
+    skip_to("12:15")
+    tab.click("Confirm the plan")
+    expect tab.is_visible("Enter a time that's later today, or leave it blank.")
   })
 }
 
@@ -121,6 +148,7 @@ test "nothing changes a final lunch, which reaches History as it was" {
     jump_to("12:15")
     for zone in ["America/New_York", "America/Chicago"] {
       office.move_to(zone)
+      if zone == "America/Chicago" { office.set_schedule(weekdays(leave_at: "13:00")) }
       for (member, change) in changes {
         expect member.send(change) fails e and e.message.contains("lunch is final")
       }

@@ -13,6 +13,7 @@ import ./invitations
 import ./local_time { Minute }
 import ./people
 import ./places { Choice, Details, ShownPlace }
+import ./scheduling
 import ./state { Note }
 import ./today { Today }
 
@@ -63,6 +64,27 @@ pub const new_york = "America/New_York"
 pub fn minute(text: Str) -> Minute {
   Minute.of(time.TimeOfDay.parse(text) else panic("not a time")) else panic("not a whole minute")
 }
+
+pub fn weekdays(
+  ask_at: Str = "10:30",
+  answer_by: Str = "11:45",
+  leave_at: Str = "12:15",
+) -> scheduling.Details {
+  scheduling.Details {
+    days: [1, 2, 3, 4, 5],
+    ask_at: minute(ask_at),
+    answer_by: minute(answer_by),
+    leave_at: minute(leave_at),
+  }
+}
+
+pub fn Office.schedule(self) -> scheduling.Details? { @ann.send(Server.scheduling.details(@id)) }
+
+pub fn Office.scheduling(self, wanted: scheduling.Details?) -> ExportCall<scheduling.Details?> {
+  Server.scheduling.update(@id, Edit.of(@schedule(), wanted))
+}
+
+pub fn Office.set_schedule(self, wanted: scheduling.Details?) { _ = @ann.send(@scheduling(wanted)) }
 
 // Moves the clock on to this time in New York, on a day of March. `monday` is the first.
 pub fn jump_to(at: Str, day: Int = 1) {
@@ -147,11 +169,19 @@ pub fn Office.gather(self, answers: [Str]) -> List<TestClient> {
   members
 }
 
-// It's 11:30 in New York. Ann and Bo have a table at Pho, and Cy and Di at Deli. Ed is left out,
+// An office in New York that keeps to `weekdays()`. It's 10:00 there, and people have just
+// answered.
+pub fn on_schedule(answers: [Str]) -> (Office, List<TestClient>) {
+  office = Office(places: "Pho Deli Sushi", zone: new_york)
+  office.set_schedule(weekdays())
+  jump_to("10:00")
+  (office, office.gather(answers))
+}
+
+// It's 11:30 there. Ann and Bo have a table at Pho, and Cy and Di at Deli. Ed is left out,
 // and Flo hasn't answered.
 pub fn two_tables() -> (Office, List<TestClient>) {
-  office = Office(places: "Pho Deli Sushi", zone: new_york)
-  members = office.gather(["Pho", "Pho", "Deli", "Deli", "Sushi", ""])
+  (office, members) = on_schedule(["Pho", "Pho", "Deli", "Deli", "Sushi", ""])
   skip_to("11:30")
   (office, members)
 }

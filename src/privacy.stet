@@ -11,6 +11,7 @@ import ./invitations
 import ./local_time { Minute }
 import ./people
 import ./places
+import ./scheduling
 import ./state { Note, State }
 import ./today
 
@@ -36,6 +37,8 @@ pub type Request =
   | add_place(places.Details)
   | update_place(Text, Edit<places.Details>)
   | remove_place(Seen<places.ShownPlace>)
+  | schedule
+  | update_schedule(Edit<scheduling.Details?>)
   | overview
 
 // The refusal is always the same one, so it doesn't even say whether the group exists.
@@ -80,6 +83,8 @@ fn send(user: User, now: Now, edit db: State, edit tx: Tx, group: Text, request:
     :add_place(details) => places.add(user, edit db, edit tx, group, details)
     :update_place(id, change) => _ = places.update(user, now, edit db, group, id, change)
     :remove_place(seen) => places.remove(user, edit db, group, seen)
+    :schedule => _ = scheduling.details(user, db, group)
+    :update_schedule(change) => _ = scheduling.update(user, edit db, group, change)
     :overview => _ = today.overview(user, now, db, group)
   }
 }

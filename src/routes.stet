@@ -11,6 +11,7 @@ import ./invitations
 import ./people
 import ./places
 import ./reset
+import ./scheduling
 import ./state { database }
 import ./today
 
@@ -32,6 +33,7 @@ pub fn add(edit router: backend.Router) {
   people.add_routes(edit router)
   places.add_routes(edit router)
   reset.add_routes(edit router)
+  scheduling.add_routes(edit router)
   today.add_routes(edit router)
   backend.add_sign_out(edit router, database)
   router.background(() => account_mail.send_codes(database))

@@ -9,6 +9,7 @@ import server/private_rows { Private }
 import server/saved_state
 import server/store
 import ./lunch { Lunch }
+import ./schedule { Schedule }
 import ./seating { Seat }
 
 // A form shows the message that follows each `where`.
@@ -33,13 +34,17 @@ pub fn Place.is_called(self, name: Str) -> Bool { name_key(@name) == name_key(na
 fn name_key(name: Str) -> Text { unicode.name_key(unicode.words(name).join(" ")) }
 
 // A group's days begin and end in its time zone.
-pub data Group { name: GroupName, zone: Text, invitation_code: Text }
+pub data Group { name: GroupName, zone: Text, invitation_code: Text, schedule: Schedule? = none }
 
 pub fn Group.day_at(self, now: Moment) -> time.Date {
   tzdata.load(@zone)?.to_local(now).date else time.date(now)
 }
 
 pub fn Group.clocks(self) -> zone.Zone { tzdata.load(@zone) else zone.Zone.new_utc() }
+
+pub fn Group.schedule_on(self, day: time.Date) -> Schedule? {
+  if @schedule is some(weekly) and weekly.covers(day) { weekly } else { none }
+}
 
 pub type Role = member | organizer
 

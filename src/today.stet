@@ -4,11 +4,12 @@ import server/backend { Now, User }
 import ./access { Viewer }
 import ./account
 import ./answers { Picks }
+import ./local_time
 import ./lunch { Lunch, Shortfall }
 import ./people { Person }
 import ./places { Choice, ShownPlace }
 import ./seating { Seat }
-import ./state { State }
+import ./state { Group, State }
 
 // Someone who ticked a place, or is seated there.
 pub data Guest { person: Person, is_favorite: Bool }
@@ -21,9 +22,13 @@ pub data Plan { day: time.Date, revision: Int, parties: List<Party>, left_out: L
 
 pub type Stage = choosing | confirmed(note: Text) | upset(by_name: Text)
 
+// A scheduled day's times. The host's review starts with "Leave at" if that's still ahead.
+pub data Timetable { answer_by: time.TimeOfDay, leave_at: time.TimeOfDay, is_leaving_ahead: Bool }
+
 pub data Today {
   plan: Plan,
   stage: Stage,
+  timetable: Timetable?,
   leaving_time: time.TimeOfDay?,
   is_final: Bool,
   shortfall: Shortfall?,
@@ -60,6 +65,7 @@ export query overview(user: User, now: Now, db: State, group: Text) -> Today {
       :confirmed(note) => :confirmed(note)
       :upset(person) => :upset(account.name_of(db, person))
     },
+    timetable: if saved.is_confirmed() { none } else { timetable(settings, day, now) },
     leaving_time: saved.leaves_at.map(at => settings.clocks().to_local(at).time),
     is_final,
     shortfall: if is_final { none } else { saved.shortfall() },
@@ -76,6 +82,16 @@ export query overview(user: User, now: Now, db: State, group: Text) -> Today {
     undecided: members.filter(
       person => not going.has(person.id) and not saved.staying_in.has(person.id)
     ),
+  }
+}
+
+fn timetable(group: Group, day: time.Date, now: Moment) -> Timetable? {
+  todays = try group.schedule_on(day)
+  leaves_at = local_time.still_ahead(group.clocks(), day, todays.leave_at, now)
+  Timetable {
+    answer_by: todays.answer_by,
+    leave_at: todays.leave_at,
+    is_leaving_ahead: leaves_at is not none,
   }
 }
 

@@ -68,6 +68,14 @@ view ReviewButton(group: Text, lunch: Today) {
 // This one holds still, and it's the one that they confirm.
 view Review(group: Text, lunch: Today, on.close) {
   var shown: Plan = lunch.plan
+
+  // This holds still too, so that a time that passes is refused, and not quietly left out.
+  var first_time = if lunch.timetable is some(times) and times.is_leaving_ahead {
+    some(times.leave_at)
+  } else {
+    none
+  }
+
   live is_outdated = (@shown.day, @shown.revision) != (lunch.plan.day, lunch.plan.revision)
 
   <dialog.Dialog class="review" aria-label="Review the plan" on.close={on.close()}>
@@ -85,7 +93,7 @@ view Review(group: Text, lunch: Today, on.close) {
       <div>
         <label>
           "Leaving time"
-          <input name="leave_at" type="time" aria-label="Leaving time"/>
+          <input name="leave_at" type="time" aria-label="Leaving time" value={@first_time}/>
           <small>
             "The lunch is final from then. If it's blank, it can be changed until midnight."
           </small>

@@ -9,14 +9,17 @@ import widgets/toasts
 import ../../src/groups
 import ../../src/invitations
 import ../../src/people { Member }
+import ../../src/scheduling
 import ./group_settings { GroupSettings }
 import ./layout { GroupLayout }
+import ./schedule_form { ScheduleForm }
 
 view PeopleScreen(group: Text) at "/groups/{group}/people" in GroupLayout {
   live members = await Server.people.list(group)
   live code = await Server.invitations.code(group)
   live details = await Server.groups.details(group)
   live zones = await Server.groups.zones()
+  live schedule = await Server.scheduling.details(group)
   live may_manage = @members.any(member => member.person.is_me and member.is_organizer)
 
   <title>"People"</title>
@@ -32,6 +35,7 @@ view PeopleScreen(group: Text) at "/groups/{group}/people" in GroupLayout {
     </ul>
     <div class="stack">
       <InvitationCard group={group} code={@code} may_manage={@may_manage}/> if @may_manage {
+        <ScheduleForm group={group} saved={@schedule}/>
         <GroupSettings group={group} details={@details} zones={@zones}/>
       }
     </div>

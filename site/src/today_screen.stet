@@ -1,4 +1,5 @@
 // Today's lunch: the ballot, and the plan that the answers lead to.
+import icons { Icon }
 import locale
 import ../../src/today { Today }
 import ./attendance { Attendance }
@@ -19,6 +20,12 @@ view TodayScreen(group: Text) at "/groups/{group}" in GroupLayout {
     </h1>
     <p>{locale.date(@lunch.plan.day, :full)}</p>
   </hgroup>
+  if @lunch.timetable is some(times) {
+    <p class="row timetable">
+      <span><Icon name={icons.clock}/>"Answer by {locale.time(times.answer_by)}"</span>
+      <span><Icon name={icons.footprints}/>"Leave at {locale.time(times.leave_at)}"</span>
+    </p>
+  }
   if @lunch.stage is :upset(name) {
     <p class="alert warning" role="alert">
       "{name}'s plans changed, and the confirmed seating no longer worked. Answers are open until the host confirms again."
