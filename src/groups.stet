@@ -101,6 +101,7 @@ pub fn delete(edit db: State, me: access.Viewer) {
 
   _ = db.lunches.remove_range(:under(me.group))
   _ = db.places.remove_range(:under(me.group))
+  db.mail_switches.remove((me.group, me.person))
   db.roles.remove((me.group, me.person))
   db.groups.remove(me.group)
 }

@@ -2,6 +2,7 @@
 import server/scenarios { stored_rows }
 import ./groups
 import ./invitations
+import ./mail_switch
 import ./main { play }
 import ./office { monday, Office }
 import ./people
@@ -27,9 +28,11 @@ test "nothing that's done and undone all day keeps adding rows" with scenarios {
           roof = Office { id: bo.send(Server.groups.start("UTC", "Roof")), ann: bo }
           roof.add_place(stall)
           bo.send(roof.ticking(stall))
+          bo.send(Server.mail_switch.set(roof.id, false))
           bo.send(Server.people.leave(roof.id))
         }
         :rejoin => {
+          bo.send(Server.mail_switch.set(office.id, false))
           ann.send(Server.people.remove(office.id, office.id_of("Bo")))
           bo.send(Server.invitations.accept(office.id, office.code()))
         }
@@ -40,7 +43,8 @@ test "nothing that's done and undone all day keeps adding rows" with scenarios {
       }
     }
 
-    sizes = ["names", "groups", "roles", "lunches"].map(table => stored_rows(table).size)
-    expect sizes == [2, 1, 2, 1] and stored_rows("places").size <= 60
+    sizes =
+      ["names", "groups", "roles", "lunches", "mail_switches"].map(table => stored_rows(table).size)
+    expect sizes == [2, 1, 2, 1, 0] and stored_rows("places").size <= 60
   })
 }

@@ -71,5 +71,6 @@ fn see_out(edit db: State, me: Viewer, person: Str, now: Moment) {
     access.save_lunch(edit db, me, day, lunch)
   }
 
+  db.mail_switches.remove((me.group, person))
   db.roles.remove((me.group, person))
 }

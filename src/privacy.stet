@@ -9,6 +9,7 @@ import ./history
 import ./hosting
 import ./invitations
 import ./local_time { Minute }
+import ./mail_switch
 import ./people
 import ./places
 import ./scheduling
@@ -29,6 +30,8 @@ pub type Request =
   | hand_over(time.Date, Text)
   | code
   | replace_link
+  | mail_is_on
+  | set_mail(Bool)
   | list_people
   | promote(Text)
   | remove_person(Text)
@@ -75,6 +78,8 @@ fn send(user: User, now: Now, edit db: State, edit tx: Tx, group: Text, request:
     :hand_over(day, person) => hosting.hand_over(user, now, edit db, group, day, person)
     :code => _ = invitations.code(user, db, group)
     :replace_link => invitations.replace_link(user, edit db, edit tx, group)
+    :mail_is_on => _ = mail_switch.is_on(user, db, group)
+    :set_mail(is_wanted) => mail_switch.set(user, edit db, group, is_wanted)
     :list_people => _ = people.list(user, db, group)
     :promote(person) => people.promote(user, edit db, group, person)
     :remove_person(person) => people.remove(user, edit db, edit tx, group, person)

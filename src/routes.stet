@@ -8,6 +8,7 @@ import ./groups
 import ./history
 import ./hosting
 import ./invitations
+import ./mail_switch
 import ./people
 import ./places
 import ./reset
@@ -30,6 +31,7 @@ pub fn add(edit router: backend.Router) {
   history.add_routes(edit router)
   hosting.add_routes(edit router)
   invitations.add_routes(edit router)
+  mail_switch.add_routes(edit router)
   people.add_routes(edit router)
   places.add_routes(edit router)
   reset.add_routes(edit router)

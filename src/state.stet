@@ -64,9 +64,16 @@ pub type State {
 
   pub places: store.Table<(Text, Text), Private<Place>> = store.Table(),        // by group and id
   pub lunches: store.Table<(Text, time.Date), Private<Lunch>> = store.Table(),  // by group and day
+
+  // By group and person. A member who has never touched their switch has no row.
+  pub mail_switches: store.Table<(Text, Text), Bool> = store.Table(),
 }
 
 pub State is store.Tables
+
+pub fn State.wants_mail(self, group: Str, person: Str) -> Bool {
+  @roles.has((group, person)) and @mail_switches.get((group, person)) != false
+}
 
 pub const database = saved_state.Database<State>.new()
 
@@ -81,7 +88,7 @@ pub State is saved_state.Stored {
 
   // This runs after every change. If a rule is broken, nothing is saved.
   fn rules(before: State, after: State, edit tx: saved_state.Tx) {
-    State { names, groups, roles, places, lunches } = after
+    State { names, groups, roles, places, lunches, mail_switches } = after
     me = copy tx.user_id
 
     only_own_name = names.all_changes(before.names, (person, _, _) => person == me)
@@ -99,6 +106,14 @@ pub State is saved_state.Stored {
     kept_roles =
       tx.keeps_rule("only an organizer promotes or removes people", organizers_give_roles)
     proved require kept_roles
+
+    // A switch goes when its member does.
+    own_switch = mail_switches.all_changes(before.mail_switches, (key, _, switch) => {
+      key.1 == me or (switch is none and not roles.has(key))
+    })
+
+    kept_switches = tx.keeps_rule("nobody changes another member's mail switch", own_switch)
+    proved require kept_switches
 
     members_edit_places =
       places.all_changes(before.places, (key, _, _) => before.roles.has((key.0, me)))

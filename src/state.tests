@@ -62,6 +62,19 @@ test "only an organizer promotes or removes people" {
   expect not is_allowed("cy", db => db.roles.remove(("floor", "ed")))
 }
 
+test "nobody changes another member's mail switch" {
+  var before = sample_state()
+  before.mail_switches.put(("floor", "ed"), false)
+  expect is_allowed_in(before, "ed", db => db.mail_switches.put(("floor", "ed"), true))
+  expect not is_allowed_in(before, "ann", db => db.mail_switches.put(("floor", "ed"), true))
+  expect not is_allowed_in(before, "ann", db => db.mail_switches.put(("floor", "bo"), false))
+  expect not is_allowed_in(before, "ann", db => db.mail_switches.remove(("floor", "ed")))
+  expect is_allowed_in(before, "ann", db => {
+    db.mail_switches.remove(("floor", "ed"))
+    db.roles.remove(("floor", "ed"))
+  })
+}
+
 test "only a group's members change its places" {
   pho = Private("floor", Place { name: "Pho", note: "", walk_minutes: none })
   expect is_allowed("bo", db => db.places.put(("floor", "pho"), pho))

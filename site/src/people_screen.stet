@@ -8,6 +8,7 @@ import widgets/menus
 import widgets/toasts
 import ../../src/groups
 import ../../src/invitations
+import ../../src/mail_switch
 import ../../src/people { Member }
 import ../../src/scheduling
 import ./group_settings { GroupSettings }
@@ -20,6 +21,7 @@ view PeopleScreen(group: Text) at "/groups/{group}/people" in GroupLayout {
   live details = await Server.groups.details(group)
   live zones = await Server.groups.zones()
   live schedule = await Server.scheduling.details(group)
+  live wants_mail = await Server.mail_switch.is_on(group)
   live may_manage = @members.any(member => member.person.is_me and member.is_organizer)
 
   <title>"People"</title>
@@ -34,7 +36,9 @@ view PeopleScreen(group: Text) at "/groups/{group}/people" in GroupLayout {
       }
     </ul>
     <div class="stack">
-      <InvitationCard group={group} code={@code} may_manage={@may_manage}/> if @may_manage {
+      <MailCard group={group} wants_mail={@wants_mail}/>
+      <InvitationCard group={group} code={@code} may_manage={@may_manage}/>
+      if @may_manage {
         <ScheduleForm group={group} saved={@schedule}/>
         <GroupSettings group={group} details={@details} zones={@zones}/>
       }
@@ -108,6 +112,18 @@ view MemberMenu(group: Text, member: Member) {
     }
     <menus.MenuItem on.click={await remove()}>"Remove from the group"</menus.MenuItem>
   </menus.Menu>
+}
+
+view MailCard(group: Text, wants_mail: Bool) {
+  live is_on = Server.mail_switch.set.pending_for(group)?.is_wanted else wants_mail
+
+  <div class="card stack">
+    <label>
+      <input type="checkbox" role="switch" checked={@is_on} on.change={Server.mail_switch.set(group, checked)}/>
+      "Mail me about lunch"
+    </label>
+    <small class="muted">"This group's reminders, and news of its plan."</small>
+  </div>
 }
 
 view InvitationCard(group: Text, code: Text, may_manage: Bool) {
