@@ -3,13 +3,14 @@
 import calls
 import sha256
 import time
-import server/backend { User }
+import server/backend { Tx, User }
 import server/private_rows { Private, Reader }
 import ./lunch { Lunch }
+import ./outbox
 import ./seating { Seat }
 import ./state { Group, Place, Role, State }
 
-// Someone who is in a group. Only `viewer` makes one.
+// Someone who is in a group. Only `viewer` and `recipient` make one.
 pub check Viewer { pub readonly group: Text, pub readonly person: Text, role: Role, reader: Reader }
 
 // A stranger is told the same whether or not the group exists.
@@ -155,9 +156,14 @@ pub fn lunch_to_change(db: State, me: Viewer, now: Moment, day: time.Date) -> Lu
   todays
 }
 
-pub fn save_lunch(edit db: State, me: Viewer, day: time.Date, take changed: Lunch) {
+// If this confirms a plan or undoes one, the mail about it is saved in the same change.
+pub fn save_lunch(edit db: State, edit tx: Tx, me: Viewer, day: time.Date, take changed: Lunch) {
   claim identical(saved_lunch(db, me.group, day), changed)
   claim db.lunches.differs_only_at(old db.lunches, (me.group, day))
+
+  if outbox.news_of_change(lunch_on(db, me, day), changed, me.person) is some((topic, people)) {
+    outbox.add(edit tx, me.group, day, topic, people)
+  }
 
   db.lunches.put((me.group, day), Private(me.group, changed))
 }
@@ -208,4 +214,34 @@ spec fn has_ticks_of(ticked: Set<Text>, saved: Lunch) -> Bool {
 fn recent_days(db: State, me: Viewer, before: time.Date) -> List<time.Date> {
   first = before.plus_days(-days_of_history) else panic("the date is before the calendar's start")
   db.lunches.all().from((me.group, first)).before((me.group, before)).keys().map(key => key.1)
+}
+
+// ## Work that has no caller
+// These two don't ask who's there, so main.stet lists what may use them.
+
+// A group and today's lunch, or none if the group has been deleted.
+pub fn unattended(db: State, group: Str, now: Moment) -> (Group, Lunch)? {
+  claim (result is none) == (saved_group(db, group) is none)
+  claim if result is some((found, todays)) {
+    identical(saved_group(db, group), some(found))
+      and identical(todays, saved_lunch(db, group, found.day_at(now)))
+  }
+
+  reader = private_rows.read_as(group)
+  found = try db.groups.get(group)?.read(reader)
+  (found, db.lunches.get((group, found.day_at(now)))?.read(reader) else Lunch())
+}
+
+// Someone who may be sent the group's lunch mail.
+pub fn recipient(db: State, group: Str, person: Str) -> Viewer? {
+  claim (result is not none) == db.wants_mail(group, person)
+  claim if result is some(found) { found.group == group and found.person == person }
+
+  if not db.wants_mail(group, person) { return none }
+  Viewer {
+    group,
+    person,
+    role: try db.roles.get((group, person)),
+    reader: private_rows.read_as(group),
+  }
 }

@@ -2,7 +2,7 @@
 import calls
 import json { Json }
 import time
-import server/backend { Now, User }
+import server/backend { Now, Tx, User }
 import ./access
 import ./history
 import ./lunch { adds_tick, disturbs_nobody_else }
@@ -19,6 +19,7 @@ export mutation go_out(
   user: User,
   now: Now,
   edit db: State,
+  edit tx: Tx,
   group: Text,
   day: time.Date,
   picks: Picks,
@@ -41,10 +42,17 @@ export mutation go_out(
   answer = checked_answer(user.id, picks, offered)
   for tick in picks.ticks { places.check_not_renamed(db, me, tick) }
   lunch.answer(answer, history.last_visits(db, me, day))
-  access.save_lunch(edit db, me, day, lunch)
+  access.save_lunch(edit db, edit tx, me, day, lunch)
 }
 
-export mutation stay_in(user: User, now: Now, edit db: State, group: Text, day: time.Date) {
+export mutation stay_in(
+  user: User,
+  now: Now,
+  edit db: State,
+  edit tx: Tx,
+  group: Text,
+  day: time.Date,
+) {
   spec before = access.saved_lunch(old db, group, day)
   claim succeeds == access.may_change_lunch(old db, user.id, now, group, day)
   claim if succeeds {
@@ -55,7 +63,7 @@ export mutation stay_in(user: User, now: Now, edit db: State, group: Text, day: 
   me = access.viewer(db, user, group)
   var lunch = access.lunch_to_change(db, me, now, day)
   lunch.stay_in(user.id, history.last_visits(db, me, day))
-  access.save_lunch(edit db, me, day, lunch)
+  access.save_lunch(edit db, edit tx, me, day, lunch)
 }
 
 // For someone who has no seat in a confirmed plan.
@@ -63,6 +71,7 @@ export mutation join_table(
   user: User,
   now: Now,
   edit db: State,
+  edit tx: Tx,
   group: Text,
   day: time.Date,
   place: Choice,
@@ -82,7 +91,7 @@ export mutation join_table(
   var lunch = access.lunch_to_change(db, me, now, day)
   places.check_not_renamed(db, me, place)
   lunch.join_table(user.id, place.id, history.last_visits(db, me, day))
-  access.save_lunch(edit db, me, day, lunch)
+  access.save_lunch(edit db, edit tx, me, day, lunch)
 }
 
 spec fn says(answer: Answer, person: Str, picks: Picks) -> Bool {

@@ -1,7 +1,7 @@
 // What the day's host does, and how the job changes hands.
 import calls
 import time
-import server/backend { Now, User }
+import server/backend { Now, Tx, User }
 import ./access
 import ./history
 import ./local_time { Minute }
@@ -14,6 +14,7 @@ export mutation confirm(
   user: User,
   now: Now,
   edit db: State,
+  edit tx: Tx,
   group: Text,
   day: time.Date,
   revision: Int,
@@ -46,7 +47,7 @@ export mutation confirm(
     fail calls.invalid("Enter a time that's later today, or leave it blank.", field: "leave_at")
   }
 
-  access.save_lunch(edit db, me, day, lunch)
+  access.save_lunch(edit db, edit tx, me, day, lunch)
 }
 
 spec fn leaving_moment(db: State, group: Str, day: time.Date, at: Minute?, now: Moment) -> Moment? {
@@ -58,6 +59,7 @@ export mutation reopen(
   user: User,
   now: Now,
   edit db: State,
+  edit tx: Tx,
   group: Text,
   day: time.Date,
   revision: Int,
@@ -78,7 +80,7 @@ export mutation reopen(
   me = access.viewer(db, user, group)
   var lunch = access.lunch_to_change(db, me, now, day)
   lunch.reopen(user.id, revision, history.last_visits(db, me, day))
-  access.save_lunch(edit db, me, day, lunch)
+  access.save_lunch(edit db, edit tx, me, day, lunch)
 }
 
 // To take over, someone names themselves.
@@ -86,6 +88,7 @@ export mutation hand_over(
   user: User,
   now: Now,
   edit db: State,
+  edit tx: Tx,
   group: Text,
   day: time.Date,
   new_host: Text,
@@ -117,5 +120,5 @@ export mutation hand_over(
   }
 
   lunch.hand_over(new_host)
-  access.save_lunch(edit db, me, day, lunch)
+  access.save_lunch(edit db, edit tx, me, day, lunch)
 }

@@ -21,6 +21,7 @@ pub type Lunch {
   pub readonly host: Text?,
   pub readonly staying_in: List<Text>,
   pub readonly leaves_at: Moment? = none,
+  pub readonly confirmations: Int = 0,  // how many plans have been confirmed, to tell them apart
 }
   claim seating.is_fair(@plan) and seating.fits_two_tables(@plan)
   // allow(slow-guard): A group has at most 50 people.
@@ -43,6 +44,7 @@ pub type Lunch {
   claim every pub method except [confirm] {
     if @stage is :confirmed(_) { @stage == old @stage and @leaves_at == old @leaves_at }
   }
+  claim every pub method except [confirm] { @confirmations == old @confirmations }
   claim every pub method except [hand_over] { keeps_or_replaces_host(old self, self) }
   claim every pub method {
     if fails { identical(self, old self) }
@@ -120,7 +122,14 @@ pub fn Lunch.confirm(
       and seen_revision == old @revision
       and not (old self).is_confirmed()
       and any seat in old @plan { seat.place is not none })
-  claim identical(self, Lunch { ..old self, stage: @stage, leaves_at: @leaves_at })
+  claim identical(self, Lunch {
+    ..old self,
+    stage: @stage,
+    leaves_at: @leaves_at,
+    confirmations: @confirmations,
+  })
+
+  claim if succeeds { @confirmations > old @confirmations }
   claim if succeeds {
     @stage is :confirmed(_) and @leaves_at == leaves_at
   } else {
@@ -142,6 +151,7 @@ pub fn Lunch.confirm(
 
   @stage = :confirmed(note)
   @leaves_at = leaves_at
+  @confirmations += 1
 }
 
 pub fn Lunch.reopen(edit self, person: Str, seen_revision: Int, visits: LastVisits) {

@@ -86,6 +86,7 @@ pub spec fn keeps_or_replaces_host(before: Lunch, after: Lunch) -> Bool {
 // What `adopt` does to the other fields.
 spec fn follows_new_plan(before: Lunch, after: Lunch) -> Bool {
   after.revision > before.revision
+    and after.confirmations == before.confirmations
     and keeps_or_replaces_host(before, after)
     and every person: Text {
       after.staying_in.has(person)

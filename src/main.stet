@@ -15,12 +15,23 @@ import server/saved_state
 import ./access
 import ./hosting
 import ./lunch
+import ./lunch_mail
 import ./privacy
 import ./routes
 import ./state { database }
 
 // Only these can look inside a group's rows.
-claim never uses private_rows.read_as except [access.viewer, access.invited_to, state.State.rules]
+claim never uses private_rows.read_as except [
+  access.viewer,
+  access.invited_to,
+  access.unattended,
+  access.recipient,
+  state.State.rules,
+]
+
+// No route can get at them by way of the mail.
+claim never uses access.unattended except [lunch_mail.send_all]
+claim never uses access.recipient except [lunch_mail.send_all]
 
 // So no other route can confirm a plan without the revision that the host named.
 claim never uses lunch.Lunch.confirm except [hosting.confirm]

@@ -1,7 +1,7 @@
 // The people in a group.
 import calls
 import unicode
-import server/backend { Now, Tx, User }
+import server/backend { Tx, User }
 import ./access { Viewer }
 import ./account
 import ./groups
@@ -44,10 +44,10 @@ export mutation remove(user: User, edit db: State, edit tx: Tx, group: Text, per
   if person == user.id { fail calls.invalid("To remove yourself, leave the group.") }
   check_is_member(db, group, person)
   invitations.replace_code(edit db, edit tx, me)
-  see_out(edit db, me, person, tx.now)
+  see_out(edit db, edit tx, me, person)
 }
 
-export mutation leave(user: User, now: Now, edit db: State, group: Text) {
+export mutation leave(user: User, edit db: State, edit tx: Tx, group: Text) {
   me = access.viewer(db, user, group)
   roles = db.roles.all().under(group).values()
   if me.is_organizer() and roles.count(role => role is :organizer) == 1 {
@@ -55,7 +55,7 @@ export mutation leave(user: User, now: Now, edit db: State, group: Text) {
     fail calls.invalid("Make someone else an organizer before you leave.")
   }
 
-  see_out(edit db, me, user.id, now)
+  see_out(edit db, edit tx, me, user.id)
 }
 
 fn check_is_member(db: State, group: Str, person: Str) {
@@ -63,12 +63,12 @@ fn check_is_member(db: State, group: Str, person: Str) {
 }
 
 // They drop out of today's lunch too, so that nobody counts on their company, unless it's final.
-fn see_out(edit db: State, me: Viewer, person: Str, now: Moment) {
-  day = access.today(db, me, now)
+fn see_out(edit db: State, edit tx: Tx, me: Viewer, person: Str) {
+  day = access.today(db, me, tx.now)
   var lunch = access.lunch_on(db, me, day)
-  if lunch.seat_of(person) is not none and not lunch.is_final(now) {
+  if lunch.seat_of(person) is not none and not lunch.is_final(tx.now) {
     lunch.stay_in(person, history.last_visits(db, me, day))
-    access.save_lunch(edit db, me, day, lunch)
+    access.save_lunch(edit db, edit tx, me, day, lunch)
   }
 
   db.mail_switches.remove((me.group, person))

@@ -66,16 +66,16 @@ pub fn refuses_outsiders_alike(
 
 fn send(user: User, now: Now, edit db: State, edit tx: Tx, group: Text, request: Request) {
   match request {
-    :go_out(day, picks) => answers.go_out(user, now, edit db, group, day, picks)
-    :stay_in(day) => answers.stay_in(user, now, edit db, group, day)
-    :join_table(day, place) => answers.join_table(user, now, edit db, group, day, place)
+    :go_out(day, picks) => answers.go_out(user, now, edit db, edit tx, group, day, picks)
+    :stay_in(day) => answers.stay_in(user, now, edit db, edit tx, group, day)
+    :join_table(day, place) => answers.join_table(user, now, edit db, edit tx, group, day, place)
     :group_details => _ = groups.details(user, db, group)
     :update_group(change) => _ = groups.update(user, now, edit db, group, change)
     :visits => _ = history.visits(user, now, db, group)
     :confirm(day, revision, note, leave_at) =>
-      hosting.confirm(user, now, edit db, group, day, revision, note, leave_at)
-    :reopen(day, revision) => hosting.reopen(user, now, edit db, group, day, revision)
-    :hand_over(day, person) => hosting.hand_over(user, now, edit db, group, day, person)
+      hosting.confirm(user, now, edit db, edit tx, group, day, revision, note, leave_at)
+    :reopen(day, revision) => hosting.reopen(user, now, edit db, edit tx, group, day, revision)
+    :hand_over(day, person) => hosting.hand_over(user, now, edit db, edit tx, group, day, person)
     :code => _ = invitations.code(user, db, group)
     :replace_link => invitations.replace_link(user, edit db, edit tx, group)
     :mail_is_on => _ = mail_switch.is_on(user, db, group)
@@ -83,7 +83,7 @@ fn send(user: User, now: Now, edit db: State, edit tx: Tx, group: Text, request:
     :list_people => _ = people.list(user, db, group)
     :promote(person) => people.promote(user, edit db, group, person)
     :remove_person(person) => people.remove(user, edit db, edit tx, group, person)
-    :leave => people.leave(user, now, edit db, group)
+    :leave => people.leave(user, edit db, edit tx, group)
     :list_places => _ = places.list(user, db, group)
     :add_place(details) => places.add(user, edit db, edit tx, group, details)
     :update_place(id, change) => _ = places.update(user, now, edit db, group, id, change)

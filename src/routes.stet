@@ -8,6 +8,7 @@ import ./groups
 import ./history
 import ./hosting
 import ./invitations
+import ./lunch_mail
 import ./mail_switch
 import ./people
 import ./places
@@ -40,6 +41,7 @@ pub fn add(edit router: backend.Router) {
   backend.add_sign_out(edit router, database)
   router.background(() => account_mail.send_codes(database))
   router.background(() => account_mail.send_links(database))
+  router.background(() => lunch_mail.send_all())
 }
 
 // Says who sent each request.

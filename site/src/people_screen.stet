@@ -119,7 +119,12 @@ view MailCard(group: Text, wants_mail: Bool) {
 
   <div class="card stack">
     <label>
-      <input type="checkbox" role="switch" checked={@is_on} on.change={Server.mail_switch.set(group, checked)}/>
+      <input
+        type="checkbox"
+        role="switch"
+        checked={@is_on}
+        on.change={Server.mail_switch.set(group, checked)}
+      />
       "Mail me about lunch"
     </label>
     <small class="muted">"This group's reminders, and news of its plan."</small>

@@ -1,0 +1,86 @@
+// Puts a letter into words.
+import ./access { Viewer }
+import ./account
+import ./letters { News }
+import ./lunch { Lunch }
+import ./places
+import ./state { State }
+
+pub data Words { subject: Text, text: Text }
+
+// It has only what its reader could see on the page.
+pub fn words_for(db: State, reader: Viewer, news: News, lunch: Lunch, site_url: Href) -> Words {
+  group = access.group(db, reader)
+  var lines = List<Text>()
+  headline: Text = match news {
+    :seat(place, company) => {
+      name = place_name(db, reader, place)
+      lines.push(
+        "You're going to {name}, with {listed(company.map(id => account.name_of(db, id)))}."
+      )
+      "Lunch is at {name}"
+    }
+    :no_seat(tables) => {
+      names = listed(tables.map(id => place_name(db, reader, id)))
+      lines.push("The plan is confirmed, and you have no seat in it.")
+      lines.push(
+        if tables.size == 1 { "The table is at {names}." } else { "The tables are at {names}." }
+      )
+      "You have no seat at lunch"
+    }
+    :off(host) => {
+      lines.push("The plan that was confirmed is off, and answers are open again.")
+      lines.push(
+        if host == reader.person {
+          "You're the host."
+        } else {
+          "{account.name_of(db, host)} is the host."
+        }
+      )
+      "The lunch plan is off"
+    }
+  }
+
+  if lunch.leaves_at is some(at) {
+    lines.push("Leaving at {group.clocks().format("%H:%M", at)}.")
+  }
+
+  if lunch.stage is :confirmed(note) and not note.is_blank() {
+    lines.push("The host's note: {note}")
+  }
+
+  today: Href = "{site_url}/groups/{reader.group}"
+  people: Href = "{site_url}/groups/{reader.group}/people"
+  lines += [
+    "",
+    "Today's lunch in {group.name}: {today}",
+    "",
+    "To stop these, switch off \"Mail me about lunch\" under People: {people}",
+    "",
+  ]
+
+  Words {
+    subject: one_line("{group.name}: {headline}"),
+    text: lines.map(line => one_line(line)).join("\n"),
+  }
+}
+
+fn place_name(db: State, reader: Viewer, id: Str) -> Text {
+  places.with_id(db, reader, id).details.name
+}
+
+// As in "Ann, Bo and Cy".
+fn listed(names: [Text]) -> Text {
+  last = names.last() else return ""
+  if names.size == 1 { last } else { "{names[..names.size - 1].join(", ")} and {last}" }
+}
+
+// A name or a note may have a line break, which would spoil a subject or pass for a line of ours.
+fn one_line(text: Str) -> Text {
+  var line = ""
+  for char in text.chars {
+    line.push_char(if char.is_unsafe_to_print() or char.is_space() { ' ' } else { char })
+  }
+
+  line
+}

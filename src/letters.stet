@@ -1,0 +1,65 @@
+// Whether a waiting mail still applies, and what it has to say. People and places go by their ids.
+import ./lunch { Lunch }
+import ./outbox { Errand }
+import ./seating
+import ./state { Group }
+
+pub type News =
+  | seat(place: Text, company: List<Text>)
+  | no_seat(tables: List<Text>)
+  | off(host: Text)
+
+pub data Letter { to: Text, news: News }
+
+// `lunch` is today's. This is none if the mail no longer applies.
+pub fn letter_for(errand: Errand, group: Group, lunch: Lunch, now: Moment) -> Letter? {
+  claim if result is some(letter) { letter.is_true_of(lunch) }
+  claim (result is not none)
+    == (errand.day == group.day_at(now)
+      and not lunch.is_final(now)
+      and still_applies(errand, lunch))
+  claim if result is some(letter) { letter.to == errand.person }
+
+  if errand.day != group.day_at(now) or lunch.is_final(now) { return none }
+  to = errand.person
+  match errand.topic {
+    :confirmed(round) if lunch.is_confirmed() and round == lunch.confirmations => {
+      Letter { to, news: try seating_of(to, lunch) }
+    }
+    :off(round) if not lunch.is_confirmed() and round == lunch.confirmations => {
+      _ = try lunch.seat_of(to)
+      Letter { to, news: :off(try lunch.host) }
+    }
+    else => none
+  }
+}
+
+fn seating_of(person: Str, lunch: Lunch) -> News? {
+  place = (try lunch.seat_of(person)).place else return :no_seat(seating.places_in(lunch.plan))
+  others = lunch.plan.filter(seat => seat.place == place and seat.answer.person != person)
+  :seat(place, others.map(seat => seat.answer.person))
+}
+
+spec fn still_applies(errand: Errand, lunch: Lunch) -> Bool {
+  is_going = seating.is_going(lunch.plan, errand.person)
+  match errand.topic {
+    :confirmed(round) => is_going and lunch.confirmations == round and lunch.is_confirmed()
+    :off(round) => is_going and lunch.confirmations == round and not lunch.is_confirmed()
+  }
+}
+
+// Whatever it was queued for, a letter mustn't mislead its reader.
+pub spec fn Letter.is_true_of(self, lunch: Lunch) -> Bool {
+  match @news {
+    :seat(place, company) => lunch.is_confirmed()
+      and lunch.seats(@to, place)
+      and every other: Text {
+        company.has(other) == (other != @to and lunch.seats(other, place))
+      }
+    :no_seat(tables) => lunch.is_confirmed() and every place: Text {
+      not lunch.seats(@to, place)
+        and tables.has(place) == any seat in lunch.plan { seat.place == place }
+    }
+    :off(host) => not lunch.is_confirmed() and lunch.host == host
+  }
+}
