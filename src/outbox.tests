@@ -1,0 +1,178 @@
+// What becomes of mail about the plan when it can't be sent at once.
+import tasks
+import server/scenarios { checkpoint, kill, listen_at, set_peer, start, stored_rows, wait, write }
+import ./answers
+import ./lunch_mail { is_off, mailed }
+import ./mail_switch
+import ./main { play }
+import ./office { monday, on_schedule, skip_to, two_tables }
+import ./people
+
+with scenarios
+
+test "an outage holds up nobody, and afterwards only what still applies is sent" {
+  play(() => {
+    (office, members) = on_schedule(["Pho Deli", "Pho", "Pho", "Pho"])
+    [ann, _, _, di] = members else never
+    skip_to("11:00")
+    set_peer("smtp", each(:down, :stall))
+    since = checkpoint()
+    ann.send(office.confirming(leave_at: "12:15"))
+    ann.send(office.reopening())
+    for member in members[1..] { member.send(office.ticking("Deli")) }
+    ann.send(office.confirming(leave_at: "12:15"))
+    di.send(Server.mail_switch.set(office.id, false))
+    ann.send(Server.people.remove(office.id, office.id_of("Cy")))
+    expect checkpoint().at - since.at < 1000
+    kill()
+    start([])
+    wait(20m)
+
+    back = checkpoint()
+    set_peer("smtp", :ok)
+    wait(2m)
+    expect mailed(back) == ["Bo: You're going to Deli, with Ann and Di. Leaving at 12:15."]
+  })
+}
+
+type Meanwhile =
+  | joins_table
+  | drops_out
+  | confirmed_again
+  | off_with_new_host
+  | off_twice
+  | off_and_drops_out
+  | becomes_final
+  | day_ends
+  | group_is_deleted
+
+test "each try gives the facts as they then stand, or is dropped" {
+  set_time_limit(120s)
+  event = each(Meanwhile.all)
+  play(() => {
+    (office, members) = two_tables()
+    [ann, bo, cy, di, ed, flo] = members else never
+    staying_in = Server.answers.stay_in(office.id, monday)
+    set_peer("smtp", :down)
+    since = checkpoint()
+    ann.send(office.confirming(leave_at: if event is :becomes_final { "12:15" } else { "" }))
+    wait(5s)
+    if event is :confirmed_again | :off_with_new_host | :off_twice | :off_and_drops_out {
+      ann.send(office.reopening())
+    }
+
+    var to_ed = List<Text>()
+    match event {
+      :joins_table => {
+        ed.send(Server.answers.join_table(office.id, monday, office.choice("Deli")))
+        to_ed = ["Ed: You're going to Deli, with Cy and Di."]
+      }
+      :drops_out | :off_and_drops_out => ed.send(staying_in)
+      :confirmed_again => {
+        ed.send(office.handing_to("Ed"))
+        ed.send(office.confirming())
+      }
+      :off_with_new_host => {
+        bo.send(office.handing_to("Bo"))
+        to_ed = ["Ed: {is_off} Bo is the host."]
+      }
+      :off_twice => {
+        ann.send(office.confirming())
+        ann.send(office.reopening())
+        to_ed = ["Ed: {is_off} Ann is the host."]
+      }
+      :becomes_final => skip_to("12:15")
+      :day_ends => skip_to("00:00", day: 2)
+      :group_is_deleted => {
+        for member in [flo, ed, di, cy, bo, ann] { member.send(Server.people.leave(office.id)) }
+      }
+    }
+
+    set_peer("smtp", :ok)
+    wait(2m)
+    expect mailed(since).filter(mail => mail.starts_with("Ed:")) == to_ed
+  })
+}
+
+test "a mail is held back if it stops applying while a slow relay is getting ready for it" {
+  play(() => {
+    (office, members) = on_schedule(["Pho", "Pho"])
+    listen_at("relay", 2525)
+    start(["SMTP=127.0.0.1:2525"])
+    office.ann.send(office.confirming())
+    for line in ["220 hello", "250 hello", "250 sender", "250 recipient"] {
+      _ = write("relay", "{line}\r\n", 2s)
+    }
+
+    is_wanted = each(true, false)
+    members[1].send(Server.mail_switch.set(office.id, is_wanted))
+    heard = write("relay", "354 go on\r\n", 2s).map(reply => reply.body).join("")
+    expect heard.ends_with("\r\n.\r\n") == is_wanted
+  })
+}
+
+test "someone's next mail waits until the relay has answered for their last" {
+  play(() => {
+    (office, _) = on_schedule(["Pho", "Pho"])
+    set_peer("smtp", :slow(20s))
+    since = checkpoint()
+    office.ann.send(office.confirming())
+    wait(1s)
+    office.ann.send(office.reopening())
+    expect mailed(since) == ["Bo: You're going to Pho, with Ann."]
+    wait(1m)
+    expect mailed(since)[1..] == ["Bo: {is_off} Ann is the host."]
+  })
+}
+
+test "a mail that the relay refuses is tried again" {
+  play(() => {
+    (office, _) = on_schedule(["Pho", "Pho"])
+    set_peer("smtp", :status(each(451, 550)))
+    office.ann.send(office.confirming())
+    wait(10s)
+    back = checkpoint()
+    set_peer("smtp", :ok)
+    wait(6m)
+    expect mailed(back) == ["Bo: You're going to Pho, with Ann."]
+  })
+}
+
+test "whatever fails, a plan that's confirmed is mailed, and one that isn't is not" {
+  set_time_limit(5m)
+  play(() => {
+    (office, _) = on_schedule(["Pho", "Pho"])
+    (confirming, since) = (office.confirming(), checkpoint())
+    simulate(() => {
+      _ = office.ann.post_call(confirming)
+      wait(1s)
+    })
+
+    wait(6m)
+    mails = mailed(since)
+    expect mails.all(mail => mail == "Bo: You're going to Pho, with Ann.")
+    expect mails.is_empty() == (office.today().stage is :choosing)
+  })
+}
+
+test "if a dropout and a reopening race, the last that anyone hears is one \"it's off\"" {
+  set_time_limit(5m)
+  play(() => {
+    (office, members) = on_schedule(["Pho", "Pho", "Deli", "Deli"])
+    since = checkpoint()
+    office.ann.send(office.confirming())
+    racers = [
+      office.ann.new_call(office.reopening()),
+      members[3].new_call(Server.answers.stay_in(office.id, monday)),
+    ]
+    simulate(only: [], () => {
+      _ = tasks.map_index(2, at => racers[at].send())
+      wait(1m)
+    })
+
+    for name in ["Bo", "Cy"] {
+      mails = mailed(since).filter(mail => mail.starts_with(name))
+      expect mails.find("{name}: {is_off} Ann is the host.") == mails.size - 1
+    }
+  })
+}
