@@ -5,6 +5,7 @@ import tzdata
 import server/backend { Now, Tx, User }
 import server/private_rows { Private }
 import ./access
+import ./reminders
 import ./state { Group, State }
 
 pub type GroupName = state.GroupName
@@ -61,6 +62,7 @@ export mutation update(
     )
   }
 
+  if changed.zone != saved.zone { reminders.set_alarm(edit db, group, changed, now) }
   access.save_group(edit db, me, changed)
   typed
 }
@@ -103,5 +105,6 @@ pub fn delete(edit db: State, me: access.Viewer) {
   _ = db.places.remove_range(:under(me.group))
   db.mail_switches.remove((me.group, me.person))
   db.roles.remove((me.group, me.person))
+  db.alarms.remove(me.group)
   db.groups.remove(me.group)
 }

@@ -4,7 +4,7 @@ import ./groups
 import ./invitations
 import ./mail_switch
 import ./main { play }
-import ./office { monday, Office }
+import ./office { monday, Office, weekdays }
 import ./people
 
 type Habit = remove_place | remove_ticked_place | rename_place | abandon_group | rejoin | reconfirm
@@ -27,6 +27,7 @@ test "nothing that's done and undone all day keeps adding rows" with scenarios {
         :abandon_group => {
           roof = Office { id: bo.send(Server.groups.start("UTC", "Roof")), ann: bo }
           roof.add_place(stall)
+          roof.set_schedule(weekdays())
           bo.send(roof.ticking(stall))
           bo.send(Server.mail_switch.set(roof.id, false))
           bo.send(Server.people.leave(roof.id))
@@ -43,8 +44,9 @@ test "nothing that's done and undone all day keeps adding rows" with scenarios {
       }
     }
 
-    sizes =
-      ["names", "groups", "roles", "lunches", "mail_switches"].map(table => stored_rows(table).size)
-    expect sizes == [2, 1, 2, 1, 0] and stored_rows("places").size <= 60
+    sizes = ["names", "groups", "roles", "lunches", "mail_switches", "alarms"].map(
+      table => stored_rows(table).size
+    )
+    expect sizes == [2, 1, 2, 1, 0, 0] and stored_rows("places").size <= 60
   })
 }

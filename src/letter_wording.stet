@@ -1,4 +1,5 @@
 // Puts a letter into words.
+import time
 import ./access { Viewer }
 import ./account
 import ./letters { News }
@@ -13,6 +14,22 @@ pub fn words_for(db: State, reader: Viewer, news: News, lunch: Lunch, site_url: 
   group = access.group(db, reader)
   var lines = List<Text>()
   headline: Text = match news {
+    :reminder(answer_by) => {
+      lines.push("You haven't said whether you're coming to lunch.")
+      lines.push(
+        if lunch.is_confirmed() {
+          "The plan is confirmed, but you can still join a table."
+        } else {
+          "Answer by {clock_time(answer_by)}."
+        }
+      )
+      "Are you coming to lunch?"
+    }
+    :request(leave_at) => {
+      lines.push("You're today's host, and the plan is waiting for you to confirm it.")
+      lines.push("The group usually leaves at {clock_time(leave_at)}.")
+      "Please confirm the lunch plan"
+    }
     :seat(place, company) => {
       name = place_name(db, reader, place)
       lines.push(
@@ -42,7 +59,7 @@ pub fn words_for(db: State, reader: Viewer, news: News, lunch: Lunch, site_url: 
   }
 
   if lunch.leaves_at is some(at) {
-    lines.push("Leaving at {group.clocks().format("%H:%M", at)}.")
+    lines.push("Leaving at {clock_time(group.clocks().to_local(at).time)}.")
   }
 
   if lunch.stage is :confirmed(note) and not note.is_blank() {
@@ -64,6 +81,8 @@ pub fn words_for(db: State, reader: Viewer, news: News, lunch: Lunch, site_url: 
     text: lines.map(line => one_line(line)).join("\n"),
   }
 }
+
+fn clock_time(at: time.TimeOfDay) -> Text { "{at.hour.zero_pad(2)}:{at.minute.zero_pad(2)}" }
 
 fn place_name(db: State, reader: Viewer, id: Str) -> Text {
   places.with_id(db, reader, id).details.name

@@ -1,10 +1,13 @@
 // Whether a waiting mail still applies, and what it has to say. People and places go by their ids.
+import time
 import ./lunch { Lunch }
 import ./outbox { Errand }
 import ./seating
 import ./state { Group }
 
 pub type News =
+  | reminder(answer_by: time.TimeOfDay)
+  | request(leave_at: time.TimeOfDay)
   | seat(place: Text, company: List<Text>)
   | no_seat(tables: List<Text>)
   | off(host: Text)
@@ -17,12 +20,22 @@ pub fn letter_for(errand: Errand, group: Group, lunch: Lunch, now: Moment) -> Le
   claim (result is not none)
     == (errand.day == group.day_at(now)
       and not lunch.is_final(now)
-      and still_applies(errand, lunch))
-  claim if result is some(letter) { letter.to == errand.person }
+      and still_applies(errand, group, lunch, now))
+  claim if result is some(letter) {
+    letter.to == if errand.topic is :request { lunch.host } else { some(errand.person) }
+  }
 
   if errand.day != group.day_at(now) or lunch.is_final(now) { return none }
   to = errand.person
   match errand.topic {
+    :reminder
+        if not lunch.has_answered(to) and now < (try group.times_on(errand.day)).answer_by => {
+      Letter { to, news: :reminder((try group.schedule).answer_by) }
+    }
+    // The job may have changed hands since this was queued.
+    :request if lunch.awaits_host() and now < (try group.times_on(errand.day)).leave_at => {
+      Letter { to: try lunch.host, news: :request((try group.schedule).leave_at) }
+    }
     :confirmed(round) if lunch.is_confirmed() and round == lunch.confirmations => {
       Letter { to, news: try seating_of(to, lunch) }
     }
@@ -40,9 +53,18 @@ fn seating_of(person: Str, lunch: Lunch) -> News? {
   :seat(place, others.map(seat => seat.answer.person))
 }
 
-spec fn still_applies(errand: Errand, lunch: Lunch) -> Bool {
+spec fn still_applies(errand: Errand, group: Group, lunch: Lunch, now: Moment) -> Bool {
   is_going = seating.is_going(lunch.plan, errand.person)
+  times = group.times_on(errand.day)
   match errand.topic {
+    :reminder => not is_going
+      and not lunch.staying_in.has(errand.person)
+      and times is some(it)
+      and now < it.answer_by
+    :request => not lunch.is_confirmed()
+      and times is some(it)
+      and now < it.leave_at
+      and any seat in lunch.plan { seat.place is not none }
     :confirmed(round) => is_going and lunch.confirmations == round and lunch.is_confirmed()
     :off(round) => is_going and lunch.confirmations == round and not lunch.is_confirmed()
   }
@@ -51,6 +73,8 @@ spec fn still_applies(errand: Errand, lunch: Lunch) -> Bool {
 // Whatever it was queued for, a letter mustn't mislead its reader.
 pub spec fn Letter.is_true_of(self, lunch: Lunch) -> Bool {
   match @news {
+    :reminder(_) => not seating.is_going(lunch.plan, @to) and not lunch.staying_in.has(@to)
+    :request(_) => lunch.host == @to and not lunch.is_confirmed()
     :seat(place, company) => lunch.is_confirmed()
       and lunch.seats(@to, place)
       and every other: Text {

@@ -14,3 +14,12 @@ pub fn still_ahead(clocks: Zone, day: time.Date, at: time.TimeOfDay, now: Moment
     else => none
   }
 }
+
+// When the clocks first show this time on this day, or jump past it.
+pub fn first_reached(clocks: Zone, day: time.Date, at: time.TimeOfDay) -> Moment {
+  match clocks.to_moment(LocalTime { date: day, time: at }) {
+    :unique(moment) | :ambiguous(moment, _) => moment
+    :skipped(before, _) =>
+      clocks.next_change(before) else panic("the clocks skipped with no change")
+  }
+}

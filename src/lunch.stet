@@ -67,6 +67,13 @@ pub fn Lunch.is_final(self, now: Moment) -> Bool { @leaves_at is some(at) and at
 // Staying in counts as an answer.
 pub fn Lunch.has_answers(self) -> Bool { not @plan.is_empty() or not @staying_in.is_empty() }
 
+pub fn Lunch.has_answered(self, person: Str) -> Bool {
+  is_going(@plan, person) or @staying_in.has(person)
+}
+
+// There's a plan that the host could confirm.
+pub fn Lunch.awaits_host(self) -> Bool { not @is_confirmed() and seated_count(@plan) > 0 }
+
 pub fn Lunch.seat_of(self, person: Str) -> Seat? {
   claim (result is not none) == is_going(@plan, person)
   claim if result is some(seat) { @plan.has(seat) and seat.answer.person == person }

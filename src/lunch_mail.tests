@@ -1,7 +1,6 @@
 // Mail about the plan. Other files' scenes read their mail with `mailed` too.
 import calls { Edit }
 import server/scenarios { Checkpoint, checkpoint, wait }
-import ./account { mailed_code }
 import ./answers
 import ./groups
 import ./mail_switch

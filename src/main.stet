@@ -17,6 +17,7 @@ import ./hosting
 import ./lunch
 import ./lunch_mail
 import ./privacy
+import ./reminders
 import ./routes
 import ./state { database }
 
@@ -30,7 +31,7 @@ claim never uses private_rows.read_as except [
 ]
 
 // No route can get at them by way of the mail.
-claim never uses access.unattended except [lunch_mail.send_all]
+claim never uses access.unattended except [lunch_mail.send_all, reminders.ring_all]
 claim never uses access.recipient except [lunch_mail.send_all]
 
 // So no other route can confirm a plan without the revision that the host named.

@@ -8,7 +8,7 @@ import ./lunch { Lunch }
 import ./seating
 
 // `round` says which of the day's confirmed plans it's about, as in `Lunch.confirmations`.
-pub type Topic = confirmed(round: Int) | off(round: Int)
+pub type Topic = reminder | request | confirmed(round: Int) | off(round: Int)
 
 pub Topic is Json
 

@@ -89,7 +89,7 @@ fn send(user: User, now: Now, edit db: State, edit tx: Tx, group: Text, request:
     :update_place(id, change) => _ = places.update(user, now, edit db, group, id, change)
     :remove_place(seen) => places.remove(user, edit db, group, seen)
     :schedule => _ = scheduling.details(user, db, group)
-    :update_schedule(change) => _ = scheduling.update(user, edit db, group, change)
+    :update_schedule(change) => _ = scheduling.update(user, now, edit db, group, change)
     :overview => _ = today.overview(user, now, db, group)
   }
 }

@@ -12,6 +12,7 @@ import ./lunch_mail
 import ./mail_switch
 import ./people
 import ./places
+import ./reminders
 import ./reset
 import ./scheduling
 import ./state { database }
@@ -42,6 +43,7 @@ pub fn add(edit router: backend.Router) {
   router.background(() => account_mail.send_codes(database))
   router.background(() => account_mail.send_links(database))
   router.background(() => lunch_mail.send_all())
+  router.background(() => reminders.ring_all())
 }
 
 // Says who sent each request.

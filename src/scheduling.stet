@@ -1,8 +1,9 @@
 // Showing and changing a group's schedule.
 import calls { Edit }
-import server/backend { User }
+import server/backend { Now, User }
 import ./access
 import ./local_time { Minute }
+import ./reminders
 import ./schedule { Schedule, Weekday }
 import ./state { Group, State }
 
@@ -16,6 +17,7 @@ export query details(user: User, db: State, group: Text) -> Details? {
 // A change to none clears the schedule.
 export mutation update(
   user: User,
+  now: Now,
   edit db: State,
   group: Text,
   change: Edit<Details?>,
@@ -24,6 +26,7 @@ export mutation update(
   saved = access.group(db, me)
   typed = change.over(saved.schedule.map(shown))
   changed = Group { ..saved, schedule: if typed is some(fields) { checked(fields) } else { none } }
+  if changed != saved { reminders.set_alarm(edit db, group, changed, now) }
   access.save_group(edit db, me, changed)
   changed.schedule.map(shown)
 }

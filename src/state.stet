@@ -8,8 +8,9 @@ import server/members
 import server/private_rows { Private }
 import server/saved_state
 import server/store
+import ./alarm { Alarm, AlarmIndexes }
 import ./lunch { Lunch }
-import ./schedule { Schedule }
+import ./schedule { Schedule, Times }
 import ./seating { Seat }
 
 // A form shows the message that follows each `where`.
@@ -46,6 +47,10 @@ pub fn Group.schedule_on(self, day: time.Date) -> Schedule? {
   if @schedule is some(weekly) and weekly.covers(day) { weekly } else { none }
 }
 
+pub fn Group.times_on(self, day: time.Date) -> Times? {
+  (try @schedule_on(day)).times_on(@clocks(), day)
+}
+
 pub type Role = member | organizer
 
 pub data RoleIndexes { person: store.Index<Text> }
@@ -67,6 +72,9 @@ pub type State {
 
   // By group and person. A member who has never touched their switch has no row.
   pub mail_switches: store.Table<(Text, Text), Bool> = store.Table(),
+
+  // By group. One that has never had a schedule needs no row.
+  pub alarms: store.Table<Text, Alarm, store.InMemory, AlarmIndexes> = store.Table(),
 }
 
 pub State is store.Tables
@@ -88,7 +96,7 @@ pub State is saved_state.Stored {
 
   // This runs after every change. If a rule is broken, nothing is saved.
   fn rules(before: State, after: State, edit tx: saved_state.Tx) {
-    State { names, groups, roles, places, lunches, mail_switches } = after
+    State { names, groups, roles, places, lunches, mail_switches, alarms } = after
     me = copy tx.user_id
 
     only_own_name = names.all_changes(before.names, (person, _, _) => person == me)
@@ -114,6 +122,15 @@ pub State is saved_state.Stored {
 
     kept_switches = tx.keeps_rule("nobody changes another member's mail switch", own_switch)
     proved require kept_switches
+
+    // Otherwise a day's mail could go twice. An alarm goes when its group does.
+    alarms_remember = alarms.all_changes(before.alarms, (group, old_alarm, new_alarm) => {
+      was = old_alarm else return true
+      if new_alarm is some(is_now) { is_now.remembers(was) } else { not groups.has(group) }
+    })
+
+    kept_alarms = tx.keeps_rule("a reminder or a request isn't forgotten", alarms_remember)
+    proved require kept_alarms
 
     members_edit_places =
       places.all_changes(before.places, (key, _, _) => before.roles.has((key.0, me)))

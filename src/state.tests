@@ -75,6 +75,19 @@ test "nobody changes another member's mail switch" {
   })
 }
 
+test "a reminder or a request isn't forgotten" {
+  start = Moment.epoch()
+  var before = sample_state(), alarm = Alarm()
+  alarm.set(start)
+  times = Times { ask_at: start, answer_by: start + 1h, leave_at: start + 2h }
+  expect alarm.take_due(today, times, start + each(0s, 1h), _ => true) is not none
+  before.alarms.put("floor", alarm)
+  alarm.set(none)
+  expect is_allowed_in(before, "ann", db => db.alarms.put("floor", alarm))
+  expect not is_allowed_in(before, "ann", db => db.alarms.put("floor", Alarm()))
+  expect not is_allowed_in(before, "ann", db => db.alarms.remove("floor"))
+}
+
 test "only a group's members change its places" {
   pho = Private("floor", Place { name: "Pho", note: "", walk_minutes: none })
   expect is_allowed("bo", db => db.places.put(("floor", "pho"), pho))
