@@ -62,8 +62,8 @@ export mutation update(
     )
   }
 
-  if changed.zone != saved.zone { reminders.set_alarm(edit db, group, changed, now) }
   access.save_group(edit db, me, changed)
+  if changed.zone != saved.zone { reminders.set_alarm(edit db, group, changed, now) }
   typed
 }
 

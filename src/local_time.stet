@@ -7,6 +7,14 @@ pub type Minute = time.TimeOfDay where it.second == 0 and it.ms == 0, "Enter hou
 // When the clocks next show this time on this day, or none if they won't.
 pub fn still_ahead(clocks: Zone, day: time.Date, at: time.TimeOfDay, now: Moment) -> Moment? {
   claim if result is some(moment) { moment > now }
+  claim if 0 < day.year < 9999 {
+    wall = LocalTime { date: day, time: at }
+    if result is some(moment) {
+      clocks.shows(moment, wall)
+    } else {
+      every later: Moment { later <= now or not clocks.shows(later, wall) }
+    }
+  }
 
   match clocks.to_moment(LocalTime { date: day, time: at }) {
     :unique(moment) | :ambiguous(moment, _) if moment > now => moment

@@ -30,6 +30,17 @@ pub fn send_all() {
 
 // If this fails, it's called again later.
 fn send(settings: (Mailer, Href)?, errand: Errand) {
+  // A try sends at most one mail, which goes only to the reader of a letter that's ready.
+  claim mail.try_send_smtp_if.calls.size <= 1
+  claim before mail.try_send_smtp_if(m: sent) {
+    sent.to.size == 1
+      and sent.cc.is_empty()
+      and sent.bcc.is_empty()
+      and last ready(errand: errand) returned some(found)
+      and last address_of(found.letter.to) returned address
+      and sent.to[0].address == address
+  }
+
   db = database.state()
   Ready { letter, reader, lunch } = ready(db, errand, Clock.now()) else return
   (mailer, site_url) = settings else fail error.other("mail isn't set up")

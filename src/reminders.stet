@@ -14,6 +14,8 @@ pub fn ring_all() {
 
 // Call this when a group's schedule or zone changes.
 pub fn set_alarm(edit db: State, id: Str, group: Group, now: Moment) {
+  claim identical(db, State { ..old db, alarms: db.alarms })
+
   var alarm = db.alarms.get(id) else Alarm()
   alarm.set(
     if group.schedule is some(weekly) { weekly.next_after(group.clocks(), now) } else { none }

@@ -39,6 +39,10 @@ pub fn seated_count(plan: [Seat]) -> Int { plan.count(seat => seat.place is not 
 
 // The places that a plan sends anyone to.
 pub fn places_in(plan: [Seat]) -> List<Text> {
+  claim every place: Text {
+    result.has(place) == any seat in plan { seat.place == place }
+  }
+
   var places = List<Text>()
   for seat in plan {
     if seat.place is some(place) and not places.has(place) { places.push(place) }
