@@ -1,0 +1,2 @@
+
+1861137124 14849 26 2 4670
