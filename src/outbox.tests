@@ -5,7 +5,7 @@ import ./answers
 import ./lunch_mail { is_off, mailed }
 import ./mail_switch
 import ./main { play }
-import ./office { monday, on_schedule, skip_to, two_tables }
+import ./office { monday, Office, on_schedule, skip_to, two_tables }
 import ./people
 
 with scenarios
@@ -94,20 +94,47 @@ test "each try gives the facts as they then stand, or is dropped" {
   })
 }
 
+// The usual fake relay can only be slow once it has the whole mail, so these play one by hand.
+fn start_slow_confirmation(office: Office) {
+  start(["SMTP=127.0.0.1:2525"])
+  office.ann.send(office.confirming())
+  get_ready_for_mail()
+}
+
+fn get_ready_for_mail() {
+  listen_at("relay", 2525)
+  for line in ["220 hello", "250 hello", "250 sender", "250 recipient"] {
+    _ = write("relay", "{line}\r\n", 10s)
+  }
+}
+
+fn finish_mail() -> Text {
+  write("relay", "354 go on\r\n", 2s).map(reply => reply.body).join("")
+}
+
+const end_of_mail = "\r\n.\r\n"
+
 test "a mail is held back if it stops applying while a slow relay is getting ready for it" {
   play(() => {
     (office, members) = on_schedule(["Pho", "Pho"])
-    listen_at("relay", 2525)
-    start(["SMTP=127.0.0.1:2525"])
-    office.ann.send(office.confirming())
-    for line in ["220 hello", "250 hello", "250 sender", "250 recipient"] {
-      _ = write("relay", "{line}\r\n", 2s)
-    }
-
+    start_slow_confirmation(office)
     is_wanted = each(true, false)
     members[1].send(Server.mail_switch.set(office.id, is_wanted))
-    heard = write("relay", "354 go on\r\n", 2s).map(reply => reply.body).join("")
-    expect heard.ends_with("\r\n.\r\n") == is_wanted
+    expect finish_mail().ends_with(end_of_mail) == is_wanted
+  })
+}
+
+test "a mail that's held back because its facts have changed is soon tried again" {
+  play(() => {
+    (office, members) = on_schedule(["Pho", "Pho", "Pho"])
+    members[2].send(Server.mail_switch.set(office.id, false))
+    start_slow_confirmation(office)
+    members[2].send(Server.answers.stay_in(office.id, monday))
+    expect not finish_mail().ends_with(end_of_mail)
+
+    get_ready_for_mail()
+    mail = finish_mail()
+    expect mail.contains("going to Pho, with Ann.") and mail.ends_with(end_of_mail)
   })
 }
 
