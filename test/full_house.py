@@ -49,7 +49,7 @@ class Person:
         return json.loads(self.browser.open(request, timeout=30).read() or "null")
 
 
-def have_lunch(people):
+def have_lunch(people, log):
     host = people[0]
     # It's near noon in this zone, so the day can't end during the test.
     group = host.call("groups/start", zone=f"Etc/GMT{time.gmtime().tm_hour - 12:+d}", name="All")
@@ -85,6 +85,7 @@ def have_lunch(people):
     assert len(plan["left_out"]) == len(people) - most
     host.call("hosting/reopen", group=group, day=day, revision=plan["revision"])
     seat_one_more(people, places, group, day)
+    mail_everyone(people, group, day, log)
 
 
 def seat_one_more(people, places, group, day):
@@ -105,6 +106,25 @@ def seat_one_more(people, places, group, day):
     assert host.call("today/overview", group=group)["plan"]["left_out"] == []
 
 
+def mail_everyone(people, group, day, log):
+    """49 are going. All but the host and one who has mail off hear of a plan, and of its end."""
+    host = people[-1]
+    schedule = dict(days=[*range(1, 8)], ask_at="10:30", answer_by="10:45", leave_at="23:00")
+    people[0].call("scheduling/update", group=group, change={"was": None, "now": schedule})
+    people[1].call("mail_switch/set", group=group, is_wanted=False)
+    plan = dict(group=group, day=day)
+    plan["revision"] = host.call("today/overview", group=group)["plan"]["revision"]
+
+    started = time.monotonic()
+    host.call("hosting/confirm", **plan, note="Lobby", leave_at="23:00")
+    wait_for(lambda: log.read_text().count("Leaving at 23:00.") == 47)
+    print(f"47 people were mailed in {time.monotonic() - started:.2f} s")
+
+    since = len(log.read_text())
+    host.call("hosting/reopen", **plan)
+    wait_for(lambda: log.read_text()[since:].count(f"{host.name} is the host.") == 47)
+
+
 with tempfile.TemporaryDirectory() as folder:
     log = Path(folder, "log")
     with log.open("w") as output:
@@ -117,7 +137,7 @@ with tempfile.TemporaryDirectory() as folder:
         )
     try:
         wait_for(is_up)
-        have_lunch([Person(f"diner{number}", log) for number in range(50)])
+        have_lunch([Person(f"diner{number}", log) for number in range(50)], log)
     except Exception:
         print(log.read_text()[-2000:])
         raise
