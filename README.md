@@ -2,6 +2,8 @@
 
 A lunch picker for coworkers. Each day, those going out tick every place they'd accept and star a favorite. If one place suits everyone, they all go there. If not, the app finds the two that leave the fewest people out. The day's host confirms the plan, and everyone sees where they're going and with whom.
 
+An organizer can give the group a schedule, which reminds those who haven't answered and asks the host to confirm. People are mailed when a plan is confirmed or is off, and the lunch is final once its leaving time has come.
+
     stet run --watch    # serves it at http://127.0.0.1:8081, and prints the mail that it would send
     stet test           # these two need Node 22.15 or later
     stet prove
@@ -14,24 +16,32 @@ It needs no settings. Make an account with the code that's printed, start a grou
 - **Your answer is saved, and nobody else's changes.** An accepted answer has just your ticks and your favorite. Dropping out takes you off the plan. Joining a table adds that tick, and seats you there unless the plan falls through.
 - **A tick is for the place that you saw.** The server accepts a tick or a late join only if the place has the name that was sent with it.
 - **A confirmed plan survives a dropout or a late join just when it would still be fair,** and then nobody else moves.
-- **The host confirms the plan that they name.** The server accepts a confirmation just when it's from the day's host, it names the saved revision of today's plan, and that plan seats someone and isn't confirmed yet. Confirming moves nobody. Any change to the plan, or to the answer of someone who's going, raises the revision.
-- **The host reopens the plan that they name.** The server reopens today's confirmed plan just when the day's host names its saved revision. No revision is confirmed twice, even with the same seats. A request that names any other changes nothing.
-- **The notice is right.** The server sends it just when reopening the plan would seat more people. It says how many are going and how many are seated, and reopening then seats as many as it said.
-- **Anyone who's going can take over, until the plan is confirmed.** The server accepts a new host for today just when they're going, and either the host or an organizer asks, or they ask for themselves while the plan isn't confirmed. That changes no answer and no seat. Otherwise the first to answer is the host, and a host keeps the job for as long as they're going.
-- **No route can break the store's rules,** which are also checked on every save. Nobody answers for someone else or sets their name. Only today's lunch changes, and only its host confirms it. Someone who's neither the host nor an organizer can change the host only to themselves, and only while the plan isn't confirmed. Only a group's members change its places and lunches. Only its organizers change its settings, promote people or remove others. Someone who leaves or is removed drops out of today's lunch. A place keeps its name while someone else has it ticked. A change of time zone leaves today's answers alone.
+- **The host confirms the plan that they name.** The server accepts a confirmation just when it's from the day's host, it names the saved revision of today's plan, that plan seats someone and isn't confirmed yet, and any leaving time is one that the group's clocks have still to show today. Confirming moves nobody, and saves that moment. Any change to the plan, or to the answer of someone who's going, raises the revision.
+- **The host reopens the plan that they name.** The server reopens today's confirmed plan just when it isn't final and the day's host names its saved revision. No revision is confirmed twice, even with the same seats. A request that names any other changes nothing.
+- **The notice is right.** The server sends it just when the lunch isn't final and reopening it would seat more people. It says how many are going and how many are seated, and reopening then seats as many as it said.
+- **Anyone who's going can take over, until the plan is confirmed.** The server accepts a new host for today just when they're going, the lunch isn't final, and either the host or an organizer asks, or they ask for themselves while the plan isn't confirmed. That changes no answer and no seat. Otherwise the first to answer is the host, and a host keeps the job for as long as they're going.
+- **A final lunch never changes.** Once its leaving time has come, no route or job changes anything in it while its group exists. The leaving time stays the same while the plan stands, and goes when it doesn't.
+- **Lunch mail goes only to a member who wants it.** Each try sends at most one mail, with one recipient. When the try begins, its reader is in the group and has their switch on, and the lunch is today's and isn't final. Looking up their address is only tested.
+- **A mail's facts are right when its try begins.** A seat is the reader's own in the plan that's confirmed then, with just the others at that table. "No seat" lists just the plan's tables, and "it's off" names the host of a plan that isn't confirmed. A reminder is for someone who hasn't answered, and a request is for the host. Putting those facts into words is only tested.
+- **A mail that no longer applies is dropped.** A confirmation or "it's off" is kept just while its reader is going and that's still the latest news of the plan. A reminder is kept until they answer or "Answer by" comes, and a request while there's a plan to confirm and "Leave at" hasn't come.
+- **A day's reminder and its request each come due at most once,** and only between their time and the next. No route or job forgets that they have.
+- **No route can break the store's rules,** which are also checked on every save. Nobody answers for someone else, sets their name or changes another member's mail switch. Only today's lunch changes, and only its host confirms it. Someone who's neither the host nor an organizer can change the host only to themselves, and only while the plan isn't confirmed. Only a group's members change its places and lunches. Only its organizers change its settings or its schedule, promote people or remove others. Someone who leaves or is removed drops out of today's lunch, unless it's final. A place keeps its name while someone else has it ticked. A change of time zone leaves today's answers alone.
 - `groups.delete` takes a group's lunches and places with it. Clearing out removed places spares any that's ticked in a lunch.
 - **An outsider learns nothing by asking about a group.** Each route that takes a group gives them the same refusal, whether or not it exists. The two that take an invitation's code are only tested.
 
 ### Where the proofs stop
 - They're about calls that return, and don't rule out a panic. They trust Stet's store and its sign-in.
-- "Today" is whatever `Group.day_at` says. Finding the date in a time zone is only tested.
+- "Today" is whatever `Group.day_at` says. Finding the date in a time zone is only tested, and so is finding the moments of a schedule's times.
+- "Final" goes by the server's clock, so setting that back before the leaving time would open the lunch again.
 - Two names are the same if `Place.is_called` says so. That it ignores just capitals and spacing is only tested.
 - Leaving the fewest out is proved of a new lunch and of each method that changes one. A lunch that's read from the disk is checked for the first rule above, and not for this one.
 - The proof about outsiders covers the routes that src/privacy.stet lists, which today is all that take a group and no code. It says nothing of timing, or of what someone learns by asking about a group of their own.
 
 ## What's only tested
 - That the server accepts a valid answer or late join, and refuses a place that isn't on the list. That a favorite is one of the ticks is checked whenever an answer is made or read.
-- That the page shows the saved plan, its host and its notice, and offers "Take over" to the right people. That it sends the revision that the host was shown, to confirm or to reopen, and the name that each place had when it was ticked.
+- That mail is queued for the right people at the right time, and is sent, even through outages, restarts and changes of the clocks. That it has the leaving time, the note and its links, and nobody else's address.
+- That a valid schedule is saved, and that a group from before schedules still opens. A schedule's own rules are checked whenever one is made or read.
+- That the page shows the saved plan, its host, its times and its notice, and offers "Take over" to the right people. That it sends the revision that the host was shown, to confirm or to reopen, and the name that each place had when it was ticked.
 - How ties are broken, between places and between pairs, and who sits at which of two tables.
 - That people stay in the order that they answered in, which decides who takes over as host.
 - That joining takes the current link, that no group's data shows up in another's, and that no reply has an email address. The compiler also checks that only src/access.stet and the store's rules can open a group's saved settings, places and lunches.
@@ -39,9 +49,9 @@ It needs no settings. Make an account with the code that's printed, start a grou
 - Everything else on the page, and what happens with races, lost replies, crashes and midnight.
 
 ## Where to read
-Start with src/seating.stet, which says what makes a plan fair. src/planner.stet finds the best one, and src/lunch.stet has each way that a day's lunch can change. The terms of its claims are in src/lunch_promises.stet. src/state.stet has what's saved, and src/access.stet says who may see it. Most other files in src/ export what the screens in site/src/ call.
+Start with src/seating.stet, which says what makes a plan fair. src/planner.stet finds the best one, and src/lunch.stet has each way that a day's lunch can change. The terms of its claims are in src/lunch_promises.stet. src/state.stet has what's saved, and src/access.stet says who may see it. Lunch mail waits in src/outbox.stet, src/letters.stet decides what each try says, and src/lunch_mail.stet sends it. src/reminders.stet keeps to the schedule. Most other files in src/ export what the screens in site/src/ call.
 
-The page uses Stet's look, tables, dialogs, menus, toasts, tooltips, combobox, avatars and icons. The ballot keeps its unsaved ticks in a storage slot, and not with `drafts.Autosave`, since its form has no draft to edit. It is a list of checkboxes, and not a MultiSelect or a data table, since people need to see every place at once, and each has a star as well as a tick.
+The page uses Stet's look, tables, dialogs, menus, toasts, tooltips, combobox, avatars and icons. The ballot keeps its unsaved ticks in a storage slot, and not with `drafts.Autosave`, since its form has no draft to edit. It is a list of checkboxes, and not a MultiSelect or a data table, since people need to see every place at once, and each has a star as well as a tick. The schedule's days and times, and the mail switch, are the browser's own fields.
 
 ## Putting it online
 Stet's pages are experimental, and `stet doc KNOWN.pages` lists their known bugs.
@@ -50,4 +60,4 @@ For a hosting service, run `stet release --verify --target x86_64-linux-gnu` and
 - HOST=0.0.0.0 serves other machines, and PORT is 8080 by default. HOSTS lists the names that people call it by, separated by commas, such as notes.example.com or a router's nas.lan or nas.fritz.box. The server refuses any other, apart from an address or a local name such as localhost.
 - STET_BEHIND_PROXY=https says that a proxy in front of it handles TLS. With no proxy, as on a local network, set it to `none`. Passwords and cookies then travel unencrypted.
 - DATA is the folder that it saves in, which has to be on a disk that lasts. After the first start, set DATA_THERE=1, so that it won't start empty if that disk is missing. Back it up with `out/backup --from FOLDER --to NEW_FOLDER`, and never with cp.
-- SMTP is the mail relay's HOST:PORT, and SMTP_LOGIN is user:password@HOST if it needs a login. MAIL_FROM is the sender's address, and SITE_URL is where a mail's links lead. Nobody can make an account without mail, so to try a built server on your own machine, set SMTP=log, which prints it.
+- SMTP is the mail relay's HOST:PORT, and SMTP_LOGIN is user:password@HOST if it needs a login. MAIL_FROM is the sender's address, and SITE_URL is where a mail's links lead. Lunch mail uses the same settings. Nobody can make an account without mail, so to try a built server on your own machine, set SMTP=log, which prints it.
