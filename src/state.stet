@@ -206,10 +206,9 @@ pub State is saved_state.Stored {
 
     // Otherwise their partner would eat alone.
     leavers_drop_out = roles.all_changes(before.roles, (key, _, role) => {
+      if role is not none { return true }
       todays = after.todays_lunch(key.0, tx.now) else return true
-      role is not none
-        or todays.is_final(tx.now)
-        or not todays.plan.any(seat => seat.answer.person == key.1)
+      todays.is_final(tx.now) or not todays.plan.any(seat => seat.answer.person == key.1)
     })
 
     kept_seats =
