@@ -24,7 +24,7 @@ It needs no settings. Make an account with the code that's printed, start a grou
 - **Lunch mail goes only to a member who wants it.** Each try sends at most one mail, with one recipient. When the try begins, its reader is in the group and has their switch on, and the lunch is today's and isn't final. Looking up their address is only tested.
 - **A mail's facts are right when its try begins.** A seat is the reader's own in the plan that's confirmed then, with just the others at that table. "No seat" lists just the plan's tables, and "it's off" names the host of a plan that isn't confirmed. A reminder is for someone who hasn't answered, and a request is for the host. Putting those facts into words is only tested.
 - **A mail that no longer applies is dropped.** A confirmation or "it's off" is kept just while its reader is going and that's still the latest news of the plan. A reminder is kept until they answer or "Answer by" comes, and a request while there's a plan to confirm and "Leave at" hasn't come.
-- **A day's reminder and its request each come due at most once,** and only between their time and the next. No route or job forgets that they have.
+- **A group's alarm gives a day's reminder and its request at most once each,** and only between their time and the next. No route or job forgets what a saved alarm has given. That the alarm is saved along with the mail is only tested.
 - **No route can break the store's rules,** which are also checked on every save. Nobody answers for someone else, sets their name or changes another member's mail switch. Only today's lunch changes, and only its host confirms it. Someone who's neither the host nor an organizer can change the host only to themselves, and only while the plan isn't confirmed. Only a group's members change its places and lunches. Only its organizers change its settings or its schedule, promote people or remove others. Someone who leaves or is removed drops out of today's lunch, unless it's final. A place keeps its name while someone else has it ticked. A change of time zone leaves today's answers alone.
 - `groups.delete` takes a group's lunches and places with it. Clearing out removed places spares any that's ticked in a lunch.
 - **An outsider learns nothing by asking about a group.** Each route that takes a group gives them the same refusal, whether or not it exists. The two that take an invitation's code are only tested.
