@@ -1,9 +1,7 @@
 # Notes
 
 ## Open questions
-- If "Ask at" or "Answer by" comes with nobody to mail, and an organizer then moves it later, should it come again that day? For now it does, since "at most once a day" is taken to be about the mail.
-- If an organizer removes someone and the plan falls through, who "caused that"? For now it's the organizer, who isn't mailed.
-- Should someone who switched mail off, left and came back still have it off? For now it starts on again.
+- What should "Confirm this plan" do if the answers have changed since the mail was written? The ticket doesn't list that among the reasons for no button, but the host can't confirm a plan that has changed since it was shown, and only the mail shows it. For now the page has no button, says so, and links to Today. No second request is mailed, so one late answer costs the host the single press. Showing the new plan on that page would give it back.
 
 ## Rules that always hold
 ### The plan
@@ -14,7 +12,7 @@
 - No plan that keeps those rules leaves fewer people out than the suggested one.
 - Everyone who's going has one answer, and their favorite is one of the places that they ticked.
 - Only the day's host confirms the plan.
-- The host can't confirm a plan if someone has joined the lunch, dropped out or changed an answer since it was shown.
+- The host can't confirm a plan if someone has joined the lunch, dropped out or changed an answer since it was shown, whether on Today or in the request to confirm.
 - The host never reopens a confirmed plan other than the one that they were shown.
 - The notice that reopening would seat more people is there exactly when it would and the lunch isn't final, and reopening then seats as many as it said.
 - Someone who's neither the host nor an organizer can change the host only to themselves, only if they're going, and only while the plan isn't confirmed.
@@ -26,6 +24,8 @@
 - It goes only to a current member who has it switched on, and shows nobody else's address.
 - No mail sends someone anywhere but to their seat in the plan that's confirmed when that try begins.
 - Trouble with mail never holds up lunch.
+- Opening a request's link changes nothing, however often it's opened.
+- That link gives whoever holds it no rights. Only today's host, signed in, can confirm, and an outsider learns nothing from its page.
 
 ### Who may see and do what
 - **A visitor** can make an account, sign in and reset their password.
@@ -68,14 +68,21 @@
 - A group starts with no schedule. One has at least one day of the week, and three times, each later than the last: "Ask at", "Answer by" and "Leave at". They're whole minutes in the group's zone. On scheduled days, Today shows the last two while the plan isn't confirmed.
 - At "Ask at", each member who hasn't answered is mailed a reminder, even if the plan is confirmed, since they can still join a table. "Not today" is an answer.
 - At "Answer by", if the plan seats someone and isn't confirmed, the host is mailed a request to confirm it. Nothing is confirmed for them, and answers stay open.
-- Each of those goes at most once a day, even if the schedule is changed, or cleared and set again. A time that's already past when the schedule or the zone is saved waits for the next scheduled day.
+- Each of those goes at most once a day, even if the schedule is changed, or cleared and set again. A time that came with nobody to mail comes again if it's moved later. A time that's already past when the schedule or the zone is saved waits for the next scheduled day.
 - A reminder may go late until "Answer by", and a request until "Leave at", by the schedule as it then stands. A late request goes to whoever is the host by then. Both are dropped if today is no longer scheduled.
 - A scheduled time that the clocks skip comes as they jump, and one that they repeat comes the first time. A leaving time that they skip is refused, and one that they repeat is the first that's still ahead.
 
 ### Mail
 - When a plan is confirmed, everyone who's going, except whoever confirmed it, is told their place, who's with them, the leaving time and the note. Someone who's left out is told so and where the tables are, with the same time and note.
-- When it's reopened or falls through, everyone who's still going, except whoever caused that, is told that it's off, and who the host is. A dropout or a late join that leaves it standing mails nobody.
-- "Mail me about lunch" is on the People screen, for each group. It starts on, and doesn't affect mail about an account.
+- When it's reopened or falls through, everyone who's still going, except whoever caused that, is told that it's off, and who the host is. An organizer whose removal of someone undoes the plan counts as its cause. A dropout or a late join that leaves it standing mails nobody.
+- "Mail me about lunch" is on the People screen, for each group. It starts on, even for someone who left and came back, and doesn't affect mail about an account.
 - Each mail has one recipient, names the group, links to Today, and says where the switch is. Its times are on a 24-hour clock, in the group's zone.
 - Unsent mail is tried again, even after a restart, with the facts as they then stand. It may repeat only if it's unknown whether it went.
 - A mail that no longer applies is dropped: a reminder to someone who has answered, a request once the plan is confirmed or seats nobody, the confirmation of a plan that's been undone, "it's off" once another has been confirmed, either of those to someone who's no longer going, and anything about a lunch that's final or a day that's over.
+
+### Confirming from the mail
+- The request gives the plan as it stands at that try, and calls it a suggestion: each table's place and people, who's left out, and who hasn't answered. A list with nobody in it is omitted. Then comes a link, "Confirm this plan".
+- The link opens a small page with the group's name, today's "Leave at", a link to Today and one button, "Confirm the plan". It doesn't repeat the plan. Someone who's signed out signs in first.
+- The button confirms the mail's plan, with the leaving time that the page shows and no note, and then opens Today. People are mailed as for any confirmation. It works for whoever is the host by then, even if the mail went to someone else.
+- In place of the time and the button, the page gives the first of these reasons that applies: the link is for another day, the plan is confirmed, someone else is the host, today isn't scheduled, "Leave at" has come, the clocks skip "Leave at" today, or the answers have changed or been reopened since the mail. As in the review, a first answer of "Not today" is no change.
+- The page follows changes without a reload. A press that comes before it has heard is refused for the same reasons, or if the time that it showed has passed.
