@@ -5,7 +5,8 @@ import server/scenarios { TestClient, anonymous, checkpoint, move_clock }
 import server/two_worlds
 import ./account { joined, mailed_code }
 import ./main { play }
-import ./office { monday, Office, weekdays }
+import ./office { minute, monday, Office, weekdays }
+import ./confirm_link
 import ./groups
 import ./invitations
 import ./answers
@@ -49,6 +50,10 @@ fn set_up_groups(name: Str) -> Customer {
 
   closed = set_up_lunch("{name}-annex", organizer, guest: temp, undecided: member)
   organizer.send(closed.confirming())
+  organizer.send(closed.reopening())
+  closed.set_schedule(weekdays())
+  revision = closed.today().plan.revision
+  organizer.send(Server.confirm_link.confirm(closed.id, monday, revision, minute("12:15")))
   organizer.send(closed.reopening())
   organizer.send(closed.confirming())
   member.send(Server.answers.join_table(closed.id, monday, closed.choice("{name}-annex-pho")))
@@ -117,6 +122,7 @@ test "neither a stranger nor a former member can tell where the group eats" {
       () => bo.post_call(deli),
     )
 
+    revision = office.today().plan.revision
     ann.send(office.confirming())
 
     // The test can't make up these calls. A member who renames a place is told if it's ticked.
@@ -124,6 +130,10 @@ test "neither a stranger nor a former member can tell where the group eats" {
     for at, outsider in outsiders {
       for renaming in renamings { _ = outsider.post_call(renaming) }
       _ = outsider.post_call(Server.invitations.preview(office.id, old_code))
+      _ = outsider.post_call(Server.confirm_link.offer(office.id, monday, revision))
+      _ = outsider.post_call(
+        Server.confirm_link.confirm(office.id, monday, revision, minute("12:15"))
+      )
       reset_password(outsider, "spare{at}")
     }
 

@@ -4,6 +4,7 @@ import time
 import server/backend { Now, Tx, User }
 import ./access
 import ./answers
+import ./confirm_link
 import ./groups
 import ./history
 import ./hosting
@@ -22,6 +23,8 @@ pub type Request =
   | go_out(time.Date, answers.Picks)
   | stay_in(time.Date)
   | join_table(time.Date, places.Choice)
+  | open_link(time.Date, Int)
+  | confirm_by_link(time.Date, Int, Minute)
   | group_details
   | update_group(Edit<groups.Details>)
   | visits
@@ -69,6 +72,9 @@ fn send(user: User, now: Now, edit db: State, edit tx: Tx, group: Text, request:
     :go_out(day, picks) => answers.go_out(user, now, edit db, edit tx, group, day, picks)
     :stay_in(day) => answers.stay_in(user, now, edit db, edit tx, group, day)
     :join_table(day, place) => answers.join_table(user, now, edit db, edit tx, group, day, place)
+    :open_link(day, revision) => _ = confirm_link.offer(user, now, db, group, day, revision)
+    :confirm_by_link(day, revision, leave_at) =>
+      confirm_link.confirm(user, now, edit db, edit tx, group, day, revision, leave_at)
     :group_details => _ = groups.details(user, db, group)
     :update_group(change) => _ = groups.update(user, now, edit db, group, change)
     :visits => _ = history.visits(user, now, db, group)

@@ -4,6 +4,7 @@ import server/http
 import ./account
 import ./account_mail
 import ./answers
+import ./confirm_link
 import ./groups
 import ./history
 import ./hosting
@@ -29,6 +30,7 @@ pub fn config() -> http.Config {
 pub fn add(edit router: backend.Router) {
   account.add_routes(edit router)
   answers.add_routes(edit router)
+  confirm_link.add_routes(edit router)
   groups.add_routes(edit router)
   history.add_routes(edit router)
   hosting.add_routes(edit router)

@@ -1,0 +1,68 @@
+// Where a request's link leads. The link names the day and the revision of the plan in its mail,
+// and gives no rights.
+import calls
+import time
+import server/backend { Now, Tx, User }
+import ./access
+import ./account
+import ./hosting
+import ./local_time { Minute }
+import ./state { State }
+
+pub type Offer = button(leave_at: Minute) | refusal(why: Text)
+
+const too_late = "The leaving time has passed, but you can still confirm the plan on Today."
+
+export query offer(
+  user: User,
+  now: Now,
+  db: State,
+  group: Text,
+  day: time.Date,
+  revision: Int,
+) -> Offer {
+  me = access.viewer(db, user, group)
+  settings = access.group(db, me)
+  if day != settings.day_at(now) { return :refusal("This link was for another day.") }
+
+  lunch = access.lunch_on(db, me, day)
+  if lunch.is_confirmed() { return :refusal("The plan is already confirmed.") }
+  if lunch.host is some(host) and host != user.id {
+    return :refusal("{account.name_of(db, host)} is the host, so only they can confirm the plan.")
+  }
+
+  todays = settings.schedule_on(day)
+    else return :refusal("Today is no longer scheduled, but you can confirm the plan on Today.")
+
+  clocks = settings.clocks()
+  if todays.times_on(clocks, day).leave_at <= now { return :refusal(too_late) }
+  if local_time.still_ahead(clocks, day, todays.leave_at, now) is none {
+    return :refusal("The clocks skip the leaving time, so choose another on Today.")
+  }
+
+  // The host has only read the mail, so they mustn't confirm any other plan from here.
+  if revision != lunch.revision or not lunch.awaits_host() {
+    return :refusal(
+      "The answers have changed or been reopened since the mail, so review the plan on Today."
+    )
+  }
+
+  :button(todays.leave_at)
+}
+
+// `leave_at` is the time that the page showed, which may no longer be the schedule's.
+export mutation confirm(
+  user: User,
+  now: Now,
+  edit db: State,
+  edit tx: Tx,
+  group: Text,
+  day: time.Date,
+  revision: Int,
+  leave_at: Minute,
+) {
+  if offer(user, now, db, group, day, revision) is :refusal(why) { fail calls.invalid(why) }
+  clocks = access.group(db, access.viewer(db, user, group)).clocks()
+  if local_time.still_ahead(clocks, day, leave_at, now) is none { fail calls.invalid(too_late) }
+  hosting.confirm(user, now, edit db, edit tx, group, day, revision, "", leave_at)
+}
