@@ -4,6 +4,7 @@ import calls { CallError }
 import site
 import ./layout { Layout }
 import ./account_screen
+import ./confirm_screen
 import ./groups_screen
 import ./history_screen
 import ./join_screen
