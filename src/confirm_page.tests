@@ -5,6 +5,7 @@ import ./account { joined, sign_in_by_form }
 import ./lunch_mail { mailed }
 import ./main { play }
 import ./office { jump_to, minute, Office, skip_to, two_tables, weekdays }
+import ./reminders { link_mailed }
 
 with scenarios, test_tabs
 
@@ -14,9 +15,10 @@ const too_late = "The leaving time has passed, but you can still confirm the pla
 // It's 11:46, and Ann has been asked to confirm two tables. The last part is her link's path.
 fn requested() -> (Office, List<TestClient>, Text) {
   (office, members) = two_tables()
+  since = checkpoint()
   skip_to("11:45")
   jump_to("11:46")
-  (office, members, "/groups/{office.id}/confirm/2027-03-01/{office.today().plan.revision}")
+  (office, members, link_mailed(since))
 }
 
 fn expect_button(tab: BrowserTab, leave_at: Str) {

@@ -2,8 +2,9 @@
 import time
 import ./access { Viewer }
 import ./account
-import ./letters { News }
+import ./letters { News, Suggestion }
 import ./lunch { Lunch }
+import ./people
 import ./places
 import ./state { State }
 
@@ -25,9 +26,13 @@ pub fn words_for(db: State, reader: Viewer, news: News, lunch: Lunch, site_url: 
       )
       "Are you coming to lunch?"
     }
-    :request(leave_at) => {
+    :request(leave_at, plan) => {
       lines.push("You're today's host, and the plan is waiting for you to confirm it.")
       lines.push("The group usually leaves at {clock_time(leave_at)}.")
+      link: Href = "{site_url}/groups/{reader.group}/confirm/{plan.day}/{plan.revision}"
+      lines += ["", "Until you do, this is only a suggestion:"]
+      lines += plan_lines(db, reader, plan, lunch)
+      lines += ["", "Confirm this plan: {link}"]
       "Please confirm the lunch plan"
     }
     :seat(place, company) => {
@@ -67,12 +72,12 @@ pub fn words_for(db: State, reader: Viewer, news: News, lunch: Lunch, site_url: 
   }
 
   today: Href = "{site_url}/groups/{reader.group}"
-  people: Href = "{site_url}/groups/{reader.group}/people"
+  switch: Href = "{site_url}/groups/{reader.group}/people"
   lines += [
     "",
     "Today's lunch in {group.name}: {today}",
     "",
-    "To stop these, switch off \"Mail me about lunch\" under People: {people}",
+    "To stop these, switch off \"Mail me about lunch\" under People: {switch}",
     "",
   ]
 
@@ -80,6 +85,21 @@ pub fn words_for(db: State, reader: Viewer, news: News, lunch: Lunch, site_url: 
     subject: one_line("{group.name}: {headline}"),
     text: lines.map(line => one_line(line)).join("\n"),
   }
+}
+
+// A list with nobody in it is omitted.
+fn plan_lines(db: State, reader: Viewer, plan: Suggestion, lunch: Lunch) -> List<Text> {
+  members = people.members(db, reader).map(member => member.person.id)
+  var lists = List<(Text, List<Text>)>()
+  for party in plan.parties {
+    lists.push(("At {place_name(db, reader, party.place)}", party.people))
+  }
+
+  lists.push(("Left out", plan.left_out))
+  lists.push(("No answer yet", members.filter(id => not lunch.has_answered(id))))
+  lists.filter(list => not list.1.is_empty()).map(((label, ids)) => {
+    "{label}: {listed(ids.map(id => account.name_of(db, id)))}"
+  })
 }
 
 fn clock_time(at: time.TimeOfDay) -> Text { "{at.hour.zero_pad(2)}:{at.minute.zero_pad(2)}" }

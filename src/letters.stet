@@ -7,10 +7,15 @@ import ./state { Group }
 
 pub type News =
   | reminder(answer_by: time.TimeOfDay)
-  | request(leave_at: time.TimeOfDay)
+  | request(leave_at: time.TimeOfDay, plan: Suggestion)
   | seat(place: Text, company: List<Text>)
   | no_seat(tables: List<Text>)
   | off(host: Text)
+
+// The request's link names `day` and `revision`, so that it can confirm no other plan.
+pub data Suggestion { day: time.Date, revision: Int, parties: List<Party>, left_out: List<Text> }
+
+pub data Party { place: Text, people: List<Text> }
 
 pub data Letter { to: Text, news: News }
 
@@ -34,7 +39,8 @@ pub fn letter_for(errand: Errand, group: Group, lunch: Lunch, now: Moment) -> Le
     }
     // The job may have changed hands since this was queued.
     :request if lunch.awaits_host() and now < (try group.times_on(errand.day)).leave_at => {
-      Letter { to: try lunch.host, news: :request((try group.schedule).leave_at) }
+      plan = suggestion(errand.day, lunch)
+      Letter { to: try lunch.host, news: :request((try group.schedule).leave_at, plan) }
     }
     :confirmed(round) if lunch.is_confirmed() and round == lunch.confirmations => {
       Letter { to, news: try seating_of(to, lunch) }
@@ -45,6 +51,19 @@ pub fn letter_for(errand: Errand, group: Group, lunch: Lunch, now: Moment) -> Le
     }
     else => none
   }
+}
+
+fn suggestion(day: time.Date, lunch: Lunch) -> Suggestion {
+  parties = seating.places_in(lunch.plan).map(place => Party {
+    place,
+    people: sent_to(place, lunch),
+  })
+
+  Suggestion { day, revision: lunch.revision, parties, left_out: sent_to(none, lunch) }
+}
+
+fn sent_to(place: Text?, lunch: Lunch) -> List<Text> {
+  lunch.plan.filter(seat => seat.place == place).map(seat => seat.answer.person)
 }
 
 fn seating_of(person: Str, lunch: Lunch) -> News? {
@@ -74,7 +93,7 @@ spec fn still_applies(errand: Errand, group: Group, lunch: Lunch, now: Moment) -
 pub spec fn Letter.is_true_of(self, lunch: Lunch) -> Bool {
   match @news {
     :reminder(_) => not seating.is_going(lunch.plan, @to) and not lunch.staying_in.has(@to)
-    :request(_) => lunch.host == @to and not lunch.is_confirmed()
+    :request(_, _) => lunch.host == @to and not lunch.is_confirmed()
     :seat(place, company) => lunch.is_confirmed()
       and lunch.seats(@to, place)
       and every other: Text {

@@ -5,7 +5,7 @@ import ./answers
 import ./lunch_mail { is_off, mailed }
 import ./mail_switch
 import ./main { play }
-import ./office { monday, Office, on_schedule, skip_to, two_tables }
+import ./office { jump_to, monday, Office, on_schedule, skip_to, two_tables }
 import ./people
 
 with scenarios
@@ -135,6 +135,22 @@ test "a mail that's held back because its facts have changed is soon tried again
     get_ready_for_mail()
     mail = finish_mail()
     expect mail.contains("going to Pho, with Ann.") and mail.ends_with(end_of_mail)
+  })
+}
+
+test "a request is held back if its plan changes, and the next try has the new one" {
+  play(() => {
+    (office, members) = on_schedule(["Pho", "Pho", ""])
+    skip_to("11:44")
+    start(["SMTP=127.0.0.1:2525"])
+    jump_to("11:45")
+    get_ready_for_mail()
+    members[2].send(office.ticking("Pho"))
+    expect not finish_mail().ends_with(end_of_mail)
+
+    get_ready_for_mail()
+    mail = finish_mail()
+    expect mail.contains("At Pho: Ann, Bo and Cy") and mail.ends_with(end_of_mail)
   })
 }
 

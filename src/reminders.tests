@@ -1,10 +1,11 @@
+import test_tabs
 import time
-import server/scenarios { checkpoint, kill, move_clock, set_peer, start, wait }
+import server/scenarios { Checkpoint, checkpoint, kill, move_clock, set_peer, start, wait }
 import ./answers
 import ./lunch_mail { mailed }
 import ./mail_switch
 import ./main { play }
-import ./office { jump_to, monday, Office, on_schedule, skip_to, weekdays }
+import ./office { jump_to, monday, Office, on_schedule, skip_to, two_tables, weekdays }
 
 with scenarios
 
@@ -16,6 +17,23 @@ fn mailed_by(at: Str, day: Int = 1) -> Text {
   since = checkpoint()
   jump_to(at, day: day)
   mailed(since).map(mail => Text(mail.cut(':').0)).join(" ")
+}
+
+// The path of the link in the one mail since then.
+pub fn link_mailed(since: Checkpoint) -> Text {
+  [mail] = since.outgoing_calls("MAIL") else panic("there isn't just one mail")
+  [link] = mail.body.lines().filter_map(line => {
+    Text(try line.strip_prefix("Confirm this plan: https://app.example"))
+  }) else panic("there isn't just one link")
+
+  link
+}
+
+// The lines that give the plan, in the one mail since then.
+fn plan_mailed(since: Checkpoint) -> List<Text> {
+  [mail] = since.outgoing_calls("MAIL") else panic("there isn't just one mail")
+  lines = mail.body.lines()
+  lines[4..lines.size - 6].map(line => Text(line))
 }
 
 test "whoever hasn't answered is reminded, once on each scheduled day" {
@@ -87,6 +105,73 @@ test "the host is asked to confirm, once, and nothing is done for them" {
     office.set_schedule(weekdays(answer_by: "12:00"))
     expect mailed_by("12:00") == "" and mailed_by("12:15") == ""
     expect office.today().stage is :choosing and office.plan() == ["Pho: Bo Cy Di"]
+  })
+}
+
+test "the request suggests the plan, and then has its link" {
+  play(() => {
+    (office, _) = two_tables()
+    since = checkpoint()
+    skip_to("11:45")
+    [mail] = since.outgoing_calls("MAIL") else never
+    today: Text = "https://app.example/groups/{office.id}"
+    expect mail.header("subject") == "Third floor: Please confirm the lunch plan"
+    expect mail.body.lines() == [
+      request,
+      "The group usually leaves at 12:15.",
+      "",
+      "Until you do, this is only a suggestion:",
+      "At Pho: Ann and Bo",
+      "At Deli: Cy and Di",
+      "Left out: Ed",
+      "No answer yet: Flo",
+      "",
+      "Confirm this plan: {today}/confirm/2027-03-01/5",
+      "",
+      "Today's lunch in Third floor: {today}",
+      "",
+      "To stop these, switch off \"Mail me about lunch\" under People: {today}/people",
+    ]
+
+    expect since.places_reached("Ann@example.com") == [:mail("Ann@example.com")]
+    expect since.places_reached("Bo@example.com").is_empty()
+  })
+}
+
+test "the request omits a list with nobody in it" {
+  (last_ticks, rest) =
+    each(("Not today", ""), ("Sushi", "Left out: Flo"), ("", "No answer yet: Flo"))
+  play(() => {
+    (office, members) = on_schedule(["Pho", "Pho", "", "", "", ""])
+    staying_in = Server.answers.stay_in(office.id, monday)
+    for member in members[2..5] { member.send(staying_in) }
+    match last_ticks {
+      "" => {}
+      "Not today" => members[5].send(staying_in)
+      else => members[5].send(office.ticking(last_ticks))
+    }
+
+    skip_to("11:44")
+    since = checkpoint()
+    skip_to("11:45")
+    lines = plan_mailed(since)
+    expect lines[0] == "At Pho: Ann and Bo" and lines[1..].join("|") == rest
+  })
+}
+
+test "a late request gives the plan as it then stands, and its link is for that one"
+    with test_tabs {
+  play(() => {
+    (office, members) = two_tables()
+    set_peer("smtp", :down)
+    skip_to("11:45")
+    members[5].send(office.ticking("Deli"))
+    back = checkpoint()
+    set_peer("smtp", :ok)
+    wait(2m)
+    expect plan_mailed(back) == ["At Pho: Ann and Bo", "At Deli: Cy, Di and Flo", "Left out: Ed"]
+    office.ann.open_tab(link_mailed(back)).click("Confirm the plan")
+    expect office.today().stage == :confirmed("")
   })
 }
 
