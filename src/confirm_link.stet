@@ -21,6 +21,11 @@ export query offer(
   day: time.Date,
   revision: Int,
 ) -> Offer {
+  claim (succeeds and result is :button(_)) == has_button(db, user.id, now, group, day, revision)
+  claim if succeeds and result is :button(leave_at) {
+    access.saved_group(db, group)?.schedule?.leave_at == leave_at
+  }
+
   me = access.viewer(db, user, group)
   settings = access.group(db, me)
   if day != settings.day_at(now) { return :refusal("This link was for another day.") }
@@ -61,8 +66,43 @@ export mutation confirm(
   revision: Int,
   leave_at: Minute,
 ) {
+  spec mailed = access.saved_lunch(old db, group, day)
+  spec leaves_at = hosting.leaving_moment(old db, group, day, leave_at, now)
+  claim succeeds
+    == (has_button(old db, user.id, now, group, day, revision) and leaves_at is not none)
+  claim if succeeds {
+    saved = access.saved_lunch(db, group, day)
+    saved.stage == :confirmed("") and saved.leaves_at == leaves_at and saved.plan == mailed.plan
+  }
+
+  // A link that's forwarded, old or used twice does no harm.
+  claim if mailed.host != user.id or mailed.revision != revision or mailed.is_confirmed() {
+    identical(access.saved_lunch(db, group, day), mailed)
+  }
+
   if offer(user, now, db, group, day, revision) is :refusal(why) { fail calls.invalid(why) }
   clocks = access.group(db, access.viewer(db, user, group)).clocks()
   if local_time.still_ahead(clocks, day, leave_at, now) is none { fail calls.invalid(too_late) }
   hosting.confirm(user, now, edit db, edit tx, group, day, revision, "", leave_at)
+}
+
+spec fn has_button(
+  db: State,
+  person: Str,
+  now: Moment,
+  group: Str,
+  day: time.Date,
+  revision: Int,
+) -> Bool {
+  settings = access.saved_group(db, group) else return false
+  weekly = settings.schedule else return false
+  lunch = access.saved_lunch(db, group, day)
+  access.may_change_lunch(db, person, now, group, day)
+    and lunch.host == person
+    and lunch.revision == revision
+    and not lunch.is_confirmed()
+    and weekly.covers(day)
+    and now < local_time.first_reached(settings.clocks(), day, weekly.leave_at)
+    and local_time.still_ahead(settings.clocks(), day, weekly.leave_at, now) is not none
+    and any seat in lunch.plan { seat.place is not none }
 }

@@ -50,7 +50,13 @@ export mutation confirm(
   access.save_lunch(edit db, edit tx, me, day, lunch)
 }
 
-spec fn leaving_moment(db: State, group: Str, day: time.Date, at: Minute?, now: Moment) -> Moment? {
+pub spec fn leaving_moment(
+  db: State,
+  group: Str,
+  day: time.Date,
+  at: Minute?,
+  now: Moment,
+) -> Moment? {
   local_time.still_ahead((try access.saved_group(db, group)).clocks(), day, try at, now)
 }
 

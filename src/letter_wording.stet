@@ -97,9 +97,9 @@ fn plan_lines(db: State, reader: Viewer, plan: Suggestion, lunch: Lunch) -> List
 
   lists.push(("Left out", plan.left_out))
   lists.push(("No answer yet", members.filter(id => not lunch.has_answered(id))))
-  lists.filter(list => not list.1.is_empty()).map(((label, ids)) => {
-    "{label}: {listed(ids.map(id => account.name_of(db, id)))}"
-  })
+  lists
+    .filter(list => not list.1.is_empty())
+    .map(((label, ids)) => { "{label}: {listed(ids.map(id => account.name_of(db, id)))}" })
 }
 
 fn clock_time(at: time.TimeOfDay) -> Text { "{at.hour.zero_pad(2)}:{at.minute.zero_pad(2)}" }

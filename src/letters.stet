@@ -30,6 +30,8 @@ pub fn letter_for(errand: Errand, group: Group, lunch: Lunch, now: Moment) -> Le
     letter.to == if errand.topic is :request { lunch.host } else { some(errand.person) }
   }
 
+  claim if result?.news is some(:request(_, plan)) { plan.day == errand.day }
+
   if errand.day != group.day_at(now) or lunch.is_final(now) { return none }
   to = errand.person
   match errand.topic {
@@ -54,15 +56,20 @@ pub fn letter_for(errand: Errand, group: Group, lunch: Lunch, now: Moment) -> Le
 }
 
 fn suggestion(day: time.Date, lunch: Lunch) -> Suggestion {
-  parties = seating.places_in(lunch.plan).map(place => Party {
-    place,
-    people: sent_to(place, lunch),
-  })
+  claim result.day == day and result.is_that_of(lunch)
+
+  parties =
+    seating.places_in(lunch.plan).map(place => Party { place, people: sent_to(place, lunch) })
 
   Suggestion { day, revision: lunch.revision, parties, left_out: sent_to(none, lunch) }
 }
 
 fn sent_to(place: Text?, lunch: Lunch) -> List<Text> {
+  claim every person: Text {
+    result.has(person)
+      == any seat in lunch.plan { seat.answer.person == person and seat.place == place }
+  }
+
   lunch.plan.filter(seat => seat.place == place).map(seat => seat.answer.person)
 }
 
@@ -93,7 +100,7 @@ spec fn still_applies(errand: Errand, group: Group, lunch: Lunch, now: Moment) -
 pub spec fn Letter.is_true_of(self, lunch: Lunch) -> Bool {
   match @news {
     :reminder(_) => not seating.is_going(lunch.plan, @to) and not lunch.staying_in.has(@to)
-    :request(_, _) => lunch.host == @to and not lunch.is_confirmed()
+    :request(_, plan) => lunch.host == @to and not lunch.is_confirmed() and plan.is_that_of(lunch)
     :seat(place, company) => lunch.is_confirmed()
       and lunch.seats(@to, place)
       and every other: Text {
@@ -105,4 +112,20 @@ pub spec fn Letter.is_true_of(self, lunch: Lunch) -> Bool {
     }
     :off(host) => not lunch.is_confirmed() and lunch.host == host
   }
+}
+
+spec fn Suggestion.is_that_of(self, lunch: Lunch) -> Bool {
+  has_each_table = @parties.map(party => party.place) == seating.places_in(lunch.plan)
+
+  has_right_people = every party in @parties {
+    not party.people.is_empty()
+      and every person: Text { party.people.has(person) == lunch.seats(person, party.place) }
+  }
+
+  has_left_out = every person: Text {
+    @left_out.has(person)
+      == any seat in lunch.plan { seat.answer.person == person and seat.place is none }
+  }
+
+  @revision == lunch.revision and has_each_table and has_right_people and has_left_out
 }

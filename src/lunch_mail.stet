@@ -86,6 +86,8 @@ fn ready(db: State, errand: Errand, now: Moment) -> Ready? {
       and access.saved_group(db, errand.group)?.day_at(now) == errand.day
   }
 
+  claim if result?.letter.news is some(:request(_, plan)) { plan.day == errand.day }
+
   (group, lunch) = try access.unattended(db, errand.group, now)
   letter = try letters.letter_for(errand, group, lunch, now)
   Ready { reader: try access.recipient(db, errand.group, letter.to), letter, lunch }
