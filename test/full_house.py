@@ -86,6 +86,7 @@ def have_lunch(people, log):
     host.call("hosting/reopen", group=group, day=day, revision=plan["revision"])
     seat_one_more(people, places, group, day)
     mail_everyone(people, group, day, log)
+    confirm_by_link(people[-1], group, day, log)
 
 
 def seat_one_more(people, places, group, day):
@@ -123,6 +124,17 @@ def mail_everyone(people, group, day, log):
     since = len(log.read_text())
     host.call("hosting/reopen", **plan)
     wait_for(lambda: log.read_text()[since:].count(f"{host.name} is the host.") == 47)
+
+
+def confirm_by_link(host, group, day, log):
+    """The host confirms the reopened plan as a request's page would, and the same 47 hear of it."""
+    link = dict(group=group, day=day)
+    link["revision"] = host.call("today/overview", group=group)["plan"]["revision"]
+    since = len(log.read_text())
+    leave_at = host.call("confirm_link/offer", **link)["button"]
+    host.call("confirm_link/confirm", **link, leave_at=leave_at)
+    wait_for(lambda: log.read_text()[since:].count("Leaving at 23:00.") == 47)
+    assert host.call("confirm_link/offer", **link) == {"refusal": "The plan is already confirmed."}
 
 
 with tempfile.TemporaryDirectory() as folder:
