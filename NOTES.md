@@ -81,7 +81,7 @@
 - A mail that no longer applies is dropped: a reminder to someone who has answered, a request once the plan is confirmed or seats nobody, the confirmation of a plan that's been undone, "it's off" once another has been confirmed, either of those to someone who's no longer going, and anything about a lunch that's final or a day that's over.
 
 ### Confirming from the mail
-- The request gives the plan as it stands at that try, and calls it a suggestion: each table's place and people, who's left out, and who hasn't answered. A list with nobody in it is omitted. Then comes a link, "Confirm this plan".
+- The request gives the plan as it stands at that try, and calls it a suggestion: each table's place and people, who's left out, and who hasn't answered. A list with nobody in it is omitted. Then comes a link, "Confirm this plan". If the plan changes before the relay takes the mail, it's written again.
 - The link opens a small page with the group's name, today's "Leave at", a link to Today and one button, "Confirm the plan". It doesn't repeat the plan. Someone who's signed out signs in first.
 - The button confirms the mail's plan, with the leaving time that the page shows and no note, and then opens Today. People are mailed as for any confirmation. It works for whoever is the host by then, even if the mail went to someone else.
 - In place of the time and the button, the page gives the first of these reasons that applies: the link is for another day, the plan is confirmed, someone else is the host, today isn't scheduled, "Leave at" has come, the clocks skip "Leave at" today, or the answers have changed or been reopened since the mail. As in the review, a first answer of "Not today" is no change.

@@ -2,7 +2,7 @@
 
 A lunch picker for coworkers. Each day, those going out tick every place they'd accept and star a favorite. If one place suits everyone, they all go there. If not, the app finds the two that leave the fewest people out. The day's host confirms the plan, and everyone sees where they're going and with whom.
 
-An organizer can give the group a schedule, which reminds those who haven't answered and asks the host to confirm. People are mailed when a plan is confirmed or is off, and the lunch is final once its leaving time has come.
+An organizer can give the group a schedule, which reminds those who haven't answered and asks the host to confirm. That request gives the plan, and links to a page that confirms it with one press. People are mailed when a plan is confirmed or is off, and the lunch is final once its leaving time has come.
 
     stet run --watch    # serves it at http://127.0.0.1:8081, and prints the mail that it would send
     stet test           # these two need Node 22.15 or later
@@ -17,12 +17,13 @@ It needs no settings. Make an account with the code that's printed, start a grou
 - **A tick is for the place that you saw.** The server accepts a tick or a late join only if the place has the name that was sent with it.
 - **A confirmed plan survives a dropout or a late join just when it would still be fair,** and then nobody else moves.
 - **The host confirms the plan that they name.** The server accepts a confirmation just when it's from the day's host, it names the saved revision of today's plan, that plan seats someone and isn't confirmed yet, and any leaving time is one that the group's clocks have still to show today. Confirming moves nobody, and saves that moment. Any change to the plan, or to the answer of someone who's going, raises the revision.
+- **A link confirms only the plan that it names, and gives no rights.** The server offers the button just when the caller is today's host, the link has today's date and the saved revision, that plan seats someone and isn't confirmed, today is scheduled, and "Leave at" hasn't come and is a time that the clocks have still to show. The button comes with that time. A press is accepted just when there's a button and the time that's sent is still ahead. It saves that time and no note, and moves nobody. A press by anyone else, for another revision or on a confirmed plan leaves the lunch as it was. Opening the link only runs queries, which can't save anything.
 - **The host reopens the plan that they name.** The server reopens today's confirmed plan just when it isn't final and the day's host names its saved revision. No revision is confirmed twice, even with the same seats. A request that names any other changes nothing.
 - **The notice is right.** The server sends it just when the lunch isn't final and reopening it would seat more people. It says how many are going and how many are seated, and reopening then seats as many as it said.
 - **Anyone who's going can take over, until the plan is confirmed.** The server accepts a new host for today just when they're going, the lunch isn't final, and either the host or an organizer asks, or they ask for themselves while the plan isn't confirmed. That changes no answer and no seat. Otherwise the first to answer is the host, and a host keeps the job for as long as they're going.
 - **A final lunch never changes.** Once its leaving time has come, no route or job changes anything in it while its group exists. The leaving time stays the same while the plan stands, and goes when it doesn't.
 - **Lunch mail goes only to a member who wants it.** Each try sends at most one mail, with one recipient. When the try begins, its reader is in the group and has their switch on, and the lunch is today's and isn't final. Looking up their address is only tested.
-- **A mail's facts are right when its try begins.** A seat is the reader's own in the plan that's confirmed then, with just the others at that table. "No seat" lists just the plan's tables, and "it's off" names the host of a plan that isn't confirmed. A reminder is for someone who hasn't answered, and a request is for the host. Putting those facts into words is only tested.
+- **A mail's facts are right when its try begins.** A seat is the reader's own in the plan that's confirmed then, with just the others at that table. "No seat" lists just the plan's tables, and "it's off" names the host of a plan that isn't confirmed. A reminder is for someone who hasn't answered, and a request is for the host. It has just the plan's tables, their people and those left out, along with that plan's day and revision. Finding who hasn't answered, and putting those facts into words and into the link, are only tested.
 - **A mail that no longer applies is dropped.** A confirmation or "it's off" is kept just while its reader is going and that's still the latest news of the plan. A reminder is kept until they answer or "Answer by" comes, and a request while there's a plan to confirm and "Leave at" hasn't come.
 - **A group's alarm gives a day's reminder and its request at most once each,** and only between their time and the next. No route or job forgets what a saved alarm has given. That the alarm is saved along with the mail is only tested.
 - **No route can break the store's rules,** which are also checked on every save. Nobody answers for someone else, sets their name or changes another member's mail switch. Only today's lunch changes, and only its host confirms it. Someone who's neither the host nor an organizer can change the host only to themselves, and only while the plan isn't confirmed. Only a group's members change its places and lunches. Only its organizers change its settings or its schedule, promote people or remove others. Someone who leaves or is removed drops out of today's lunch, unless it's final. A place keeps its name while someone else has it ticked. A change of time zone leaves today's answers alone.
@@ -42,6 +43,7 @@ It needs no settings. Make an account with the code that's printed, start a grou
 - That mail is queued for the right people at the right time, and is sent, even through outages, restarts and changes of the clocks. That it has the leaving time, the note and its links, and nobody else's address.
 - That a valid schedule is saved, and that a group from before schedules still opens. A schedule's own rules are checked whenever one is made or read.
 - That the page shows the saved plan, its host, its times and its notice, and offers "Take over" to the right people. That it sends the revision that the host was shown, to confirm or to reopen, and the name that each place had when it was ticked.
+- Which reason a link's page gives for having no button. That the page presses nothing by itself, sends the link's revision and the time that it shows, comes after signing in, and fits a phone.
 - How ties are broken, between places and between pairs, and who sits at which of two tables.
 - That people stay in the order that they answered in, which decides who takes over as host.
 - That joining takes the current link, that no group's data shows up in another's, and that no reply has an email address. The compiler also checks that only src/access.stet and the store's rules can open a group's saved settings, places and lunches.
@@ -49,7 +51,7 @@ It needs no settings. Make an account with the code that's printed, start a grou
 - Everything else on the page, and what happens with races, lost replies, crashes and midnight.
 
 ## Where to read
-Start with src/seating.stet, which says what makes a plan fair. src/planner.stet finds the best one, and src/lunch.stet has each way that a day's lunch can change. The terms of its claims are in src/lunch_promises.stet. src/state.stet has what's saved, and src/access.stet says who may see it. Lunch mail waits in src/outbox.stet, src/letters.stet decides what each try says, and src/lunch_mail.stet sends it. src/reminders.stet keeps to the schedule. Most other files in src/ export what the screens in site/src/ call.
+Start with src/seating.stet, which says what makes a plan fair. src/planner.stet finds the best one, and src/lunch.stet has each way that a day's lunch can change. The terms of its claims are in src/lunch_promises.stet. src/state.stet has what's saved, and src/access.stet says who may see it. Lunch mail waits in src/outbox.stet, src/letters.stet decides what each try says, and src/lunch_mail.stet sends it. src/reminders.stet keeps to the schedule, and src/confirm_link.stet answers a request's link. Most other files in src/ export what the screens in site/src/ call.
 
 The page uses Stet's look, tables, dialogs, menus, toasts, tooltips, combobox, avatars and icons. The ballot keeps its unsaved ticks in a storage slot, and not with `drafts.Autosave`, since its form has no draft to edit. It is a list of checkboxes, and not a MultiSelect or a data table, since people need to see every place at once, and each has a star as well as a tick. The schedule's days and times, and the mail switch, are the browser's own fields.
 
