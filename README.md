@@ -11,39 +11,54 @@ An organizer can give the group a schedule, which reminds those who haven't answ
 It needs no settings. Make an account with the code that's printed, start a group, add some places, and send your coworkers the link from People. Each group runs itself, so the site has no admin. NOTES.md has the rules.
 
 ## What's proved
+These are about the server. Nothing about the page is proved. A plan's *revision* is a number that tells it from the day's other plans, and a lunch is *final* once the leaving time that the host confirmed has come.
+
+### The plan
 - **Every plan is fair.** No plan, suggested or confirmed, splits the group while one place suits everybody, sends someone where they didn't tick, or has more than two parties. Nobody is listed twice, and whoever is sent somewhere has another person with them. If anyone is going, one of them is the host.
 - **An unconfirmed plan leaves the fewest out.** After each change, no fair plan for the same answers would seat more people.
-- **Your answer is saved, and nobody else's changes.** An accepted answer has just your ticks and your favorite. Dropping out takes you off the plan. Joining a table adds that tick, and seats you there unless the plan falls through.
-- **A tick is for the place that you saw.** The server accepts a tick or a late join only if the place has the name that was sent with it.
+- **An accepted answer is saved, and nobody else's changes.** It has just your ticks and your favorite. Dropping out takes you off the plan. Joining a table adds that tick, and seats you there unless the plan falls through.
+- **A tick can't count for a place that's been renamed since.** The server accepts a tick or a late join only if the place has the name that was sent with it.
 - **A confirmed plan survives a dropout or a late join just when it would still be fair,** and then nobody else moves.
-- **The host confirms the plan that they name.** The server accepts a confirmation just when it's from the day's host, it names the saved revision of today's plan, that plan seats someone and isn't confirmed yet, and any leaving time is one that the group's clocks have still to show today. Confirming moves nobody, and saves that moment. Any change to the plan, or to the answer of someone who's going, raises the revision.
-- **A link confirms only the plan that it names, and gives no rights.** The server offers the button just when the caller is today's host, the link has today's date and the saved revision, that plan seats someone and isn't confirmed, today is scheduled, and "Leave at" hasn't come and is a time that the clocks have still to show. The button comes with that time. A press is accepted just when there's a button and the time that's sent is still ahead. It saves that time and no note, and moves nobody. A press by anyone else, for another revision or on a confirmed plan leaves the lunch as it was. Opening the link only runs queries, which can't save anything.
-- **The host reopens the plan that they name.** The server reopens today's confirmed plan just when it isn't final and the day's host names its saved revision. No revision is confirmed twice, even with the same seats. A request that names any other changes nothing.
-- **The notice is right.** The server sends it just when the lunch isn't final and reopening it would seat more people. It says how many are going and how many are seated, and reopening then seats as many as it said.
-- **Anyone who's going can take over, until the plan is confirmed.** The server accepts a new host for today just when they're going, the lunch isn't final, and either the host or an organizer asks, or they ask for themselves while the plan isn't confirmed. That changes no answer and no seat. Otherwise the first to answer is the host, and a host keeps the job for as long as they're going.
-- **A final lunch never changes.** Once its leaving time has come, no route or job changes anything in it while its group exists. The leaving time stays the same while the plan stands, and goes when it doesn't.
-- **Lunch mail goes only to a member who wants it.** Each try sends at most one mail, with one recipient. When the try begins, its reader is in the group and has their switch on, and the lunch is today's and isn't final. Looking up their address is only tested.
-- **A mail's facts are right when its try begins.** A seat is the reader's own in the plan that's confirmed then, with just the others at that table. "No seat" lists just the plan's tables, and "it's off" names the host of a plan that isn't confirmed. A reminder is for someone who hasn't answered, and a request is for the host. It has just the plan's tables, their people and those left out, along with that plan's day and revision. Finding who hasn't answered, and putting those facts into words and into the link, are only tested.
-- **A mail that no longer applies is dropped.** A confirmation or "it's off" is kept just while its reader is going and that's still the latest news of the plan. A reminder is kept until they answer or "Answer by" comes, and a request while there's a plan to confirm and "Leave at" hasn't come.
-- **A group's alarm gives a day's reminder and its request at most once each,** and only between their time and the next. No route or job forgets what a saved alarm has given. That the alarm is saved along with the mail is only tested.
-- **No route can break the store's rules,** which are also checked on every save. Nobody answers for someone else, sets their name or changes another member's mail switch. Only today's lunch changes, and only its host confirms it. Someone who's neither the host nor an organizer can change the host only to themselves, and only while the plan isn't confirmed. Only a group's members change its places and lunches. Only its organizers change its settings or its schedule, promote people or remove others. Someone who leaves or is removed drops out of today's lunch, unless it's final. A place keeps its name while someone else has it ticked. A change of time zone leaves today's answers alone.
-- `groups.delete` takes a group's lunches and places with it. Clearing out removed places spares any that's ticked in a lunch.
-- **An outsider learns nothing by asking about a group.** Each route that takes a group gives them the same refusal, whether or not it exists. The two that take an invitation's code are only tested.
+- **The notice that reopening would seat more people is right.** The server sends it just when that's so and the lunch isn't final. Its counts of those going and those seated are right, and reopening then seats as many as it said.
+- **A final lunch keeps its answers, seats, host, leaving time and note** for as long as its group exists. Its people and places can still be renamed. Before it's final, the leaving time stays the same while the plan stands, and goes when it doesn't.
+
+### The host
+- **The host confirms only the plan that they name.** The server accepts a confirmation just when it's from the day's host, it names the revision of today's plan, that plan seats someone and isn't confirmed yet, and any leaving time is still ahead today. Confirming moves nobody, and saves that time. Any change to the plan, or to the answer of someone who's going, raises the revision.
+- **A mail's link confirms only the plan that it names, and gives no rights.** The server offers its button just when the host could confirm that plan as above, today is scheduled, and "Leave at" hasn't come and isn't skipped by the clocks. It offers that time with the button. A press is accepted just when there's a button and the time that's sent is still ahead. It saves that time and no note, and moves nobody. A press by anyone else, for another revision or on a confirmed plan leaves the lunch as it was.
+- **The host reopens only the plan that they name.** The server reopens today's confirmed plan just when it isn't final and the day's host names its revision. Naming any other revision changes nothing. No revision is confirmed twice, even with the same seats.
+- **Anyone who's going can take over, until the plan is confirmed.** The host or an organizer can hand the job to anyone who's going, until the lunch is final. The server accepts no other request to change the host, and these change no answer and no seat. Otherwise the first to answer is the host, and a host keeps the job for as long as they're going.
+
+### Lunch mail
+Each of these holds when a try to send the mail begins.
+- **It goes only to a member who wants it.** Each try sends at most one mail, with one recipient. They're in the group and have their switch on, and the lunch is today's and isn't final.
+- **It's about the right people and places.** A seat is the reader's own in the confirmed plan, with just the others at that table. "No seat" lists just the plan's tables, and "it's off" names the host of a plan that isn't confirmed. A reminder is for someone who hasn't answered. A request to confirm is for the host, and has just the plan's tables, their people and those left out, along with its day and revision.
+- **The check for mail that no longer applies is right.** Of mail about today's lunch, if that isn't final, it keeps just these: a confirmation or "it's off" while its reader is going and that's the latest news, a reminder until they answer or "Answer by" comes, and a request while there's a plan to confirm and "Leave at" hasn't come.
+
+### Who may do what
+- **Nobody acts for someone else.** Nobody answers for another person, sets their name or changes another member's mail switch.
+- **Only a group's members change its places and lunches,** and only today's lunch changes. Only its organizers change its settings or its schedule, promote people or remove others.
+- **Other changes don't spoil today's lunch.** Someone who leaves or is removed drops out of it, unless it's final. A place keeps its name while someone else has it ticked today. A change of time zone leaves today's answers alone.
+- **Deleting a group deletes its lunches and places.** Clearing out removed places spares any that's ticked in a lunch.
+- **An outsider learns nothing by asking about a group.** They get the same refusal whether or not it exists. Invitation links aren't covered.
+
+The first three rules under this heading are also checked on every save.
 
 ### Where the proofs stop
 - They're about calls that return, and don't rule out a panic. They trust Stet's store and its sign-in.
-- "Today" is whatever `Group.day_at` says. Finding the date in a time zone is only tested, and so is finding the moments of a schedule's times.
+- Finding the date in a group's time zone, whether that day is scheduled, and when its scheduled times come, is only tested.
 - "Final" goes by the server's clock, so setting that back before the leaving time would open the lunch again.
-- Two names are the same if `Place.is_called` says so. That it ignores just capitals and spacing is only tested.
-- Leaving the fewest out is proved of a new lunch and of each method that changes one. A lunch that's read from the disk is checked for the first rule above, and not for this one.
-- The proof about outsiders covers the routes that src/privacy.stet lists, which today is all that take a group and no code. It says nothing of timing, or of what someone learns by asking about a group of their own.
+- That two names of places are the same just when they differ in capitals or spacing is only tested.
+- Leaving the fewest out, surviving a dropout or a late join, and who's the host when nobody chooses, are proved of each way to change a lunch in src/lunch.stet. That the routes use the right one is only tested. A lunch that's read from the disk is checked for fairness, and not for leaving the fewest out.
+- The proofs about mail don't reach the text that's sent. Its words, names, times, note, links, address and list of who hasn't answered are only tested. So is that the sender keeps and drops just what the check says.
+- That a day's reminder and its request each go at most once is only partly proved. The schedule's record says that each is due at most once a day, between its time and the next, and no change can make a saved record forget. Saving that record along with the mail is only tested, and a mail can arrive twice if it's unknown whether the first try went.
+- The proof about outsiders covers the routes that src/privacy.stet lists, which today is all that take a group and no invitation code. It says nothing of timing, or of what someone learns by asking about a group of their own.
 
 ## What's only tested
 - That the server accepts a valid answer or late join, and refuses a place that isn't on the list. That a favorite is one of the ticks is checked whenever an answer is made or read.
-- That mail is queued for the right people at the right time, and is sent, even through outages, restarts and changes of the clocks. That it has the leaving time, the note and its links, and nobody else's address.
+- That mail is queued for the right people at the right time, and is sent, even through outages, restarts and changes of the clocks. That it shows nobody else's address.
 - That a valid schedule is saved, and that a group from before schedules still opens. A schedule's own rules are checked whenever one is made or read.
 - That the page shows the saved plan, its host, its times and its notice, and offers "Take over" to the right people. That it sends the revision that the host was shown, to confirm or to reopen, and the name that each place had when it was ticked.
-- Which reason a link's page gives for having no button. That the page presses nothing by itself, sends the link's revision and the time that it shows, comes after signing in, and fits a phone.
+- That opening a mail's link changes nothing, and which reason its page gives for having no button. That the page sends the link's revision and the time that it shows, comes after signing in, and fits a phone.
 - How ties are broken, between places and between pairs, and who sits at which of two tables.
 - That people stay in the order that they answered in, which decides who takes over as host.
 - That joining takes the current link, that no group's data shows up in another's, and that no reply has an email address. The compiler also checks that only src/access.stet and the store's rules can open a group's saved settings, places and lunches.
