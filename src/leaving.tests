@@ -1,9 +1,10 @@
 // The leaving time, and the lunch that's final once it has come.
 import tasks
 import test_tabs { css }
-import server/scenarios { wait }
+import server/scenarios { checkpoint, kill, start, wait }
 import ./answers
 import ./history
+import ./lunch_mail { is_off, mailed }
 import ./main { play }
 import ./office { jump_to, minute, monday, skip_to, two_tables, weekdays }
 import ./people
@@ -11,6 +12,7 @@ import ./people
 with scenarios
 
 const final_notice = "The leaving time has come, so this lunch is final."
+const four_hours_notice = "It's four hours since the plan was confirmed, so this lunch is final."
 
 test "a leaving time has to be later today, and everyone sees it" with test_tabs {
   play(() => {
@@ -85,6 +87,65 @@ test "a plan with no leaving time can be changed until midnight" {
     skip_to("23:59")
     members[4].send(Server.answers.stay_in(office.id, monday))
     office.ann.send(office.reopening())
+  })
+}
+
+test "a plan with no leaving time is final four hours after it's confirmed" with test_tabs {
+  play(() => {
+    (office, members) = two_tables()
+    [ann, bo, _, di, _, flo] = members else never
+    ann.send(office.confirming())
+    skip_to("13:00")
+    flo.send(Server.answers.join_table(office.id, monday, office.choice("Pho")))
+    kill()
+    start([])
+    skip_to("15:29")
+    tab = office.open(bo)
+    expect tab.is_visible("Confirmed") and tab.is_visible("I can't make it")
+    skip_to("15:30")
+    wait(3s)
+    expect tab.is_visible("Final") and tab.is_visible(four_hours_notice)
+    expect tab.count(css(".leaving, main button")) == 0
+    expect ann.send(office.reopening()) fails e and e.message.starts_with("It's four hours since")
+
+    skip_to("16:00")
+    since = checkpoint()
+    di.send(Server.people.leave(office.id))
+    expect mailed(since).is_empty()
+    skip_to("09:00", day: 2)
+    visits = ann.send(Server.history.visits(office.id)).map(visit => {
+      "{visit.place_name}: {visit.guests.map(guest => guest.name).join(" ")}"
+    })
+
+    expect visits == ["Pho: Ann Bo Flo", "Deli: Cy Di"]
+  })
+}
+
+test "until then it can fall through, and a new confirmation has four hours of its own" {
+  play(() => {
+    (office, members) = two_tables()
+    office.ann.send(office.confirming())
+    skip_to("15:29")
+    since = checkpoint()
+    members[3].send(Server.people.leave(office.id))
+    expect mailed(since).count(mail => mail.contains(is_off)) == 4
+    skip_to("15:40")
+    office.ann.send(office.confirming())
+    skip_to("19:39:50")
+    expect not office.today().is_final
+    skip_to("19:40:10")
+    expect office.today().is_final and office.plan() == ["Pho: Ann Bo"]
+  })
+}
+
+test "a plan with a leaving time isn't final until then, however far off that is" {
+  play(() => {
+    (office, _) = two_tables()
+    office.ann.send(office.confirming(leave_at: "17:00"))
+    skip_to("16:59:50")
+    expect not office.today().is_final
+    jump_to("17:00")
+    expect office.today().is_final
   })
 }
 
