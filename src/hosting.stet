@@ -38,6 +38,14 @@ export mutation confirm(
       and not saved.is_final(now)
   }
 
+  // Every confirmed lunch becomes final, so one that's been eaten can't be undone.
+  claim if succeeds {
+    every later: Moment {
+      access.saved_lunch(db, group, day).is_final(later)
+        == if leaves_at is some(at) { later >= at } else { later - now >= 4h }
+    }
+  }
+
   me = access.viewer(db, user, group)
   var lunch = access.lunch_to_change(db, me, now, day)
   clocks = access.group(db, me).clocks()

@@ -44,6 +44,10 @@ pub type Lunch {
   claim every pub method except [confirm] {
     if @stage is :confirmed(_) { @stage == old @stage and @leaves_at == old @leaves_at }
   }
+  // Only a new confirmation moves the moment at which it becomes final.
+  claim every pub method except [confirm] {
+    every now: Moment { @is_final(now) == (@is_confirmed() and (old self).is_final(now)) }
+  }
   claim every pub method except [confirm] { @confirmations == old @confirmations }
   claim every pub method except [hand_over] { keeps_or_replaces_host(old self, self) }
   claim every pub method {
