@@ -18,7 +18,7 @@
 - Someone who's neither the host nor an organizer can change the host only to themselves, only if they're going, and only while the plan isn't confirmed.
 - Nobody answers for someone else.
 - Only today's lunch can be changed.
-- Once a confirmed plan's leaving time has come, its people, seats and host never change, for as long as the group exists.
+- Once a lunch is final, with or without a leaving time, its people, seats and host never change, for as long as the group exists.
 
 ### Lunch mail
 - It goes only to a current member who has it switched on, and shows nobody else's address.
@@ -47,7 +47,8 @@
 - Reopening is refused if, since the host pressed "Reopen answers", a later plan has been confirmed, even with the same seats, or someone has dropped out or joined a table. The plan and its note stay, and the host is told and can ask again. Reopening a lunch that's already open does nothing, and a tab that sees it open withdraws the question.
 - The host's review has a leaving time, which starts as today's "Leave at" if that's still ahead, and otherwise blank. It has to be blank, or a whole minute that's later today. Everyone sees it on the confirmed plan, by the clocks in the group's zone. Changing the schedule or the zone doesn't move that moment.
 - The host's note and the leaving time go when the plan is reopened or falls through.
-- When the leaving time comes, the lunch is final, and Today says so without a reload. Nobody can answer, drop out, join a table, reopen or change the host. A plan with no leaving time can be changed until midnight.
+- When the leaving time comes, the lunch is final, and Today says so without a reload. Nobody can answer, drop out, join a table, reopen or change the host.
+- A plan with no leaving time is final in the same way four hours after it's confirmed, and the review says so. Only a new confirmation restarts that, and no leaving time is shown or mailed. One that was confirmed before this rule can be changed until midnight.
 - "Same as last time" ticks what the person had ticked at their latest confirmed lunch.
 - Joining a confirmed table counts as ticking its place.
 - The first to answer is the host. The host or an organizer can hand the job to anyone who's going, even once the plan is confirmed, until it's final.

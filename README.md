@@ -2,7 +2,7 @@
 
 A lunch picker for coworkers. Each day, those going out tick every place they'd accept and star a favorite. If one place suits everyone, they all go there. If not, the app finds the two that leave the fewest people out. The day's host confirms the plan, and everyone sees where they're going and with whom.
 
-An organizer can give the group a schedule, which reminds those who haven't answered and asks the host to confirm. That request gives the plan, and links to a page that confirms it with one press. People are mailed when a plan is confirmed or is off, and the lunch is final once its leaving time has come.
+An organizer can give the group a schedule, which reminds those who haven't answered and asks the host to confirm. That request gives the plan, and links to a page that confirms it with one press. People are mailed when a plan is confirmed or is off, and the lunch is final once its leaving time has come. The app can't know when people ate, so a plan with no leaving time is final four hours after it's confirmed. Until then, a dropout can undo it even if they've eaten.
 
     stet run --watch    # serves it at http://127.0.0.1:8081, and prints the mail that it would send
     stet test           # these two need Node 22.15 or later
@@ -11,7 +11,7 @@ An organizer can give the group a schedule, which reminds those who haven't answ
 It needs no settings. Make an account with the code that's printed, start a group, add some places, and send your coworkers the link from People. Each group runs itself, so the site has no admin. NOTES.md has the rules.
 
 ## What's proved
-These are about the server. Nothing about the page is proved. A plan's *revision* is a number that tells it from the day's other plans, and a lunch is *final* once the leaving time that the host confirmed has come.
+These are about the server. Nothing about the page is proved. A plan's *revision* is a number that tells it from the day's other plans, and a lunch that's *final* can no longer be changed.
 
 ### The plan
 - **Every plan is fair.** No plan, suggested or confirmed, splits the group while one place suits everybody, sends someone where they didn't tick, or has more than two parties. Nobody is listed twice, and whoever is sent somewhere has another person with them. If anyone is going, one of them is the host.
@@ -20,6 +20,7 @@ These are about the server. Nothing about the page is proved. A plan's *revision
 - **A tick can't count for a place that's been renamed since.** The server accepts a tick or a late join only if the place has the name that was sent with it.
 - **A confirmed plan survives a dropout or a late join just when it would still be fair,** and then nobody else moves.
 - **The notice that reopening would seat more people is right.** The server sends it just when that's so and the lunch isn't final. Its counts of those going and those seated are right, and reopening then seats as many as it said.
+- **A confirmed lunch becomes final** just when its leaving time comes, or four hours after it was confirmed if it has none. While the plan stands, nothing moves that moment.
 - **A final lunch keeps its answers, seats, host, leaving time and note** for as long as its group exists. Its people and places can still be renamed. Before it's final, the leaving time stays the same while the plan stands, and goes when it doesn't.
 
 ### The host
@@ -46,7 +47,7 @@ The first three rules under this heading are also checked on every save.
 ### Where the proofs stop
 - They're about calls that return, and don't rule out a panic. They trust Stet's store and its sign-in.
 - Finding the date in a group's time zone, whether that day is scheduled, and when its scheduled times come, is only tested.
-- "Final" goes by the server's clock, so setting that back before the leaving time would open the lunch again.
+- "Final" goes by the server's clock, so setting that back could open the lunch again. A plan with no leaving time that was confirmed before the four-hour rule never becomes final, though it can only be changed on its day.
 - That two names of places are the same just when they differ in capitals or spacing is only tested.
 - Leaving the fewest out, surviving a dropout or a late join, and who's the host when nobody chooses, are proved of each way to change a lunch in src/lunch.stet. That the routes use the right one is only tested. A lunch that's read from the disk is checked for fairness, and not for leaving the fewest out.
 - The proofs about mail don't reach the text that's sent. Its words, names, times, note, links, address and list of who hasn't answered are only tested. So is that the sender keeps and drops just what the check says.

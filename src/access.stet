@@ -150,7 +150,13 @@ pub fn lunch_to_change(db: State, me: Viewer, now: Moment, day: time.Date) -> Lu
 
   todays = lunch_on(db, me, day)
   if todays.is_final(now) {
-    fail calls.invalid("The leaving time has come, so today's lunch is final.")
+    why = if todays.leaves_at is none {
+      "It's four hours since the plan was confirmed"
+    } else {
+      "The leaving time has come"
+    }
+
+    fail calls.invalid("{why}, so today's lunch is final.")
   }
 
   todays

@@ -50,7 +50,7 @@ export mutation confirm(
   var lunch = access.lunch_to_change(db, me, now, day)
   clocks = access.group(db, me).clocks()
   moment = if leave_at is some(at) { local_time.still_ahead(clocks, day, at, now) } else { none }
-  lunch.confirm(user.id, revision, note, leaves_at: moment)
+  lunch.confirm(user.id, revision, note, now, leaves_at: moment)
   if leave_at is not none and moment is none {
     fail calls.invalid("Enter a time that's later today, or leave it blank.", field: "leave_at")
   }

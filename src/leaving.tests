@@ -1,4 +1,4 @@
-// The leaving time, and the lunch that's final once it has come.
+// The leaving time, and when a lunch is final.
 import tasks
 import test_tabs { css }
 import server/scenarios { checkpoint, kill, start, wait }
@@ -43,6 +43,7 @@ test "the review starts with the schedule's time, which the host may change or c
     tab = office.open(office.ann)
     tab.click("Review and confirm")
     expect tab.value("Leaving time") == "12:15"
+    expect tab.screen().contains("If it's blank, it's final four hours after you confirm.")
     (typed, shown) =
       each(("12:15", "Leaving at 12:15 PM"), ("11:31", "Leaving at 11:31 AM"), ("", ""))
     if typed != "12:15" { tab.type("Leaving time", typed) }
@@ -80,9 +81,10 @@ test "the leaving time goes when the plan is reopened or falls through" {
   })
 }
 
-test "a plan with no leaving time can be changed until midnight" {
+test "a plan with no leaving time that's confirmed late can be changed until midnight" {
   play(() => {
     (office, members) = two_tables()
+    skip_to("21:00")
     office.ann.send(office.confirming())
     skip_to("23:59")
     members[4].send(Server.answers.stay_in(office.id, monday))

@@ -22,13 +22,16 @@ pub type Lunch {
   pub readonly staying_in: List<Text>,
   pub readonly leaves_at: Moment? = none,
   pub readonly confirmations: Int = 0,  // how many plans have been confirmed, to tell them apart
+
+  // A plan that was confirmed before this was saved has none.
+  pub readonly confirmed_at: Moment? = none,
 }
   claim seating.is_fair(@plan) and seating.fits_two_tables(@plan)
   // allow(slow-guard): A group has at most 50 people.
   claim seating.lists_each_once(@plan)
   claim every person in @staying_in { not is_going(@plan, person) }
   claim if @host is some(host) { is_going(@plan, host) } else { @plan.is_empty() }
-  claim @leaves_at is none or @stage is :confirmed(_)
+  claim (@leaves_at is none and @confirmed_at is none) or @stage is :confirmed(_)
   // A new lunch starts with this, so it's true after any number of changes.
   claim every pub method {
     if (old self).suggests_a_best_plan() { @suggests_a_best_plan() }
@@ -46,7 +49,9 @@ pub type Lunch {
   }
   // Only a new confirmation moves the moment at which it becomes final.
   claim every pub method except [confirm] {
-    every now: Moment { @is_final(now) == (@is_confirmed() and (old self).is_final(now)) }
+    every now: Moment {
+      @is_final(now) == (@is_confirmed() and (old self).is_final(now))
+    }
   }
   claim every pub method except [confirm] { @confirmations == old @confirmations }
   claim every pub method except [hand_over] { keeps_or_replaces_host(old self, self) }
@@ -65,8 +70,12 @@ pub fn Lunch.new() -> Lunch {
 
 pub fn Lunch.is_confirmed(self) -> Bool { @stage is :confirmed(_) }
 
-// Once people have left for lunch, it's never changed again.
-pub fn Lunch.is_final(self, now: Moment) -> Bool { @leaves_at is some(at) and at <= now }
+// Once people have left for lunch, it's never changed again. With no leaving time to go by, they're
+// taken to have eaten four hours after the plan was confirmed.
+pub fn Lunch.is_final(self, now: Moment) -> Bool {
+  if @leaves_at is some(at) { return at <= now }
+  @confirmed_at is some(since) and now - since >= 4h
+}
 
 // Staying in counts as an answer.
 pub fn Lunch.has_answers(self) -> Bool { not @plan.is_empty() or not @staying_in.is_empty() }
@@ -126,6 +135,7 @@ pub fn Lunch.confirm(
   person: Str,
   seen_revision: Int,
   note: Str,
+  now: Moment,
   leaves_at: Moment? = none,
 ) {
   claim succeeds
@@ -138,11 +148,12 @@ pub fn Lunch.confirm(
     stage: @stage,
     leaves_at: @leaves_at,
     confirmations: @confirmations,
+    confirmed_at: @confirmed_at,
   })
 
   claim if succeeds { @confirmations > old @confirmations }
   claim if succeeds {
-    @stage is :confirmed(_) and @leaves_at == leaves_at
+    @stage is :confirmed(_) and @leaves_at == leaves_at and @confirmed_at == now
   } else {
     @stage == old @stage
   }
@@ -163,6 +174,7 @@ pub fn Lunch.confirm(
   @stage = :confirmed(note)
   @leaves_at = leaves_at
   @confirmations += 1
+  @confirmed_at = now
 }
 
 pub fn Lunch.reopen(edit self, person: Str, seen_revision: Int, visits: LastVisits) {
@@ -186,6 +198,7 @@ pub fn Lunch.reopen(edit self, person: Str, seen_revision: Int, visits: LastVisi
   proof planner.counts_the_suggested_plan(answers_in(@plan), visits)
   @stage = :choosing
   @leaves_at = none
+  @confirmed_at = none
   @replan(answers_in(@plan), visits)
 }
 
@@ -258,7 +271,10 @@ fn Lunch.amend(edit self, take plan: List<Seat>, person: Str, visits: LastVisits
   proved require has_two_tables_at_most(plan) and seating.lists_each_once(plan)
   claim @is_confirmed() == ((old self).is_confirmed() and seating.keeps_promises(plan))
   claim if @is_confirmed() {
-    identical(@plan, plan) and @stage == old @stage and @leaves_at == old @leaves_at
+    identical(@plan, plan)
+      and @stage == old @stage
+      and @leaves_at == old @leaves_at
+      and @confirmed_at == old @confirmed_at
   } else {
     seating.leaves_fewest_out(@plan)
   }
@@ -268,6 +284,7 @@ fn Lunch.amend(edit self, take plan: List<Seat>, person: Str, visits: LastVisits
   if @is_confirmed() and seating.is_fair(plan) { return @adopt(plan) }
   if @is_confirmed() { @stage = :upset(person) }
   @leaves_at = none
+  @confirmed_at = none
   @replan(answers_in(plan), visits)
 }
 

@@ -12,7 +12,7 @@ fn lunch_of(words: Str) -> Lunch {
 
 fn confirmed(words: Str) -> Lunch {
   var lunch = lunch_of(words)
-  lunch.confirm("ann", lunch.revision, "")
+  lunch.confirm("ann", lunch.revision, "", Moment.epoch())
   lunch
 }
 
@@ -28,8 +28,9 @@ test "a plan can't be confirmed after any change, even one that leaves it the sa
     else => for letters in ["b", "a"] { lunch.answer(ticking("bo", letters), no_visits) }
   }
 
-  expect lunch.confirm("ann", seen, "") fails e and e.message.contains("answers have changed")
-  lunch.confirm("ann", lunch.revision, "")
+  expect lunch.confirm("ann", seen, "", Moment.epoch()) fails e
+    and e.message.contains("answers have changed")
+  lunch.confirm("ann", lunch.revision, "", Moment.epoch())
 }
 
 test "the host isn't stopped by an unchanged answer, or by someone who was never going" {
@@ -37,7 +38,7 @@ test "the host isn't stopped by an unchanged answer, or by someone who was never
   seen = copy lunch.revision
   lunch.answer(ticking("bo", "a"), no_visits)
   lunch.stay_in("cy", no_visits)
-  lunch.confirm("ann", seen, "")
+  lunch.confirm("ann", seen, "", Moment.epoch())
   expect lunch.is_confirmed()
 }
 
@@ -104,7 +105,7 @@ fn take_step(edit lunch: Lunch, person: Str, step: Step) {
   match step {
     :answer(one, other) => lunch.answer(ticking(person, "{one.name}{other.name}"), no_visits)
     :stay_in => lunch.stay_in(person, no_visits)
-    :confirm => lunch.confirm(host, copy lunch.revision, "")
+    :confirm => lunch.confirm(host, copy lunch.revision, "", Moment.epoch())
     :reopen => lunch.reopen(host, copy lunch.revision, no_visits)
     :join_table(place) => lunch.join_table(person, place.name, no_visits)
     :take_over => lunch.hand_over(person)

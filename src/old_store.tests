@@ -46,7 +46,7 @@ test "an older group opens with no schedule, and with everyone's mail on" {
     expect mailed(since)
       == ["bo: You're going to Pho, with ann and cy.", "cy: You're going to Pho, with ann and bo."]
 
-    skip_to("15:00")
+    skip_to("14:00")
     cy.send(Server.answers.stay_in(office.id, monday))
     expect office.plan() == ["Pho: ann bo"]
   })

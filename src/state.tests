@@ -111,7 +111,8 @@ test "only today's lunch is changed" {
 test "a lunch that's final never changes, and keeps someone who leaves the group" {
   is_final = each(false, true)
   var before = sample_state(), todays = sample_lunch()
-  todays.confirm("bo", 2, "", leaves_at: Moment.epoch() + if is_final { 0s } else { 1ms })
+  final_at = Moment.epoch() + if is_final { 0s } else { 1ms }
+  todays.confirm("bo", 2, "", final_at - 4h, leaves_at: each(some(final_at), none))
   put_lunch(edit before, todays)
   expect is_allowed_in(before, "cy", db => db.roles.remove(("floor", "cy"))) == is_final
   match each(0..3) {
@@ -145,11 +146,11 @@ test "a changed plan has a new revision" {
 }
 
 test "only the host confirms, and only the plan as it stands" {
-  expect may_change_lunch("bo", it => it.confirm("bo", 2, ""))
-  expect not may_change_lunch(each("ann", "cy"), it => it.confirm("bo", 2, ""))
+  expect may_change_lunch("bo", it => it.confirm("bo", 2, "", Moment.epoch()))
+  expect not may_change_lunch(each("ann", "cy"), it => it.confirm("bo", 2, "", Moment.epoch()))
   expect not may_change_lunch("bo", it => {
     it.answer(ticking("bo", "ab"), LastVisits())
-    it.confirm("bo", 3, "")
+    it.confirm("bo", 3, "", Moment.epoch())
   })
 }
 
@@ -157,7 +158,7 @@ test "others change the host only by taking over an open lunch" {
   is_confirmed = each(false, true)
   var before = sample_state(), todays = sample_lunch()
   todays.answer(ticking("ed", "a"), LastVisits())
-  if is_confirmed { todays.confirm("bo", 3, "") }
+  if is_confirmed { todays.confirm("bo", 3, "", Moment.epoch()) }
   put_lunch(edit before, todays)
   todays.hand_over("cy")
   expect is_allowed_in(before, each("ann", "bo"), db => put_lunch(edit db, todays))

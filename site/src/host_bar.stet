@@ -95,7 +95,7 @@ view Review(group: Text, lunch: Today, on.close) {
           "Leaving time"
           <input name="leave_at" type="time" aria-label="Leaving time" value={@first_time}/>
           <small>
-            "The lunch is final from then. If it's blank, it can be changed until midnight."
+            "The lunch is final from then. If it's blank, it's final four hours after you confirm."
           </small>
         </label>
       </div>
