@@ -13,7 +13,7 @@ const button = "Confirm the plan"
 const too_late = "The leaving time has passed, but you can still confirm the plan on Today."
 
 // It's 11:46, and Ann has been asked to confirm two tables. The last part is her link's path.
-fn requested() -> (Office, List<TestClient>, Text) {
+pub fn requested() -> (Office, List<TestClient>, Text) {
   (office, members) = two_tables()
   since = checkpoint()
   skip_to("11:45")
@@ -21,12 +21,12 @@ fn requested() -> (Office, List<TestClient>, Text) {
   (office, members, link_mailed(since))
 }
 
-fn expect_button(tab: BrowserTab, leave_at: Str) {
+pub fn expect_button(tab: BrowserTab, leave_at: Str) {
   expect tab.texts(css("h1, p, button"))
     == ["Third floor", "Leave at {leave_at}", button, "Go to Today"]
 }
 
-fn expect_no_button(tab: BrowserTab, why: Str) {
+pub fn expect_no_button(tab: BrowserTab, why: Str) {
   expect tab.texts(css("main :is(h1, p, button)")) == ["Third floor", why, "Go to Today"]
 }
 

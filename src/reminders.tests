@@ -30,7 +30,7 @@ pub fn link_mailed(since: Checkpoint) -> Text {
 }
 
 // The lines that give the plan, in the one mail since then.
-fn plan_mailed(since: Checkpoint) -> List<Text> {
+pub fn plan_mailed(since: Checkpoint) -> List<Text> {
   [mail] = since.outgoing_calls("MAIL") else panic("there isn't just one mail")
   lines = mail.body.lines()
   lines[4..lines.size - 6].map(line => Text(line))
