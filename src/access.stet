@@ -81,6 +81,10 @@ pub spec fn has_place(db: State, group: Str, id: Str, name: Str) -> Bool {
   db.places.row((group, id))?.read(private_rows.read_as(group))?.name == name
 }
 
+pub spec fn has_removed(db: State, group: Str, id: Str) -> Bool {
+  db.places.row((group, id))?.read(private_rows.read_as(group))?.is_removed == true
+}
+
 // By id, including those that have been removed.
 pub fn places(db: State, me: Viewer) -> Map<Text, Place> {
   claim every id, found in result { identical(place(db, me, id), some(found)) }

@@ -75,6 +75,13 @@ export mutation confirm(
     saved.stage == :confirmed("") and saved.leaves_at == leaves_at and saved.plan == mailed.plan
   }
 
+  // Its host hasn't seen Today, so it mustn't send anyone to a place that's been removed.
+  claim if succeeds {
+    every seat in access.saved_lunch(db, group, day).plan {
+      if seat.place is some(id) { not access.has_removed(old db, group, id) }
+    }
+  }
+
   // A link that's forwarded, old or used twice does no harm.
   claim if mailed.host != user.id or mailed.revision != revision or mailed.is_confirmed() {
     identical(access.saved_lunch(db, group, day), mailed)
