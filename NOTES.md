@@ -25,6 +25,7 @@
 - No mail sends someone anywhere but to their seat in the plan that's confirmed when that try begins.
 - Trouble with mail never holds up lunch.
 - Opening a request's link changes nothing, however often it's opened.
+- That link never confirms a table at a removed place.
 - That link gives whoever holds it no rights. Only today's host, signed in, can confirm, and an outsider learns nothing from its page.
 
 ### Who may see and do what
@@ -60,7 +61,8 @@
 - No two places in a group have the same name, whatever their capitals or spacing. Punctuation counts, even the shape of an apostrophe.
 - A place can't be renamed on a day when someone else has ticked it.
 - A renamed place shows its new name in past lunches, and "Same as last time" ticks it. A tick for it that isn't saved yet is dropped, and the person is told.
-- A removed place stays on today's list for as long as someone has it ticked. Adding its name again brings it back, with its visits. Once a group has saved over 60 places, the removed ones that aren't ticked in any lunch are deleted.
+- A removed place stays on today's list for as long as someone has it ticked. It's marked "Removed from the list" on the ballot, at its table on Today and in the review, without a reload, and in a request's plan. Removing it changes no answer or seat and mails nobody, and the host can still confirm on Today.
+- Adding a removed place's name again brings it back, unmarked and with its visits. Once a group has saved over 60 places, the removed ones that aren't ticked in any lunch are deleted.
 - Past lunches, and the counts of visits, cover the confirmed plans of the last 90 days. Older lunches are hidden, and kept until the group is deleted.
 - Someone who leaves or is removed drops out of today's lunch, unless it's final. Removing someone also replaces the invitation link.
 - The only organizer can't leave while others remain. When the last person leaves, the group is deleted.
@@ -82,8 +84,8 @@
 - A mail that no longer applies is dropped: a reminder to someone who has answered, a request once the plan is confirmed or seats nobody, the confirmation of a plan that's been undone, "it's off" once another has been confirmed, either of those to someone who's no longer going, and anything about a lunch that's final or a day that's over.
 
 ### Confirming from the mail
-- The request gives the plan as it stands at that try, and calls it a suggestion: each table's place and people, who's left out, and who hasn't answered. A list with nobody in it is omitted. Then comes a link, "Confirm this plan". If the plan changes before the relay takes the mail, it's written again.
+- The request gives the plan as it stands at that try, and calls it a suggestion: each table's place and people, who's left out, and who hasn't answered. A list with nobody in it is omitted. Then comes a link, "Confirm this plan". If the plan or its marks change before the relay takes the mail, it's written again.
 - The link opens a small page with the group's name, today's "Leave at", a link to Today and one button, "Confirm the plan". It doesn't repeat the plan. Someone who's signed out signs in first.
 - The button confirms the mail's plan, with the leaving time that the page shows and no note, and then opens Today. People are mailed as for any confirmation. It works for whoever is the host by then, even if the mail went to someone else.
-- In place of the time and the button, the page gives the first of these reasons that applies: the link is for another day, the plan is confirmed, someone else is the host, today isn't scheduled, "Leave at" has come, the clocks skip "Leave at" today, or the answers have changed or been reopened since the mail. As in the review, a first answer of "Not today" is no change.
+- In place of the time and the button, the page gives the first of these reasons that applies: the link is for another day, the plan is confirmed, someone else is the host, today isn't scheduled, "Leave at" has come, the clocks skip "Leave at" today, the answers have changed or been reopened since the mail, or the plan has a table at a removed place. As in the review, a first answer of "Not today" is no change.
 - The page follows changes without a reload. A press that comes before it has heard is refused for the same reasons, or if the time that it showed has passed.

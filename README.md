@@ -25,7 +25,7 @@ These are about the server. Nothing about the page is proved. A plan's *revision
 
 ### The host
 - **The host confirms only the plan that they name.** The server accepts a confirmation just when it's from the day's host, it names the revision of today's plan, that plan seats someone and isn't confirmed yet, and any leaving time is still ahead today. Confirming moves nobody, and saves that time. Any change to the plan, or to the answer of someone who's going, raises the revision.
-- **A mail's link confirms only the plan that it names, and gives no rights.** The server offers its button just when the host could confirm that plan as above, today is scheduled, and "Leave at" hasn't come and isn't skipped by the clocks. It offers that time with the button. A press is accepted just when there's a button and the time that's sent is still ahead. It saves that time and no note, and moves nobody. A press by anyone else, for another revision or on a confirmed plan leaves the lunch as it was.
+- **A mail's link confirms only the plan that it names, and gives no rights.** The server offers its button just when the host could confirm that plan as above, none of its tables is at a removed place, today is scheduled, and "Leave at" hasn't come and isn't skipped by the clocks. It offers that time with the button. A press is accepted just when there's a button and the time that's sent is still ahead. It saves that time and no note, and moves nobody. A press by anyone else, for another revision or on a confirmed plan leaves the lunch as it was.
 - **The host reopens only the plan that they name.** The server reopens today's confirmed plan just when it isn't final and the day's host names its revision. Naming any other revision changes nothing. No revision is confirmed twice, even with the same seats.
 - **Anyone who's going can take over, until the plan is confirmed.** The host or an organizer can hand the job to anyone who's going, until the lunch is final. The server accepts no other request to change the host, and these change no answer and no seat. Otherwise the first to answer is the host, and a host keeps the job for as long as they're going.
 
@@ -50,7 +50,7 @@ The first three rules under this heading are also checked on every save.
 - "Final" goes by the server's clock, so setting that back could open the lunch again. A plan with no leaving time that was confirmed before the four-hour rule never becomes final, though it can only be changed on its day.
 - That two names of places are the same just when they differ in capitals or spacing is only tested.
 - Leaving the fewest out, surviving a dropout or a late join, and who's the host when nobody chooses, are proved of each way to change a lunch in src/lunch.stet. That the routes use the right one is only tested. A lunch that's read from the disk is checked for fairness, and not for leaving the fewest out.
-- The proofs about mail don't reach the text that's sent. Its words, names, times, note, links, address and list of who hasn't answered are only tested. So is that the sender keeps and drops just what the check says.
+- The proofs about mail don't reach the text that's sent. Its words, names, times, note, links, address, marks on removed places and list of who hasn't answered are only tested. So is that the sender keeps and drops just what the check says.
 - That a day's reminder and its request each go at most once is only partly proved. The schedule's record says that each is due at most once a day, between its time and the next, and no change can make a saved record forget. Saving that record along with the mail is only tested, and a mail can arrive twice if it's unknown whether the first try went.
 - The proof about outsiders covers the routes that src/privacy.stet lists, which today is all that take a group and no invitation code. It says nothing of timing, or of what someone learns by asking about a group of their own.
 
@@ -58,7 +58,7 @@ The first three rules under this heading are also checked on every save.
 - That the server accepts a valid answer or late join, and refuses a place that isn't on the list. That a favorite is one of the ticks is checked whenever an answer is made or read.
 - That mail is queued for the right people at the right time, and is sent, even through outages, restarts and changes of the clocks. That it shows nobody else's address.
 - That a valid schedule is saved, and that a group from before schedules still opens. A schedule's own rules are checked whenever one is made or read.
-- That the page shows the saved plan, its host, its times and its notice, and offers "Take over" to the right people. That it sends the revision that the host was shown, to confirm or to reopen, and the name that each place had when it was ticked.
+- That the page shows the saved plan, its host, its times, its notice and which places have been removed, and offers "Take over" to the right people. That it sends the revision that the host was shown, to confirm or to reopen, and the name that each place had when it was ticked.
 - That opening a mail's link changes nothing, and which reason its page gives for having no button. That the page sends the link's revision and the time that it shows, comes after signing in, and fits a phone.
 - How ties are broken, between places and between pairs, and who sits at which of two tables.
 - That people stay in the order that they answered in, which decides who takes over as host.

@@ -75,6 +75,8 @@ dialog { text-align: start; white-space: normal }
 .titled b { font-weight: 600 }
 .titled small { color: var(--muted-foreground); font-weight: 400 }
 
+.removed { font-size: 0.8rem; font-weight: 600 }
+
 .stats { display: grid; grid-template-columns: repeat(3, 1fr) }
 
 .row-buttons { display: flex; justify-content: end }

@@ -81,8 +81,21 @@ pub spec fn has_place(db: State, group: Str, id: Str, name: Str) -> Bool {
   db.places.row((group, id))?.read(private_rows.read_as(group))?.name == name
 }
 
-pub spec fn has_removed(db: State, group: Str, id: Str) -> Bool {
-  db.places.row((group, id))?.read(private_rows.read_as(group))?.is_removed == true
+// None of the plan's tables is at a place that's been removed from the list.
+pub spec fn avoids_removed(db: State, group: Str, plan: [Seat]) -> Bool {
+  every seat in plan {
+    if seat.place is some(id) { db.places.row((group, id))?.read(private_rows.read_as(group))?.is_removed != true }
+  }
+}
+
+// The names of the removed places at which the plan has a table.
+pub fn removed_tables(db: State, me: Viewer, todays: Lunch) -> List<Text> {
+  claim if me.reader.owner == me.group {
+    result.is_empty() == avoids_removed(db, me.group, todays.plan)
+  }
+
+  tables = seating.places_in(todays.plan).filter_map(id => place(db, me, id))
+  tables.filter(it => it.is_removed).map(it => Text(it.name))
 }
 
 // By id, including those that have been removed.

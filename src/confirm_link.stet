@@ -52,6 +52,14 @@ export query offer(
     )
   }
 
+  removed = access.removed_tables(db, me, lunch)
+  if not removed.is_empty() {
+    verb = if removed.size == 1 { "has" } else { "have" }
+    return :refusal(
+      "{removed.join(" and ")} {verb} been removed from the list, so review the plan on Today."
+    )
+  }
+
   :button(todays.leave_at)
 }
 
@@ -77,9 +85,7 @@ export mutation confirm(
 
   // Its host hasn't seen Today, so it mustn't send anyone to a place that's been removed.
   claim if succeeds {
-    every seat in access.saved_lunch(db, group, day).plan {
-      if seat.place is some(id) { not access.has_removed(old db, group, id) }
-    }
+    access.avoids_removed(old db, group, access.saved_lunch(db, group, day).plan)
   }
 
   // A link that's forwarded, old or used twice does no harm.
@@ -111,5 +117,6 @@ spec fn has_button(
     and weekly.covers(day)
     and now < local_time.first_reached(settings.clocks(), day, weekly.leave_at)
     and local_time.still_ahead(settings.clocks(), day, weekly.leave_at, now) is not none
+    and access.avoids_removed(db, group, lunch.plan)
     and any seat in lunch.plan { seat.place is not none }
 }

@@ -124,6 +124,20 @@ test "a link never confirms a plan that has changed since its mail" {
   })
 }
 
+test "a link names each table's place that's been removed, if it has no other reason" {
+  play(() => {
+    (office, members) = two_tables()
+    link = Link(office)
+    office.remove_place("Deli")
+    link.expect_refusal(office.ann, "Deli has been removed")
+    office.remove_place("Pho")
+    link.expect_refusal(office.ann, "Pho and Deli have been removed")
+    link.expect_refusal(members[1], "Ann is the host")
+    members[5].send(office.ticking("Sushi"))
+    link.expect_refusal(office.ann, "answers have changed")
+  })
+}
+
 test "a link outlasts what doesn't change the plan" {
   play(() => {
     (office, members) = two_tables()

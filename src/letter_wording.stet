@@ -92,7 +92,9 @@ fn plan_lines(db: State, reader: Viewer, plan: Suggestion, lunch: Lunch) -> List
   members = people.members(db, reader).map(member => member.person.id)
   var lists = List<(Text, List<Text>)>()
   for party in plan.parties {
-    lists.push(("At {place_name(db, reader, party.place)}", party.people))
+    place = places.with_id(db, reader, party.place)
+    mark = if place.is_removed { " (Removed from the list)" } else { "" }
+    lists.push(("At {place.details.name}{mark}", party.people))
   }
 
   lists.push(("Left out", plan.left_out))

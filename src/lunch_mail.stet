@@ -42,7 +42,7 @@ fn send(settings: (Mailer, Href)?, errand: Errand) {
   }
 
   db = database.state()
-  Ready { letter, reader, lunch } = ready(db, errand, Clock.now()) else return
+  Ready { letter, reader, lunch, removed } = ready(db, errand, Clock.now()) else return
   (mailer, site_url) = settings else fail error.other("mail isn't set up")
   words = letter_wording.words_for(db, reader, letter.news, lunch, site_url) catch e {
     fail error.other("a letter can't be written: {e}")
@@ -58,7 +58,9 @@ fn send(settings: (Mailer, Href)?, errand: Errand) {
   // A relay can be slow, so this looks again before it lets go. Tries may differ, so there's no
   // key.
   verdict = mail.try_send_smtp_if(mailer.relay, "", message, confirm: () => {
-    ready(database.state(), errand, Clock.now())?.letter == letter
+    ready(database.state(), errand, Clock.now()) is some(again)
+      and again.letter == letter
+      and again.removed == removed
   })
 
   jobs.require_sent(verdict)
@@ -69,7 +71,8 @@ fn address_of(person: Str) -> smtp.Address {
   smtp.Address.parse_international(address) else fail error.other("a member has no valid address")
 }
 
-data Ready { letter: Letter, reader: Viewer, lunch: Lunch }
+// `removed` has the places that the mail marks.
+data Ready { letter: Letter, reader: Viewer, lunch: Lunch, removed: List<Text> }
 
 fn ready(db: State, errand: Errand, now: Moment) -> Ready? {
   claim if result is some(found) {
@@ -90,5 +93,7 @@ fn ready(db: State, errand: Errand, now: Moment) -> Ready? {
 
   (group, lunch) = try access.unattended(db, errand.group, now)
   letter = try letters.letter_for(errand, group, lunch, now)
-  Ready { reader: try access.recipient(db, errand.group, letter.to), letter, lunch }
+  reader = try access.recipient(db, errand.group, letter.to)
+  removed = if errand.topic is :request { access.removed_tables(db, reader, lunch) } else { [] }
+  Ready { reader, letter, lunch, removed }
 }

@@ -154,6 +154,22 @@ test "a request is held back if its plan changes, and the next try has the new o
   })
 }
 
+test "a request is held back if one of its places is removed, and the next try marks it" {
+  play(() => {
+    (office, _) = on_schedule(["Pho", "Pho"])
+    skip_to("11:44")
+    start(["SMTP=127.0.0.1:2525"])
+    jump_to("11:45")
+    get_ready_for_mail()
+    office.remove_place("Pho")
+    expect not finish_mail().ends_with(end_of_mail)
+
+    get_ready_for_mail()
+    mail = finish_mail()
+    expect mail.contains("At Pho (Removed from the list): Ann") and mail.ends_with(end_of_mail)
+  })
+}
+
 test "someone's next mail waits until the relay has answered for their last" {
   play(() => {
     (office, _) = on_schedule(["Pho", "Pho"])

@@ -10,7 +10,7 @@ import ./lunch { Lunch }
 import ./state { Note, Place, PlaceName, State, WalkMinutes }
 
 pub data Details { name: PlaceName, note: Note = "", walk_minutes: WalkMinutes? = none }
-pub data ShownPlace { key id: Text, details: Details }
+pub data ShownPlace { key id: Text, details: Details, is_removed: Bool = false }
 
 // A place as someone saw it when they chose it. Its id isn't enough, since it can be renamed.
 pub data Choice { id: Text, name: Text }
@@ -24,8 +24,8 @@ const max_places = 20
 const size_to_tidy_at = 60
 
 fn shown(id: Str, place: Place) -> ShownPlace {
-  Place { name, note, walk_minutes, .. } = place
-  ShownPlace { id, details: Details { name, note, walk_minutes } }
+  Place { name, note, walk_minutes, is_removed } = place
+  ShownPlace { id, details: Details { name, note, walk_minutes }, is_removed }
 }
 
 pub fn with_id(db: State, me: Viewer, id: Str) -> ShownPlace {

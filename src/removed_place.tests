@@ -59,6 +59,18 @@ test "a removed place is marked without a reload, and the link has no button unt
   })
 }
 
+test "a review that's out of date marks a removed place that nobody has ticked any more" {
+  play(() => {
+    (office, members) = on_schedule(["Pho", "Pho"])
+    tab = office.open(office.ann)
+    tab.click("Review and confirm")
+    for member in members { member.send(office.ticking("Deli")) }
+    office.remove_place("Pho")
+    wait(3s)
+    expect marks(tab) == "review Pho"
+  })
+}
+
 test "a request marks a removed place, and the host can still confirm it on Today" {
   play(() => {
     (office, _) = on_schedule(["Pho", "Pho", "Deli", "Deli", "Sushi", ""])

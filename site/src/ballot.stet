@@ -129,6 +129,7 @@ view Option(option: Party, picks: Picks, appeal: Appeal, on.tick: Bool, on.star)
       <span class="titled">
         <b>{@place.name}</b>
         <small>{wording.about_place(@place)}</small>
+        if option.place.is_removed { <span class="removed warning">{wording.removed}</span> }
       </span>
     </label>
     <div class="support">

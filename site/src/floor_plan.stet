@@ -30,6 +30,7 @@ view PartyTable(party: Party) {
     <div class="cloth">
       <div class="place-card">
         <h3>{@place.name}</h3>
+        if party.place.is_removed { <span class="removed warning">{wording.removed}</span> }
         <small class="size">"Party of {party.guests.size}"</small>
       </div>
     </div>

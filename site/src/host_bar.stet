@@ -3,7 +3,7 @@ import icons { Icon }
 import widgets/dialog
 import widgets/menus
 import ../../src/hosting
-import ../../src/today { Plan, Today }
+import ../../src/today { Party, Plan, Today }
 import ./floor_plan { FloorPlan }
 import ./layout { Field }
 import ./wording
@@ -86,7 +86,7 @@ view Review(group: Text, lunch: Today, on.close) {
         <h2 tabindex="-1" autofocus>{wording.headline(@shown)}</h2>
         <p>{wording.reason(@shown)}</p>
       </hgroup>
-      <div class="stack" class.outdated={@is_outdated}><FloorPlan plan={@shown}/></div>
+      <div class="stack" class.outdated={@is_outdated}><FloorPlan plan={marked(@shown, lunch.ballot)}/></div>
       if not lunch.undecided.is_empty() {
         <p class="muted">"No answer yet from {wording.names(lunch.undecided)}."</p>
       }
@@ -123,4 +123,15 @@ view Review(group: Text, lunch: Today, on.close) {
       </footer>
     </form>
   </dialog.Dialog>
+}
+
+// Removing a place doesn't change the plan, so the review's marks can't hold still with it. A
+// removed place leaves the ballot once nobody has it ticked.
+fn marked(take plan: Plan, ballot: [Party]) -> Plan {
+  for edit party in plan.parties {
+    party.place.is_removed =
+      not ballot.any(option => option.place.id == party.place.id and not option.place.is_removed)
+  }
+
+  plan
 }

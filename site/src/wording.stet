@@ -4,6 +4,8 @@ import ../../src/people { Person }
 import ../../src/places
 import ../../src/today { Plan }
 
+pub const removed = "Removed from the list"
+
 pub fn about_place(place: places.Details) -> Text {
   var parts = List<Text>()
   if place.walk_minutes is some(minutes) { parts.push("{minutes} min walk") }
