@@ -10,10 +10,10 @@ import ./office { jump_to, monday, Office, on_schedule, skip_to, two_tables, wee
 with scenarios
 
 const reminder = "You haven't said whether you're coming to lunch."
-const request = "You're today's host, and the plan is waiting for you to confirm it."
+pub const request = "You're today's host, and the plan is waiting for you to confirm it."
 
 // Who is mailed on the way to that time, as in "Ann Bo".
-fn mailed_by(at: Str, day: Int = 1) -> Text {
+pub fn mailed_by(at: Str, day: Int = 1) -> Text {
   since = checkpoint()
   jump_to(at, day: day)
   mailed(since).map(mail => Text(mail.cut(':').0)).join(" ")
