@@ -1,12 +1,15 @@
 // Who is asked to confirm, between "Answer by" and "Leave at".
+import random
 import test_tabs
 import server/scenarios { Checkpoint, checkpoint, kill, set_peer, start, wait }
 import ./answers
 import ./confirm_page { requested }
+import ./invitations
 import ./lunch_mail { mailed }
 import ./mail_switch
 import ./main { play }
 import ./office { jump_to, monday, on_schedule, skip_to, two_tables, weekdays }
+import ./people
 import ./reminders { link_mailed, mailed_by, plan_mailed, request }
 
 with scenarios
@@ -82,5 +85,79 @@ test "a reopening asks the host, unless they've been asked already" {
     since = checkpoint()
     office.ann.send(office.reopening())
     expect asked(since) == told
+  })
+}
+
+type Step =
+  | answers
+  | stays_in
+  | takes_over
+  | flips_switch
+  | rejoins
+  | host_confirms
+  | host_reopens
+  | leaving_is_put_off
+  | relay_flips
+  | server_restarts
+
+test "whatever happens, a host is asked just when there's a plan to confirm and they haven't been" (
+  seed: u64,
+) {
+  set_time_limit(5m)
+  play(() => {
+    (office, members) = on_schedule(["Pho", "Pho", "Pho", "Deli"])
+    names: [Str] = ["Ann", "Bo", "Cy", "Di"]
+    var dice = random.new(seed), is_relay_up = true, is_put_off = false
+    var had = Set<Text>(), switched_off = Set<Text>()
+
+    // A step takes under a minute, so the steps at one time end before the next.
+    for (at, step_count) in [("11:30", 3), ("11:45", 20), ("12:15", 5)] {
+      var since = checkpoint()
+      jump_to(at)
+      for steps_left in reverse 0..=step_count {
+        lunch = office.today()
+        host = lunch.host?.name else "Ann"
+        has_plan = lunch.stage is not :confirmed(_) and not lunch.plan.parties.is_empty()
+        is_time = at == "11:45" or (at == "12:15" and is_put_off)
+        is_due = is_time and has_plan and is_relay_up and not switched_off.has(host)
+        expect asked(since) == if is_due and had.add(host) { host } else { "" }
+        if steps_left == 0 { break }
+
+        // With `post_call`, a step may be refused.
+        since = checkpoint()
+        who = dice.below(4)
+        (member, name, hosting) = (members[who], names[who], members[names.find(host) else never])
+        match Step.all[dice.below(Step.all.size)] {
+          :answers => _ = member.post_call(office.ticking(["Pho", "Deli"][dice.below(2)]))
+          :stays_in => member.send(Server.answers.stay_in(office.id, monday))
+          :takes_over => _ = member.post_call(office.handing_to(name))
+          :flips_switch => {
+            is_wanted = switched_off.swap_remove(host)
+            if not is_wanted { switched_off.add(host) }
+            hosting.send(Server.mail_switch.set(office.id, is_wanted))
+          }
+          :rejoins => if name != "Ann" {
+            member.send(Server.people.leave(office.id))
+            member.send(Server.invitations.accept(office.id, office.code()))
+            _ = switched_off.swap_remove(name)
+          }
+          :host_confirms => _ = hosting.post_call(office.confirming())
+          :host_reopens => _ = hosting.post_call(office.reopening())
+          :leaving_is_put_off => {
+            is_put_off = not is_put_off
+            office.set_schedule(weekdays(leave_at: if is_put_off { "12:45" } else { "12:15" }))
+          }
+          :relay_flips => {
+            is_relay_up = not is_relay_up
+            set_peer("smtp", if is_relay_up { :ok } else { :down }, optional: true)
+            wait(45s)
+          }
+          :server_restarts => {
+            kill()
+            start([])
+          }
+        }
+      }
+    }
   })
 }
