@@ -1,7 +1,7 @@
 # Notes
 
 ## Open questions
-- What should "Confirm this plan" do if the answers have changed since the mail was written? The ticket doesn't list that among the reasons for no button, but the host can't confirm a plan that has changed since it was shown, and only the mail shows it. For now the page has no button, says so, and links to Today. No second request is mailed, so one late answer costs the host the single press. Showing the new plan on that page would give it back.
+- Should saving the schedule or the zone after "Answer by" stop that day's requests? A time that's already past when it's saved waits for the next scheduled day, but every new host has to be asked. For now, requests go on if the save leaves today's "Answer by" at the same moment, as when only "Leave at" changes. They stop if it's moved to a time that's past, or cleared and set again.
 
 ## Rules that always hold
 ### The plan
@@ -23,6 +23,7 @@
 ### Lunch mail
 - It goes only to a current member who has it switched on, and shows nobody else's address.
 - No mail sends someone anywhere but to their seat in the plan that's confirmed when that try begins.
+- Nobody gets a second request to confirm from a group in a day, unless it's unknown whether the first went.
 - Trouble with mail never holds up lunch.
 - Opening a request's link changes nothing, however often it's opened.
 - That link never confirms a table at a removed place.
@@ -70,8 +71,9 @@
 ### The schedule
 - A group starts with no schedule. One has at least one day of the week, and three times, each later than the last: "Ask at", "Answer by" and "Leave at". They're whole minutes in the group's zone. On scheduled days, Today shows the last two while the plan isn't confirmed.
 - At "Ask at", each member who hasn't answered is mailed a reminder, even if the plan is confirmed, since they can still join a table. "Not today" is an answer.
-- At "Answer by", if the plan seats someone and isn't confirmed, the host is mailed a request to confirm it. Nothing is confirmed for them, and answers stay open.
-- Each of those goes at most once a day, even if the schedule is changed, or cleared and set again. A time that came with nobody to mail comes again if it's moved later. A time that's already past when the schedule or the zone is saved waits for the next scheduled day.
+- From "Answer by" until "Leave at", whenever the plan seats someone and isn't confirmed, even after a reopening, the host is mailed a request to confirm it, if they have mail on and haven't had one that day. One that was dropped unsent doesn't count. Nothing is confirmed for them, and answers stay open.
+- The reminder goes at most once a day, and each person gets at most one request a day, even if the schedule is changed, or cleared and set again, or they leave and come back. An "Ask at" that came with nobody to mail comes again if it's moved later, and if "Answer by" is moved later, new requests wait for it. A time that's already past when the schedule or the zone is saved waits for the next scheduled day, but requests go on if today's "Answer by" hasn't moved.
+- Older releases didn't save who had a request, so a group that had one on the day of an upgrade gets no more that day.
 - A reminder may go late until "Answer by", and a request until "Leave at", by the schedule as it then stands. A late request goes to whoever is the host by then. Both are dropped if today is no longer scheduled.
 - A scheduled time that the clocks skip comes as they jump, and one that they repeat comes the first time. A leaving time that they skip is refused, and one that they repeat is the first that's still ahead.
 
@@ -88,4 +90,5 @@
 - The link opens a small page with the group's name, today's "Leave at", a link to Today and one button, "Confirm the plan". It doesn't repeat the plan. Someone who's signed out signs in first.
 - The button confirms the mail's plan, with the leaving time that the page shows and no note, and then opens Today. People are mailed as for any confirmation. It works for whoever is the host by then, even if the mail went to someone else.
 - In place of the time and the button, the page gives the first of these reasons that applies: the link is for another day, the plan is confirmed, someone else is the host, today isn't scheduled, "Leave at" has come, the clocks skip "Leave at" today, the answers have changed or been reopened since the mail, or the plan has a table at a removed place. As in the review, a first answer of "Not today" is no change.
+- If the answers have changed since the mail, the link's page says so and links to Today, and that host isn't mailed again.
 - The page follows changes without a reload. A press that comes before it has heard is refused for the same reasons, or if the time that it showed has passed.

@@ -2,7 +2,7 @@
 
 A lunch picker for coworkers. Each day, those going out tick every place they'd accept and star a favorite. If one place suits everyone, they all go there. If not, the app finds the two that leave the fewest people out. The day's host confirms the plan, and everyone sees where they're going and with whom.
 
-An organizer can give the group a schedule, which reminds those who haven't answered and asks the host to confirm. That request gives the plan, and links to a page that confirms it with one press. People are mailed when a plan is confirmed or is off, and the lunch is final once its leaving time has come. The app can't know when people ate, so a plan with no leaving time is final four hours after it's confirmed. Until then, a dropout can undo it even if they've eaten.
+An organizer can give the group a schedule, which reminds those who haven't answered and asks the host to confirm. Until it's time to leave, each new host is asked too, once. That request gives the plan, and links to a page that confirms it with one press. People are mailed when a plan is confirmed or is off, and the lunch is final once its leaving time has come. The app can't know when people ate, so a plan with no leaving time is final four hours after it's confirmed. Until then, a dropout can undo it even if they've eaten.
 
     stet run --watch    # serves it at http://127.0.0.1:8081, and prints the mail that it would send
     stet test           # these two need Node 22.15 or later
@@ -51,12 +51,12 @@ The first three rules under this heading are also checked on every save.
 - That two names of places are the same just when they differ in capitals or spacing is only tested.
 - Leaving the fewest out, surviving a dropout or a late join, and who's the host when nobody chooses, are proved of each way to change a lunch in src/lunch.stet. That the routes use the right one is only tested. A lunch that's read from the disk is checked for fairness, and not for leaving the fewest out.
 - The proofs about mail don't reach the text that's sent. Its words, names, times, note, links, address, marks on removed places and list of who hasn't answered are only tested. So is that the sender keeps and drops just what the check says.
-- That a day's reminder and its request each go at most once is only partly proved. The schedule's record says that each is due at most once a day, between its time and the next, and no change can make a saved record forget. Saving that record along with the mail is only tested, and a mail can arrive twice if it's unknown whether the first try went.
+- That a day's reminder goes at most once, and its request at most once to each person, is only partly proved. By the schedule's record, the reminder is due at most once a day, and each is due only between its time and the next. No try sends a request to someone who's on record as having had one that day, and no change can make a saved record forget. Keeping that record in step with the mail is only tested, as is that a group's requests go one at a time. A mail can arrive twice if it's unknown whether the first try went.
 - The proof about outsiders covers the routes that src/privacy.stet lists, which today is all that take a group and no invitation code. It says nothing of timing, or of what someone learns by asking about a group of their own.
 
 ## What's only tested
 - That the server accepts a valid answer or late join, and refuses a place that isn't on the list. That a favorite is one of the ticks is checked whenever an answer is made or read.
-- That mail is queued for the right people at the right time, and is sent, even through outages, restarts and changes of the clocks. That it shows nobody else's address.
+- That mail is queued for the right people at the right time, including a request for each host who has a plan to confirm, and is sent, even through outages, restarts and changes of the clocks. That it shows nobody else's address.
 - That a valid schedule is saved, and that a group from before schedules still opens. A schedule's own rules are checked whenever one is made or read.
 - That the page shows the saved plan, its host, its times, its notice and which places have been removed, and offers "Take over" to the right people. That it sends the revision that the host was shown, to confirm or to reopen, and the name that each place had when it was ticked.
 - That opening a mail's link changes nothing, and which reason its page gives for having no button. That the page sends the link's revision and the time that it shows, comes after signing in, and fits a phone.

@@ -7,6 +7,7 @@ import server/backend { Tx, User }
 import server/private_rows { Private, Reader }
 import ./lunch { Lunch }
 import ./outbox
+import ./reminders
 import ./seating { Seat }
 import ./state { Group, Place, Role, State }
 
@@ -179,7 +180,8 @@ pub fn lunch_to_change(db: State, me: Viewer, now: Moment, day: time.Date) -> Lu
   todays
 }
 
-// If this confirms a plan or undoes one, the mail about it is saved in the same change.
+// If this confirms a plan, undoes one or leaves one for the host, the mail about it is saved in the
+// same change.
 pub fn save_lunch(edit db: State, edit tx: Tx, me: Viewer, day: time.Date, take changed: Lunch) {
   claim identical(saved_lunch(db, me.group, day), changed)
   claim db.lunches.differs_only_at(old db.lunches, (me.group, day))
@@ -189,6 +191,7 @@ pub fn save_lunch(edit db: State, edit tx: Tx, me: Viewer, day: time.Date, take 
   }
 
   db.lunches.put((me.group, day), Private(me.group, changed))
+  reminders.ask_host(db, edit tx, me)
 }
 
 // The recent lunches that were confirmed, oldest first.

@@ -1,7 +1,6 @@
 // When a group's schedule next needs attention, and which of its mails have been sent.
 import time
 import server/store
-import ./outbox { Topic }
 import ./schedule { Times }
 
 // It outlasts the schedule, so that clearing that and setting it again doesn't repeat a mail.
@@ -9,6 +8,12 @@ pub type Alarm {
   pub readonly at: Moment? = none,
   reminded_on: time.Date? = none,
   requested_on: time.Date? = none,
+
+  // Who was sent a request that day. It's empty if that was before names were saved.
+  asked: List<Text> = [],
+
+  // When a change of schedule or zone last moved that day's "Answer by".
+  moved_at: Moment? = none,
 }
 
 pub Alarm is store.Row
@@ -20,52 +25,59 @@ pub fn Alarm.has_reminded(self, day: time.Date) -> Bool {
   @reminded_on is some(last) and day <= last
 }
 
-pub fn Alarm.has_requested(self, day: time.Date) -> Bool {
+fn Alarm.has_requested(self, day: time.Date) -> Bool {
   @requested_on is some(last) and day <= last
+}
+
+pub fn Alarm.has_asked(self, person: Str, day: time.Date) -> Bool {
+  @has_requested(day) and (@requested_on != day or @asked.has(person))
 }
 
 pub fn Alarm.remembers(self, earlier: Alarm) -> Bool {
   (earlier.reminded_on is not some(day) or @has_reminded(day))
-    and (earlier.requested_on is not some(other_day) or @has_requested(other_day))
+    and (earlier.requested_on is not some(other_day)
+      or (@has_requested(other_day) and earlier.asked.all(person => @has_asked(person, other_day))))
 }
 
 pub fn Alarm.set(edit self, at: Moment?) { @at = at }
 
-// Returns the mail that's due, if it has anyone to go to, and notes that the day has had it. A time
-// from before `at` has been dealt with, or was already past when it was saved.
-pub fn Alarm.take_due(
-  edit self,
-  day: time.Date,
-  times: Times,
-  now: Moment,
-  has_readers: fn(Topic) -> Bool,
-) -> Topic? {
-  claim if result == :reminder {
+pub fn Alarm.note_move(edit self, now: Moment) { @moved_at = now }
+
+// Returns whether the reminder is due, and notes that the day has had it. A time from before `at`
+// has been dealt with, or was already past when it was saved.
+pub fn Alarm.take_reminder(edit self, day: time.Date, times: Times, now: Moment) -> Bool {
+  claim if result {
     times.ask_at <= now < times.answer_by
       and not (old self).has_reminded(day)
       and @has_reminded(day)
   }
 
-  claim if result == :request {
-    times.answer_by <= now < times.leave_at
-      and not (old self).has_requested(day)
-      and @has_requested(day)
-  }
+  at = @at else return false
+  if @has_reminded(day) or not (at <= times.ask_at <= now < times.answer_by) { return false }
+  @reminded_on = day
+  true
+}
 
-  at = try @at
-  if at <= times.ask_at <= now < times.answer_by {
-    if @has_reminded(day) or not has_readers(:reminder) { return none }
-    @reminded_on = day
-    return :reminder
-  }
+// Whether a request is due, if this person is the host and has a plan to confirm.
+pub fn Alarm.may_ask(self, person: Str, day: time.Date, times: Times, now: Moment) -> Bool {
+  claim if result { times.answer_by <= now < times.leave_at and not @has_asked(person, day) }
 
-  if at <= times.answer_by <= now < times.leave_at {
-    if @has_requested(day) or not has_readers(:request) { return none }
+  if @moved_at is some(moved) and times.answer_by <= moved { return false }
+
+  // With no names, anyone may be the one who had it.
+  if @requested_on == day and @asked.is_empty() { return false }
+  times.answer_by <= now < times.leave_at and not @has_asked(person, day)
+}
+
+pub fn Alarm.note_request(edit self, person: Str, day: time.Date) {
+  claim @has_asked(person, day) and @remembers(old self)
+
+  if not @has_requested(day) {
     @requested_on = day
-    return :request
+    @asked.clear()
   }
 
-  none
+  if not @has_asked(person, day) { @asked.push(person) }
 }
 
 pub data AlarmIndexes { due: store.Due }

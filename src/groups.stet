@@ -41,6 +41,7 @@ export mutation update(
   user: User,
   now: Now,
   edit db: State,
+  edit tx: Tx,
   group: Text,
   change: Edit<Details>,
 ) -> Details {
@@ -63,7 +64,10 @@ export mutation update(
   }
 
   access.save_group(edit db, me, changed)
-  if changed.zone != saved.zone { reminders.set_alarm(edit db, group, changed, now) }
+  if changed.zone != saved.zone {
+    reminders.follow_change(edit db, edit tx, me, saved, changed)
+  }
+
   typed
 }
 

@@ -3,12 +3,14 @@ import error
 import smtp
 import server/jobs { Queue }
 import server/mail
+import server/saved_state { Tx }
 import ./access { Viewer }
 import ./letter_wording
 import ./letters { Letter }
 import ./lunch { Lunch }
 import ./mail_settings { Mailer }
 import ./outbox { Errand, Outbox }
+import ./reminders
 import ./state { database, State }
 
 const options = jobs.Options {
@@ -25,11 +27,11 @@ const options = jobs.Options {
 // Runs until the server stops. It runs even if mail isn't set up, or the outbox would only grow.
 pub fn send_all() {
   settings = some(mail_settings.for_links()) catch _ { none }
-  Outbox {}.run_calls(database, :one_peer, job => send(settings, job.value), options: options)
+  Outbox {}.run(database, :one_peer, job => send(settings, job.value), finish, options: options)
 }
 
-// If this fails, it's called again later.
-fn send(settings: (Mailer, Href)?, errand: Errand) {
+// Returns whom it went to, or none if it was dropped. If this fails, it's called again later.
+fn send(settings: (Mailer, Href)?, errand: Errand) -> Text? {
   // A try sends at most one mail, which goes only to the reader of a letter that's ready.
   claim mail.try_send_smtp_if.calls.size <= 1
   claim before mail.try_send_smtp_if(m: sent) {
@@ -42,7 +44,7 @@ fn send(settings: (Mailer, Href)?, errand: Errand) {
   }
 
   db = database.state()
-  Ready { letter, reader, lunch, removed } = ready(db, errand, Clock.now()) else return
+  Ready { letter, reader, lunch, removed } = ready(db, errand, Clock.now()) else return none
   (mailer, site_url) = settings else fail error.other("mail isn't set up")
   words = letter_wording.words_for(db, reader, letter.news, lunch, site_url) catch e {
     fail error.other("a letter can't be written: {e}")
@@ -64,6 +66,19 @@ fn send(settings: (Mailer, Href)?, errand: Errand) {
   })
 
   jobs.require_sent(verdict)
+  letter.to
+}
+
+// This is the change that takes a mail out of the outbox. A request only counts once it has gone.
+fn finish(edit db: State, edit tx: Tx, errand: Errand, sent_to: Text?) {
+  if errand.topic is not :request { return }
+  if sent_to is some(person) {
+    _ = db.alarms.update(errand.group, alarm => alarm.note_request(person, errand.day))
+  }
+
+  // Another may have become due while this one was on its way.
+  (group, lunch) = access.unattended(db, errand.group, tx.now) else return
+  reminders.ask_if_due(db, edit tx, errand.group, group, lunch)
 }
 
 fn address_of(person: Str) -> smtp.Address {
@@ -89,10 +104,16 @@ fn ready(db: State, errand: Errand, now: Moment) -> Ready? {
       and access.saved_group(db, errand.group)?.day_at(now) == errand.day
   }
 
-  claim if result?.letter.news is some(:request(_, plan)) { plan.day == errand.day }
+  claim if result is some(found) and found.letter.news is :request(_, plan) {
+    plan.day == errand.day and not db.has_asked(errand.group, found.letter.to, errand.day)
+  }
 
   (group, lunch) = try access.unattended(db, errand.group, now)
   letter = try letters.letter_for(errand, group, lunch, now)
+  if letter.news is :request(..) and db.has_asked(errand.group, letter.to, errand.day) {
+    return none
+  }
+
   reader = try access.recipient(db, errand.group, letter.to)
   removed = if errand.topic is :request { access.removed_tables(db, reader, lunch) } else { [] }
   Ready { reader, letter, lunch, removed }

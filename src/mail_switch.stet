@@ -1,6 +1,7 @@
 // Each member's switch for a group's lunch mail.
-import server/backend { User }
+import server/backend { Tx, User }
 import ./access
+import ./reminders
 import ./state { State }
 
 export query is_on(user: User, db: State, group: Text) -> Bool {
@@ -8,10 +9,11 @@ export query is_on(user: User, db: State, group: Text) -> Bool {
   db.wants_mail(group, user.id)
 }
 
-export mutation set(user: User, edit db: State, group: Text, is_wanted: Bool) {
+export mutation set(user: User, edit db: State, edit tx: Tx, group: Text, is_wanted: Bool) {
   claim succeeds == ((old db).roles.row((group, user.id)) is not none)
   claim if succeeds { db.wants_mail(group, user.id) == is_wanted }
 
-  _ = access.viewer(db, user, group)
+  me = access.viewer(db, user, group)
   db.mail_switches.put((group, user.id), is_wanted)
+  reminders.ask_host(db, edit tx, me)
 }

@@ -76,7 +76,7 @@ fn send(user: User, now: Now, edit db: State, edit tx: Tx, group: Text, request:
     :confirm_by_link(day, revision, leave_at) =>
       confirm_link.confirm(user, now, edit db, edit tx, group, day, revision, leave_at)
     :group_details => _ = groups.details(user, db, group)
-    :update_group(change) => _ = groups.update(user, now, edit db, group, change)
+    :update_group(change) => _ = groups.update(user, now, edit db, edit tx, group, change)
     :visits => _ = history.visits(user, now, db, group)
     :confirm(day, revision, note, leave_at) =>
       hosting.confirm(user, now, edit db, edit tx, group, day, revision, note, leave_at)
@@ -85,7 +85,7 @@ fn send(user: User, now: Now, edit db: State, edit tx: Tx, group: Text, request:
     :code => _ = invitations.code(user, db, group)
     :replace_link => invitations.replace_link(user, edit db, edit tx, group)
     :mail_is_on => _ = mail_switch.is_on(user, db, group)
-    :set_mail(is_wanted) => mail_switch.set(user, edit db, group, is_wanted)
+    :set_mail(is_wanted) => mail_switch.set(user, edit db, edit tx, group, is_wanted)
     :list_people => _ = people.list(user, db, group)
     :promote(person) => people.promote(user, edit db, group, person)
     :remove_person(person) => people.remove(user, edit db, edit tx, group, person)
@@ -95,7 +95,7 @@ fn send(user: User, now: Now, edit db: State, edit tx: Tx, group: Text, request:
     :update_place(id, change) => _ = places.update(user, now, edit db, group, id, change)
     :remove_place(seen) => places.remove(user, edit db, group, seen)
     :schedule => _ = scheduling.details(user, db, group)
-    :update_schedule(change) => _ = scheduling.update(user, now, edit db, group, change)
+    :update_schedule(change) => _ = scheduling.update(user, edit db, edit tx, group, change)
     :overview => _ = today.overview(user, now, db, group)
   }
 }

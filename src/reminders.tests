@@ -175,14 +175,15 @@ test "a late request gives the plan as it then stands, and its link is for that 
   })
 }
 
-test "nobody is asked to confirm a plan that seats nobody, though they are if the time is put off" {
+test "nobody is asked to confirm a plan that seats nobody, or before a time that's put off" {
   play(() => {
     (office, members) = on_schedule(["", "Pho"])
     skip_to("11:44")
     expect mailed_by("11:45") == ""
-    members[0].send(office.ticking("Pho"))
+    since = checkpoint()
     office.set_schedule(weekdays(answer_by: "12:00"))
-    expect mailed_by("11:59") == "" and mailed_by("12:00") == "Bo"
+    members[0].send(office.ticking("Pho"))
+    expect mailed(since).is_empty() and mailed_by("11:59") == "" and mailed_by("12:00") == "Bo"
   })
 }
 

@@ -1,5 +1,6 @@
 // Who is asked to confirm, between "Answer by" and "Leave at".
 import random
+import tasks
 import test_tabs
 import server/scenarios { Checkpoint, checkpoint, kill, set_peer, start, wait }
 import ./answers
@@ -85,6 +86,107 @@ test "a reopening asks the host, unless they've been asked already" {
     since = checkpoint()
     office.ann.send(office.reopening())
     expect asked(since) == told
+  })
+}
+
+test "a save stops the day's requests just if it moves \"Answer by\" to a time that's past" {
+  change = each(0..4)
+  play(() => {
+    (office, members, _) = requested()
+    match change {
+      0 => office.set_schedule(weekdays(ask_at: "10:00", leave_at: "12:30"))
+      1 => office.move_to("America/Toronto")
+      2 => office.set_schedule(weekdays(answer_by: "11:40"))
+      else => for wanted in [none, some(weekdays())] { office.set_schedule(wanted) }
+    }
+
+    var since = checkpoint()
+    members[2].send(office.handing_to("Cy"))
+    expect asked(since) == if change < 2 { "Cy" } else { "" }
+
+    skip_to("11:35", day: 2)
+    for member in members[..2] { member.send(office.ticking("Pho")) }
+    since = checkpoint()
+    jump_to("11:45", day: 2)
+    expect asked(since) == "Ann"
+  })
+}
+
+test "a request that was dropped unsent doesn't count" {
+  play(() => {
+    (office, _) = two_tables()
+    set_peer("smtp", :down)
+    skip_to("11:45")
+    office.ann.send(office.confirming())
+    set_peer("smtp", :ok)
+    wait(2m)
+    since = checkpoint()
+    office.ann.send(office.reopening())
+    expect asked(since) == "Ann"
+  })
+}
+
+test "if the host changes while a slow relay has the request, each is asked once" {
+  (hosts, told) = each(("Bo", "Ann Bo"), ("Bo Ann", "Ann"), ("Bo Ann Cy", "Ann Cy"))
+  play(() => {
+    (office, _) = two_tables()
+    set_peer("smtp", :slow(20s))
+    since = checkpoint()
+    skip_to("11:45")
+    for name in hosts.words() { office.ann.send(office.handing_to(name)) }
+    wait(2m)
+    expect asked(since) == told
+  })
+}
+
+test "a new host doesn't wait for the next try of a request that was refused" {
+  play(() => {
+    (office, members) = two_tables()
+    set_peer("smtp", :status(550))
+    skip_to("11:45")
+    wait(1m)
+    set_peer("smtp", :ok)
+    since = checkpoint()
+    members[1].send(office.handing_to("Bo"))
+    expect asked(since) == "Bo"
+  })
+}
+
+test "if takeovers race with \"Answer by\", nobody is asked twice, and the last host is asked" {
+  set_time_limit(5m)
+  play(() => {
+    (office, members) = on_schedule(["Pho", "Pho", "Pho"])
+    racers = [(1, "Bo"), (2, "Cy"), (1, "Bo")].map(((at, name)) => {
+      members[at].new_call(office.handing_to(name))
+    })
+
+    skip_to("11:44")
+    since = checkpoint()
+    simulate(only: [], () => {
+      _ = tasks.map_index(4, at => if at == 3 { jump_to("11:45") } else { _ = racers[at].send() })
+      wait(1m)
+    })
+
+    told = asked(since).words().list().map(name => Text(name))
+    expect Set.of(told).size == told.size and told.has(office.today().host?.name else "")
+  })
+}
+
+test "whatever fails as someone takes over, they're asked just if they did" {
+  set_time_limit(5m)
+  play(() => {
+    (office, members) = on_schedule(["Pho", "Pho"])
+    skip_to("11:45")
+    (taking_over, since) = (office.handing_to("Bo"), checkpoint())
+    simulate(() => {
+      _ = members[1].post_call(taking_over)
+      wait(1s)
+    })
+
+    wait(6m)
+    mails = mailed(since)
+    expect mails.all(mail => mail.starts_with("Bo: {request}"))
+    expect mails.is_empty() == (office.today().host?.name == "Ann")
   })
 }
 

@@ -1,6 +1,6 @@
 // Showing and changing a group's schedule.
 import calls { Edit }
-import server/backend { Now, User }
+import server/backend { Tx, User }
 import ./access
 import ./local_time { Minute }
 import ./reminders
@@ -17,8 +17,8 @@ export query details(user: User, db: State, group: Text) -> Details? {
 // A change to none clears the schedule.
 export mutation update(
   user: User,
-  now: Now,
   edit db: State,
+  edit tx: Tx,
   group: Text,
   change: Edit<Details?>,
 ) -> Details? {
@@ -26,8 +26,11 @@ export mutation update(
   saved = access.group(db, me)
   typed = change.over(saved.schedule.map(shown))
   changed = Group { ..saved, schedule: if typed is some(fields) { checked(fields) } else { none } }
-  if changed != saved { reminders.set_alarm(edit db, group, changed, now) }
   access.save_group(edit db, me, changed)
+  if changed != saved {
+    reminders.follow_change(edit db, edit tx, me, saved, changed)
+  }
+
   changed.schedule.map(shown)
 }
 

@@ -80,12 +80,27 @@ test "a reminder or a request isn't forgotten" {
   var before = sample_state(), alarm = Alarm()
   alarm.set(start)
   times = Times { ask_at: start, answer_by: start + 1h, leave_at: start + 2h }
-  expect alarm.take_due(today, times, start + each(0s, 1h), _ => true) is not none
+  if each(false, true) {
+    expect alarm.take_reminder(today, times, start)
+  } else {
+    alarm.note_request("bo", today)
+  }
+
   before.alarms.put("floor", alarm)
   alarm.set(none)
   expect is_allowed_in(before, "ann", db => db.alarms.put("floor", alarm))
   expect not is_allowed_in(before, "ann", db => db.alarms.put("floor", Alarm()))
   expect not is_allowed_in(before, "ann", db => db.alarms.remove("floor"))
+}
+
+test "nor is who had a request" {
+  var before = sample_state(), alarm = Alarm(), without_bo = Alarm()
+  alarm.note_request("bo", today)
+  before.alarms.put("floor", alarm)
+  alarm.note_request("cy", today)
+  without_bo.note_request("cy", today)
+  expect is_allowed_in(before, "ann", db => db.alarms.put("floor", alarm))
+  expect not is_allowed_in(before, "ann", db => db.alarms.put("floor", without_bo))
 }
 
 test "only a group's members change its places" {
