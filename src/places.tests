@@ -76,6 +76,43 @@ test "no spacing or spelling of a listed name can be added, or given to another 
   })
 }
 
+test "capitals, spaces and invisible characters don't make another place, but accents do" {
+  play(() => {
+    office = Office(places: "Işık İpek Subway Tacos Cafe Café")
+    for (typed, listed) in [
+      ("IŞIK", "Işık"),
+      ("ipek", "İpek"),
+      ("Sub Way", "Subway"),
+      ("Tacos\u{200e}", "Tacos"),
+    ] {
+      expect office.add_place(typed) fails e and e.message == "{listed} is already on the list."
+    }
+
+    expect office.ann.send(office.renaming("Tacos", "SUB WAY")) fails e
+      and e.message == "Subway is already on the list."
+    expect office.ann.send(office.renaming("Subway", "Sub Way")).name == "Sub Way"
+  })
+}
+
+test "a name with nothing visible is refused as a blank one is" with test_tabs {
+  name = each(" ", "\u{200e}", "\u{a0}\u{200b}")
+  is_new = each(true, false)
+  play(() => {
+    office = Office(places: "Pho")
+    tab = office.open(office.ann, "/places")
+    if is_new {
+      add_by_form(tab, name)
+    } else {
+      tab.click("Edit Pho")
+      tab.type(css("dialog input[required]"), name)
+      tab.click("Save")
+    }
+
+    expect tab.texts(css("tbody b")) == ["Pho"]
+    expect tab.is_visible("Name the place in up to 40 characters.")
+  })
+}
+
 test "a screen that's behind can't overwrite, remove or revive a place" {
   play(() => {
     office = Office(places: "Pho Deli")
