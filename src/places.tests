@@ -1,3 +1,4 @@
+import random
 import test_tabs { BrowserTab, css }
 import server/scenarios
 import ./main { play }
@@ -111,6 +112,76 @@ test "a name with nothing visible is refused as a blank one is" with test_tabs {
     expect tab.texts(css("tbody b")) == ["Pho"]
     expect tab.is_visible("Name the place in up to 40 characters.")
   })
+}
+
+// Each row is one letter, and has the ways to type it.
+const letters: List<List<Text>> = [
+  ["i", "I", "ı", "İ", "i\u{307}", "I\u{307}"],
+  ["í", "Í", "ı\u{301}", "i\u{200d}\u{301}"],
+  ["ş", "Ş", "s\u{327}"],
+  ["ß", "ss", "S S"],
+  ["'"],
+  ["’"],
+]
+
+const gaps: List<Text> = [
+  "",
+  "",
+  "",
+  " ",
+  "\t",
+  "\u{a0}",
+  "\u{ad}",
+  "\u{200e}",
+  "\u{2800}",
+  "\u{7f}",
+]
+
+test "however names are typed, one is refused just if it's blank or another place has its letters" (
+  seed: u64,
+) {
+  set_time_limit(5m)
+  play(() => {
+    office = Office()
+    var dice = random.new(seed), listed = Map<Text, List<Int>>()
+    for _ in 0..40 {
+      word = List.filled_by(dice.below(3), _ => Int(dice.below(letters.size)))
+      var name: Text = "{gaps[dice.below(gaps.size)]}"
+      for letter in word {
+        name += letters[letter][dice.below(letters[letter].size)] + gaps[dice.below(gaps.size)]
+      }
+
+      if name.is_blank() or listed.size == 20 { continue }
+      old_name = listed.keys().get(dice.below(2 * listed.size + 1))
+      is_free = not word.is_empty() and listed.all((other, its) => its != word or other == old_name)
+      reply = if old_name is some(renamed) {
+        office.ann.post_call(office.renaming(renamed, name))
+      } else {
+        office.ann.post_call(Server.places.add(office.id, Details { name }))
+      }
+
+      expect reply.status() == if is_free { 200 } else { 400 }
+      if is_free {
+        listed.retain((other, _) => other != old_name)
+        listed[name] = word
+      }
+    }
+
+    shown_names = office.ann.send(Server.places.list(office.id)).map(it => Text(it.details.name))
+    expect shown_names.sorted() == listed.keys().sorted()
+  })
+}
+
+test "in all of Unicode, a capital, a space or an ignorable character never makes another name" {
+  set_time_limit(5m)
+  for code in 0..=0x10ffff {
+    char = Char.of(code) else continue
+    is_unseen = char.is_space() or unicode.is_default_ignorable(char)
+    if not is_unseen and not unicode.is_lower(char) { continue }
+    typed: Text = "a{char}b"
+    place = Place { name: typed, note: "", walk_minutes: none }
+    expect place.is_called(unicode.upper(typed)) and place.is_called("ab") == is_unseen
+  }
 }
 
 test "a screen that's behind can't overwrite, remove or revive a place" {
