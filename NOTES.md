@@ -59,7 +59,8 @@
 - A day runs from midnight to midnight in the group's time zone, which starts as its founder's. A change of zone that would change the date is refused if either day has answers, including "Not today".
 - A group has up to 50 people and 20 places, counting removed ones that are ticked today, and a person is in up to 10 groups.
 - Two members may have the same name.
-- No two places in a group have the same name, whatever their capitals or spacing. Punctuation counts, even the shape of an apostrophe.
+- A place can't be added or renamed with the name of another in its group. Comparing names ignores capitals, all spaces and invisible characters, and counts I, ı, İ and i as one letter. Other accents and punctuation count, even the shape of an apostrophe. A name is shown as it was typed, and one with nothing visible is refused as a blank one is.
+- A list that was saved with such names keeps them, and each can be ticked, edited, removed, or renamed to a name that no other place has. One that's removed can't come back while its twin is listed. If both are removed, adding one's exact spelling brings back that one.
 - A place can't be renamed on a day when someone else has ticked it.
 - A renamed place shows its new name in past lunches, and "Same as last time" ticks it. A tick for it that isn't saved yet is dropped, and the person is told.
 - A removed place stays on today's list for as long as someone has it ticked. It's marked "Removed from the list" on the ballot, at its table on Today and in the review, without a reload, and in a request's plan. Removing it changes no answer or seat and mails nobody, and the host can still confirm on Today.

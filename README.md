@@ -48,7 +48,7 @@ The first three rules under this heading are also checked on every save.
 - They're about calls that return, and don't rule out a panic. They trust Stet's store and its sign-in.
 - Finding the date in a group's time zone, whether that day is scheduled, and when its scheduled times come, is only tested.
 - "Final" goes by the server's clock, so setting that back could open the lunch again. A plan with no leaving time that was confirmed before the four-hour rule never becomes final, though it can only be changed on its day.
-- That two names of places are the same just when they differ in capitals or spacing is only tested.
+- That two names of places are the same just when they differ in capitals, spaces, invisible characters or the dot on an i is only tested.
 - Leaving the fewest out, surviving a dropout or a late join, and who's the host when nobody chooses, are proved of each way to change a lunch in src/lunch.stet. That the routes use the right one is only tested. A lunch that's read from the disk is checked for fairness, and not for leaving the fewest out.
 - The proofs about mail don't reach the text that's sent. Its words, names, times, note, links, address, marks on removed places and list of who hasn't answered are only tested. So is that the sender keeps and drops just what the check says.
 - That a day's reminder goes at most once, and its request at most once to each person, is only partly proved. By the schedule's record, the reminder is due at most once a day, and each is due only between its time and the next. No try sends a request to someone who's on record as having had one that day, and no change can make a saved record forget. Keeping that record in step with the mail is only tested, as is that a group's requests go one at a time. A mail can arrive twice if it's unknown whether the first try went.
@@ -57,7 +57,7 @@ The first three rules under this heading are also checked on every save.
 ## What's only tested
 - That the server accepts a valid answer or late join, and refuses a place that isn't on the list. That a favorite is one of the ticks is checked whenever an answer is made or read.
 - That mail is queued for the right people at the right time, including a request for each host who has a plan to confirm, and is sent, even through outages, restarts and changes of the clocks. That it shows nobody else's address.
-- That a valid schedule is saved, and that a group from before schedules still opens. A schedule's own rules are checked whenever one is made or read.
+- That a valid schedule is saved, and that what older releases saved still opens. A schedule's own rules are checked whenever one is made or read.
 - That the page shows the saved plan, its host, its times, its notice and which places have been removed, and offers "Take over" to the right people. That it sends the revision that the host was shown, to confirm or to reopen, and the name that each place had when it was ticked.
 - That opening a mail's link changes nothing, and which reason its page gives for having no button. That the page sends the link's revision and the time that it shows, comes after signing in, and fits a phone.
 - How ties are broken, between places and between pairs, and who sits at which of two tables.

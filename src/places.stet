@@ -7,6 +7,7 @@ import server/backend { Now, Tx, User }
 import server/private_rows { Private }
 import ./access { Viewer }
 import ./lunch { Lunch }
+import ./spelling
 import ./state { Note, Place, PlaceName, State, WalkMinutes }
 
 pub data Details { name: PlaceName, note: Note = "", walk_minutes: WalkMinutes? = none }
@@ -64,7 +65,8 @@ export query list(user: User, db: State, group: Text) -> List<ShownPlace> {
 
 export mutation add(user: User, edit db: State, edit tx: Tx, group: Text, details: Details) {
   me = access.viewer(db, user, group)
-  namesake = find_named(db, me, details.name)
+  check_is_visible(details.name)
+  namesake = namesakes(db, me, details.name).first()
   if namesake is some((_, place)) and not place.is_removed { fail name_taken(place) }
   id = namesake?.0 else tx.new_id()
   if namesake is none and db.places.has((group, id)) { panic("a new id is in use") }
@@ -88,8 +90,11 @@ export mutation update(
   saved = listed_place(db, me, id)
   details = change.over(shown(id, saved).details)
   is_renamed = details.name != saved.name
-  if is_renamed and find_named(db, me, details.name) is some((other_id, other)) and other_id != id {
-    fail name_taken(other)
+  if is_renamed {
+    check_is_visible(details.name)
+    for (other_id, other) in namesakes(db, me, details.name) {
+      if other_id != id { fail name_taken(other) }
+    }
   }
 
   // Otherwise they could be sent somewhere that they didn't tick.
@@ -138,16 +143,26 @@ fn listed_place(db: State, me: Viewer, id: Str) -> Place {
   fail calls.not_found("That place has been removed from the list.")
 }
 
-fn find_named(db: State, me: Viewer, name: Str) -> (Text, Place)? {
-  claim if result is some((id, found)) {
-    identical(access.place(db, me, id), some(found)) and found.is_called(name)
+// This isn't part of PlaceName, since a list that was saved with such a name still has to open.
+fn check_is_visible(name: Str) {
+  if spelling.place_key(name).is_empty() {
+    fail calls.invalid("Name the place in up to 40 characters.", field: "name")
+  }
+}
+
+// An older list may have several. Those that are listed come first, and then one that's spelled
+// just so.
+fn namesakes(db: State, me: Viewer, name: Str) -> List<(Text, Place)> {
+  claim every namesake in result {
+    identical(access.place(db, me, namesake.0), some(namesake.1)) and namesake.1.is_called(name)
   }
 
+  var found = List<(Text, Place)>()
   for id, place in access.places(db, me) {
-    if place.is_called(name) { return (id, place) }
+    if place.is_called(name) { found.push((id, place)) }
   }
 
-  none
+  found.sorted_by(((_, place)) => (place.is_removed, place.name != name))
 }
 
 fn name_taken(place: Place) -> calls.CallError {

@@ -64,10 +64,10 @@ test "an extra space doesn't make another place" {
 
 test "no spacing or spelling of a listed name can be added, or given to another place" {
   play(() => {
-    office = Office(places: "Deli CaféBar")
+    office = Office(places: "Deli")
     office.add_place("Café Bar")
     for word in ["Café", " CAFÉ", "cafe\u{301}"] {
-      for gap in [" ", "   ", "\t", "\n", "\u{a0}", " \u{3000}"] {
+      for gap in ["", " ", "   ", "\t", "\n", "\u{a0}", " \u{3000}"] {
         name: Text = "{word}{gap}Bar"
         expect office.add_place(name) fails e and e.message.starts_with("Café Bar is already")
         expect office.ann.send(office.renaming("Deli", name)) fails e

@@ -2,7 +2,6 @@
 // see it.
 import time
 import tzdata
-import unicode
 import zone
 import server/members
 import server/private_rows { Private }
@@ -12,6 +11,7 @@ import ./alarm { Alarm, AlarmIndexes }
 import ./lunch { Lunch }
 import ./schedule { Schedule, Times }
 import ./seating { Seat }
+import ./spelling { place_key }
 
 // A form shows the message that follows each `where`.
 pub type UserName = Text
@@ -29,10 +29,8 @@ pub type WalkMinutes = Int where 1 <= it <= 60, "Enter from 1 to 60 minutes."
 // A removed place keeps its row if a lunch names it.
 pub data Place { name: PlaceName, note: Note, walk_minutes: WalkMinutes?, is_removed: Bool = false }
 
-// Capitals and spacing don't make it another name.
-pub fn Place.is_called(self, name: Str) -> Bool { name_key(@name) == name_key(name) }
-
-fn name_key(name: Str) -> Text { unicode.name_key(unicode.words(name).join(" ")) }
+// Capitals, spaces and invisible characters don't make it another name.
+pub fn Place.is_called(self, name: Str) -> Bool { place_key(@name) == place_key(name) }
 
 // A group's days begin and end in its time zone.
 pub data Group { name: GroupName, zone: Text, invitation_code: Text, schedule: Schedule? = none }
