@@ -13,9 +13,11 @@ import server/http
 import server/private_rows
 import server/saved_state
 import ./access
+import ./account
 import ./hosting
 import ./lunch
 import ./lunch_mail
+import ./people
 import ./privacy
 import ./reminders
 import ./routes
@@ -33,6 +35,9 @@ claim never uses private_rows.read_as except [
 // No route can get at them by way of the mail.
 claim never uses access.unattended except [lunch_mail.send_all, reminders.ring_all]
 claim never uses access.recipient except [lunch_mail.send_all]
+
+// Whatever names a person to a reader has to say who the reader is.
+claim never uses account.name_of except [people.shown]
 
 // So no other route can confirm a plan without the revision that the host named.
 claim never uses lunch.Lunch.confirm except [hosting.confirm]
