@@ -59,6 +59,7 @@
 - A day runs from midnight to midnight in the group's time zone, which starts as its founder's. A change of zone that would change the date is refused if either day has answers, including "Not today".
 - A group has up to 50 people and 20 places, counting removed ones that are ticked today, and a person is in up to 10 groups.
 - Two members may have the same name.
+- Wherever a screen or a lunch mail names someone other than its reader, and that name is You in any capitals, " (coworker)" is added. Spaces around the name and invisible characters in it make no difference.
 - A place can't be added or renamed with the name of another in its group. Comparing names ignores capitals, all spaces and invisible characters, and counts I, ı, İ and i as one letter. Other accents and punctuation count, even the shape of an apostrophe. A name is shown as it was typed, and one with nothing visible is refused as a blank one is.
 - A list that was saved with such names keeps them, and each can be ticked, edited, removed, or renamed to a name that no other place has. One that's removed can't come back while its twin is listed. If both are removed, adding one's exact spelling brings back that one.
 - A place can't be renamed on a day when someone else has ticked it.

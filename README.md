@@ -60,6 +60,7 @@ The first three rules under this heading are also checked on every save.
 - That a valid schedule is saved, and that what older releases saved still opens. A schedule's own rules are checked whenever one is made or read.
 - That the page shows the saved plan, its host, its times, its notice and which places have been removed, and offers "Take over" to the right people. That it sends the revision that the host was shown, to confirm or to reopen, and the name that each place had when it was ticked.
 - That opening a mail's link changes nothing, and which reason its page gives for having no button. That the page sends the link's revision and the time that it shows, comes after signing in, and fits a phone.
+- That a member called You is never taken for the reader. The compiler also checks that only the function which marks that name calls the one that looks names up.
 - How ties are broken, between places and between pairs, and who sits at which of two tables.
 - That people stay in the order that they answered in, which decides who takes over as host.
 - That joining takes the current link, that no group's data shows up in another's, and that no reply has an email address. The compiler also checks that only src/access.stet and the store's rules can open a group's saved settings, places and lunches.

@@ -4,9 +4,9 @@ import calls
 import time
 import server/backend { Now, Tx, User }
 import ./access
-import ./account
 import ./hosting
 import ./local_time { Minute }
+import ./people
 import ./state { State }
 
 pub type Offer = button(leave_at: Minute) | refusal(why: Text)
@@ -33,7 +33,8 @@ export query offer(
   lunch = access.lunch_on(db, me, day)
   if lunch.is_confirmed() { return :refusal("The plan is already confirmed.") }
   if lunch.host is some(host) and host != user.id {
-    return :refusal("{account.name_of(db, host)} is the host, so only they can confirm the plan.")
+    name = people.shown(db, me, host).name
+    return :refusal("{name} is the host, so only they can confirm the plan.")
   }
 
   todays = settings.schedule_on(day)

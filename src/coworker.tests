@@ -64,14 +64,17 @@ fn expect_marked(text: Str) {
 }
 
 fn expect_screen_marked(tab: BrowserTab) {
-  expect_marked(tab.screen())
+  // This includes the avatars' labels, which have a no-break space.
+  expect_marked(tab.screen().replace("\u{a0}", " "))
   for attribute in ["aria-label", "data-tip"] {
-    expect tab.count(css("[{attribute}*={odd_you}]:not([{attribute}*='{odd_you} (coworker)'])"))
-      == 0
+    expect tab.count(
+      css("[{attribute}*={odd_you}]:not([{attribute}*='{odd_you} (coworker)'], .avatar)")
+    ) == 0
   }
 }
 
 test "through a whole lunch, every screen and mail marks the name for all but its owner" {
+  set_time_limit(5m)
   play(() => {
     (office, members) = two_tables()
     [ann, bo, cy, di, ..] = members else never

@@ -1,7 +1,6 @@
 // Puts a letter into words.
 import time
 import ./access { Viewer }
-import ./account
 import ./letters { News, Suggestion }
 import ./lunch { Lunch }
 import ./people
@@ -38,7 +37,7 @@ pub fn words_for(db: State, reader: Viewer, news: News, lunch: Lunch, site_url: 
     :seat(place, company) => {
       name = place_name(db, reader, place)
       lines.push(
-        "You're going to {name}, with {listed(company.map(id => account.name_of(db, id)))}."
+        "You're going to {name}, with {names_of(db, reader, company)}."
       )
       "Lunch is at {name}"
     }
@@ -56,7 +55,7 @@ pub fn words_for(db: State, reader: Viewer, news: News, lunch: Lunch, site_url: 
         if host == reader.person {
           "You're the host."
         } else {
-          "{account.name_of(db, host)} is the host."
+          "{people.shown(db, reader, host).name} is the host."
         }
       )
       "The lunch plan is off"
@@ -101,13 +100,17 @@ fn plan_lines(db: State, reader: Viewer, plan: Suggestion, lunch: Lunch) -> List
   lists.push(("No answer yet", members.filter(id => not lunch.has_answered(id))))
   lists
     .filter(list => not list.1.is_empty())
-    .map(((label, ids)) => { "{label}: {listed(ids.map(id => account.name_of(db, id)))}" })
+    .map(((label, ids)) => { "{label}: {names_of(db, reader, ids)}" })
 }
 
 fn clock_time(at: time.TimeOfDay) -> Text { "{at.hour.zero_pad(2)}:{at.minute.zero_pad(2)}" }
 
 fn place_name(db: State, reader: Viewer, id: Str) -> Text {
   places.with_id(db, reader, id).details.name
+}
+
+fn names_of(db: State, reader: Viewer, ids: [Text]) -> Text {
+  listed(ids.map(id => people.shown(db, reader, id).name))
 }
 
 // As in "Ann, Bo and Cy".

@@ -7,15 +7,20 @@ import ./account
 import ./groups
 import ./history
 import ./invitations
+import ./spelling
 import ./state { State }
 
-// Someone as the page shows them.
+// Someone as a screen or a mail shows them to its reader.
 pub data Person { key id: Text, name: Text, is_me: Bool }
 
 pub data Member { person: Person, is_organizer: Bool }
 
+// The reader is called "You", so nobody else may be.
 pub fn shown(db: State, me: Viewer, id: Str) -> Person {
-  Person { id, name: account.name_of(db, id), is_me: id == me.person }
+  var name = account.name_of(db, id)
+  is_me = id == me.person
+  if not is_me and spelling.reads_as_you(name) { name += " (coworker)" }
+  Person { id, name, is_me }
 }
 
 export query list(user: User, db: State, group: Text) -> List<Member> {

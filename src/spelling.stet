@@ -14,6 +14,8 @@ pub fn place_key(name: Str) -> Text {
   key
 }
 
+pub fn reads_as_you(name: Str) -> Bool { unicode.name_key(visible(name)) == "you" }
+
 const dot_above = '\u{307}'
 const blank_braille = '\u{2800}'
 

@@ -2,7 +2,6 @@
 import time
 import server/backend { Now, User }
 import ./access { Viewer }
-import ./account
 import ./answers { Picks }
 import ./local_time
 import ./lunch { Lunch, Shortfall }
@@ -63,7 +62,7 @@ export query overview(user: User, now: Now, db: State, group: Text) -> Today {
     stage: match saved.stage {
       :choosing => :choosing
       :confirmed(note) => :confirmed(note)
-      :upset(person) => :upset(account.name_of(db, person))
+      :upset(person) => :upset(people.shown(db, me, person).name)
     },
     timetable: if saved.is_confirmed() { none } else { timetable(settings, day, now) },
     leaving_time: saved.leaves_at.map(at => settings.clocks().to_local(at).time),

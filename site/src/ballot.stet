@@ -159,7 +159,7 @@ view Takers(guests: [Guest]) {
 
   <span class="takers" role="img" tabindex="0" aria-label={@description} data-tip={@description}>
     for guest in guests[..min(guests.size, max_faces)] key guest.person.id {
-      <Avatar class="face" name={guest.person.name}/>
+      <Avatar class="face" name={wording.avatar_name(guest.person)}/>
     }
     <span class="count">{guests.size}</span>
   </span>

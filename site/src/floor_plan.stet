@@ -43,7 +43,7 @@ view Chairs(guests: [Guest], ...ul) {
     for guest in guests key guest.person.id {
       <li class.me={guest.person.is_me} class.pleased={guest.is_favorite}>
         <span class="chair">
-          <Avatar name={guest.person.name}/>
+          <Avatar name={wording.avatar_name(guest.person)}/>
           if guest.is_favorite {
             <span class="favorite" role="img" aria-label="Favorite" data-tip="Their favorite">
               <Icon name={icons.star}/>

@@ -14,6 +14,7 @@ import ../../src/scheduling
 import ./group_settings { GroupSettings }
 import ./layout { GroupLayout }
 import ./schedule_form { ScheduleForm }
+import ./wording
 
 view PeopleScreen(group: Text) at "/groups/{group}/people" in GroupLayout {
   live members = await Server.people.list(group)
@@ -48,7 +49,7 @@ view PeopleScreen(group: Text) at "/groups/{group}/people" in GroupLayout {
 
 view MemberRow(group: Text, member: Member, may_manage: Bool) {
   <li>
-    <Avatar name={member.person.name}/>
+    <Avatar name={wording.avatar_name(member.person)}/>
     <div>
       <span class="name">
         {member.person.name} if member.person.is_me { " (you)" }
