@@ -85,7 +85,7 @@
 - "Mail me about lunch" is on the People screen, for each group. It starts on, even for someone who left and came back, and doesn't affect mail about an account.
 - Each mail has one recipient, names the group, links to Today, and says where the switch is. Its times are on a 24-hour clock, in the group's zone.
 - Unsent mail is tried again, even after a restart, with the facts as they then stand. It may repeat only if it's unknown whether it went.
-- A mail that no longer applies is dropped: a reminder to someone who has answered, a request once the plan is confirmed or seats nobody, the confirmation of a plan that's been undone, "it's off" once another has been confirmed, either of those to someone who's no longer going, and anything about a lunch that's final or a day that's over.
+- A mail that no longer applies is dropped: a reminder to someone who has answered, a request once the plan is confirmed or seats nobody or if its host has had one, the confirmation of a plan that's been undone, "it's off" once another has been confirmed, either of those to someone who's no longer going, and anything about a lunch that's final or a day that's over.
 
 ### Confirming from the mail
 - The request gives the plan as it stands at that try, and calls it a suggestion: each table's place and people, who's left out, and who hasn't answered. A list with nobody in it is omitted. Then comes a link, "Confirm this plan". If the plan or its marks change before the relay takes the mail, it's written again.

@@ -33,7 +33,7 @@ These are about the server. Nothing about the page is proved. A plan's *revision
 Each of these holds when a try to send the mail begins.
 - **It goes only to a member who wants it.** Each try sends at most one mail, with one recipient. They're in the group and have their switch on, and the lunch is today's and isn't final.
 - **It's about the right people and places.** A seat is the reader's own in the confirmed plan, with just the others at that table. "No seat" lists just the plan's tables, and "it's off" names the host of a plan that isn't confirmed. A reminder is for someone who hasn't answered. A request to confirm is for the host, and has just the plan's tables, their people and those left out, along with its day and revision.
-- **The check for mail that no longer applies is right.** Of mail about today's lunch, if that isn't final, it keeps just these: a confirmation or "it's off" while its reader is going and that's the latest news, a reminder until they answer or "Answer by" comes, and a request while there's a plan to confirm and "Leave at" hasn't come.
+- **The check for mail that no longer applies is right.** Of mail about today's lunch, if that isn't final, it keeps just these: a confirmation or "it's off" while its reader is going and that's the latest news, a reminder until they answer or "Answer by" comes, and a request while there's a plan to confirm and "Leave at" hasn't come. Even then, a request isn't sent to a host who's on record as having had one that day.
 
 ### Who may do what
 - **Nobody acts for someone else.** Nobody answers for another person, sets their name or changes another member's mail switch.
@@ -51,7 +51,7 @@ The first three rules under this heading are also checked on every save.
 - That two names of places are the same just when they differ in capitals, spaces, invisible characters or the dot on an i is only tested.
 - Leaving the fewest out, surviving a dropout or a late join, and who's the host when nobody chooses, are proved of each way to change a lunch in src/lunch.stet. That the routes use the right one is only tested. A lunch that's read from the disk is checked for fairness, and not for leaving the fewest out.
 - The proofs about mail don't reach the text that's sent. Its words, names, times, note, links, address, marks on removed places and list of who hasn't answered are only tested. So is that the sender keeps and drops just what the check says.
-- That a day's reminder goes at most once, and its request at most once to each person, is only partly proved. By the schedule's record, the reminder is due at most once a day, and each is due only between its time and the next. No try sends a request to someone who's on record as having had one that day, and no change can make a saved record forget. Keeping that record in step with the mail is only tested, as is that a group's requests go one at a time. A mail can arrive twice if it's unknown whether the first try went.
+- That a day's reminder goes at most once, and its request at most once to each person, is only partly proved. By the schedule's record, the reminder is due at most once a day, and each is due only between its time and the next. No change can make a saved record forget a reminder, or who had a request. Keeping that record in step with the mail is only tested, as is that a group's requests go one at a time. A mail can arrive twice if it's unknown whether the first try went.
 - The proof about outsiders covers the routes that src/privacy.stet lists, which today is all that take a group and no invitation code. It says nothing of timing, or of what someone learns by asking about a group of their own.
 
 ## What's only tested

@@ -85,7 +85,9 @@ pub spec fn has_place(db: State, group: Str, id: Str, name: Str) -> Bool {
 // None of the plan's tables is at a place that's been removed from the list.
 pub spec fn avoids_removed(db: State, group: Str, plan: [Seat]) -> Bool {
   every seat in plan {
-    if seat.place is some(id) { db.places.row((group, id))?.read(private_rows.read_as(group))?.is_removed != true }
+    if seat.place is some(id) {
+      db.places.row((group, id))?.read(private_rows.read_as(group))?.is_removed != true
+    }
   }
 }
 
@@ -95,8 +97,16 @@ pub fn removed_tables(db: State, me: Viewer, todays: Lunch) -> List<Text> {
     result.is_empty() == avoids_removed(db, me.group, todays.plan)
   }
 
-  tables = seating.places_in(todays.plan).filter_map(id => place(db, me, id))
-  tables.filter(it => it.is_removed).map(it => Text(it.name))
+  var names = List<Text>()
+  tables = seating.places_in(todays.plan)
+  for at, id in tables {
+    invariant names.is_empty()
+      == every earlier in tables[..at] { place(db, me, earlier)?.is_removed != true }
+
+    if place(db, me, id) is some(found) and found.is_removed { names.push(found.name) }
+  }
+
+  names
 }
 
 // By id, including those that have been removed.

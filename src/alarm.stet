@@ -25,9 +25,7 @@ pub fn Alarm.has_reminded(self, day: time.Date) -> Bool {
   @reminded_on is some(last) and day <= last
 }
 
-fn Alarm.has_requested(self, day: time.Date) -> Bool {
-  @requested_on is some(last) and day <= last
-}
+fn Alarm.has_requested(self, day: time.Date) -> Bool { @requested_on is some(last) and day <= last }
 
 pub fn Alarm.has_asked(self, person: Str, day: time.Date) -> Bool {
   @has_requested(day) and (@requested_on != day or @asked.has(person))
@@ -60,7 +58,9 @@ pub fn Alarm.take_reminder(edit self, day: time.Date, times: Times, now: Moment)
 
 // Whether a request is due, if this person is the host and has a plan to confirm.
 pub fn Alarm.may_ask(self, person: Str, day: time.Date, times: Times, now: Moment) -> Bool {
-  claim if result { times.answer_by <= now < times.leave_at and not @has_asked(person, day) }
+  claim if result {
+    times.answer_by <= now < times.leave_at and not @has_asked(person, day)
+  }
 
   if @moved_at is some(moved) and times.answer_by <= moved { return false }
 

@@ -36,9 +36,7 @@ pub fn words_for(db: State, reader: Viewer, news: News, lunch: Lunch, site_url: 
     }
     :seat(place, company) => {
       name = place_name(db, reader, place)
-      lines.push(
-        "You're going to {name}, with {names_of(db, reader, company)}."
-      )
+      lines.push("You're going to {name}, with {names_of(db, reader, company)}.")
       "Lunch is at {name}"
     }
     :no_seat(tables) => {

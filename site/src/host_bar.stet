@@ -86,7 +86,9 @@ view Review(group: Text, lunch: Today, on.close) {
         <h2 tabindex="-1" autofocus>{wording.headline(@shown)}</h2>
         <p>{wording.reason(@shown)}</p>
       </hgroup>
-      <div class="stack" class.outdated={@is_outdated}><FloorPlan plan={marked(@shown, lunch.ballot)}/></div>
+      <div class="stack" class.outdated={@is_outdated}>
+        <FloorPlan plan={marked(@shown, lunch.ballot)}/>
+      </div>
       if not lunch.undecided.is_empty() {
         <p class="muted">"No answer yet from {wording.names(lunch.undecided)}."</p>
       }
