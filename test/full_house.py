@@ -55,7 +55,7 @@ def have_lunch(people, log):
     group = host.call("groups/start", zone=f"Etc/GMT{time.gmtime().tm_hour - 12:+d}", name="All")
     code = host.call("invitations/code", group=group)
     for number in range(20):
-        host.call("places/add", group=group, details={"name": f"Place {number}"})
+        host.call("places/add", group=group, details={"name": f"Place {number} ".ljust(40, "İ")})
     places = [
         {"id": place["id"], "name": place["details"]["name"]}
         for place in host.call("places/list", group=group)
@@ -127,32 +127,46 @@ def mail_everyone(people, group, day, log):
 
 
 def confirm_by_link(host, group, day, log):
-    """The host confirms the reopened plan as a request's page would, and the same 47 hear of it."""
+    """Every place is removed and comes back. Then the link confirms, and the same 47 hear of it."""
     link = dict(group=group, day=day)
     link["revision"] = host.call("today/overview", group=group)["plan"]["revision"]
     since = len(log.read_text())
+    places = host.call("places/list", group=group)
+    for place in places:
+        host.call("places/remove", group=group, seen=place)
+    assert "have been removed" in host.call("confirm_link/offer", **link)["refusal"]
+    for place in places:
+        respelled = place["details"]["name"].replace("İ", "ı")
+        host.call("places/add", group=group, details={"name": respelled})
+
     leave_at = host.call("confirm_link/offer", **link)["button"]
     host.call("confirm_link/confirm", **link, leave_at=leave_at)
     wait_for(lambda: log.read_text()[since:].count("Leaving at 23:00.") == 47)
     assert host.call("confirm_link/offer", **link) == {"refusal": "The plan is already confirmed."}
 
 
-with tempfile.TemporaryDirectory() as folder:
-    log = Path(folder, "log")
-    with log.open("w") as output:
-        server = subprocess.Popen(
-            os.environ["PROGRAM"],
-            env={**os.environ, "SMTP": "log"},
-            cwd=folder,
-            stdout=output,
-            stderr=output,
-        )
-    try:
-        wait_for(is_up)
-        have_lunch([Person(f"diner{number}", log) for number in range(50)], log)
-    except Exception:
-        print(log.read_text()[-2000:])
-        raise
-    finally:
-        server.terminate()
-        server.wait()
+def run(scene):
+    """Starts the server, and gives the scene 50 people and the log."""
+    with tempfile.TemporaryDirectory() as folder:
+        log = Path(folder, "log")
+        with log.open("w") as output:
+            server = subprocess.Popen(
+                os.environ["PROGRAM"],
+                env={**os.environ, "SMTP": "log"},
+                cwd=folder,
+                stdout=output,
+                stderr=output,
+            )
+        try:
+            wait_for(is_up)
+            scene([Person(f"diner{number}", log) for number in range(50)], log)
+        except Exception:
+            print(log.read_text()[-2000:])
+            raise
+        finally:
+            server.terminate()
+            server.wait()
+
+
+if __name__ == "__main__":
+    run(have_lunch)
