@@ -2,7 +2,7 @@ import tasks
 import test_tabs { css }
 import server/scenarios { becomes_true, kill, start, wait }
 import ./main { play }
-import ./office { monday, Office }
+import ./office { monday, new_york, Office }
 
 with scenarios
 
@@ -47,6 +47,17 @@ test "the same ticks in another order don't stop the host from confirming" {
     bo.send(office.ticking("Pho Tacos Udon Tacos"))
     ann.send(confirming)
     expect office.today().stage is :confirmed(_)
+  })
+}
+
+test "a full tie goes to the earliest answer's place that was listed first, whenever it was ticked" {
+  (places, winner) = each(("Deli Pho", "Deli"), ("Pho Deli", "Pho"))
+  play(() => {
+    office = Office(places: places, zone: new_york)
+    [ann, bo] = office.gather(["Pho", "Pho"]) else never
+    bo.send(office.ticking("Deli Pho"))
+    ann.send(office.ticking("Pho Deli"))
+    expect office.plan() == ["{winner}: Ann Bo"]
   })
 }
 

@@ -123,6 +123,25 @@ test "a plan with no leaving time is final four hours after it's confirmed" with
   })
 }
 
+test "a new host, a dropout and a new zone don't move those four hours, and the host may then leave" {
+  play(() => {
+    (office, members) = two_tables()
+    [ann, _, cy, _, ed, _] = members else never
+    ann.send(office.confirming())
+    skip_to("13:00")
+    ann.send(office.handing_to("Cy"))
+    ed.send(Server.answers.stay_in(office.id, monday))
+    skip_to("14:00")
+    office.move_to("America/Chicago")
+    skip_to("15:29")
+    expect not office.today().is_final
+    skip_to("15:31")
+    expect office.today().is_final
+    cy.send(Server.people.leave(office.id))
+    expect office.today().host?.name == "Cy" and office.plan() == ["Pho: Ann Bo", "Deli: Cy Di"]
+  })
+}
+
 test "until then it can fall through, and a new confirmation has four hours of its own" {
   play(() => {
     (office, members) = two_tables()

@@ -45,11 +45,15 @@ test "if two pairs share their latest visit, their other places decide" {
   expect seating_for("a a bc cb", visited_in_order: each("bca", "ca")) == "aabb"
 }
 
-test "of pairs that tie in every other way, the one that was ticked first wins" {
+// The server puts an answer's ticks in the order in which their places were added to the list.
+test "of pairs that tie in every other way, the one whose places rank higher in the answers wins" {
   visited = each("", "a")
   expect seating_for("a a bc cb", visited_in_order: visited) == "aabb"
   expect seating_for("a a cb bc", visited_in_order: visited) == "aacc"
 }
+
+// Only a with d, or b with c, seats everyone.
+test "a pair ranks by its lower-ranked place first" { expect seating_for("ab ca bd dc") == "bcbc" }
 
 test "the best pair needn't include the most popular place" {
   expect seating_for("pa pa a pb pb b") == "aaabbb"

@@ -72,6 +72,22 @@ test "a time that's past when it's saved waits for the next day, and so does one
   })
 }
 
+test "an \"Ask at\" that came with nobody to mail comes again if it's moved later" {
+  play(() => {
+    (office, _) = on_schedule(["Pho", "Pho"])
+    expect mailed_by("10:30") == ""
+    skip_to("10:40")
+    var since = checkpoint()
+    _ = office.hire("Cy")
+    office.set_schedule(weekdays(ask_at: "11:00"))
+    skip_to("10:59")
+    expect not mailed(since).any(mail => mail.contains(reminder))
+    since = checkpoint()
+    jump_to("11:00")
+    expect mailed(since) == ["Cy: {reminder} Answer by 11:45."]
+  })
+}
+
 test "nobody is mailed once the schedule is cleared" {
   play(() => {
     (office, _) = on_schedule(["Pho", "Pho", ""])

@@ -5,7 +5,7 @@ import server/scenarios { checkpoint, wait }
 import ./confirm_page { expect_button, expect_no_button, requested }
 import ./lunch_mail { mailed }
 import ./main { play }
-import ./office { on_schedule, skip_to }
+import ./office { new_york, Office, on_schedule, skip_to, two_tables }
 import ./places
 import ./reminders { link_mailed, plan_mailed }
 
@@ -98,5 +98,55 @@ test "a removed place that has no table is only marked on the ballot" {
     expect marks(tab) == "ballot Sushi"
     office.ann.open_tab(link_mailed(since)).click("Confirm the plan")
     expect office.today().stage == :confirmed("")
+  })
+}
+
+test "a latecomer can join a removed place's table, which is in History but isn't ticked again" {
+  play(() => {
+    (office, members) = two_tables()
+    office.ann.send(office.confirming(leave_at: "12:15"))
+    wait(5s)
+    since = checkpoint()
+    office.remove_place("Pho")
+    flo = office.open(members[5])
+    flo.click("Go to Pho")
+    expect flo.texts(css(".destination, .company")) == ["Pho", "with Ann and Bo"]
+    expect marks(flo) == "plan Pho" and mailed(since).is_empty()
+
+    skip_to("09:00", day: 2)
+    flo.click("History")
+    expect flo.texts(css("tbody td"))[..4] == ["Mar 1, 2027", "Pho", "You, Ann, and Bo", "3"]
+    for label in ["Today", "Same as last time"] { flo.click(label) }
+    expect flo.count(css(".ticked")) == 0
+    expect flo.texts(css(".ballot .alert"))
+      == ["Pho has been renamed or removed, so it's no longer ticked."]
+  })
+}
+
+test "a removed place counts toward the twenty for as long as it's ticked" {
+  play(() => {
+    office = Office(places: "a b c d e f g h i j k l m n o p q r s t", zone: new_york)
+    full = "The list is full at 20 places. Remove one first."
+    office.ann.send(office.ticking("a"))
+    office.remove_place("a")
+    expect office.add_place("u") fails e and e.message == full
+    office.ann.send(office.ticking("b"))
+    office.add_place("u")
+    expect office.add_place("a") fails e and e.message == full
+  })
+}
+
+test "a removed place's name is kept for it, and it comes back respelled with its visits" {
+  play(() => {
+    office = Office(places: "Subway Deli", zone: new_york)
+    _ = office.gather(["Subway", "Subway"])
+    office.ann.send(office.confirming())
+    skip_to("09:00", day: 2)
+    office.remove_place("Subway")
+    expect office.ann.send(office.renaming("Deli", "subway")) fails e
+      and e.message == "Subway was removed. Add it again to bring it back."
+    office.add_place("SUB WAY")
+    expect office.open(office.ann, "/places").texts(css("tbody b, td.visits"))
+      == ["Deli", "0", "", "SUB WAY", "1", "Mar 1"]
   })
 }

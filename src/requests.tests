@@ -6,7 +6,7 @@ import server/scenarios { Checkpoint, checkpoint, kill, set_peer, start, wait }
 import ./answers
 import ./confirm_page { requested }
 import ./invitations
-import ./lunch_mail { mailed }
+import ./lunch_mail { is_off, mailed }
 import ./mail_switch
 import ./main { play }
 import ./office { jump_to, monday, on_schedule, skip_to, two_tables, weekdays }
@@ -73,6 +73,44 @@ test "the host is asked as soon as there's a plan, until it's time to leave" {
     since = checkpoint()
     members[1].send(office.ticking("Pho"))
     expect asked(since) == told
+  })
+}
+
+test "a host who gets the job back isn't asked again, and the next is asked once there's a plan" {
+  play(() => {
+    (office, members, _) = requested()
+    [ann, _, _, di, ..] = members else never
+    var since = checkpoint()
+    ann.send(office.handing_to("Cy"))
+    expect asked(since) == "Cy"
+
+    since = checkpoint()
+    ann.send(Server.people.remove(office.id, office.id_of("Cy")))
+    expect mailed(since).is_empty() and office.today().host?.name == "Ann"
+    ann.send(Server.answers.stay_in(office.id, monday))
+    expect mailed(since).is_empty() and office.today().host?.name == "Bo"
+    expect office.plan().is_empty()
+
+    di.send(office.ticking("Sushi"))
+    expect asked(since) == "Bo"
+    expect plan_mailed(since) == ["At Sushi: Di and Ed", "Left out: Bo", "No answer yet: Flo"]
+  })
+}
+
+test "if the host's dropout undoes the plan, the new host hears that it's off and is asked too" {
+  play(() => {
+    (office, _) = two_tables()
+    office.ann.send(office.confirming(leave_at: "12:15"))
+    skip_to("11:50")
+    since = checkpoint()
+    office.ann.send(Server.answers.stay_in(office.id, monday))
+    expect mailed(since).sorted() == [
+      "Bo: {is_off} You're the host.",
+      "Bo: {request} The group usually leaves at 12:15.",
+      "Cy: {is_off} Bo is the host.",
+      "Di: {is_off} Bo is the host.",
+      "Ed: {is_off} Bo is the host.",
+    ]
   })
 }
 
