@@ -3,10 +3,14 @@ import server/scenarios
 import ./office { Office }  // so that stet eval has it
 
 // Starts the server and runs a scene.
-pub fn play(scene: fn()) { play_with([], scene) }
+pub fn play(scene: fn()) { play_on([], scene) }
 
-// The same, on a disk that starts with these files.
-pub fn play_with(files: [(Str, [u8])], scene: fn()) {
+// The same, on an embedded data folder that an earlier release saved.
+pub fn play_on(folder: [(Str, [u8])], scene: fn()) {
+  paths: List<Text> = folder.map(file => "data/{file.0}")
+  var files = List<(Str, [u8])>()
+  for at, (_, bytes) in folder { files.push((paths[at], bytes)) }
+
   settings: [Str] = [
     "SMTP={scenarios.mail_relay_address("smtp")}",
     "MAIL_FROM=app@example.com",

@@ -8,24 +8,17 @@ import ./account { signed_in }
 import ./groups
 import ./lunch_mail { mailed }
 import ./mail_switch
-import ./main { play_with }
+import ./main { play_on }
 import ./office { jump_to, Office, skip_to }
 import ./places { Details }
 import ./reminders { mailed_by }
 
 with scenarios
 
-const first_file: [u8] = embed "midday_store/state.0"
-const second_file: [u8] = embed "midday_store/state.1"
-const end_file: [u8] = embed "midday_store/state.end"
+const saved = embed "midday_store/"
 
 fn play_upgraded(scene: fn(Office, TestClient)) {
-  files: [(Str, [u8])] = [
-    ("data/state.0", first_file),
-    ("data/state.1", second_file),
-    ("data/state.end", end_file),
-  ]
-  play_with(files, () => {
+  play_on(saved, () => {
     jump_to("11:47")
     ann = signed_in("Ann")
     office = Office { id: ann.send(Server.groups.mine())[0].id, ann }

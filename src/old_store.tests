@@ -7,15 +7,13 @@ import ./groups
 import ./history
 import ./lunch_mail { mailed }
 import ./mail_switch
-import ./main { play_with }
+import ./main { play_on }
 import ./office { monday, Office, skip_to }
 import ./reset
 
 with scenarios
 
-const first_file: [u8] = embed "old_store/state.0"
-const second_file: [u8] = embed "old_store/state.1"
-const end_file: [u8] = embed "old_store/state.end"
+const saved = embed "old_store/"
 
 // A scene can't check a password that a real server hashed.
 fn with_new_password(name: Str) -> TestClient {
@@ -26,12 +24,7 @@ fn with_new_password(name: Str) -> TestClient {
 }
 
 test "an older group opens with no schedule, and with everyone's mail on" {
-  files: [(Str, [u8])] = [
-    ("data/state.0", first_file),
-    ("data/state.1", second_file),
-    ("data/state.end", end_file),
-  ]
-  play_with(files, () => {
+  play_on(saved, () => {
     members = ["ann", "bo", "cy"].map(name => with_new_password(name))
     [ann, _, cy] = members else never
     office = Office { id: ann.send(Server.groups.mine())[0].id, ann }
