@@ -7,7 +7,7 @@ import server/backend { Tx, User }
 import server/private_rows { Private, Reader }
 import ./lunch { Lunch }
 import ./outbox
-import ./reminders
+import ./requests
 import ./seating { Seat }
 import ./state { Group, Place, Role, State }
 
@@ -144,6 +144,15 @@ pub fn lunch_on(db: State, me: Viewer, day: time.Date) -> Lunch {
   db.lunches.get((me.group, day))?.read(me.reader) else Lunch()
 }
 
+// A group, the day that it is there, and that day's lunch.
+pub data GroupToday { id: Text, group: Group, day: time.Date, lunch: Lunch }
+
+pub fn group_today(db: State, me: Viewer, now: Moment) -> GroupToday {
+  found = group(db, me) catch _ { panic("a member's group exists") }
+  day = found.day_at(now)
+  GroupToday { id: me.group, group: found, day, lunch: lunch_on(db, me, day) }
+}
+
 // What's saved for a group. Claims read it this way, since they have no Viewer.
 pub spec fn saved_group(db: State, group: Str) -> Group? {
   db.groups.row(group)?.read(private_rows.read_as(group))
@@ -201,7 +210,7 @@ pub fn save_lunch(edit db: State, edit tx: Tx, me: Viewer, day: time.Date, take 
   }
 
   db.lunches.put((me.group, day), Private(me.group, changed))
-  reminders.ask_host(db, edit tx, me)
+  requests.queue_if_due(db, edit tx, group_today(db, me, tx.now))
 }
 
 // The recent lunches that were confirmed, oldest first.
@@ -255,17 +264,20 @@ fn recent_days(db: State, me: Viewer, before: time.Date) -> List<time.Date> {
 // ## Work that has no caller
 // These two don't ask who's there, so main.stet lists what may use them.
 
-// A group and today's lunch, or none if the group has been deleted.
-pub fn unattended(db: State, group: Str, now: Moment) -> (Group, Lunch)? {
-  claim (result is none) == (saved_group(db, group) is none)
-  claim if result is some((found, todays)) {
-    identical(saved_group(db, group), some(found))
-      and identical(todays, saved_lunch(db, group, found.day_at(now)))
+// This is none if the group has been deleted.
+pub fn unattended(db: State, id: Str, now: Moment) -> GroupToday? {
+  claim (result is none) == (saved_group(db, id) is none)
+  claim if result is some(today) {
+    today.id == id
+      and identical(saved_group(db, id), some(today.group))
+      and today.day == today.group.day_at(now)
+      and identical(today.lunch, saved_lunch(db, id, today.day))
   }
 
-  reader = private_rows.read_as(group)
-  found = try db.groups.get(group)?.read(reader)
-  (found, db.lunches.get((group, found.day_at(now)))?.read(reader) else Lunch())
+  reader = private_rows.read_as(id)
+  found = try db.groups.get(id)?.read(reader)
+  day = found.day_at(now)
+  GroupToday { id, group: found, day, lunch: db.lunches.get((id, day))?.read(reader) else Lunch() }
 }
 
 // Someone who may be sent the group's lunch mail.

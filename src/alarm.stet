@@ -9,7 +9,7 @@ pub type Alarm {
   reminded_on: time.Date? = none,
   requested_on: time.Date? = none,
 
-  // Who was sent a request that day. It's empty if that was before names were saved.
+  // Who was sent a request that day. Read these two with `request_to`.
   asked: List<Text> = [],
 
   // When a change of schedule or zone last moved that day's "Answer by".
@@ -20,26 +20,36 @@ pub Alarm is store.Row
 
 pub fn Alarm.new() -> Alarm { Alarm {} }
 
-// A change of zone can bring a day back, so these are true of earlier days too.
+// A change of zone can bring a day back, so a day before the latest counts as having had its mail.
 pub fn Alarm.has_reminded(self, day: time.Date) -> Bool {
   @reminded_on is some(last) and day <= last
 }
 
-fn Alarm.has_requested(self, day: time.Date) -> Bool { @requested_on is some(last) and day <= last }
+// It's `unknown` if an older release sent that day's request, since those saved no names.
+pub type RequestStatus = unsent | sent | unknown
 
-pub fn Alarm.has_asked(self, person: Str, day: time.Date) -> Bool {
-  @has_requested(day) and (@requested_on != day or @asked.has(person))
+pub fn Alarm.request_to(self, person: Str, day: time.Date) -> RequestStatus {
+  last = @requested_on else return :unsent
+  if day > last { return :unsent }
+  if day < last or @asked.has(person) { return :sent }
+  if @asked.is_empty() { :unknown } else { :unsent }
 }
 
 pub fn Alarm.remembers(self, earlier: Alarm) -> Bool {
-  (earlier.reminded_on is not some(day) or @has_reminded(day))
-    and (earlier.requested_on is not some(other_day)
-      or (@has_requested(other_day) and earlier.asked.all(person => @has_asked(person, other_day))))
+  if earlier.reminded_on is some(day) and not @has_reminded(day) { return false }
+  day = earlier.requested_on else return true
+  @requested_on is some(last)
+    and day <= last
+    and earlier.asked.all(person => @request_to(person, day) is :sent)
 }
 
 pub fn Alarm.set(edit self, at: Moment?) { @at = at }
 
 pub fn Alarm.note_move(edit self, now: Moment) { @moved_at = now }
+
+pub fn Alarm.has_moved_since(self, moment: Moment) -> Bool {
+  @moved_at is some(moved) and moment <= moved
+}
 
 // Returns whether the reminder is due, and notes that the day has had it. A time from before `at`
 // has been dealt with, or was already past when it was saved.
@@ -56,28 +66,16 @@ pub fn Alarm.take_reminder(edit self, day: time.Date, times: Times, now: Moment)
   true
 }
 
-// Whether a request is due, if this person is the host and has a plan to confirm.
-pub fn Alarm.may_ask(self, person: Str, day: time.Date, times: Times, now: Moment) -> Bool {
-  claim if result {
-    times.answer_by <= now < times.leave_at and not @has_asked(person, day)
-  }
-
-  if @moved_at is some(moved) and times.answer_by <= moved { return false }
-
-  // With no names, anyone may be the one who had it.
-  if @requested_on == day and @asked.is_empty() { return false }
-  times.answer_by <= now < times.leave_at and not @has_asked(person, day)
-}
-
 pub fn Alarm.note_request(edit self, person: Str, day: time.Date) {
-  claim @has_asked(person, day) and @remembers(old self)
+  claim @request_to(person, day) is :sent and @remembers(old self)
 
-  if not @has_requested(day) {
+  if @request_to(person, day) is :sent { return }
+  if @requested_on != day {
     @requested_on = day
     @asked.clear()
   }
 
-  if not @has_asked(person, day) { @asked.push(person) }
+  @asked.push(person)
 }
 
 pub data AlarmIndexes { due: store.Due }

@@ -4,13 +4,13 @@ import smtp
 import server/jobs { Queue }
 import server/mail
 import server/saved_state { Tx }
-import ./access { Viewer }
+import ./access { GroupToday, Viewer }
 import ./letter_wording
 import ./letters { Letter }
 import ./lunch { Lunch }
 import ./mail_settings { Mailer }
 import ./outbox { Errand, Outbox }
-import ./reminders
+import ./requests
 import ./state { database, State }
 
 const options = jobs.Options {
@@ -69,16 +69,9 @@ fn send(settings: (Mailer, Href)?, errand: Errand) -> Text? {
   letter.to
 }
 
-// This is the change that takes a mail out of the outbox. A request only counts once it has gone.
+// This is the change that takes a mail out of the outbox.
 fn finish(edit db: State, edit tx: Tx, errand: Errand, sent_to: Text?) {
-  if errand.topic is not :request { return }
-  if sent_to is some(person) {
-    _ = db.alarms.update(errand.group, alarm => alarm.note_request(person, errand.day))
-  }
-
-  // Another may have become due while this one was on its way.
-  (group, lunch) = access.unattended(db, errand.group, tx.now) else return
-  reminders.ask_if_due(db, edit tx, errand.group, group, lunch)
+  if errand.topic is :request { requests.finish(edit db, edit tx, errand, sent_to) }
 }
 
 fn address_of(person: Str) -> smtp.Address {
@@ -105,12 +98,12 @@ fn ready(db: State, errand: Errand, now: Moment) -> Ready? {
   }
 
   claim if result is some(found) and found.letter.news is :request(_, plan) {
-    plan.day == errand.day and not db.has_asked(errand.group, found.letter.to, errand.day)
+    plan.day == errand.day and not requests.was_sent(db, errand.group, found.letter.to, errand.day)
   }
 
-  (group, lunch) = try access.unattended(db, errand.group, now)
+  GroupToday { group, lunch, .. } = try access.unattended(db, errand.group, now)
   letter = try letters.letter_for(errand, group, lunch, now)
-  if letter.news is :request(..) and db.has_asked(errand.group, letter.to, errand.day) {
+  if letter.news is :request(..) and requests.was_sent(db, errand.group, letter.to, errand.day) {
     return none
   }
 

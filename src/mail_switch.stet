@@ -1,7 +1,7 @@
 // Each member's switch for a group's lunch mail.
 import server/backend { Tx, User }
 import ./access
-import ./reminders
+import ./requests
 import ./state { State }
 
 export query is_on(user: User, db: State, group: Text) -> Bool {
@@ -15,5 +15,5 @@ export mutation set(user: User, edit db: State, edit tx: Tx, group: Text, is_wan
 
   me = access.viewer(db, user, group)
   db.mail_switches.put((group, user.id), is_wanted)
-  reminders.ask_host(db, edit tx, me)
+  requests.queue_if_due(db, edit tx, access.group_today(db, me, tx.now))
 }

@@ -30,17 +30,6 @@ pub fn add(edit tx: Tx, group: Str, day: time.Date, topic: Topic, people: [Text]
   }
 }
 
-// A request goes to whoever is the host by then, so a group needs only one to be waiting. With two,
-// both could reach the same person.
-pub fn add_request(edit tx: Tx, group: Str, day: time.Date, host: Str) {
-  if Outbox {}.count_for(tx, group) == 0 {
-    Outbox {}.add(edit tx, group, Errand { group, day, person: host, topic: :request })
-  } else {
-    // A new host shouldn't have to wait because the last one's address was refused.
-    Outbox {}.retry_now_for(edit tx, group)
-  }
-}
-
 // What a change to a lunch is news of, if anything, and whom to tell.
 pub fn news_of_change(before: Lunch, after: Lunch, caused_by: Str) -> (Topic, List<Text>)? {
   claim (result is none) == (before.is_confirmed() == after.is_confirmed())

@@ -81,10 +81,6 @@ pub fn State.wants_mail(self, group: Str, person: Str) -> Bool {
   @roles.has((group, person)) and @mail_switches.get((group, person)) != false
 }
 
-pub fn State.has_asked(self, group: Str, person: Str, day: time.Date) -> Bool {
-  @alarms.get(group)?.has_asked(person, day) == true
-}
-
 pub const database = saved_state.Database<State>.new()
 
 // Users sign in with an email address that they've shown is theirs. Their session is in a cookie.
