@@ -6,13 +6,16 @@ import time
 import server/backend { Tx, User }
 import server/private_rows { Private, Reader }
 import ./lunch { Lunch }
-import ./outbox
+import ./outbox { Errand }
 import ./requests
 import ./seating { Seat }
 import ./state { Group, Place, Role, State }
 
 // Someone who is in a group. Only `viewer` and `recipient` make one.
 pub check Viewer { pub readonly group: Text, pub readonly person: Text, role: Role, reader: Reader }
+
+// Every Viewer does, but a claim on a function that's given one has to ask.
+pub spec fn Viewer.reads_own_group(self) -> Bool { @reader.owner == @group }
 
 // A stranger is told the same whether or not the group exists.
 pub fn viewer(db: State, user: User, group: Str) -> Viewer {
@@ -56,7 +59,7 @@ pub fn groups_of(db: State, user: User) -> List<Text> {
 }
 
 pub fn group(db: State, me: Viewer) -> Group {
-  claim if succeeds and me.reader.owner == me.group {
+  claim if succeeds and me.reads_own_group() {
     db.groups.row(me.group)?.read(private_rows.read_as(me.group)) is some(saved)
       and identical(saved, result)
   }
@@ -77,36 +80,9 @@ pub fn place(db: State, me: Viewer, id: Str) -> Place? {
   stored.read(me.reader)
 }
 
-// The group has a place with this id and this name.
-pub spec fn has_place(db: State, group: Str, id: Str, name: Str) -> Bool {
-  db.places.row((group, id))?.read(private_rows.read_as(group))?.name == name
-}
-
-// None of the plan's tables is at a place that's been removed from the list.
-pub spec fn avoids_removed(db: State, group: Str, plan: [Seat]) -> Bool {
-  every seat in plan {
-    if seat.place is some(id) {
-      db.places.row((group, id))?.read(private_rows.read_as(group))?.is_removed != true
-    }
-  }
-}
-
-// The names of the removed places at which the plan has a table.
-pub fn removed_tables(db: State, me: Viewer, todays: Lunch) -> List<Text> {
-  claim if me.reader.owner == me.group {
-    result.is_empty() == avoids_removed(db, me.group, todays.plan)
-  }
-
-  var names = List<Text>()
-  tables = seating.places_in(todays.plan)
-  for at, id in tables {
-    invariant names.is_empty()
-      == every earlier in tables[..at] { place(db, me, earlier)?.is_removed != true }
-
-    if place(db, me, id) is some(found) and found.is_removed { names.push(found.name) }
-  }
-
-  names
+// What's saved for a place. Claims read it this way, since they have no Viewer.
+pub spec fn saved_place(db: State, group: Str, id: Str) -> Place? {
+  db.places.row((group, id))?.read(private_rows.read_as(group))
 }
 
 // By id, including those that have been removed.
@@ -139,7 +115,7 @@ const days_of_history = 90
 pub fn today(db: State, me: Viewer, now: Moment) -> time.Date { group(db, me).day_at(now) }
 
 pub fn lunch_on(db: State, me: Viewer, day: time.Date) -> Lunch {
-  claim if me.reader.owner == me.group { identical(result, saved_lunch(db, me.group, day)) }
+  claim if me.reads_own_group() { identical(result, saved_lunch(db, me.group, day)) }
 
   db.lunches.get((me.group, day))?.read(me.reader) else Lunch()
 }
@@ -206,7 +182,9 @@ pub fn save_lunch(edit db: State, edit tx: Tx, me: Viewer, day: time.Date, take 
   claim db.lunches.differs_only_at(old db.lunches, (me.group, day))
 
   if outbox.news_of_change(lunch_on(db, me, day), changed, me.person) is some((topic, people)) {
-    outbox.add(edit tx, me.group, day, topic, people)
+    for to in people {
+      outbox.add(edit tx, Errand { group: me.group, day, mail: :notice(to, topic) })
+    }
   }
 
   db.lunches.put((me.group, day), Private(me.group, changed))

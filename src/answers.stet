@@ -33,7 +33,7 @@ export mutation go_out(
   }
 
   claim if succeeds {
-    every tick in picks.ticks { access.has_place(db, group, tick.id, tick.name) }
+    every tick in picks.ticks { places.has_place(db, group, tick.id, tick.name) }
   }
 
   me = access.viewer(db, user, group)
@@ -85,7 +85,7 @@ export mutation join_table(
       and (after.seats(user.id, place.id) or not after.is_confirmed())
   }
 
-  claim if succeeds { access.has_place(db, group, place.id, place.name) }
+  claim if succeeds { places.has_place(db, group, place.id, place.name) }
 
   me = access.viewer(db, user, group)
   var lunch = access.lunch_to_change(db, me, now, day)

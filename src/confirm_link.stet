@@ -7,6 +7,7 @@ import ./access
 import ./hosting
 import ./local_time { Minute }
 import ./people
+import ./places
 import ./state { State }
 
 pub type Offer = button(leave_at: Minute) | refusal(why: Text)
@@ -53,7 +54,7 @@ export query offer(
     )
   }
 
-  removed = access.removed_tables(db, me, lunch)
+  removed = places.removed_tables(db, me, lunch).map(place => place.name)
   if not removed.is_empty() {
     verb = if removed.size == 1 { "has" } else { "have" }
     return :refusal(
@@ -86,7 +87,7 @@ export mutation confirm(
 
   // Its host hasn't seen Today, so it mustn't send anyone to a place that's been removed.
   claim if succeeds {
-    access.avoids_removed(old db, group, access.saved_lunch(db, group, day).plan)
+    places.avoids_removed(old db, group, access.saved_lunch(db, group, day).plan)
   }
 
   // A link that's forwarded, old or used twice does no harm.
@@ -118,6 +119,6 @@ spec fn has_button(
     and weekly.covers(day)
     and now < local_time.first_reached(settings.clocks(), day, weekly.leave_at)
     and local_time.still_ahead(settings.clocks(), day, weekly.leave_at, now) is not none
-    and access.avoids_removed(db, group, lunch.plan)
+    and places.avoids_removed(db, group, lunch.plan)
     and any seat in lunch.plan { seat.place is not none }
 }

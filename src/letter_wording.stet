@@ -1,10 +1,11 @@
 // Puts a letter into words.
 import time
 import ./access { Viewer }
-import ./letters { News, Suggestion }
+import ./letters { News }
 import ./lunch { Lunch }
 import ./people
 import ./places
+import ./requests { Suggestion }
 import ./state { State }
 
 pub data Words { subject: Text, text: Text }
@@ -25,9 +26,9 @@ pub fn words_for(db: State, reader: Viewer, news: News, lunch: Lunch, site_url: 
       )
       "Are you coming to lunch?"
     }
-    :request(leave_at, plan) => {
+    :request(plan) => {
       lines.push("You're today's host, and the plan is waiting for you to confirm it.")
-      lines.push("The group usually leaves at {clock_time(leave_at)}.")
+      lines.push("The group usually leaves at {clock_time(plan.leave_at)}.")
       link: Href = "{site_url}/groups/{reader.group}/confirm/{plan.day}/{plan.revision}"
       lines += ["", "Until you do, this is only a suggestion:"]
       lines += plan_lines(db, reader, plan, lunch)
@@ -89,9 +90,9 @@ fn plan_lines(db: State, reader: Viewer, plan: Suggestion, lunch: Lunch) -> List
   members = people.members(db, reader).map(member => member.person.id)
   var lists = List<(Text, List<Text>)>()
   for party in plan.parties {
-    place = places.with_id(db, reader, party.place)
-    mark = if place.is_removed { " (Removed from the list)" } else { "" }
-    lists.push(("At {place.details.name}{mark}", party.people))
+    is_removed = plan.removed.any(place => place.id == party.place)
+    mark = if is_removed { " (Removed from the list)" } else { "" }
+    lists.push(("At {place_name(db, reader, party.place)}{mark}", party.people))
   }
 
   lists.push(("Left out", plan.left_out))

@@ -1,76 +1,66 @@
 // Whether a waiting mail still applies, and what it has to say. People and places go by their ids.
 import time
+import ./access { GroupToday, Viewer }
 import ./lunch { Lunch }
-import ./outbox { Errand }
-import ./seating
-import ./state { Group }
+import ./outbox { Errand, Topic }
+import ./requests { Suggestion }
+import ./seating { is_going }
+import ./state { Group, State }
 
 pub type News =
   | reminder(answer_by: time.TimeOfDay)
-  | request(leave_at: time.TimeOfDay, plan: Suggestion)
+  | request(Suggestion)
   | seat(place: Text, company: List<Text>)
   | no_seat(tables: List<Text>)
   | off(host: Text)
 
-// The request's link names `day` and `revision`, so that it can confirm no other plan.
-pub data Suggestion { day: time.Date, revision: Int, parties: List<Party>, left_out: List<Text> }
-
-pub data Party { place: Text, people: List<Text> }
-
 pub data Letter { to: Text, news: News }
 
-// `lunch` is today's. This is none if the mail no longer applies.
-pub fn letter_for(errand: Errand, group: Group, lunch: Lunch, now: Moment) -> Letter? {
-  claim if result is some(letter) { letter.is_true_of(lunch) }
+// This is none if the mail no longer applies.
+pub fn letter_for(
+  db: State,
+  errand: Errand,
+  reader: Viewer,
+  today: GroupToday,
+  now: Moment,
+) -> Letter? {
+  proved require errand.reader(today.lunch) == reader.person and today.id == errand.group
+  claim if result is some(letter) { letter.is_true_of(today.lunch) }
   claim (result is not none)
-    == (errand.day == group.day_at(now)
-      and not lunch.is_final(now)
-      and still_applies(errand, group, lunch, now))
+    == (errand.day == today.day
+      and not today.lunch.is_final(now)
+      and still_applies(db, errand, today.group, today.lunch, now))
   claim if result is some(letter) {
-    letter.to == if errand.topic is :request { lunch.host } else { some(errand.person) }
+    letter.to == reader.person
+      and letter.to == if errand.mail is :notice(to, _) { some(to) } else { today.lunch.host }
   }
 
-  claim if result?.news is some(:request(_, plan)) { plan.day == errand.day }
+  claim if result?.news is some(:request(plan)) {
+    plan.day == errand.day and not requests.was_sent(db, errand.group, reader.person, errand.day)
+  }
 
-  if errand.day != group.day_at(now) or lunch.is_final(now) { return none }
-  to = errand.person
-  match errand.topic {
-    :reminder
-        if not lunch.has_answered(to) and now < (try group.times_on(errand.day)).answer_by => {
-      Letter { to, news: :reminder((try group.schedule).answer_by) }
-    }
-    // The job may have changed hands since this was queued.
-    :request if lunch.awaits_host() and now < (try group.times_on(errand.day)).leave_at => {
-      plan = suggestion(errand.day, lunch)
-      Letter { to: try lunch.host, news: :request((try group.schedule).leave_at, plan) }
-    }
-    :confirmed(round) if lunch.is_confirmed() and round == lunch.confirmations => {
-      Letter { to, news: try seating_of(to, lunch) }
-    }
+  if errand.day != today.day or today.lunch.is_final(now) { return none }
+  news: News = match errand.mail {
+    :notice(to, topic) => try news_for(to, topic, today, now)
+    :request => :request(try requests.to_send(db, reader, today, now))
+  }
+
+  Letter { to: reader.person, news }
+}
+
+fn news_for(person: Str, topic: Topic, today: GroupToday, now: Moment) -> News? {
+  GroupToday { group, day, lunch, .. } = today
+  match topic {
+    :reminder if not lunch.has_answered(person) and now < (try group.times_on(day)).answer_by =>
+      :reminder((try group.schedule).answer_by)
+    :confirmed(round) if lunch.is_confirmed() and round == lunch.confirmations =>
+      seating_of(person, lunch)
     :off(round) if not lunch.is_confirmed() and round == lunch.confirmations => {
-      _ = try lunch.seat_of(to)
-      Letter { to, news: :off(try lunch.host) }
+      _ = try lunch.seat_of(person)
+      :off(try lunch.host)
     }
     else => none
   }
-}
-
-fn suggestion(day: time.Date, lunch: Lunch) -> Suggestion {
-  claim result.day == day and result.is_that_of(lunch)
-
-  parties =
-    seating.places_in(lunch.plan).map(place => Party { place, people: sent_to(place, lunch) })
-
-  Suggestion { day, revision: lunch.revision, parties, left_out: sent_to(none, lunch) }
-}
-
-fn sent_to(place: Text?, lunch: Lunch) -> List<Text> {
-  claim every person: Text {
-    result.has(person)
-      == any seat in lunch.plan { seat.answer.person == person and seat.place == place }
-  }
-
-  lunch.plan.filter(seat => seat.place == place).map(seat => seat.answer.person)
 }
 
 fn seating_of(person: Str, lunch: Lunch) -> News? {
@@ -79,28 +69,31 @@ fn seating_of(person: Str, lunch: Lunch) -> News? {
   :seat(place, others.map(seat => seat.answer.person))
 }
 
-spec fn still_applies(errand: Errand, group: Group, lunch: Lunch, now: Moment) -> Bool {
-  is_going = seating.is_going(lunch.plan, errand.person)
+spec fn still_applies(db: State, errand: Errand, group: Group, lunch: Lunch, now: Moment) -> Bool {
   times = group.times_on(errand.day)
-  match errand.topic {
-    :reminder => not is_going
-      and not lunch.staying_in.has(errand.person)
+  match errand.mail {
+    :notice(to, :reminder) => not is_going(lunch.plan, to)
+      and not lunch.staying_in.has(to)
       and times is some(it)
       and now < it.answer_by
+    :notice(to, :confirmed(round)) =>
+      is_going(lunch.plan, to) and lunch.confirmations == round and lunch.is_confirmed()
+    :notice(to, :off(round)) =>
+      is_going(lunch.plan, to) and lunch.confirmations == round and not lunch.is_confirmed()
     :request => not lunch.is_confirmed()
       and times is some(it)
       and now < it.leave_at
+      and lunch.host is some(host)
+      and not requests.was_sent(db, errand.group, host, errand.day)
       and any seat in lunch.plan { seat.place is not none }
-    :confirmed(round) => is_going and lunch.confirmations == round and lunch.is_confirmed()
-    :off(round) => is_going and lunch.confirmations == round and not lunch.is_confirmed()
   }
 }
 
 // Whatever it was queued for, a letter mustn't mislead its reader.
 pub spec fn Letter.is_true_of(self, lunch: Lunch) -> Bool {
   match @news {
-    :reminder(_) => not seating.is_going(lunch.plan, @to) and not lunch.staying_in.has(@to)
-    :request(_, plan) => lunch.host == @to and not lunch.is_confirmed() and plan.is_that_of(lunch)
+    :reminder(_) => not is_going(lunch.plan, @to) and not lunch.staying_in.has(@to)
+    :request(plan) => lunch.host == @to and not lunch.is_confirmed() and plan.is_that_of(lunch)
     :seat(place, company) => lunch.is_confirmed()
       and lunch.seats(@to, place)
       and every other: Text {
@@ -112,20 +105,4 @@ pub spec fn Letter.is_true_of(self, lunch: Lunch) -> Bool {
     }
     :off(host) => not lunch.is_confirmed() and lunch.host == host
   }
-}
-
-spec fn Suggestion.is_that_of(self, lunch: Lunch) -> Bool {
-  has_each_table = @parties.map(party => party.place) == seating.places_in(lunch.plan)
-
-  has_right_people = every party in @parties {
-    not party.people.is_empty()
-      and every person: Text { party.people.has(person) == lunch.seats(person, party.place) }
-  }
-
-  has_left_out = every person: Text {
-    @left_out.has(person)
-      == any seat in lunch.plan { seat.answer.person == person and seat.place is none }
-  }
-
-  @revision == lunch.revision and has_each_table and has_right_people and has_left_out
 }

@@ -4,7 +4,7 @@ import smtp
 import server/jobs { Queue }
 import server/mail
 import server/saved_state { Tx }
-import ./access { GroupToday, Viewer }
+import ./access { Viewer }
 import ./letter_wording
 import ./letters { Letter }
 import ./lunch { Lunch }
@@ -44,7 +44,7 @@ fn send(settings: (Mailer, Href)?, errand: Errand) -> Text? {
   }
 
   db = database.state()
-  Ready { letter, reader, lunch, removed } = ready(db, errand, Clock.now()) else return none
+  Ready { letter, reader, lunch } = ready(db, errand, Clock.now()) else return none
   (mailer, site_url) = settings else fail error.other("mail isn't set up")
   words = letter_wording.words_for(db, reader, letter.news, lunch, site_url) catch e {
     fail error.other("a letter can't be written: {e}")
@@ -60,9 +60,7 @@ fn send(settings: (Mailer, Href)?, errand: Errand) -> Text? {
   // A relay can be slow, so this looks again before it lets go. Tries may differ, so there's no
   // key.
   verdict = mail.try_send_smtp_if(mailer.relay, "", message, confirm: () => {
-    ready(database.state(), errand, Clock.now()) is some(again)
-      and again.letter == letter
-      and again.removed == removed
+    ready(database.state(), errand, Clock.now())?.letter == letter
   })
 
   jobs.require_sent(verdict)
@@ -71,7 +69,7 @@ fn send(settings: (Mailer, Href)?, errand: Errand) -> Text? {
 
 // This is the change that takes a mail out of the outbox.
 fn finish(edit db: State, edit tx: Tx, errand: Errand, sent_to: Text?) {
-  if errand.topic is :request { requests.finish(edit db, edit tx, errand, sent_to) }
+  if errand.mail is :request { requests.finish(edit db, edit tx, errand, sent_to) }
 }
 
 fn address_of(person: Str) -> smtp.Address {
@@ -79,8 +77,7 @@ fn address_of(person: Str) -> smtp.Address {
   smtp.Address.parse_international(address) else fail error.other("a member has no valid address")
 }
 
-// `removed` has the places that the mail marks.
-data Ready { letter: Letter, reader: Viewer, lunch: Lunch, removed: List<Text> }
+data Ready { letter: Letter, reader: Viewer, lunch: Lunch }
 
 fn ready(db: State, errand: Errand, now: Moment) -> Ready? {
   claim if result is some(found) {
@@ -97,17 +94,12 @@ fn ready(db: State, errand: Errand, now: Moment) -> Ready? {
       and access.saved_group(db, errand.group)?.day_at(now) == errand.day
   }
 
-  claim if result is some(found) and found.letter.news is :request(_, plan) {
+  claim if result is some(found) and found.letter.news is :request(plan) {
     plan.day == errand.day and not requests.was_sent(db, errand.group, found.letter.to, errand.day)
   }
 
-  GroupToday { group, lunch, .. } = try access.unattended(db, errand.group, now)
-  letter = try letters.letter_for(errand, group, lunch, now)
-  if letter.news is :request(..) and requests.was_sent(db, errand.group, letter.to, errand.day) {
-    return none
-  }
-
-  reader = try access.recipient(db, errand.group, letter.to)
-  removed = if errand.topic is :request { access.removed_tables(db, reader, lunch) } else { [] }
-  Ready { reader, letter, lunch, removed }
+  today = try access.unattended(db, errand.group, now)
+  reader = try access.recipient(db, errand.group, try errand.reader(today.lunch))
+  letter = try letters.letter_for(db, errand, reader, today, now)
+  Ready { letter, reader, lunch: today.lunch }
 }

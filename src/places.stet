@@ -7,6 +7,7 @@ import server/backend { Now, Tx, User }
 import server/private_rows { Private }
 import ./access { Viewer }
 import ./lunch { Lunch }
+import ./seating { Seat }
 import ./spelling
 import ./state { Note, Place, PlaceName, State, WalkMinutes }
 
@@ -57,6 +58,38 @@ pub fn on_offer(db: State, me: Viewer, todays: Lunch) -> List<ShownPlace> {
     me,
     (id, place) => not place.is_removed or todays.plan.any(seat => seat.answer.accepts(id)),
   )
+}
+
+// The group has a place with this id and this name.
+pub spec fn has_place(db: State, group: Str, id: Str, name: Str) -> Bool {
+  access.saved_place(db, group, id)?.name == name
+}
+
+// None of the plan's tables is at a place that's been removed from the list.
+pub spec fn avoids_removed(db: State, group: Str, plan: [Seat]) -> Bool {
+  every seat in plan {
+    if seat.place is some(id) { access.saved_place(db, group, id)?.is_removed != true }
+  }
+}
+
+// The removed places at which the plan has a table.
+pub fn removed_tables(db: State, me: Viewer, todays: Lunch) -> List<Choice> {
+  claim if me.reads_own_group() {
+    result.is_empty() == avoids_removed(db, me.group, todays.plan)
+  }
+
+  var removed = List<Choice>()
+  tables = seating.places_in(todays.plan)
+  for at, id in tables {
+    invariant removed.is_empty()
+      == every earlier in tables[..at] { access.place(db, me, earlier)?.is_removed != true }
+
+    if access.place(db, me, id) is some(found) and found.is_removed {
+      removed.push(Choice { id, name: found.name })
+    }
+  }
+
+  removed
 }
 
 export query list(user: User, db: State, group: Text) -> List<ShownPlace> {
@@ -176,7 +209,7 @@ fn name_taken(place: Place) -> calls.CallError {
 }
 
 fn save(edit db: State, me: Viewer, id: Str, details: Details) {
-  claim access.has_place(db, me.group, id, details.name)
+  claim has_place(db, me.group, id, details.name)
 
   Details { name, note, walk_minutes } = details
   db.places.put((me.group, id), Private(me.group, Place { name, note, walk_minutes }))

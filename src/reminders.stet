@@ -4,7 +4,7 @@ import server/jobs
 import server/saved_state { Tx }
 import ./access { GroupToday, Viewer }
 import ./alarm { Alarm }
-import ./outbox
+import ./outbox { Errand }
 import ./requests
 import ./state { database, Group, State }
 
@@ -33,7 +33,9 @@ fn ring(edit db: State, edit tx: Tx, id: Str) {
   if not readers.is_empty()
       and group.times_on(day) is some(times)
       and alarm.take_reminder(day, times, tx.now) {
-    outbox.add(edit tx, id, day, :reminder, readers)
+    for to in readers {
+      outbox.add(edit tx, Errand { group: id, day, mail: :notice(to, :reminder) })
+    }
   }
 
   alarm.set(next_time(group, tx.now))

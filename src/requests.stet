@@ -3,11 +3,16 @@
 import time
 import server/jobs { Queue }
 import server/saved_state { Tx }
-import ./access { GroupToday }
+import ./access { GroupToday, Viewer }
 import ./alarm { Alarm }
+import ./lunch { Lunch }
 import ./outbox { Errand, Outbox }
+import ./places { Choice }
 import ./schedule { Times }
+import ./seating
 import ./state { State }
+
+// ## Queueing it
 
 // Call this after any change that may give the host a plan to confirm, or let them be mailed.
 pub fn queue_if_due(db: State, edit tx: Tx, today: GroupToday) {
@@ -15,19 +20,17 @@ pub fn queue_if_due(db: State, edit tx: Tx, today: GroupToday) {
   times = group.times_on(day) else return
   host = lunch.host else return
   alarm = db.alarms.get(id) else return
-  if not (lunch.awaits_host()
-      and db.wants_mail(id, host)
-      and is_due(alarm, host, day, times, tx.now)) {
-    return
-  }
+  if not lunch.awaits_host() or not db.wants_mail(id, host) { return }
+  if not is_due(alarm, host, day, times, tx.now) { return }
 
   // It goes to whoever is the host by then, so a group needs only one to be waiting. With two, both
   // could reach the same person.
-  if Outbox {}.count_for(tx, id) == 0 {
-    Outbox {}.add(edit tx, id, Errand { group: id, day, person: host, topic: :request })
+  errand = Errand { group: id, day, mail: :request }
+  if Outbox {}.count_for(tx, errand.line()) == 0 {
+    outbox.add(edit tx, errand)
   } else {
     // A new host shouldn't have to wait because the last one's address was refused.
-    Outbox {}.retry_now_for(edit tx, id)
+    Outbox {}.retry_now_for(edit tx, errand.line())
   }
 }
 
@@ -41,6 +44,70 @@ fn is_due(alarm: Alarm, host: Str, day: time.Date, times: Times, now: Moment) ->
     and not alarm.has_moved_since(times.answer_by)
     and alarm.request_to(host, day) is :unsent
 }
+
+// ## Sending it
+
+// What a request says. Its link names `day` and `revision`, so that it can confirm no other plan.
+pub data Suggestion {
+  day: time.Date,
+  revision: Int,
+  leave_at: time.TimeOfDay,
+  parties: List<Party>,
+  left_out: List<Text>,
+  removed: List<Choice>,  // the parties' places that it marks
+}
+
+pub data Party { place: Text, people: List<Text> }
+
+// This is none if the request that's waiting no longer applies.
+pub fn to_send(db: State, host: Viewer, today: GroupToday, now: Moment) -> Suggestion? {
+  claim if result is some(plan) { plan.day == today.day and plan.is_that_of(today.lunch) }
+  claim (result is not none)
+    == (today.lunch.awaits_host()
+      and today.group.times_on(today.day) is some(times)
+      and now < times.leave_at
+      and not was_sent(db, today.id, host.person, today.day))
+
+  GroupToday { id, group, day, lunch } = today
+  if not lunch.awaits_host() or now >= (try group.times_on(day)).leave_at { return none }
+  if was_sent(db, id, host.person, day) { return none }
+  Suggestion {
+    day,
+    revision: lunch.revision,
+    leave_at: (try group.schedule).leave_at,
+    parties: seating.places_in(lunch.plan)
+      .map(place => Party { place, people: sent_to(place, lunch) }),
+    left_out: sent_to(none, lunch),
+    removed: places.removed_tables(db, host, lunch),
+  }
+}
+
+fn sent_to(place: Text?, lunch: Lunch) -> List<Text> {
+  claim every person: Text {
+    result.has(person)
+      == any seat in lunch.plan { seat.answer.person == person and seat.place == place }
+  }
+
+  lunch.plan.filter(seat => seat.place == place).map(seat => seat.answer.person)
+}
+
+pub spec fn Suggestion.is_that_of(self, lunch: Lunch) -> Bool {
+  has_each_table = @parties.map(party => party.place) == seating.places_in(lunch.plan)
+
+  has_right_people = every party in @parties {
+    not party.people.is_empty()
+      and every person: Text { party.people.has(person) == lunch.seats(person, party.place) }
+  }
+
+  has_left_out = every person: Text {
+    @left_out.has(person)
+      == any seat in lunch.plan { seat.answer.person == person and seat.place is none }
+  }
+
+  @revision == lunch.revision and has_each_table and has_right_people and has_left_out
+}
+
+// ## Once it has gone
 
 pub fn was_sent(db: State, group: Str, person: Str, day: time.Date) -> Bool {
   db.alarms.get(group)?.request_to(person, day) == :sent
