@@ -26,7 +26,7 @@ pub fn mailed_code(name: Str, since: Checkpoint) -> Text {
   Text(line.cut('#').1 else line)
 }
 
-// The settings in `play` add an admin, who is `signed_in("admin")`.
+// A new session for someone who already has an account.
 pub fn signed_in(name: Str) -> TestClient {
   signing_in = Server.account.sign_in("{name}@example.com", "a-password")
   as_user(name).with_login(anonymous().post_call(signing_in))

@@ -4,7 +4,7 @@ import tasks
 import server/scenarios { anonymous, checkpoint, stored_rows, TestClient }
 import ./account { joined }
 import ./answers
-import ./lunch_mail { mailed }
+import ./mailbox { mailed }
 import ./main { play }
 import ./office { jump_to, minute, monday, Office, on_schedule, skip_to, two_tables, weekdays }
 import ./people

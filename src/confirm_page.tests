@@ -2,24 +2,14 @@
 import test_tabs { BrowserTab, css, open_tab }
 import server/scenarios { checkpoint, stored_rows, TestClient, wait }
 import ./account { joined, sign_in_by_form }
-import ./lunch_mail { mailed }
+import ./mailbox { mailed, requested }
 import ./main { play }
 import ./office { jump_to, minute, Office, skip_to, two_tables, weekdays }
-import ./reminders { link_mailed }
 
 with scenarios, test_tabs
 
 const button = "Confirm the plan"
 const too_late = "The leaving time has passed, but you can still confirm the plan on Today."
-
-// It's 11:46, and Ann has been asked to confirm two tables. The last part is her link's path.
-pub fn requested() -> (Office, List<TestClient>, Text) {
-  (office, members) = two_tables()
-  since = checkpoint()
-  skip_to("11:45")
-  jump_to("11:46")
-  (office, members, link_mailed(since))
-}
 
 pub fn expect_button(tab: BrowserTab, leave_at: Str) {
   expect tab.texts(css("h1, p, button"))

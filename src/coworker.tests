@@ -4,11 +4,10 @@ import test_tabs { BrowserTab, css }
 import server/scenarios { checkpoint, TestClient, wait }
 import ./account { UserName }
 import ./answers
-import ./lunch_mail { mailed }
+import ./mailbox { link_mailed, mailed, plan_mailed }
 import ./main { play }
 import ./office { monday, Office, skip_to, two_tables }
 import ./people
-import ./reminders { link_mailed, plan_mailed }
 
 with scenarios, test_tabs
 

@@ -1,29 +1,16 @@
-// Mail about the plan. Other files' scenes read their mail with `mailed` too.
+// Mail about the plan.
 import calls { Edit }
 import server/scenarios { Checkpoint, checkpoint, wait }
 import ./answers
 import ./groups
 import ./mail_switch
+import ./mailbox { is_off, mailed, readers }
 import ./main { play }
 import ./office { monday, Office, skip_to, two_tables }
 import ./people
 import ./reset
 
 with scenarios
-
-// Every mail since then, in order of name, as in "Bo: You're going to…". Each ends at its first
-// blank line, where the links begin.
-pub fn mailed(since: Checkpoint) -> List<Text> {
-  wait(5s)
-  mails = since.outgoing_calls("MAIL").map(call => {
-    to = call.header("to").replace("<", "")
-    "{to.cut('@').0}: {call.body.replace("\r", "").cut_text("\n\n").0.replace("\n", " ")}"
-  })
-
-  mails.sorted_by(mail => Text(mail.cut(':').0))
-}
-
-pub const is_off = "The plan that was confirmed is off, and answers are open again."
 
 test "everyone who's going is told of a confirmed plan, except whoever confirmed it" {
   play(() => {
@@ -102,7 +89,7 @@ test "a latecomer who upsets the plan isn't told that it's off" {
     wait(5s)
     since = checkpoint()
     members[5].send(Server.answers.join_table(office.id, monday, office.choice("Pho")))
-    expect mailed(since).map(mail => Text(mail.cut(':').0)) == ["Ann", "Bo", "Cy", "Di"]
+    expect readers(since) == "Ann Bo Cy Di"
   })
 }
 

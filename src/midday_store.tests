@@ -6,12 +6,11 @@ import test_tabs { css }
 import server/scenarios { Checkpoint, TestClient }
 import ./account { signed_in }
 import ./groups
-import ./lunch_mail { mailed }
 import ./mail_switch
+import ./mailbox { mailed, mailed_by }
 import ./main { play_on }
 import ./office { jump_to, Office, skip_to }
 import ./places { Details }
-import ./reminders { mailed_by }
 
 with scenarios
 

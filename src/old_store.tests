@@ -5,8 +5,8 @@ import ./account { mailed_code, signed_in }
 import ./answers
 import ./groups
 import ./history
-import ./lunch_mail { mailed }
 import ./mail_switch
+import ./mailbox { mailed }
 import ./main { play_on }
 import ./office { monday, Office, skip_to }
 import ./reset

@@ -2,8 +2,8 @@
 import tasks
 import server/scenarios { checkpoint, kill, listen_at, set_peer, start, stored_rows, wait, write }
 import ./answers
-import ./lunch_mail { is_off, mailed }
 import ./mail_switch
+import ./mailbox { is_off, mailed, mailed_to }
 import ./main { play }
 import ./office { jump_to, monday, Office, on_schedule, skip_to, two_tables }
 import ./people
@@ -65,7 +65,7 @@ test "each try gives the facts as they then stand, or is dropped" {
     match event {
       :joins_table => {
         ed.send(Server.answers.join_table(office.id, monday, office.choice("Deli")))
-        to_ed = ["Ed: You're going to Deli, with Cy and Di."]
+        to_ed = ["You're going to Deli, with Cy and Di."]
       }
       :drops_out | :off_and_drops_out => ed.send(staying_in)
       :confirmed_again => {
@@ -74,12 +74,12 @@ test "each try gives the facts as they then stand, or is dropped" {
       }
       :off_with_new_host => {
         bo.send(office.handing_to("Bo"))
-        to_ed = ["Ed: {is_off} Bo is the host."]
+        to_ed = ["{is_off} Bo is the host."]
       }
       :off_twice => {
         ann.send(office.confirming())
         ann.send(office.reopening())
-        to_ed = ["Ed: {is_off} Ann is the host."]
+        to_ed = ["{is_off} Ann is the host."]
       }
       :becomes_final => skip_to("12:15")
       :day_ends => skip_to("00:00", day: 2)
@@ -90,7 +90,7 @@ test "each try gives the facts as they then stand, or is dropped" {
 
     set_peer("smtp", :ok)
     wait(2m)
-    expect mailed(since).filter(mail => mail.starts_with("Ed:")) == to_ed
+    expect mailed_to("Ed", since) == to_ed
   })
 }
 
@@ -230,8 +230,8 @@ test "if a dropout and a reopening race, the last that anyone hears is one \"it'
     })
 
     for name in ["Bo", "Cy"] {
-      mails = mailed(since).filter(mail => mail.starts_with(name))
-      expect mails.find("{name}: {is_off} Ann is the host.") == mails.size - 1
+      mails = mailed_to(name, since)
+      expect mails.find("{is_off} Ann is the host.") == mails.size - 1
     }
   })
 }

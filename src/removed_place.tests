@@ -2,12 +2,11 @@
 import calls { Seen }
 import test_tabs { BrowserTab, css }
 import server/scenarios { checkpoint, wait }
-import ./confirm_page { expect_button, expect_no_button, requested }
-import ./lunch_mail { mailed }
+import ./confirm_page { expect_button, expect_no_button }
+import ./mailbox { link_mailed, mailed, plan_mailed, requested }
 import ./main { play }
 import ./office { new_york, Office, on_schedule, skip_to, two_tables }
 import ./places
-import ./reminders { link_mailed, plan_mailed }
 
 with scenarios, test_tabs
 

@@ -1,23 +1,99 @@
-// Who is asked to confirm, between "Answer by" and "Leave at".
+// The request to confirm, which goes between "Answer by" and "Leave at".
 import random
 import tasks
 import test_tabs
 import server/scenarios { Checkpoint, checkpoint, kill, set_peer, start, wait }
 import ./answers
-import ./confirm_page { requested }
 import ./invitations
-import ./lunch_mail { is_off, mailed }
 import ./mail_switch
+import ./mailbox { asked, is_off, link_mailed, mailed, mailed_by, plan_mailed, request, requested }
 import ./main { play }
 import ./office { jump_to, monday, on_schedule, skip_to, two_tables, weekdays }
 import ./people
-import ./reminders { link_mailed, mailed_by, plan_mailed, request }
 
 with scenarios
 
-// Who has been mailed a request since then, as in "Ann Bo".
-fn asked(since: Checkpoint) -> Text {
-  mailed(since).filter(mail => mail.contains(request)).map(mail => Text(mail.cut(':').0)).join(" ")
+// ## What it says
+
+test "the request suggests the plan, and then has its link" {
+  play(() => {
+    (office, _) = two_tables()
+    since = checkpoint()
+    skip_to("11:45")
+    [mail] = since.outgoing_calls("MAIL") else never
+    today: Text = "https://app.example/groups/{office.id}"
+    expect mail.header("subject") == "Third floor: Please confirm the lunch plan"
+    expect mail.body.lines() == [
+      request,
+      "The group usually leaves at 12:15.",
+      "",
+      "Until you do, this is only a suggestion:",
+      "At Pho: Ann and Bo",
+      "At Deli: Cy and Di",
+      "Left out: Ed",
+      "No answer yet: Flo",
+      "",
+      "Confirm this plan: {today}/confirm/2027-03-01/5",
+      "",
+      "Today's lunch in Third floor: {today}",
+      "",
+      "To stop these, switch off \"Mail me about lunch\" under People: {today}/people",
+    ]
+
+    expect since.places_reached("Ann@example.com") == [:mail("Ann@example.com")]
+    expect since.places_reached("Bo@example.com").is_empty()
+  })
+}
+
+test "the request omits a list with nobody in it" {
+  (last_ticks, rest) =
+    each(("Not today", ""), ("Sushi", "Left out: Flo"), ("", "No answer yet: Flo"))
+  play(() => {
+    (office, members) = on_schedule(["Pho", "Pho", "", "", "", ""])
+    staying_in = Server.answers.stay_in(office.id, monday)
+    for member in members[2..5] { member.send(staying_in) }
+    match last_ticks {
+      "" => {}
+      "Not today" => members[5].send(staying_in)
+      else => members[5].send(office.ticking(last_ticks))
+    }
+
+    skip_to("11:44")
+    since = checkpoint()
+    skip_to("11:45")
+    lines = plan_mailed(since)
+    expect lines[0] == "At Pho: Ann and Bo" and lines[1..].join("|") == rest
+  })
+}
+
+// ## Who is asked, and when
+
+test "the host is asked to confirm, once, and nothing is done for them" {
+  play(() => {
+    (office, members) = on_schedule(["", "Pho", "Pho", ""])
+    members[2].send(office.handing_to("Cy"))
+    skip_to("11:44")
+    since = checkpoint()
+    jump_to("11:45")
+    expect mailed(since) == ["Cy: {request} The group usually leaves at 12:15."]
+    skip_to("11:50")
+    members[3].send(office.ticking("Pho"))
+    office.set_schedule(weekdays(answer_by: "12:00"))
+    expect mailed_by("12:00") == "" and mailed_by("12:15") == ""
+    expect office.today().stage is :choosing and office.plan() == ["Pho: Bo Cy Di"]
+  })
+}
+
+test "nobody is asked to confirm a plan that seats nobody, or before a time that's put off" {
+  play(() => {
+    (office, members) = on_schedule(["", "Pho"])
+    skip_to("11:44")
+    expect mailed_by("11:45") == ""
+    since = checkpoint()
+    office.set_schedule(weekdays(answer_by: "12:00"))
+    members[0].send(office.ticking("Pho"))
+    expect mailed(since).is_empty() and mailed_by("11:59") == "" and mailed_by("12:00") == "Bo"
+  })
 }
 
 test "each new host is asked, once, and their link confirms" with test_tabs {
@@ -147,6 +223,40 @@ test "a save stops the day's requests just if it moves \"Answer by\" to a time t
     since = checkpoint()
     jump_to("11:45", day: 2)
     expect asked(since) == "Ann"
+  })
+}
+
+// ## Outages, races and drawn days
+
+test "a late request goes to whoever is the host by then, unless the plan is confirmed" {
+  play(() => {
+    (office, members) = on_schedule(["Pho", "Pho"])
+    set_peer("smtp", :down)
+    skip_to("11:45")
+    members[1].send(office.handing_to("Bo"))
+    is_confirmed = each(false, true)
+    if is_confirmed { members[1].send(office.confirming()) }
+    back = checkpoint()
+    set_peer("smtp", :ok)
+    wait(2m)
+    [mail] = mailed(back) else never
+    expect mail.starts_with(if is_confirmed { "Ann: You're going to Pho" } else { "Bo: {request}" })
+  })
+}
+
+test "a late request gives the plan as it then stands, and its link is for that one"
+    with test_tabs {
+  play(() => {
+    (office, members) = two_tables()
+    set_peer("smtp", :down)
+    skip_to("11:45")
+    members[5].send(office.ticking("Deli"))
+    back = checkpoint()
+    set_peer("smtp", :ok)
+    wait(2m)
+    expect plan_mailed(back) == ["At Pho: Ann and Bo", "At Deli: Cy, Di and Flo", "Left out: Ed"]
+    office.ann.open_tab(link_mailed(back)).click("Confirm the plan")
+    expect office.today().stage == :confirmed("")
   })
 }
 

@@ -3,10 +3,9 @@
 // confirmed and reopened, and after "Answer by" she handed over to Bo. In Roof she confirmed Deli,
 // and Cy hadn't answered by "Ask at".
 import server/scenarios { Checkpoint, wait }
-import ./lunch_mail { is_off, mailed }
+import ./mailbox { is_off, mailed, request }
 import ./main { play_on }
 import ./office { jump_to }
-import ./reminders { request }
 
 with scenarios
 

@@ -4,7 +4,7 @@ import test_tabs { css }
 import server/scenarios { checkpoint, kill, start, wait }
 import ./answers
 import ./history
-import ./lunch_mail { is_off, mailed }
+import ./mailbox { is_off, mailed }
 import ./main { play }
 import ./office { jump_to, minute, monday, skip_to, two_tables, weekdays }
 import ./people
