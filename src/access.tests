@@ -9,7 +9,6 @@ import ./office { minute, monday, Office, weekdays }
 import ./confirm_link
 import ./groups
 import ./invitations
-import ./answers
 import ./people
 import ./history
 import ./places { Details }
@@ -56,8 +55,8 @@ fn set_up_groups(name: Str) -> Customer {
   organizer.send(Server.confirm_link.confirm(closed.id, monday, revision, minute("12:15")))
   organizer.send(closed.reopening())
   organizer.send(closed.confirming())
-  member.send(Server.answers.join_table(closed.id, monday, closed.choice("{name}-annex-pho")))
-  member.send(Server.answers.stay_in(closed.id, monday))
+  member.send(closed.joining("{name}-annex-pho"))
+  member.send(closed.staying_in())
 
   open = set_up_lunch(name, organizer, guest: leaver, undecided: member)
   edit_places(open, name)
@@ -163,7 +162,7 @@ test "someone who has left can't host, join a table, read the history or change 
 
     ann.send(office.confirming())
     expect cy.send(office.reopening()) fails e and e.kind is :not_found
-    joining = Server.answers.join_table(office.id, monday, office.choice("Pho"))
+    joining = office.joining("Pho")
     expect cy.send(joining) fails e and e.kind is :not_found
     expect cy.send(office.renaming("Pho", "Pho")) fails e and e.kind is :not_found
     expect cy.send(Server.history.visits(office.id)) fails e and e.kind is :not_found

@@ -15,7 +15,7 @@ test "the plan follows the answers, and survives a restart" {
     kill()
     start([])
     expect office.plan() == ["Tacos: Ann Bo Cy Di"]
-    cy.send(Server.answers.stay_in(office.id, monday))
+    cy.send(office.staying_in())
     expect office.plan() == ["Tacos: Ann Bo Di"]
   })
 }
@@ -133,7 +133,7 @@ test "a latecomer, or someone who was left out, pulls up a chair" with test_tabs
     office = Office(places: "Pho Deli Sushi")
     members = office.gather(["Pho", "Pho", "Deli", "Deli", "Sushi"])
     extra = if each(true, false) { members[4] } else { office.hire("Flo") }
-    to_deli = Server.answers.join_table(office.id, monday, office.choice("Deli"))
+    to_deli = office.joining("Deli")
     expect extra.send(to_deli) fails e and e.message.contains("no confirmed table")
     office.ann.send(office.confirming())
     expect office.ann.send(to_deli) fails e and e.message == "You already have a seat."
@@ -152,7 +152,7 @@ test "a latecomer whose screen is behind isn't seated at what a place has been r
     ann.send(office.confirming())
     tab = office.open(office.hire("Cy"))
     tab.set_network(:offline)
-    bo.send(Server.answers.stay_in(office.id, monday))
+    bo.send(office.staying_in())
     _ = ann.send(office.renaming("Salad", "Steak"))
     bo.send(office.ticking("Steak"))
     ann.send(office.confirming())

@@ -3,10 +3,9 @@ import calls { ExportCall }
 import tasks
 import server/scenarios { anonymous, checkpoint, stored_rows, TestClient }
 import ./account { joined }
-import ./answers
 import ./mailbox { mailed }
 import ./main { play }
-import ./office { jump_to, minute, monday, Office, on_schedule, skip_to, two_tables, weekdays }
+import ./office { jump_to, minute, Office, on_schedule, skip_to, two_tables, weekdays }
 import ./people
 import ./scheduling
 
@@ -107,7 +106,7 @@ test "a link never confirms a plan that has changed since its mail" {
     link = Link(office)
     match change {
       :joins => flo.send(office.ticking("Sushi"))
-      :drops_out => di.send(Server.answers.stay_in(office.id, monday))
+      :drops_out => di.send(office.staying_in())
       :is_removed => ann.send(Server.people.remove(office.id, office.id_of("Di")))
       :same_seats => bo.send(office.ticking("Pho Sushi"))
       :changed_back => {
@@ -143,7 +142,7 @@ test "a link outlasts what doesn't change the plan" {
     (office, members) = two_tables()
     link = Link(office)
     members[1].send(office.ticking("Pho"))
-    members[5].send(Server.answers.stay_in(office.id, monday))
+    members[5].send(office.staying_in())
     _ = office.hire("Gus")
     for name in ["Bo", "Ann"] { office.ann.send(office.handing_to(name)) }
     office.ann.send(link.pressing())

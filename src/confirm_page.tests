@@ -1,10 +1,10 @@
 // The page that a request's link opens.
 import test_tabs { BrowserTab, css, open_tab }
-import server/scenarios { checkpoint, stored_rows, TestClient, wait }
+import server/scenarios { checkpoint, stored_rows, wait }
 import ./account { joined, sign_in_by_form }
 import ./mailbox { mailed, requested }
 import ./main { play }
-import ./office { jump_to, minute, Office, skip_to, two_tables, weekdays }
+import ./office { jump_to, minute, skip_to, weekdays }
 
 with scenarios, test_tabs
 

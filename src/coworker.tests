@@ -3,10 +3,9 @@ import calls { Edit }
 import test_tabs { BrowserTab, css }
 import server/scenarios { checkpoint, TestClient, wait }
 import ./account { UserName }
-import ./answers
 import ./mailbox { link_mailed, mailed, plan_mailed }
 import ./main { play }
-import ./office { monday, Office, skip_to, two_tables }
+import ./office { Office, skip_to, two_tables }
 import ./people
 
 with scenarios, test_tabs
@@ -93,7 +92,7 @@ test "through a whole lunch, every screen and mail marks the name for all but it
         }
         2 => {
           di.send(office.confirming())
-          di.send(Server.answers.stay_in(office.id, monday))
+          di.send(office.staying_in())
         }
         else => {
           di.send(office.ticking("Deli"))

@@ -2,11 +2,10 @@
 import tasks
 import test_tabs { css }
 import server/scenarios { checkpoint, kill, start, wait }
-import ./answers
 import ./history
 import ./mailbox { is_off, mailed }
 import ./main { play }
-import ./office { jump_to, minute, monday, skip_to, two_tables, weekdays }
+import ./office { jump_to, minute, skip_to, two_tables, weekdays }
 import ./people
 
 with scenarios
@@ -69,11 +68,7 @@ test "the leaving time goes when the plan is reopened or falls through" {
     [ann, _, cy, di, ..] = members else never
     ann.send(office.confirming(leave_at: "12:15"))
     skip_to("12:00")
-    if each(false, true) {
-      ann.send(office.reopening())
-    } else {
-      di.send(Server.answers.stay_in(office.id, monday))
-    }
+    if each(false, true) { ann.send(office.reopening()) } else { di.send(office.staying_in()) }
 
     skip_to("12:20")
     expect office.today().leaving_time is none and not office.today().is_final
@@ -87,7 +82,7 @@ test "a plan with no leaving time that's confirmed late can be changed until mid
     skip_to("21:00")
     office.ann.send(office.confirming())
     skip_to("23:59")
-    members[4].send(Server.answers.stay_in(office.id, monday))
+    members[4].send(office.staying_in())
     office.ann.send(office.reopening())
   })
 }
@@ -98,7 +93,7 @@ test "a plan with no leaving time is final four hours after it's confirmed" with
     [ann, bo, _, di, _, flo] = members else never
     ann.send(office.confirming())
     skip_to("13:00")
-    flo.send(Server.answers.join_table(office.id, monday, office.choice("Pho")))
+    flo.send(office.joining("Pho"))
     kill()
     start([])
     skip_to("15:29")
@@ -130,7 +125,7 @@ test "a new host, a dropout and a new zone don't move those four hours, and the 
     ann.send(office.confirming())
     skip_to("13:00")
     ann.send(office.handing_to("Cy"))
-    ed.send(Server.answers.stay_in(office.id, monday))
+    ed.send(office.staying_in())
     skip_to("14:00")
     office.move_to("America/Chicago")
     skip_to("15:29")
@@ -203,7 +198,7 @@ test "the notice about reopening goes when lunch is final" with test_tabs {
     }
 
     ann.send(office.confirming(leave_at: "12:15"))
-    flo.send(Server.answers.stay_in(office.id, monday))
+    flo.send(office.staying_in())
     tab = office.open(bo)
     expect tab.is_visible("Reopening would seat 5 of 5. This plan seats 4.")
     skip_to("12:15")
@@ -216,10 +211,10 @@ test "nothing changes a final lunch, which reaches History as it was" {
     (office, members) = two_tables()
     [ann, bo, _, di, ed, flo] = members else never
     ann.send(office.confirming(leave_at: "12:15"))
-    staying_in = Server.answers.stay_in(office.id, monday)
+    staying_in = office.staying_in()
     changes = [
       (bo, staying_in),
-      (ed, Server.answers.join_table(office.id, monday, office.choice("Deli"))),
+      (ed, office.joining("Deli")),
       (flo, staying_in),
       (flo, office.ticking("Pho")),
       (ann, office.reopening()),
@@ -251,7 +246,7 @@ test "a dropout that races the leaving time is either refused, or stops the lunc
   play(() => {
     (office, members) = two_tables()
     office.ann.send(office.confirming(leave_at: "12:15"))
-    dropping_out = members[1].new_call(Server.answers.stay_in(office.id, monday))
+    dropping_out = members[1].new_call(office.staying_in())
     skip_to("12:14")
     simulate(only: [], () => {
       statuses = tasks.map_index(2, at => {

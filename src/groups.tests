@@ -3,7 +3,6 @@ import server/scenarios { move_clock }
 import ./account { join_by_form, joined, sign_in_by_form }
 import ./main { play }
 import ./office { monday, Office }
-import ./answers
 import ./invitations
 
 with scenarios
@@ -105,7 +104,7 @@ test "a change of zone can go back a day, but not to a lunch that has answers" {
 test "a change of zone doesn't hide that someone isn't going" {
   play(() => {
     office = Office(places: "Pho")
-    office.hire("Bo").send(Server.answers.stay_in(office.id, monday))
+    office.hire("Bo").send(office.staying_in())
     saved = office.ann.send(Server.groups.details(office.id))
     change = Edit.of(saved, Details { ..saved, zone: "Pacific/Honolulu" })
     expect office.ann.send(Server.groups.update(office.id, change)) fails e

@@ -1,12 +1,23 @@
 import tasks
 import test_tabs { css }
-import server/scenarios { becomes_true, wait }
-import ./answers
+import server/scenarios { becomes_true, Call, wait }
 import ./main { play }
-import ./office { monday, Office }
+import ./office { Office }
 import ./people
+import ./today { Today }
 
 with scenarios
+
+// Sends two calls at once, in many orders. Exactly one has to get through, and `check` is given the
+// lunch that's left.
+fn race(office: Office, racers: [Call], check: fn(Today)) {
+  head_start = each(0, 1)
+  simulate(only: [], () => {
+    replies = tasks.map_index(2, at => racers[(at + head_start) % 2].send())
+    expect replies.count(reply => reply.status() == 200) == 1
+    check(office.today())
+  })
+}
 
 test "the host confirms, and everyone sees where they're going and with whom" with test_tabs {
   play(() => {
@@ -73,13 +84,7 @@ test "of a confirmation and a new answer that race, exactly one gets through" {
       office.ann.new_call(office.confirming()),
       office.hire("Cy").new_call(office.ticking("Deli")),
     ]
-    head_start = each(0, 1)
-    simulate(only: [], () => {
-      replies = tasks.map_index(2, at => racers[(at + head_start) % 2].send())
-      expect replies.count(reply => reply.status() == 200) == 1
-      lunch = office.today()
-      expect (lunch.stage is :choosing) == (lunch.going.size == 3)
-    })
+    race(office, racers, lunch => { expect (lunch.stage is :choosing) == (lunch.going.size == 3) })
   })
 }
 
@@ -174,8 +179,8 @@ test "whatever happens while the question is open, only the plan that was shown 
     office = Office(places: "Pho Deli")
     [ann, _, cy, di] = office.gather(["Pho", "Pho", "Pho", "Deli"]) else never
     ed = office.hire("Ed")
-    staying_in = Server.answers.stay_in(office.id, monday)
-    joining = Server.answers.join_table(office.id, monday, office.choice("Pho"))
+    staying_in = office.staying_in()
+    joining = office.joining("Pho")
     ann.send(office.confirming())
     tab = office.open(ann)
     tab.click("Reopen answers")
@@ -237,16 +242,9 @@ test "of a Reopen and a late join that race, exactly one gets through" {
     office.ann.send(office.confirming())
     racers = [
       office.ann.new_call(office.reopening()),
-      office.hire("Cy")
-        .new_call(Server.answers.join_table(office.id, monday, office.choice("Pho"))),
+      office.hire("Cy").new_call(office.joining("Pho")),
     ]
-    head_start = each(0, 1)
-    simulate(only: [], () => {
-      replies = tasks.map_index(2, at => racers[(at + head_start) % 2].send())
-      expect replies.count(reply => reply.status() == 200) == 1
-      lunch = office.today()
-      expect (lunch.stage is :choosing) == (lunch.going.size == 2)
-    })
+    race(office, racers, lunch => { expect (lunch.stage is :choosing) == (lunch.going.size == 2) })
   })
 }
 
@@ -299,7 +297,7 @@ test "nobody takes over without going, or on someone else's behalf" with test_ta
   play(() => {
     office = Office(places: "Pho")
     [_, _, cy, _, ed, flo] = office.gather(["", "Pho", "Pho", "Pho", "", ""]) else never
-    flo.send(Server.answers.stay_in(office.id, monday))
+    flo.send(office.staying_in())
     for (member, name) in [(ed, "Ed"), (flo, "Flo")] {
       expect office.open(member).texts(css(".host-bar > *")) == ["Bo is today's host"]
       expect member.send(office.handing_to(name)) fails e and e.kind is :forbidden
@@ -320,7 +318,7 @@ test "nobody takes over a confirmed plan until it falls through or is reopened" 
     expect cy.send(office.handing_to("Cy")) fails e and e.kind is :forbidden
 
     if each(false, true) { bo.send(office.reopening()) }
-    ed.send(Server.answers.stay_in(office.id, monday))
+    ed.send(office.staying_in())
     wait(4s)
     for step in ["Take over", "Review and confirm", "Confirm the plan"] { tab.click(step) }
     expect office.today().stage is :confirmed(_) and office.plan() == ["Pho: Bo Cy"]
@@ -332,11 +330,7 @@ test "of a confirmation and a takeover that race, exactly one gets through" {
     office = Office(places: "Pho")
     [_, bo, cy] = office.gather(["", "Pho", "Pho"]) else never
     racers = [bo.new_call(office.confirming()), cy.new_call(office.handing_to("Cy"))]
-    head_start = each(0, 1)
-    simulate(only: [], () => {
-      replies = tasks.map_index(2, at => racers[(at + head_start) % 2].send())
-      expect replies.count(reply => reply.status() == 200) == 1
-      lunch = office.today()
+    race(office, racers, lunch => {
       expect lunch.host?.name == if lunch.stage is :choosing { "Cy" } else { "Bo" }
     })
   })

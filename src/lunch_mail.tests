@@ -1,12 +1,11 @@
 // Mail about the plan.
 import calls { Edit }
-import server/scenarios { Checkpoint, checkpoint, wait }
-import ./answers
+import server/scenarios { checkpoint, wait }
 import ./groups
 import ./mail_switch
 import ./mailbox { is_off, mailed, readers }
 import ./main { play }
-import ./office { monday, Office, skip_to, two_tables }
+import ./office { Office, skip_to, two_tables }
 import ./people
 import ./reset
 
@@ -67,7 +66,7 @@ test "everyone who's still going is told that it's off, except whoever caused th
     wait(5s)
     since = checkpoint()
     (member, call, told) = match undoing {
-      :dropout => (di, Server.answers.stay_in(office.id, monday), "Ann Bo Cy Ed")
+      :dropout => (di, office.staying_in(), "Ann Bo Cy Ed")
       :leaving => (di, Server.people.leave(office.id), "Ann Bo Cy Ed")
       :removal => (ann, Server.people.remove(office.id, office.id_of("Di")), "Bo Cy Ed")
       :reopening => (ann, office.reopening(), "Bo Cy Di Ed")
@@ -85,10 +84,10 @@ test "a latecomer who upsets the plan isn't told that it's off" {
     office = Office(places: "Pho Deli Sushi")
     members = office.gather(["Pho", "Pho", "Deli Pho", "Deli Pho", "Deli", "Sushi"])
     office.ann.send(office.confirming())
-    members[4].send(Server.answers.stay_in(office.id, monday))
+    members[4].send(office.staying_in())
     wait(5s)
     since = checkpoint()
-    members[5].send(Server.answers.join_table(office.id, monday, office.choice("Pho")))
+    members[5].send(office.joining("Pho"))
     expect readers(since) == "Ann Bo Cy Di"
   })
 }
@@ -100,8 +99,8 @@ test "a change that leaves the plan standing mails nobody" {
     ann.send(office.confirming(leave_at: "12:15"))
     wait(5s)
     since = checkpoint()
-    ed.send(Server.answers.join_table(office.id, monday, office.choice("Deli")))
-    di.send(Server.answers.stay_in(office.id, monday))
+    ed.send(office.joining("Deli"))
+    di.send(office.staying_in())
     ann.send(office.handing_to("Bo"))
     skip_to("12:15")
     cy.send(Server.people.leave(office.id))

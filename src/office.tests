@@ -138,6 +138,12 @@ pub fn Office.ticking(self, names: Str) -> ExportCall<()> {
   Server.answers.go_out(@id, @today().plan.day, Picks { favorite: ticks[0].id, ticks })
 }
 
+pub fn Office.staying_in(self) -> ExportCall<()> { Server.answers.stay_in(@id, @today().plan.day) }
+
+pub fn Office.joining(self, place: Str) -> ExportCall<()> {
+  Server.answers.join_table(@id, @today().plan.day, @choice(place))
+}
+
 // Confirms the plan as it is now.
 pub fn Office.confirming(self, leave_at: Str = "", note: Note = "") -> ExportCall<()> {
   shown = @today().plan

@@ -2,13 +2,12 @@
 // group in New York, whose members ann, bo and cy had lunch at Pho on January 8, 2027.
 import server/scenarios { anonymous, checkpoint, TestClient }
 import ./account { mailed_code, signed_in }
-import ./answers
 import ./groups
 import ./history
 import ./mail_switch
 import ./mailbox { mailed }
 import ./main { play_on }
-import ./office { monday, Office, skip_to }
+import ./office { Office, skip_to }
 import ./reset
 
 with scenarios
@@ -40,7 +39,7 @@ test "an older group opens with no schedule, and with everyone's mail on" {
       == ["bo: You're going to Pho, with ann and cy.", "cy: You're going to Pho, with ann and bo."]
 
     skip_to("14:00")
-    cy.send(Server.answers.stay_in(office.id, monday))
+    cy.send(office.staying_in())
     expect office.plan() == ["Pho: ann bo"]
   })
 }

@@ -1,11 +1,10 @@
 // What becomes of mail about the plan when it can't be sent at once.
 import tasks
-import server/scenarios { checkpoint, kill, listen_at, set_peer, start, stored_rows, wait, write }
-import ./answers
+import server/scenarios { checkpoint, kill, listen_at, set_peer, start, wait, write }
 import ./mail_switch
 import ./mailbox { is_off, mailed, mailed_to }
 import ./main { play }
-import ./office { jump_to, monday, Office, on_schedule, skip_to, two_tables }
+import ./office { jump_to, on_schedule, skip_to, two_tables }
 import ./people
 
 with scenarios
@@ -52,7 +51,7 @@ test "each try gives the facts as they then stand, or is dropped" {
   play(() => {
     (office, members) = two_tables()
     [ann, bo, cy, di, ed, flo] = members else never
-    staying_in = Server.answers.stay_in(office.id, monday)
+    staying_in = office.staying_in()
     set_peer("smtp", :down)
     since = checkpoint()
     ann.send(office.confirming(leave_at: if event is :becomes_final { "12:15" } else { "" }))
@@ -64,7 +63,7 @@ test "each try gives the facts as they then stand, or is dropped" {
     var to_ed = List<Text>()
     match event {
       :joins_table => {
-        ed.send(Server.answers.join_table(office.id, monday, office.choice("Deli")))
+        ed.send(office.joining("Deli"))
         to_ed = ["You're going to Deli, with Cy and Di."]
       }
       :drops_out | :off_and_drops_out => ed.send(staying_in)
@@ -95,9 +94,9 @@ test "each try gives the facts as they then stand, or is dropped" {
 }
 
 // The usual fake relay can only be slow once it has the whole mail, so these play one by hand.
-fn start_slow_confirmation(office: Office) {
+fn start_slow_mail(cause: fn()) {
   start(["SMTP=127.0.0.1:2525"])
-  office.ann.send(office.confirming())
+  cause()
   get_ready_for_mail()
 }
 
@@ -117,7 +116,7 @@ const end_of_mail = "\r\n.\r\n"
 test "a mail is held back if it stops applying while a slow relay is getting ready for it" {
   play(() => {
     (office, members) = on_schedule(["Pho", "Pho"])
-    start_slow_confirmation(office)
+    start_slow_mail(() => office.ann.send(office.confirming()))
     is_wanted = each(true, false)
     members[1].send(Server.mail_switch.set(office.id, is_wanted))
     expect finish_mail().ends_with(end_of_mail) == is_wanted
@@ -128,8 +127,8 @@ test "a mail that's held back because its facts have changed is soon tried again
   play(() => {
     (office, members) = on_schedule(["Pho", "Pho", "Pho"])
     members[2].send(Server.mail_switch.set(office.id, false))
-    start_slow_confirmation(office)
-    members[2].send(Server.answers.stay_in(office.id, monday))
+    start_slow_mail(() => office.ann.send(office.confirming()))
+    members[2].send(office.staying_in())
     expect not finish_mail().ends_with(end_of_mail)
 
     get_ready_for_mail()
@@ -142,9 +141,7 @@ test "a request is held back if its plan changes, and the next try has the new o
   play(() => {
     (office, members) = on_schedule(["Pho", "Pho", ""])
     skip_to("11:44")
-    start(["SMTP=127.0.0.1:2525"])
-    jump_to("11:45")
-    get_ready_for_mail()
+    start_slow_mail(() => jump_to("11:45"))
     members[2].send(office.ticking("Pho"))
     expect not finish_mail().ends_with(end_of_mail)
 
@@ -158,9 +155,7 @@ test "a request is held back if one of its places is removed, and the next try m
   play(() => {
     (office, _) = on_schedule(["Pho", "Pho"])
     skip_to("11:44")
-    start(["SMTP=127.0.0.1:2525"])
-    jump_to("11:45")
-    get_ready_for_mail()
+    start_slow_mail(() => jump_to("11:45"))
     office.remove_place("Pho")
     expect not finish_mail().ends_with(end_of_mail)
 
@@ -220,10 +215,7 @@ test "if a dropout and a reopening race, the last that anyone hears is one \"it'
     (office, members) = on_schedule(["Pho", "Pho", "Deli", "Deli"])
     since = checkpoint()
     office.ann.send(office.confirming())
-    racers = [
-      office.ann.new_call(office.reopening()),
-      members[3].new_call(Server.answers.stay_in(office.id, monday)),
-    ]
+    racers = [office.ann.new_call(office.reopening()), members[3].new_call(office.staying_in())]
     simulate(only: [], () => {
       _ = tasks.map_index(2, at => racers[at].send())
       wait(1m)

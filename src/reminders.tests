@@ -1,18 +1,17 @@
 // The reminder at "Ask at", and how the schedule's times are kept to.
 import time
-import server/scenarios { Checkpoint, checkpoint, kill, move_clock, set_peer, start, wait }
-import ./answers
+import server/scenarios { checkpoint, kill, move_clock, set_peer, start, wait }
 import ./mail_switch
 import ./mailbox { mailed, mailed_by, readers, reminder }
 import ./main { play }
-import ./office { jump_to, monday, Office, on_schedule, skip_to, two_tables, weekdays }
+import ./office { jump_to, on_schedule, skip_to, weekdays }
 
 with scenarios
 
 test "whoever hasn't answered is reminded, once on each scheduled day" {
   play(() => {
     (office, members) = on_schedule(["Pho", "", "", ""])
-    members[1].send(Server.answers.stay_in(office.id, monday))
+    members[1].send(office.staying_in())
     members[3].send(Server.mail_switch.set(office.id, false))
     expect mailed_by("10:29:50") == ""
     since = checkpoint()
@@ -106,7 +105,7 @@ test "a late reminder is dropped for someone who has answered, or if there's no 
     set_peer("smtp", :down)
     skip_to("10:30")
     members[0].send(office.ticking("Pho"))
-    members[1].send(Server.answers.stay_in(office.id, monday))
+    members[1].send(office.staying_in())
     is_cleared = each(false, true)
     office.set_schedule(if is_cleared { none } else { some(weekdays(answer_by: "11:30")) })
     back = checkpoint()

@@ -2,13 +2,12 @@
 import random
 import tasks
 import test_tabs
-import server/scenarios { Checkpoint, checkpoint, kill, set_peer, start, wait }
-import ./answers
+import server/scenarios { checkpoint, kill, set_peer, start, wait }
 import ./invitations
 import ./mail_switch
 import ./mailbox { asked, is_off, link_mailed, mailed, mailed_by, plan_mailed, request, requested }
 import ./main { play }
-import ./office { jump_to, monday, on_schedule, skip_to, two_tables, weekdays }
+import ./office { jump_to, on_schedule, skip_to, two_tables, weekdays }
 import ./people
 
 with scenarios
@@ -50,7 +49,7 @@ test "the request omits a list with nobody in it" {
     each(("Not today", ""), ("Sushi", "Left out: Flo"), ("", "No answer yet: Flo"))
   play(() => {
     (office, members) = on_schedule(["Pho", "Pho", "", "", "", ""])
-    staying_in = Server.answers.stay_in(office.id, monday)
+    staying_in = office.staying_in()
     for member in members[2..5] { member.send(staying_in) }
     match last_ticks {
       "" => {}
@@ -101,7 +100,7 @@ test "each new host is asked, once, and their link confirms" with test_tabs {
     (office, members, _) = requested()
     [ann, bo, cy, ..] = members else never
     var since = checkpoint()
-    ann.send(Server.answers.stay_in(office.id, monday))
+    ann.send(office.staying_in())
     expect asked(since) == "Bo"
     expect plan_mailed(since) == ["At Deli: Cy and Di", "Left out: Bo and Ed", "No answer yet: Flo"]
     link = link_mailed(since)
@@ -163,7 +162,7 @@ test "a host who gets the job back isn't asked again, and the next is asked once
     since = checkpoint()
     ann.send(Server.people.remove(office.id, office.id_of("Cy")))
     expect mailed(since).is_empty() and office.today().host?.name == "Ann"
-    ann.send(Server.answers.stay_in(office.id, monday))
+    ann.send(office.staying_in())
     expect mailed(since).is_empty() and office.today().host?.name == "Bo"
     expect office.plan().is_empty()
 
@@ -179,7 +178,7 @@ test "if the host's dropout undoes the plan, the new host hears that it's off an
     office.ann.send(office.confirming(leave_at: "12:15"))
     skip_to("11:50")
     since = checkpoint()
-    office.ann.send(Server.answers.stay_in(office.id, monday))
+    office.ann.send(office.staying_in())
     expect mailed(since).sorted() == [
       "Bo: {is_off} You're the host.",
       "Bo: {request} The group usually leaves at 12:15.",
@@ -379,7 +378,7 @@ test "whatever happens, a host is asked just when there's a plan to confirm and 
         (member, name, hosting) = (members[who], names[who], members[names.find(host) else never])
         match Step.all[dice.below(Step.all.size)] {
           :answers => _ = member.post_call(office.ticking(["Pho", "Deli"][dice.below(2)]))
-          :stays_in => member.send(Server.answers.stay_in(office.id, monday))
+          :stays_in => member.send(office.staying_in())
           :takes_over => _ = member.post_call(office.handing_to(name))
           :flips_switch => {
             is_wanted = switched_off.swap_remove(host)

@@ -1,9 +1,8 @@
 // What today's screen shows, read back and compared with answers that were worked out by hand.
 import test_tabs { BrowserTab, css }
 import server/scenarios { becomes_true, wait }
-import ./answers
 import ./main { play }
-import ./office { monday, Office }
+import ./office { Office }
 import ./groups
 
 with scenarios, test_tabs
@@ -200,7 +199,7 @@ test "everyone in the group is listed as going, not going, or yet to answer" {
   play(() => {
     office = Office(places: "Pho")
     members = office.gather(["Pho", "Pho", "Pho"])
-    members[1].send(Server.answers.stay_in(office.id, monday))
+    members[1].send(office.staying_in())
     _ = office.hire("Di")
     expect office.open(members[2]).texts(css(".attendance > *"))
       == ["Going (2)", "You and Ann", "No answer yet (1)", "Di", "Not going (1)", "Bo"]
@@ -223,7 +222,7 @@ test "after a dropout everyone sees the notice, until the host reopens or Gus jo
     expect office.plan() == ["Pho: Ann Bo Cy", "Deli: Di Ed Flo"]
     expect notices(ann).is_empty() and notices(gus).is_empty()
 
-    members[5].send(Server.answers.stay_in(office.id, monday))
+    members[5].send(office.staying_in())
     wait(3s)
     for tab in [ann, gus] {
       expect notices(tab) == ["Reopening would seat 6 of 6. This plan seats 5."]
@@ -249,7 +248,7 @@ test "there's no notice after a dropout if reopening would seat the same number"
     office = Office(places: "Pho Deli Sushi")
     members = office.gather(seven_answers)
     office.ann.send(office.confirming())
-    members[2].send(Server.answers.stay_in(office.id, monday))
+    members[2].send(office.staying_in())
     tab = office.open(office.ann)
     expect tab.is_visible("Confirmed") and notices(tab).is_empty()
   })
@@ -262,7 +261,7 @@ test "a late join can bring the notice, which counts those who would still be le
     [ann, _, _, di, ed] = office.gather(["Pho", "Pho Deli", "Deli", "", eds_ticks]) else never
     ann.send(office.confirming())
     tab = office.open(ed)
-    di.send(Server.answers.join_table(office.id, monday, office.choice("Pho")))
+    di.send(office.joining("Pho"))
     wait(3s)
     expect notices(tab) == ["Reopening would seat 4 of {going}. This plan seats 3."]
   })
