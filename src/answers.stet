@@ -9,6 +9,7 @@ import ./lunch { adds_tick, disturbs_nobody_else }
 import ./places { Choice }
 import ./seating { Answer }
 import ./state { State }
+import ./todays_lunch
 
 // The places that someone would accept, and the id of the one they'd like best.
 pub data Picks { ticks: List<Choice> = [], favorite: Text? = none }
@@ -25,7 +26,7 @@ export mutation go_out(
   picks: Picks,
 ) {
   spec before = access.saved_lunch(old db, group, day)
-  claim if succeeds { access.may_change_lunch(old db, user.id, now, group, day) }
+  claim if succeeds { todays_lunch.may_change(old db, user.id, now, group, day) }
   claim if succeeds {
     after = access.saved_lunch(db, group, day)
     disturbs_nobody_else(before, after, user.id)
@@ -37,12 +38,12 @@ export mutation go_out(
   }
 
   me = access.viewer(db, user, group)
-  var lunch = access.lunch_to_change(db, me, now, day)
+  var lunch = todays_lunch.to_change(db, me, now, day)
   offered = places.on_offer(db, me, lunch).map(place => place.id)
   answer = checked_answer(user.id, picks, offered)
   for tick in picks.ticks { places.check_not_renamed(db, me, tick) }
   lunch.answer(answer, history.last_visits(db, me, day))
-  access.save_lunch(edit db, edit tx, me, day, lunch)
+  todays_lunch.save(edit db, edit tx, me, day, lunch)
 }
 
 export mutation stay_in(
@@ -54,16 +55,16 @@ export mutation stay_in(
   day: time.Date,
 ) {
   spec before = access.saved_lunch(old db, group, day)
-  claim succeeds == access.may_change_lunch(old db, user.id, now, group, day)
+  claim succeeds == todays_lunch.may_change(old db, user.id, now, group, day)
   claim if succeeds {
     after = access.saved_lunch(db, group, day)
     after.staying_in.has(user.id) and disturbs_nobody_else(before, after, user.id)
   }
 
   me = access.viewer(db, user, group)
-  var lunch = access.lunch_to_change(db, me, now, day)
+  var lunch = todays_lunch.to_change(db, me, now, day)
   lunch.stay_in(user.id, history.last_visits(db, me, day))
-  access.save_lunch(edit db, edit tx, me, day, lunch)
+  todays_lunch.save(edit db, edit tx, me, day, lunch)
 }
 
 // For someone who has no seat in a confirmed plan.
@@ -77,7 +78,7 @@ export mutation join_table(
   place: Choice,
 ) {
   spec before = access.saved_lunch(old db, group, day)
-  claim if succeeds { access.may_change_lunch(old db, user.id, now, group, day) }
+  claim if succeeds { todays_lunch.may_change(old db, user.id, now, group, day) }
   claim if succeeds {
     after = access.saved_lunch(db, group, day)
     adds_tick(before, after, user.id, place.id)
@@ -88,10 +89,10 @@ export mutation join_table(
   claim if succeeds { places.has_place(db, group, place.id, place.name) }
 
   me = access.viewer(db, user, group)
-  var lunch = access.lunch_to_change(db, me, now, day)
+  var lunch = todays_lunch.to_change(db, me, now, day)
   places.check_not_renamed(db, me, place)
   lunch.join_table(user.id, place.id, history.last_visits(db, me, day))
-  access.save_lunch(edit db, edit tx, me, day, lunch)
+  todays_lunch.save(edit db, edit tx, me, day, lunch)
 }
 
 spec fn says(answer: Answer, person: Str, picks: Picks) -> Bool {

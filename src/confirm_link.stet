@@ -9,6 +9,7 @@ import ./local_time { Minute }
 import ./people
 import ./places
 import ./state { State }
+import ./todays_lunch
 
 pub type Offer = button(leave_at: Minute) | refusal(why: Text)
 
@@ -112,7 +113,7 @@ spec fn has_button(
   settings = access.saved_group(db, group) else return false
   weekly = settings.schedule else return false
   lunch = access.saved_lunch(db, group, day)
-  access.may_change_lunch(db, person, now, group, day)
+  todays_lunch.may_change(db, person, now, group, day)
     and lunch.host == person
     and lunch.revision == revision
     and not lunch.is_confirmed()

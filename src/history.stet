@@ -2,11 +2,14 @@
 import time
 import server/backend { Now, User }
 import ./access { Viewer }
+import ./lunch { Lunch }
 import ./people { Person }
 import ./places
 import ./planner { LastVisits }
-import ./seating
+import ./seating { Seat }
 import ./state { State }
+
+const days_of_history = 90
 
 // One party's lunch.
 pub data Visit { day: time.Date, place_id: Text, place_name: Text, guests: List<Person> }
@@ -15,7 +18,7 @@ pub data Visit { day: time.Date, place_id: Text, place_name: Text, guests: List<
 export query visits(user: User, now: Now, db: State, group: Text) -> List<Visit> {
   me = access.viewer(db, user, group)
   var found = List<Visit>()
-  for (day, lunch) in reverse access.past_lunches(db, me, access.today(db, me, now)) {
+  for (day, lunch) in reverse past_lunches(db, me, access.today(db, me, now)) {
     for place_id in seating.places_in(lunch.plan) {
       seats = lunch.plan.filter(seat => seat.place == place_id)
       guests = seats.map(seat => people.shown(db, me, seat.answer.person))
@@ -29,9 +32,30 @@ export query visits(user: User, now: Now, db: State, group: Text) -> List<Visit>
 
 pub fn last_visits(db: State, me: Viewer, today: time.Date) -> LastVisits {
   var latest = LastVisits()
-  for (day, lunch) in access.past_lunches(db, me, today) {
+  for (day, lunch) in past_lunches(db, me, today) {
     for place in seating.places_in(lunch.plan) { latest[place] = day }
   }
 
   latest
+}
+
+// The viewer's seat at the latest confirmed lunch that they answered for.
+pub fn last_seat(db: State, me: Viewer, before: time.Date) -> Seat? {
+  for day in reverse recent_days(db, me, before) {
+    past = access.lunch_on(db, me, day)
+    if past.is_confirmed() and past.seat_of(me.person) is some(seat) { return seat }
+  }
+
+  none
+}
+
+// The recent lunches that were confirmed, oldest first.
+fn past_lunches(db: State, me: Viewer, before: time.Date) -> List<(time.Date, Lunch)> {
+  lunches = recent_days(db, me, before).map(day => (day, access.lunch_on(db, me, day)))
+  lunches.filter(past => past.1.is_confirmed())
+}
+
+fn recent_days(db: State, me: Viewer, before: time.Date) -> List<time.Date> {
+  first = before.plus_days(-days_of_history) else panic("the date is before the calendar's start")
+  db.lunches.all().from((me.group, first)).before((me.group, before)).keys().map(key => key.1)
 }

@@ -8,6 +8,7 @@ import ./local_time { Minute }
 import ./lunch { foretells }
 import ./seating
 import ./state { Note, State }
+import ./todays_lunch
 
 // `revision` is that of the plan that the host was shown.
 export mutation confirm(
@@ -24,7 +25,7 @@ export mutation confirm(
   spec shown = access.saved_lunch(old db, group, day)
   spec leaves_at = leaving_moment(old db, group, day, leave_at, now)
   claim succeeds
-    == (access.may_change_lunch(old db, user.id, now, group, day)
+    == (todays_lunch.may_change(old db, user.id, now, group, day)
       and (leave_at is none or leaves_at is not none)
       and shown.host == user.id
       and shown.revision == revision
@@ -47,7 +48,7 @@ export mutation confirm(
   }
 
   me = access.viewer(db, user, group)
-  var lunch = access.lunch_to_change(db, me, now, day)
+  var lunch = todays_lunch.to_change(db, me, now, day)
   clocks = access.group(db, me).clocks()
   moment = if leave_at is some(at) { local_time.still_ahead(clocks, day, at, now) } else { none }
   lunch.confirm(user.id, revision, note, now, leaves_at: moment)
@@ -55,7 +56,7 @@ export mutation confirm(
     fail calls.invalid("Enter a time that's later today, or leave it blank.", field: "leave_at")
   }
 
-  access.save_lunch(edit db, edit tx, me, day, lunch)
+  todays_lunch.save(edit db, edit tx, me, day, lunch)
 }
 
 pub spec fn leaving_moment(
@@ -80,7 +81,7 @@ export mutation reopen(
 ) {
   spec before = access.saved_lunch(old db, group, day)
   claim succeeds
-    == (access.may_change_lunch(old db, user.id, now, group, day)
+    == (todays_lunch.may_change(old db, user.id, now, group, day)
       and before.host == user.id
       and (before.revision == revision or not before.is_confirmed()))
   claim if succeeds {
@@ -92,9 +93,9 @@ export mutation reopen(
   claim if before.revision != revision { identical(access.saved_lunch(db, group, day), before) }
 
   me = access.viewer(db, user, group)
-  var lunch = access.lunch_to_change(db, me, now, day)
+  var lunch = todays_lunch.to_change(db, me, now, day)
   lunch.reopen(user.id, revision, history.last_visits(db, me, day))
-  access.save_lunch(edit db, edit tx, me, day, lunch)
+  todays_lunch.save(edit db, edit tx, me, day, lunch)
 }
 
 // To take over, someone names themselves.
@@ -110,7 +111,7 @@ export mutation hand_over(
   spec before = access.saved_lunch(old db, group, day)
   spec is_in_charge = before.host == user.id or (old db).roles.row((group, user.id)) == :organizer
   claim succeeds
-    == (access.may_change_lunch(old db, user.id, now, group, day)
+    == (todays_lunch.may_change(old db, user.id, now, group, day)
       and (is_in_charge or (new_host == user.id and not before.is_confirmed()))
       and seating.is_going(before.plan, new_host))
   claim if succeeds {
@@ -122,7 +123,7 @@ export mutation hand_over(
   }
 
   me = access.viewer(db, user, group)
-  var lunch = access.lunch_to_change(db, me, now, day)
+  var lunch = todays_lunch.to_change(db, me, now, day)
   if not me.may_change_host(lunch) {
     if new_host != user.id {
       fail calls.forbidden("Only today's host or an organizer can make someone else the host.")
@@ -134,5 +135,5 @@ export mutation hand_over(
   }
 
   lunch.hand_over(new_host)
-  access.save_lunch(edit db, edit tx, me, day, lunch)
+  todays_lunch.save(edit db, edit tx, me, day, lunch)
 }

@@ -77,6 +77,15 @@ pub fn Lunch.is_final(self, now: Moment) -> Bool {
   @confirmed_at is some(since) and now - since >= 4h
 }
 
+// The first half of a sentence that says that it's final.
+pub fn Lunch.why_final(self, now: Moment) -> Text? {
+  claim (result is not none) == @is_final(now)
+
+  if not @is_final(now) { return none }
+  if @leaves_at is none { return "It's four hours since the plan was confirmed" }
+  "The leaving time has come"
+}
+
 // Staying in counts as an answer.
 pub fn Lunch.has_answers(self) -> Bool { not @plan.is_empty() or not @staying_in.is_empty() }
 

@@ -9,6 +9,7 @@ import ./history
 import ./invitations
 import ./spelling
 import ./state { State }
+import ./todays_lunch
 
 // Someone as a screen or a mail shows them to its reader.
 pub data Person { key id: Text, name: Text, is_me: Bool }
@@ -73,7 +74,7 @@ fn see_out(edit db: State, edit tx: Tx, me: Viewer, person: Str) {
   var lunch = access.lunch_on(db, me, day)
   if lunch.seat_of(person) is not none and not lunch.is_final(tx.now) {
     lunch.stay_in(person, history.last_visits(db, me, day))
-    access.save_lunch(edit db, edit tx, me, day, lunch)
+    todays_lunch.save(edit db, edit tx, me, day, lunch)
   }
 
   db.mail_switches.remove((me.group, person))

@@ -161,9 +161,36 @@ fn forget_unused(edit db: State, me: Viewer) {
       })
   }
 
-  ticked = access.ever_ticked(db, me)
+  ticked = ever_ticked(db, me)
   for id, place in access.places(db, me) {
     if place.is_removed and not ticked.has(id) { db.places.remove((me.group, id)) }
+  }
+}
+
+// The ids of the places that are ticked in any of the group's lunches, however old.
+fn ever_ticked(db: State, me: Viewer) -> Set<Text> {
+  claim every day: time.Date { has_ticks_of(result, access.lunch_on(db, me, day)) }
+
+  keys = db.lunches.all().under(me.group).keys()
+  var ticked = Set<Text>()
+  for at, (_, day) in keys {
+    invariant every key in keys[..at] { has_ticks_of(ticked, access.lunch_on(db, me, key.1)) }
+
+    add_ticks(edit ticked, access.lunch_on(db, me, day))
+  }
+
+  ticked
+}
+
+fn add_ticks(edit ticked: Set<Text>, saved: Lunch) {
+  claim has_ticks_of(ticked, saved) and every id in old ticked { ticked.has(id) }
+
+  for id in saved.plan.flat_map(seat => seat.answer.ticks) { ticked.add(id) }
+}
+
+spec fn has_ticks_of(ticked: Set<Text>, saved: Lunch) -> Bool {
+  every seat in saved.plan {
+    every id in seat.answer.ticks { ticked.has(id) }
   }
 }
 

@@ -3,6 +3,7 @@ import time
 import server/backend { Now, User }
 import ./access { Viewer }
 import ./answers { Picks }
+import ./history
 import ./local_time
 import ./lunch { Lunch, Shortfall }
 import ./people { Person }
@@ -72,7 +73,7 @@ export query overview(user: User, now: Now, db: State, group: Text) -> Today {
       party(db, me, place, saved.plan.filter(seat => seat.answer.accepts(place.id)))
     }),
     my_picks: saved.seat_of(user.id).map(seat => picks_of(db, me, seat)),
-    my_last_picks: access.last_seat(db, me, day).map(seat => picks_of(db, me, seat)),
+    my_last_picks: history.last_seat(db, me, day).map(seat => picks_of(db, me, seat)),
     host: saved.host.map(id => people.shown(db, me, id)),
     may_change_host: me.may_change_host(saved) and not is_final,
     may_take_over: me.may_take_over(saved),
