@@ -43,6 +43,8 @@ fn is_allowed_in(before: State, person: Str, make_edit: fn(edit State)) -> Bool 
   tx.broken_rule is none
 }
 
+// ## People and groups
+
 test "nobody sets someone else's name" {
   expect is_allowed("bo", db => db.names.put("bo", "Bo"))
   expect not is_allowed("ann", db => db.names.put("bo", "Bo"))
@@ -62,52 +64,39 @@ test "only an organizer promotes or removes people" {
   expect not is_allowed("cy", db => db.roles.remove(("floor", "ed")))
 }
 
-test "nobody changes another member's mail switch" {
-  var before = sample_state()
-  before.mail_switches.put(("floor", "ed"), false)
-  expect is_allowed_in(before, "ed", db => db.mail_switches.put(("floor", "ed"), true))
-  expect not is_allowed_in(before, "ann", db => db.mail_switches.put(("floor", "ed"), true))
-  expect not is_allowed_in(before, "ann", db => db.mail_switches.put(("floor", "bo"), false))
-  expect not is_allowed_in(before, "ann", db => db.mail_switches.remove(("floor", "ed")))
-  expect is_allowed_in(before, "ann", db => {
-    db.mail_switches.remove(("floor", "ed"))
-    db.roles.remove(("floor", "ed"))
-  })
+// At the epoch it's still yesterday in Honolulu.
+test "a change of zone leaves today's answers alone" {
+  expect is_allowed("ann", db => name_group(edit db, "Roof", zone: "Europe/Paris"))
+  expect not is_allowed("ann", db => name_group(edit db, "Roof", zone: "Pacific/Honolulu"))
 }
 
-test "a reminder or a request isn't forgotten" {
-  start = Moment.epoch()
-  var before = sample_state(), alarm = Alarm()
-  alarm.set(start)
-  times = Times { ask_at: start, answer_by: start + 1h, leave_at: start + 2h }
-  if each(false, true) {
-    expect alarm.take_reminder(today, times, start)
-  } else {
-    alarm.note_request("bo", today)
-  }
-
-  before.alarms.put("floor", alarm)
-  alarm.set(none)
-  expect is_allowed_in(before, "ann", db => db.alarms.put("floor", alarm))
-  expect not is_allowed_in(before, "ann", db => db.alarms.put("floor", Alarm()))
-  expect not is_allowed_in(before, "ann", db => db.alarms.remove("floor"))
+test "nobody who has left the group is still going to lunch" {
+  expect not is_allowed(each("ann", "bo"), db => db.roles.remove(("floor", "bo")))
 }
 
-test "nor is who had a request" {
-  var before = sample_state(), alarm = Alarm(), without_bo = Alarm()
-  alarm.note_request("bo", today)
-  before.alarms.put("floor", alarm)
-  alarm.note_request("cy", today)
-  without_bo.note_request("cy", today)
-  expect is_allowed_in(before, "ann", db => db.alarms.put("floor", alarm))
-  expect not is_allowed_in(before, "ann", db => db.alarms.put("floor", without_bo))
-}
+// ## Places
 
 test "only a group's members change its places" {
   pho = Private("floor", Place { name: "Pho", note: "", walk_minutes: none })
   expect is_allowed("bo", db => db.places.put(("floor", "pho"), pho))
   expect not is_allowed("stranger", db => db.places.put(("floor", "pho"), pho))
 }
+
+test "a place keeps its name while someone else has it ticked" {
+  var before = sample_state()
+  put_lunch(edit before, sample_lunch(cy_ticks: "ab"))
+  name_place(edit before, "b", "Salad")
+  expect is_allowed_in(before, "cy", db => name_place(edit db, "b", "Steak"))
+  expect is_allowed_in(before, "bo", db => name_place(edit db, "b", "SALAD"))
+  expect not is_allowed_in(before, "bo", db => name_place(edit db, "b", "Steak"))
+  expect not is_allowed_in(before, "bo", db => db.places.remove(("floor", "b")))
+}
+
+fn name_place(edit db: State, id: Str, name: PlaceName) {
+  db.places.put(("floor", id), Private("floor", Place { name, note: "", walk_minutes: none }))
+}
+
+// ## Lunches
 
 fn may_change_lunch(person: Str, change: fn(edit Lunch) fails calls.CallError) -> Bool {
   var changed = sample_lunch()
@@ -181,26 +170,45 @@ test "others change the host only by taking over an open lunch" {
   expect not is_allowed_in(before, "ed", db => put_lunch(edit db, todays))
 }
 
-// At the epoch it's still yesterday in Honolulu.
-test "a change of zone leaves today's answers alone" {
-  expect is_allowed("ann", db => name_group(edit db, "Roof", zone: "Europe/Paris"))
-  expect not is_allowed("ann", db => name_group(edit db, "Roof", zone: "Pacific/Honolulu"))
-}
+// ## Mail
 
-test "nobody who has left the group is still going to lunch" {
-  expect not is_allowed(each("ann", "bo"), db => db.roles.remove(("floor", "bo")))
-}
-
-test "a place keeps its name while someone else has it ticked" {
+test "nobody changes another member's mail switch" {
   var before = sample_state()
-  put_lunch(edit before, sample_lunch(cy_ticks: "ab"))
-  name_place(edit before, "b", "Salad")
-  expect is_allowed_in(before, "cy", db => name_place(edit db, "b", "Steak"))
-  expect is_allowed_in(before, "bo", db => name_place(edit db, "b", "SALAD"))
-  expect not is_allowed_in(before, "bo", db => name_place(edit db, "b", "Steak"))
-  expect not is_allowed_in(before, "bo", db => db.places.remove(("floor", "b")))
+  before.mail_switches.put(("floor", "ed"), false)
+  expect is_allowed_in(before, "ed", db => db.mail_switches.put(("floor", "ed"), true))
+  expect not is_allowed_in(before, "ann", db => db.mail_switches.put(("floor", "ed"), true))
+  expect not is_allowed_in(before, "ann", db => db.mail_switches.put(("floor", "bo"), false))
+  expect not is_allowed_in(before, "ann", db => db.mail_switches.remove(("floor", "ed")))
+  expect is_allowed_in(before, "ann", db => {
+    db.mail_switches.remove(("floor", "ed"))
+    db.roles.remove(("floor", "ed"))
+  })
 }
 
-fn name_place(edit db: State, id: Str, name: PlaceName) {
-  db.places.put(("floor", id), Private("floor", Place { name, note: "", walk_minutes: none }))
+test "a reminder or a request isn't forgotten" {
+  start = Moment.epoch()
+  var before = sample_state(), alarm = Alarm()
+  alarm.set(start)
+  times = Times { ask_at: start, answer_by: start + 1h, leave_at: start + 2h }
+  if each(false, true) {
+    expect alarm.take_reminder(today, times, start)
+  } else {
+    alarm.note_request("bo", today)
+  }
+
+  before.alarms.put("floor", alarm)
+  alarm.set(none)
+  expect is_allowed_in(before, "ann", db => db.alarms.put("floor", alarm))
+  expect not is_allowed_in(before, "ann", db => db.alarms.put("floor", Alarm()))
+  expect not is_allowed_in(before, "ann", db => db.alarms.remove("floor"))
+}
+
+test "nor is who had a request" {
+  var before = sample_state(), alarm = Alarm(), without_bo = Alarm()
+  alarm.note_request("bo", today)
+  before.alarms.put("floor", alarm)
+  alarm.note_request("cy", today)
+  without_bo.note_request("cy", today)
+  expect is_allowed_in(before, "ann", db => db.alarms.put("floor", alarm))
+  expect not is_allowed_in(before, "ann", db => db.alarms.put("floor", without_bo))
 }
