@@ -19,11 +19,10 @@ export query visits(user: User, now: Now, db: State, group: Text) -> List<Visit>
   me = access.viewer(db, user, group)
   var found = List<Visit>()
   for (day, lunch) in reverse past_lunches(db, me, access.today(db, me, now)) {
-    for place_id in seating.places_in(lunch.plan) {
-      seats = lunch.plan.filter(seat => seat.place == place_id)
-      guests = seats.map(seat => people.shown(db, me, seat.answer.person))
-      place_name = places.with_id(db, me, place_id).details.name
-      found.push(Visit { day, place_id, place_name, guests })
+    for party in seating.parties(lunch.plan) {
+      guests = party.people.map(id => people.shown(db, me, id))
+      place_name = places.with_id(db, me, party.place).details.name
+      found.push(Visit { day, place_id: party.place, place_name, guests })
     }
   }
 

@@ -65,8 +65,7 @@ fn news_for(person: Str, topic: Topic, today: GroupToday, now: Moment) -> News? 
 
 fn seating_of(person: Str, lunch: Lunch) -> News? {
   place = (try lunch.seat_of(person)).place else return :no_seat(seating.places_in(lunch.plan))
-  others = lunch.plan.filter(seat => seat.place == place and seat.answer.person != person)
-  :seat(place, others.map(seat => seat.answer.person))
+  :seat(place, seating.sent_to(lunch.plan, place).filter(other => other != person))
 }
 
 spec fn still_applies(db: State, errand: Errand, group: Group, lunch: Lunch, now: Moment) -> Bool {

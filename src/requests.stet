@@ -9,7 +9,7 @@ import ./lunch { Lunch }
 import ./outbox { Errand, Outbox }
 import ./places { Choice }
 import ./schedule { Times }
-import ./seating
+import ./seating { Party }
 import ./state { State }
 
 // ## Queueing it
@@ -57,8 +57,6 @@ pub data Suggestion {
   removed: List<Choice>,  // the parties' places that it marks
 }
 
-pub data Party { place: Text, people: List<Text> }
-
 // This is none if the request that's waiting no longer applies.
 pub fn to_send(db: State, host: Viewer, today: GroupToday, now: Moment) -> Suggestion? {
   claim if result is some(plan) { plan.day == today.day and plan.is_that_of(today.lunch) }
@@ -75,20 +73,10 @@ pub fn to_send(db: State, host: Viewer, today: GroupToday, now: Moment) -> Sugge
     day,
     revision: lunch.revision,
     leave_at: (try group.schedule).leave_at,
-    parties: seating.places_in(lunch.plan)
-      .map(place => Party { place, people: sent_to(place, lunch) }),
-    left_out: sent_to(none, lunch),
+    parties: seating.parties(lunch.plan),
+    left_out: seating.sent_to(lunch.plan, none),
     removed: places.removed_tables(db, host, lunch),
   }
-}
-
-fn sent_to(place: Text?, lunch: Lunch) -> List<Text> {
-  claim every person: Text {
-    result.has(person)
-      == any seat in lunch.plan { seat.answer.person == person and seat.place == place }
-  }
-
-  lunch.plan.filter(seat => seat.place == place).map(seat => seat.answer.person)
 }
 
 pub spec fn Suggestion.is_that_of(self, lunch: Lunch) -> Bool {

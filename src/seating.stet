@@ -51,6 +51,23 @@ pub fn places_in(plan: [Seat]) -> List<Text> {
   places
 }
 
+// Who is sent to this place, in the order that they answered. For none, it's those who are left
+// out.
+pub fn sent_to(plan: [Seat], place: Str?) -> List<Text> {
+  claim every person: Text {
+    result.has(person) == any seat in plan { seat.answer.person == person and seat.place == place }
+  }
+
+  plan.filter(seat => seat.place == place).map(seat => seat.answer.person)
+}
+
+// The people at one table.
+pub data Party { place: Text, people: List<Text> }
+
+pub fn parties(plan: [Seat]) -> List<Party> {
+  places_in(plan).map(place => Party { place, people: sent_to(plan, place) })
+}
+
 // The brief's promises, in its own terms. `is_fair` is the version that runs.
 pub spec fn keeps_promises(plan: [Seat]) -> Bool {
   only_where_ticked = every seat in plan {

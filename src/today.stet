@@ -8,17 +8,18 @@ import ./local_time
 import ./lunch { Lunch, Shortfall }
 import ./people { Person }
 import ./places { Choice, ShownPlace }
-import ./seating { Seat }
+import ./seating { Party, Seat }
 import ./state { Group, State }
 
-// Someone who ticked a place, or is seated there.
+// A place that can be ticked.
+pub data BallotRow { place: ShownPlace, ticked_by: List<Person> }
+
+// Someone at a table, and whether its place is their favorite.
 pub data Guest { person: Person, is_favorite: Bool }
 
-// A place and some people: on the ballot those who ticked it, and in a plan those who are sent
-// there.
-pub data Party { place: ShownPlace, guests: List<Guest> }
+pub data ShownParty { place: ShownPlace, guests: List<Guest> }
 
-pub data Plan { day: time.Date, revision: Int, parties: List<Party>, left_out: List<Person> }
+pub data Plan { day: time.Date, revision: Int, parties: List<ShownParty>, left_out: List<Person> }
 
 pub type Stage = choosing | confirmed(note: Text) | upset(by_name: Text)
 
@@ -32,7 +33,7 @@ pub data Today {
   leaving_time: time.TimeOfDay?,
   is_final: Bool,
   shortfall: Shortfall?,
-  ballot: List<Party>,
+  ballot: List<BallotRow>,
   my_picks: Picks?,
   my_last_picks: Picks?,
   host: Person?,
@@ -56,7 +57,6 @@ export query overview(user: User, now: Now, db: State, group: Text) -> Today {
   day = settings.day_at(now)
   saved = access.lunch_on(db, me, day)
   is_final = saved.is_final(now)
-  going = saved.plan.map(seat => seat.answer.person)
   members = people.members(db, me).map(member => member.person)
   Today {
     plan: shown_plan(db, me, day, saved),
@@ -69,19 +69,15 @@ export query overview(user: User, now: Now, db: State, group: Text) -> Today {
     leaving_time: saved.leaves_at.map(at => settings.clocks().to_local(at).time),
     is_final,
     shortfall: if is_final { none } else { saved.shortfall() },
-    ballot: places.on_offer(db, me, saved).map(place => {
-      party(db, me, place, saved.plan.filter(seat => seat.answer.accepts(place.id)))
-    }),
+    ballot: places.on_offer(db, me, saved).map(place => ballot_row(db, me, place, saved)),
     my_picks: saved.seat_of(user.id).map(seat => picks_of(db, me, seat)),
     my_last_picks: history.last_seat(db, me, day).map(seat => picks_of(db, me, seat)),
     host: saved.host.map(id => people.shown(db, me, id)),
     may_change_host: me.may_change_host(saved) and not is_final,
     may_take_over: me.may_take_over(saved),
-    going: going.map(id => people.shown(db, me, id)),
+    going: saved.plan.map(seat => people.shown(db, me, seat.answer.person)),
     staying_in: members.filter(person => saved.staying_in.has(person.id)),
-    undecided: members.filter(
-      person => not going.has(person.id) and not saved.staying_in.has(person.id)
-    ),
+    undecided: members.filter(person => not saved.has_answered(person.id)),
   }
 }
 
@@ -100,21 +96,22 @@ fn picks_of(db: State, me: Viewer, seat: Seat) -> Picks {
   Picks { ticks, favorite: seat.answer.favorite }
 }
 
-fn shown_plan(db: State, me: Viewer, day: time.Date, saved: Lunch) -> Plan {
-  parties = seating.places_in(saved.plan).map(id => {
-    party(db, me, places.with_id(db, me, id), saved.plan.filter(seat => seat.place == id))
-  })
+fn ballot_row(db: State, me: Viewer, place: ShownPlace, saved: Lunch) -> BallotRow {
+  takers = saved.plan.filter(seat => seat.answer.accepts(place.id))
+  BallotRow { place, ticked_by: takers.map(seat => people.shown(db, me, seat.answer.person)) }
+}
 
-  unseated = saved.plan.filter(seat => seat.place is none)
-  left_out = unseated.map(seat => people.shown(db, me, seat.answer.person))
+fn shown_plan(db: State, me: Viewer, day: time.Date, saved: Lunch) -> Plan {
+  parties = seating.parties(saved.plan).map(party => shown_party(db, me, party, saved))
+  left_out = seating.sent_to(saved.plan, none).map(id => people.shown(db, me, id))
   Plan { day, revision: saved.revision, parties, left_out }
 }
 
-fn party(db: State, me: Viewer, place: ShownPlace, seats: [Seat]) -> Party {
-  guests = seats.map(seat => Guest {
-    person: people.shown(db, me, seat.answer.person),
-    is_favorite: seat.answer.favorite == place.id,
+fn shown_party(db: State, me: Viewer, party: Party, saved: Lunch) -> ShownParty {
+  guests = party.people.map(id => Guest {
+    person: people.shown(db, me, id),
+    is_favorite: saved.seat_of(id)?.answer.favorite == party.place,
   })
 
-  Party { place, guests }
+  ShownParty { place: places.with_id(db, me, party.place), guests }
 }

@@ -5,8 +5,9 @@ import locale
 import storage
 import widgets/toasts
 import ../../src/answers { Picks }
-import ../../src/places { Choice }
-import ../../src/today { Guest, Party, Today }
+import ../../src/people { Person }
+import ../../src/places { Choice, ShownPlace }
+import ../../src/today { BallotRow, Today }
 import ./wording
 
 pub view Ballot(group: Text, lunch: Today) {
@@ -63,8 +64,8 @@ pub view Ballot(group: Text, lunch: Today) {
           option={option}
           picks={@picks}
           appeal={appeal(option, lunch)}
-          on.tick={set_ticked(choice_of(option), value)}
-          on.star={star(choice_of(option))}
+          on.tick={set_ticked(choice_of(option.place), value)}
+          on.star={star(choice_of(option.place))}
         />
       }
     </ul>
@@ -91,32 +92,30 @@ pub view Ballot(group: Text, lunch: Today) {
   </form>
 }
 
-pub fn choice_of(party: Party) -> Choice {
-  Choice { id: party.place.id, name: party.place.details.name }
-}
+pub fn choice_of(place: ShownPlace) -> Choice { Choice { id: place.id, name: place.details.name } }
 
 // Leaves out any place that's no longer offered under the name that was ticked. A lone tick is the
 // favorite without being starred.
-fn tidied(picks: Picks, ballot: [Party]) -> Picks {
-  ticks = ballot.map(choice_of).filter(place => picks.ticks.has(place))
+fn tidied(picks: Picks, ballot: [BallotRow]) -> Picks {
+  ticks = ballot.map(option => choice_of(option.place)).filter(place => picks.ticks.has(place))
   favorite = ticks.first_where(tick => ticks.size == 1 or picks.favorite == tick.id)
   Picks { favorite: favorite?.id, ticks }
 }
 
 type Appeal = everyone | all_but_me | fewer
 
-fn appeal(option: Party, lunch: Today) -> Appeal {
+fn appeal(option: BallotRow, lunch: Today) -> Appeal {
   if lunch.going.size < 2 { return :fewer }
-  match lunch.going.filter(person => not option.guests.any(guest => guest.person.id == person.id)) {
+  match lunch.going.filter(person => not option.ticked_by.any(taker => taker.id == person.id)) {
     [] => :everyone
     [holdout] if holdout.is_me => :all_but_me
     else => :fewer
   }
 }
 
-view Option(option: Party, picks: Picks, appeal: Appeal, on.tick: Bool, on.star) {
+view Option(option: BallotRow, picks: Picks, appeal: Appeal, on.tick: Bool, on.star) {
   live place = option.place.details
-  live is_ticked = picks.ticks.has(choice_of(option))
+  live is_ticked = picks.ticks.has(choice_of(option.place))
 
   <li class.ticked={@is_ticked}>
     <label>
@@ -133,7 +132,7 @@ view Option(option: Party, picks: Picks, appeal: Appeal, on.tick: Bool, on.star)
       </span>
     </label>
     <div class="support">
-      if not option.guests.is_empty() { <Takers guests={option.guests}/> }
+      if not option.ticked_by.is_empty() { <Takers takers={option.ticked_by}/> }
       match appeal {
         :everyone => <small class="appeal success">"Suits everyone"</small>
         :all_but_me => <small class="appeal warning">"Everyone but you"</small>
@@ -154,13 +153,13 @@ view Option(option: Party, picks: Picks, appeal: Appeal, on.tick: Bool, on.star)
 
 const max_faces = 4
 
-view Takers(guests: [Guest]) {
-  live description: Text = "Ticked by {locale.list(guests.map(guest => guest.person.name))}"
+view Takers(takers: [Person]) {
+  live description: Text = "Ticked by {locale.list(takers.map(taker => taker.name))}"
 
   <span class="takers" role="img" tabindex="0" aria-label={@description} data-tip={@description}>
-    for guest in guests[..min(guests.size, max_faces)] key guest.person.id {
-      <Avatar class="face" name={wording.avatar_name(guest.person)}/>
+    for taker in takers[..min(takers.size, max_faces)] key taker.id {
+      <Avatar class="face" name={wording.avatar_name(taker)}/>
     }
-    <span class="count">{guests.size}</span>
+    <span class="count">{takers.size}</span>
   </span>
 }

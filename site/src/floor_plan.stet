@@ -1,7 +1,7 @@
 // Draws a plan as tables, with people seated along both sides.
 import avatar { Avatar }
 import icons { Icon }
-import ../../src/today { Guest, Party, Plan }
+import ../../src/today { Guest, Plan, ShownParty }
 import ./wording
 
 pub view FloorPlan(plan: Plan) {
@@ -15,13 +15,13 @@ pub view FloorPlan(plan: Plan) {
   }
 }
 
-pub view Tables(parties: [Party]) {
+pub view Tables(parties: [ShownParty]) {
   <div class="floor">
     for party in parties key party.place.id { <PartyTable party={party}/> }
   </div>
 }
 
-view PartyTable(party: Party) {
+view PartyTable(party: ShownParty) {
   live place = party.place.details
   live far_side = party.guests.size.ceil_div(2)
 

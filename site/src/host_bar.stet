@@ -3,7 +3,7 @@ import icons { Icon }
 import widgets/dialog
 import widgets/menus
 import ../../src/hosting
-import ../../src/today { Party, Plan, Today }
+import ../../src/today { BallotRow, Plan, Today }
 import ./floor_plan { FloorPlan }
 import ./layout { Field }
 import ./wording
@@ -129,7 +129,7 @@ view Review(group: Text, lunch: Today, on.close) {
 
 // Removing a place doesn't change the plan, so the review's marks can't hold still with it. A
 // removed place leaves the ballot once nobody has it ticked.
-fn marked(take plan: Plan, ballot: [Party]) -> Plan {
+fn marked(take plan: Plan, ballot: [BallotRow]) -> Plan {
   for edit party in plan.parties {
     party.place.is_removed =
       not ballot.any(option => option.place.id == party.place.id and not option.place.is_removed)

@@ -3,7 +3,7 @@ import icons { Icon }
 import locale
 import widgets/dialog
 import ../../src/answers
-import ../../src/today { Party, Plan, Today }
+import ../../src/today { Plan, ShownParty, Today }
 import ./ballot { choice_of }
 import ./wording
 
@@ -49,7 +49,7 @@ pub view Ticket(group: Text, lunch: Today, note: Str) {
   </div>
 }
 
-view MySeat(party: Party) {
+view MySeat(party: ShownParty) {
   live others = party.guests.map(guest => guest.person).filter(person => not person.is_me)
 
   <hgroup>
@@ -76,7 +76,7 @@ view SpareChairs(group: Text, plan: Plan) {
     for party in plan.parties key party.place.id {
       <button
         class="primary"
-        on.click={await Server.answers.join_table(group, plan.day, choice_of(party))}
+        on.click={await Server.answers.join_table(group, plan.day, choice_of(party.place))}
       >
         "Go to {party.place.details.name}"
       </button>

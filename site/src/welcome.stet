@@ -2,7 +2,7 @@
 import router
 import ../../src/people { Person }
 import ../../src/places { Details, ShownPlace }
-import ../../src/today { Guest, Party }
+import ../../src/today { Guest, ShownParty }
 import ./floor_plan { Tables }
 import ./sign_in { SignInForm }
 
@@ -33,11 +33,11 @@ pub view Welcome() {
   </main>
 }
 
-fn pictured(place: Str, names: [Str]) -> Party {
+fn pictured(place: Str, names: [Str]) -> ShownParty {
   guests = names.map(name => Guest {
     person: Person { id: name, name, is_me: false },
     is_favorite: name == names[1],
   })
 
-  Party { place: ShownPlace { id: place, details: Details { name: place } }, guests }
+  ShownParty { place: ShownPlace { id: place, details: Details { name: place } }, guests }
 }
