@@ -54,6 +54,14 @@ test "just a name that reads as You is marked, and its initial stays" {
   })
 }
 
+test "someone who types the mark after their name keeps one initial too" {
+  play(() => {
+    office = Office()
+    rename(office.hire("Bo"), "Bo (coworker)")
+    expect office.open(office.ann, "/people").texts(css(".members .avatar")) == ["A", "B"]
+  })
+}
+
 // The app never writes this itself, so wherever it's found, it's the member's name.
 const odd_you = "yOU"
 

@@ -12,16 +12,22 @@ import ./state { State }
 import ./todays_lunch
 
 // Someone as a screen or a mail shows them to its reader.
-pub data Person { key id: Text, name: Text, is_me: Bool }
+pub data Person { key id: Text, name: Text, avatar_name: Text, is_me: Bool }
 
 pub data Member { person: Person, is_organizer: Bool }
+
+const mark = " (coworker)"
+
+// An avatar takes its initials from words, and "You (coworker)" shouldn't get "Y(". Nor should
+// someone who typed that as their name.
+const mark_in_avatar = "\u{a0}(coworker)"
 
 // The reader is called "You", so nobody else may be.
 pub fn shown(db: State, me: Viewer, id: Str) -> Person {
   var name = account.name_of(db, id)
   is_me = id == me.person
-  if not is_me and spelling.reads_as_you(name) { name += " (coworker)" }
-  Person { id, name, is_me }
+  if not is_me and spelling.reads_as_you(name) { name += mark }
+  Person { id, avatar_name: name.replace(mark, mark_in_avatar), name, is_me }
 }
 
 export query list(user: User, db: State, group: Text) -> List<Member> {

@@ -32,8 +32,10 @@ pub data Today {
   timetable: Timetable?,
   leaving_time: time.TimeOfDay?,
   is_final: Bool,
+  why_final: Text?,
   shortfall: Shortfall?,
   ballot: List<BallotRow>,
+  listed_places: List<Text>,  // the ids of those that haven't been removed
   my_picks: Picks?,
   my_last_picks: Picks?,
   host: Person?,
@@ -57,6 +59,7 @@ export query overview(user: User, now: Now, db: State, group: Text) -> Today {
   day = settings.day_at(now)
   saved = access.lunch_on(db, me, day)
   is_final = saved.is_final(now)
+  offered = places.on_offer(db, me, saved)
   members = people.members(db, me).map(member => member.person)
   Today {
     plan: shown_plan(db, me, day, saved),
@@ -68,8 +71,10 @@ export query overview(user: User, now: Now, db: State, group: Text) -> Today {
     timetable: if saved.is_confirmed() { none } else { timetable(settings, day, now) },
     leaving_time: saved.leaves_at.map(at => settings.clocks().to_local(at).time),
     is_final,
+    why_final: saved.why_final(now),
     shortfall: if is_final { none } else { saved.shortfall() },
-    ballot: places.on_offer(db, me, saved).map(place => ballot_row(db, me, place, saved)),
+    ballot: offered.map(place => ballot_row(db, me, place, saved)),
+    listed_places: offered.filter(place => not place.is_removed).map(place => place.id),
     my_picks: saved.seat_of(user.id).map(seat => picks_of(db, me, seat)),
     my_last_picks: history.last_seat(db, me, day).map(seat => picks_of(db, me, seat)),
     host: saved.host.map(id => people.shown(db, me, id)),

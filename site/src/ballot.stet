@@ -158,7 +158,7 @@ view Takers(takers: [Person]) {
 
   <span class="takers" role="img" tabindex="0" aria-label={@description} data-tip={@description}>
     for taker in takers[..min(takers.size, max_faces)] key taker.id {
-      <Avatar class="face" name={wording.avatar_name(taker)}/>
+      <Avatar class="face" name={taker.avatar_name}/>
     }
     <span class="count">{takers.size}</span>
   </span>

@@ -4,24 +4,23 @@ import icons { Icon }
 import ../../src/today { Guest, Plan, ShownParty }
 import ./wording
 
-pub view FloorPlan(plan: Plan) {
+// A plan may be held still, but its marks go by `listed`, the ids that are on the list now.
+pub view FloorPlan(plan: Plan, listed: [Text]) {
   if plan.parties.is_empty() {
     <div class="cloth bare"><Icon name={icons.utensils}/></div>
   } else {
-    <Tables parties={plan.parties}/>
+    <div class="floor">
+      for party in plan.parties key party.place.id {
+        <PartyTable party={party} is_removed={not listed.has(party.place.id)}/>
+      }
+    </div>
     if not plan.left_out.is_empty() {
       <p class="alert warning left-out">{wording.left_out(plan)}</p>
     }
   }
 }
 
-pub view Tables(parties: [ShownParty]) {
-  <div class="floor">
-    for party in parties key party.place.id { <PartyTable party={party}/> }
-  </div>
-}
-
-view PartyTable(party: ShownParty) {
+pub view PartyTable(party: ShownParty, is_removed: Bool = false) {
   live place = party.place.details
   live far_side = party.guests.size.ceil_div(2)
 
@@ -30,7 +29,7 @@ view PartyTable(party: ShownParty) {
     <div class="cloth">
       <div class="place-card">
         <h3>{@place.name}</h3>
-        if party.place.is_removed { <span class="removed warning">{wording.removed}</span> }
+        if is_removed { <span class="removed warning">{wording.removed}</span> }
         <small class="size">"Party of {party.guests.size}"</small>
       </div>
     </div>
@@ -43,7 +42,7 @@ view Chairs(guests: [Guest], ...ul) {
     for guest in guests key guest.person.id {
       <li class.me={guest.person.is_me} class.pleased={guest.is_favorite}>
         <span class="chair">
-          <Avatar name={wording.avatar_name(guest.person)}/>
+          <Avatar name={guest.person.avatar_name}/>
           if guest.is_favorite {
             <span class="favorite" role="img" aria-label="Favorite" data-tip="Their favorite">
               <Icon name={icons.star}/>

@@ -3,7 +3,7 @@ import icons { Icon }
 import widgets/dialog
 import widgets/menus
 import ../../src/hosting
-import ../../src/today { BallotRow, Plan, Today }
+import ../../src/today { Plan, Today }
 import ./floor_plan { FloorPlan }
 import ./layout { Field }
 import ./wording
@@ -87,7 +87,7 @@ view Review(group: Text, lunch: Today, on.close) {
         <p>{wording.reason(@shown)}</p>
       </hgroup>
       <div class="stack" class.outdated={@is_outdated}>
-        <FloorPlan plan={marked(@shown, lunch.ballot)}/>
+        <FloorPlan plan={@shown} listed={lunch.listed_places}/>
       </div>
       if not lunch.undecided.is_empty() {
         <p class="muted">"No answer yet from {wording.names(lunch.undecided)}."</p>
@@ -125,15 +125,4 @@ view Review(group: Text, lunch: Today, on.close) {
       </footer>
     </form>
   </dialog.Dialog>
-}
-
-// Removing a place doesn't change the plan, so the review's marks can't hold still with it. A
-// removed place leaves the ballot once nobody has it ticked.
-fn marked(take plan: Plan, ballot: [BallotRow]) -> Plan {
-  for edit party in plan.parties {
-    party.place.is_removed =
-      not ballot.any(option => option.place.id == party.place.id and not option.place.is_removed)
-  }
-
-  plan
 }

@@ -49,7 +49,7 @@ view PeopleScreen(group: Text) at "/groups/{group}/people" in GroupLayout {
 
 view MemberRow(group: Text, member: Member, may_manage: Bool) {
   <li>
-    <Avatar name={wording.avatar_name(member.person)}/>
+    <Avatar name={member.person.avatar_name}/>
     <div>
       <span class="name">
         {member.person.name} if member.person.is_me { " (you)" }

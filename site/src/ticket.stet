@@ -35,14 +35,8 @@ pub view Ticket(group: Text, lunch: Today, note: Str) {
     if not note.is_blank() {
       <p class="host-note"><Icon name={icons.megaphone}/>{note}</p>
     }
-    if lunch.is_final {
-      <p class="muted" role="status">
-        if lunch.leaving_time is none {
-          "It's four hours since the plan was confirmed, so this lunch is final."
-        } else {
-          "The leaving time has come, so this lunch is final."
-        }
-      </p>
+    if lunch.why_final is some(why) {
+      <p class="muted" role="status">"{why}, so this lunch is final."</p>
     } else if lunch.my_picks is not none {
       <div class="row"><button on.click={await drop_out()}>"I can't make it"</button></div>
     }

@@ -66,7 +66,7 @@ view PlanCard(group: Text, lunch: Today) {
       // People can come and go after it's confirmed, and then the reason may not hold.
       if not @is_confirmed { <p class="reason">{wording.reason(lunch.plan)}</p> }
     </hgroup>
-    <FloorPlan plan={lunch.plan}/>
+    <FloorPlan plan={lunch.plan} listed={lunch.listed_places}/>
     if lunch.shortfall is some(shortfall) {
       <p class="alert shortfall" role="alert">
         "Reopening would seat {shortfall.would_seat} of {shortfall.going}. This plan seats {shortfall.seated}."

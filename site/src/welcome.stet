@@ -3,7 +3,7 @@ import router
 import ../../src/people { Person }
 import ../../src/places { Details, ShownPlace }
 import ../../src/today { Guest, ShownParty }
-import ./floor_plan { Tables }
+import ./floor_plan { PartyTable }
 import ./sign_in { SignInForm }
 
 pub view Welcome() {
@@ -23,19 +23,17 @@ pub view Welcome() {
       <SignInForm/>
     </div>
     <div aria-hidden="true">
-      <Tables
-        parties={[
-          pictured("Noodle Bar", ["Ann", "Kenji", "Priya", "Tom"]),
-          pictured("Taqueria", ["Sofia", "Marcus", "Leila"]),
-        ]}
-      />
+      <div class="floor">
+        <PartyTable party={pictured("Noodle Bar", ["Ann", "Kenji", "Priya", "Tom"])}/>
+        <PartyTable party={pictured("Taqueria", ["Sofia", "Marcus", "Leila"])}/>
+      </div>
     </div>
   </main>
 }
 
 fn pictured(place: Str, names: [Str]) -> ShownParty {
   guests = names.map(name => Guest {
-    person: Person { id: name, name, is_me: false },
+    person: Person { id: name, name, avatar_name: name, is_me: false },
     is_favorite: name == names[1],
   })
 

@@ -19,11 +19,6 @@ pub fn names(people: [Person]) -> Text {
   locale.list(ordered.map(person => if person.is_me { "You" } else { person.name }))
 }
 
-// An avatar takes its initials from words, and "You (coworker)" shouldn't get "Y(".
-pub fn avatar_name(person: Person) -> Text {
-  person.name.replace(" (coworker)", "\u{a0}(coworker)")
-}
-
 pub fn headline(plan: Plan) -> Str {
   match plan.parties.size {
     0 => "No plan yet"
