@@ -1,76 +1,67 @@
 # One Table or Two
 
-A lunch picker for coworkers. Each day, those going out tick every place they'd accept and star a favorite. If one place suits everyone, they all go there. If not, the app finds the two that leave the fewest people out. The day's host confirms the plan, and everyone sees where they're going and with whom.
+This is a web app that helps coworkers choose where to have lunch. Each day, those who are going out tick every place that they'd accept, and star a favorite. If one place suits everyone, they all go there. If not, the app finds the two places that leave the fewest people out. The day's host confirms the plan, and everyone sees where they're going and with whom.
 
-An organizer can give the group a schedule, which reminds those who haven't answered and asks the host to confirm. Until it's time to leave, each new host is asked too, once. That request gives the plan, and links to a page that confirms it with one press. People are mailed when a plan is confirmed or is off, and the lunch is final once its leaving time has come. The app can't know when people ate, so a plan with no leaving time is final four hours after it's confirmed. Until then, a dropout can undo it even if they've eaten.
+Whoever starts a group is its organizer, and can give it a schedule on the People screen. The app then mails a reminder to those who haven't answered, and asks the host to confirm.
 
-    stet run --watch    # serves it at http://127.0.0.1:8081, and prints the mail that it would send
-    stet test           # these two need Node 22.15 or later
-    stet prove
+## Try it
+Start the server from this folder. It needs no settings, and saves in the folder data/.
 
-It needs no settings. Make an account with the code that's printed, start a group, add some places, and send your coworkers the link from People. Each group runs itself, so the site has no admin. NOTES.md has the rules.
+    stet run
+
+It prints each mail in the terminal instead of sending it, so one person can have several accounts with made-up addresses. A lunch takes two people, so you'll be Ann in an ordinary browser window, and Bo in a private one.
+
+1. As Ann, open http://127.0.0.1:8080 and press **Create an account**. Enter `ann@example.com`, `Ann` and the password `a-long-password`, and press **Join**. Copy the code from the terminal, and press **Join** again.
+2. Enter `Third floor` as the group's name, and press **Start the group**.
+3. Open **Places**, enter `Pho` and press **Add to the list**. Add `Deli` too.
+4. Open **Today**, tick Pho and Deli, star Deli, and press **I'm in**. Ann is the first to answer, so she's the host.
+5. Open **People**, press **Copy the link**, and open that link in the private window. Make an account there for `bo@example.com` and `Bo`, as in step 1, and press **Join the group**.
+6. As Bo, tick Pho and press **I'm in**. The plan is "One table for everyone", at Pho, since that's the only place that suits both.
+7. As Ann, open **Today**, press **Review and confirm**, and then **Confirm the plan**.
+
+Both windows now say "Lunch is on", and the terminal has Bo's mail: "You're going to Pho, with Ann."
+
+Private windows share one sign-in, so for more people, choose **Sign out** from the account menu in Bo's window, and open the link again. To see two tables, have Ann press **Reopen answers**, and add two people who tick only Deli.
 
 ## What's proved
-These are about the server. Nothing about the page is proved. A plan's *revision* is a number that tells it from the day's other plans, and a lunch that's *final* can no longer be changed.
+`stet prove` shows that these hold on the server, for every input.
 
-### The plan
-- **Every plan is fair.** No plan, suggested or confirmed, splits the group while one place suits everybody, sends someone where they didn't tick, or has more than two parties. Nobody is listed twice, and whoever is sent somewhere has another person with them. If anyone is going, one of them is the host.
-- **An unconfirmed plan leaves the fewest out.** After each change, no fair plan for the same answers would seat more people.
-- **An accepted answer is saved, and nobody else's changes.** It has just your ticks and your favorite. Dropping out takes you off the plan. Joining a table adds that tick, and seats you there unless the plan falls through.
-- **A tick can't count for a place that's been renamed since.** The server accepts a tick or a late join only if the place has the name that was sent with it.
-- **A confirmed plan survives a dropout or a late join just when it would still be fair,** and then nobody else moves.
-- **The notice that reopening would seat more people is right.** The server sends it just when that's so and the lunch isn't final. Its counts of those going and those seated are right, and reopening then seats as many as it said.
-- **A confirmed lunch becomes final** just when its leaving time comes, or four hours after it was confirmed if it has none. While the plan stands, nothing moves that moment.
-- **A final lunch keeps its answers, seats, host, leaving time and note** for as long as its group exists. Its people and places can still be renamed. Before it's final, the leaving time stays the same while the plan stands, and goes when it doesn't.
+- **Every plan is fair.** The group isn't split while one place suits everybody, nobody is sent where they didn't tick or to eat alone, and there are at most two tables.
+- **The planner leaves the fewest people out.** No fair plan for the same answers would seat more. The server's notice that reopening would seat more people has the right numbers.
+- **An answer that's accepted is saved as it was given,** and changes nobody else's. A confirmed plan survives a dropout or a late join just when it would still be fair.
+- **Only the host confirms or reopens, and only the plan that they name.** Once the answers of those who are going have changed, an earlier plan can't be confirmed. The link in a mail gives no rights, and never confirms a table at a removed place.
+- **Anyone who's going can take over as host** until the plan is confirmed.
+- **A confirmed lunch becomes final** at its leaving time, or after four hours if it has none. Its answers, seats and host then never change.
+- **Lunch mail is about the right people and places.** When a try to send it begins, it's for one member who wants it, and agrees with the lunch as it then stands. A request to confirm isn't sent to a host who's on record as having had one that day.
+- **Only members change a group's places and lunches, and only organizers change its settings or remove others.** An outsider gets the same refusal whether or not the group exists, apart from invitation links.
 
-### The host
-- **The host confirms only the plan that they name.** The server accepts a confirmation just when it's from the day's host, it names the revision of today's plan, that plan seats someone and isn't confirmed yet, and any leaving time is still ahead today. Confirming moves nobody, and saves that time. Any change to the plan, or to the answer of someone who's going, raises the revision.
-- **A mail's link confirms only the plan that it names, and gives no rights.** The server offers its button just when the host could confirm that plan as above, none of its tables is at a removed place, today is scheduled, and "Leave at" hasn't come and isn't skipped by the clocks. It offers that time with the button. A press is accepted just when there's a button and the time that's sent is still ahead. It saves that time and no note, and moves nobody. A press by anyone else, for another revision or on a confirmed plan leaves the lunch as it was.
-- **The host reopens only the plan that they name.** The server reopens today's confirmed plan just when it isn't final and the day's host names its revision. Naming any other revision changes nothing. No revision is confirmed twice, even with the same seats.
-- **Anyone who's going can take over, until the plan is confirmed.** The host or an organizer can hand the job to anyone who's going, until the lunch is final. The server accepts no other request to change the host, and these change no answer and no seat. Otherwise the first to answer is the host, and a host keeps the job for as long as they're going.
-
-### Lunch mail
-Each of these holds when a try to send the mail begins.
-- **It goes only to a member who wants it.** Each try sends at most one mail, with one recipient. They're in the group and have their switch on, and the lunch is today's and isn't final.
-- **It's about the right people and places.** A seat is the reader's own in the confirmed plan, with just the others at that table. "No seat" lists just the plan's tables, and "it's off" names the host of a plan that isn't confirmed. A reminder is for someone who hasn't answered. A request to confirm is for the host, and has just the plan's tables, their people and those left out, along with its day and revision.
-- **The check for mail that no longer applies is right.** Of mail about today's lunch, if that isn't final, it keeps just these: a confirmation or "it's off" while its reader is going and that's the latest news, a reminder until they answer or "Answer by" comes, and a request while there's a plan to confirm and "Leave at" hasn't come. Even then, a request isn't sent to a host who's on record as having had one that day.
-
-### Who may do what
-- **Nobody acts for someone else.** Nobody answers for another person, sets their name or changes another member's mail switch.
-- **Only a group's members change its places and lunches,** and only today's lunch changes. Only its organizers change its settings or its schedule, promote people or remove others.
-- **Other changes don't spoil today's lunch.** Someone who leaves or is removed drops out of it, unless it's final. A place keeps its name while someone else has it ticked today. A change of time zone leaves today's answers alone.
-- **Deleting a group deletes its lunches and places.** Clearing out removed places spares any that's ticked in a lunch.
-- **An outsider learns nothing by asking about a group.** They get the same refusal whether or not it exists. Invitation links aren't covered.
-
-The first three rules under this heading are also checked on every save.
-
-### Where the proofs stop
-- They're about calls that return, and don't rule out a panic. They trust Stet's store and its sign-in.
-- Finding the date in a group's time zone, whether that day is scheduled, and when its scheduled times come, is only tested.
-- "Final" goes by the server's clock, so setting that back could open the lunch again. A plan with no leaving time that was confirmed before the four-hour rule never becomes final, though it can only be changed on its day.
-- That two names of places are the same just when they differ in capitals, spaces, invisible characters or the dot on an i is only tested.
-- Leaving the fewest out, surviving a dropout or a late join, and who's the host when nobody chooses, are proved of each way to change a lunch in src/lunch.stet. That the routes use the right one is only tested. A lunch that's read from the disk is checked for fairness, and not for leaving the fewest out.
-- The proofs about mail don't reach the text that's sent. Its words, names, times, note, links, address, marks on removed places and list of who hasn't answered are only tested. So is that the sender keeps and drops just what the check says.
-- That a day's reminder goes at most once, and its request at most once to each person, is only partly proved. By the schedule's record, the reminder is due at most once a day, and each is due only between its time and the next. No change can make a saved record forget a reminder, or who had a request. Keeping that record in step with the mail is only tested, as is that a group's requests go one at a time. A mail can arrive twice if it's unknown whether the first try went.
-- The proof about outsiders covers the routes that src/privacy.stet lists, which today is all that take a group and no invitation code. It says nothing of timing, or of what someone learns by asking about a group of their own.
+The proofs trust Stet's store, its sign-in and the server's clock. They don't rule out a panic, which ends one request.
 
 ## What's only tested
-- That the server accepts a valid answer or late join, and refuses a place that isn't on the list. That a favorite is one of the ticks is checked whenever an answer is made or read.
-- That mail is queued for the right people at the right time, including a request for each host who has a plan to confirm, and is sent, even through outages, restarts and changes of the clocks. That it shows nobody else's address.
-- That a valid schedule is saved, and that what older releases saved still opens. A schedule's own rules are checked whenever one is made or read.
-- That the page shows the saved plan, its host, its times, its notice and which places have been removed, and offers "Take over" to the right people. That it sends the revision that the host was shown, to confirm or to reopen, and the name that each place had when it was ticked.
-- That opening a mail's link changes nothing, and which reason its page gives for having no button. That the page sends the link's revision and the time that it shows, comes after signing in, and fits a phone.
-- That a member called You is never taken for the reader. The compiler also checks that only the function which marks that name calls the one that looks names up.
-- How ties are broken, between places and between pairs, and who sits at which of two tables.
-- That people stay in the order that they answered in, which decides who takes over as host.
-- That joining takes the current link, that no group's data shows up in another's, and that no reply has an email address. The compiler also checks that only src/access.stet and the store's rules can open a group's saved settings, places and lunches.
-- The limits on people, places and groups, that removed places don't pile up, and that a group keeps an organizer.
-- Everything else on the page, and what happens with races, lost replies, crashes and midnight.
+`stet test` checks these on examples and simulated failures. Both commands need Node 22.15 or later.
 
-## Where to read
-Start with src/seating.stet, which says what makes a plan fair. src/planner.stet finds the best one, and src/lunch.stet has each way that a day's lunch can change. The terms of its claims are in src/lunch_promises.stet. src/state.stet has what's saved, and src/access.stet says who may see it. Lunch mail waits in src/outbox.stet, src/letters.stet decides what each try says, and src/lunch_mail.stet sends it. src/reminders.stet keeps to the schedule, and src/confirm_link.stet answers a request's link. Most other files in src/ export what the screens in site/src/ call.
+- Everything on the page is only tested, including that it names the plan that the host was shown.
+- So is the text of each mail, that mail is queued for the right people at the right time, and that the record of who has had a reminder or a request is kept in step with it.
+- So are the breaking of ties, who sits at which of two tables, that a valid answer is accepted, and that each request from the page leads to the right change to the lunch.
+- So are time zones and schedules, comparing names, invitation links, the limits on sizes, and that no reply has an email address or another group's data.
+- So are races, crashes, mail outages, and opening what older releases saved.
 
-The page uses Stet's look, tables, dialogs, menus, toasts, tooltips, combobox, avatars and icons. The ballot keeps its unsaved ticks in a storage slot, and not with `drafts.Autosave`, since its form has no draft to edit. It is a list of checkboxes, and not a MultiSelect or a data table, since people need to see every place at once, and each has a star as well as a tick. The schedule's days and times, and the mail switch, are the browser's own fields.
+## Known limits
+- The app can't know when people ate. Until a lunch is final, a dropout can undo it, and it's then missing from History. A plan with no leaving time that was confirmed before the four-hour rule can be changed until midnight.
+- A wrong leaving time can't be mended once it has come.
+- The link in a request loses its button if someone who's going changes their answer, even if the tables stay the same. The host then has to confirm on Today.
+- The host can confirm a removed place on Today. The mail that gives people their seats, the "You're going to" card and the button to join that table don't say that it's removed.
+- Renaming a place renames it in past lunches too, and "Same as last time" ticks it with no warning.
+- If a place that you ticked and then starred is renamed or removed before you save, the ballot warns you twice.
+- An answer that's waiting for the network can't be taken back until it has arrived.
+- Two members may have the same name, and the screens don't tell them apart.
+- Someone who has been removed can still change the name that History shows for them.
+- If someone leaves just before they're removed, the invitation link isn't replaced. An organizer can replace it on People.
+
+## Changing it
+NOTES.md has the program's rules, and AGENTS.md says where each part of the code is.
+
+The page uses Stet's look, tables, dialogs, menus, toasts, tooltips, combobox, avatars and icons. The ballot isn't a MultiSelect or a data table, since people need to see every place at once, and each has a star as well as a tick. It keeps unsaved ticks in a storage slot, and not with `drafts.Autosave`, since its form has no draft to edit.
 
 ## Putting it online
 Stet's pages are experimental, and `stet doc KNOWN.pages` lists their known bugs.
