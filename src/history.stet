@@ -50,8 +50,9 @@ pub fn last_seat(db: State, me: Viewer, before: time.Date) -> Seat? {
 
 // The recent lunches that were confirmed, oldest first.
 fn past_lunches(db: State, me: Viewer, before: time.Date) -> List<(time.Date, Lunch)> {
-  lunches = recent_days(db, me, before).map(day => (day, access.lunch_on(db, me, day)))
-  lunches.filter(past => past.1.is_confirmed())
+  var lunches = recent_days(db, me, before).map(day => (day, access.lunch_on(db, me, day)))
+  lunches.retain(past => past.1.is_confirmed())
+  lunches
 }
 
 fn recent_days(db: State, me: Viewer, before: time.Date) -> List<time.Date> {

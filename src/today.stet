@@ -102,8 +102,12 @@ fn picks_of(db: State, me: Viewer, seat: Seat) -> Picks {
 }
 
 fn ballot_row(db: State, me: Viewer, place: ShownPlace, saved: Lunch) -> BallotRow {
-  takers = saved.plan.filter(seat => seat.answer.accepts(place.id))
-  BallotRow { place, ticked_by: takers.map(seat => people.shown(db, me, seat.answer.person)) }
+  var ticked_by = List<Person>()
+  for seat in saved.plan {
+    if seat.answer.accepts(place.id) { ticked_by.push(people.shown(db, me, seat.answer.person)) }
+  }
+
+  BallotRow { place, ticked_by }
 }
 
 fn shown_plan(db: State, me: Viewer, day: time.Date, saved: Lunch) -> Plan {
