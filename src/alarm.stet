@@ -7,9 +7,9 @@ import ./schedule { Times }
 pub type Alarm {
   pub readonly at: Moment? = none,
   reminded_on: time.Date? = none,
-  requested_on: time.Date? = none,
 
-  // Who was sent a request that day. Read these two with `request_to`.
+  // The latest day on which a request went, and who had one. `request_to` says what they mean.
+  requested_on: time.Date? = none,
   asked: List<Text> = [],
 
   // When a change of schedule or zone last moved that day's "Answer by".
