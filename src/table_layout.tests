@@ -52,10 +52,14 @@ test "on a phone, the welcome page has one table above the other" {
   })
 }
 
+fn open_invitation() -> BrowserTab {
+  office = Office()
+  open_tab("/join/{office.id}/{office.code()}", browser: "visitor")
+}
+
 test "a visitor who follows an invitation sees the tables side by side" {
   play(() => {
-    office = Office()
-    tab = open_tab("/join/{office.id}/{office.code()}", browser: "visitor")
+    tab = open_invitation()
     tab.resize(1280, 800)
     expect tab.has_text(css(".alert"), "You've been invited to a lunch group.")
     cards = pictured(tab)
@@ -85,5 +89,72 @@ test "a plan's tables are side by side on Today and in the review, and stacked o
     expect planned(tab, "main").are_side_by_side()
     tab.click("Review and confirm")
     expect planned(tab, "dialog").are_side_by_side()
+  })
+}
+
+// ## Every screen that has tables, at every width
+
+type Screen = welcome | invitation | today | review
+
+fn open_screen(screen: Screen) -> BrowserTab {
+  match screen {
+    :welcome => open_tab("/")
+    :invitation => open_invitation()
+    :today => open_today()
+    :review => {
+      tab = open_today()
+      tab.click("Review and confirm")
+      tab
+    }
+  }
+}
+
+// No card is narrower than this, and these small parties need no more.
+const least_width = 224.0
+
+test "wherever two tables are drawn, they're side by side if there's room, and never touch" {
+  set_time_limit(120s)
+  play(() => {
+    screen = each(Screen.all)
+    tab = open_screen(screen)
+    within = match screen {
+      :welcome | :invitation => ".welcome"
+      :today => ".plan"
+      :review => "dialog"
+    }
+
+    for width in 320..=1400 by 20 {
+      tab.resize(width, 800)
+      [first, second] = tab.bounding_boxes(css("{within} .party")) else panic("not two tables")
+      cards = Cards { first, second }
+
+      // The heading spans the column that the tables are in.
+      room = tab.bounding_box(css("{within} hgroup")).width
+      has_room = room >= 2.0 * least_width + gap
+      expect if has_room { cards.are_side_by_side() } else { cards.are_stacked() }
+    }
+  })
+}
+
+test "the tables don't touch or spill out, however many sit at them" {
+  set_time_limit(120s)
+  play(() => {
+    long_name = "W".repeat(40)
+    office = Office(places: "Pho {long_name}")
+    office.ann.send(office.ticking("Pho"))
+    for number in 2..=50 {
+      office.hire("Diner{number}")
+        .send(office.ticking(if number % 3 == 0 { long_name } else { "Pho" }))
+      if number is not 6 | 12 | 24 | 50 { continue }
+      tab = office.open(office.ann)
+      for width in [320, 768, 960, 1280] {
+        tab.resize(width, 800)
+        cards = Cards { first: card(tab, "main", "Pho"), second: card(tab, "main", long_name) }
+        expect cards.are_side_by_side() or cards.are_stacked()
+        expect not tab.overflows_horizontally(css("html"))
+      }
+
+      tab.close()
+    }
   })
 }
