@@ -28,6 +28,9 @@
 - That link never confirms a table at a removed place.
 - That link gives whoever holds it no rights. Only today's host, signed in, can confirm, and an outsider learns nothing from its page.
 
+### Drawing the tables
+- Wherever two tables are drawn, they're side by side if there's room for both, and they never touch. A table needs room for its place's name on one line and each side's chairs in one row, so large parties are stacked sooner.
+
 ### Who may see and do what
 - **A visitor** can make an account, sign in and reset their password.
 - **Anyone with an account** can change their own name, start a group, and join one by its invitation link. They see nothing of a group that they aren't in, except its name and size if they hold its link.

@@ -38,9 +38,9 @@ Private windows share one sign-in, so for more people, choose **Sign out** from 
 The proofs trust Stet's store, its sign-in and the server's clock. They don't rule out a panic, which ends one request.
 
 ## What's only tested
-`stet test` checks these on examples and simulated failures. Both commands need Node 22.15 or later.
+`stet test` checks these on examples and simulated failures. Both commands need Node 22.15 or later, and the tests need Chromium.
 
-- Everything on the page is only tested, including that it names the plan that the host was shown.
+- Everything on the page is only tested, including that it names the plan that the host was shown, and that two tables are drawn side by side when there's room and never touch.
 - So is the text of each mail, that mail is queued for the right people at the right time, and that the record of who has had a reminder or a request is kept in step with it.
 - So are the breaking of ties, who sits at which of two tables, that a valid answer is accepted, and that each request from the page leads to the right change to the lunch.
 - So are time zones and schedules, comparing names, invitation links, the limits on sizes, and that no reply has an email address or another group's data.

@@ -6,21 +6,28 @@ import ./wording
 
 // A plan may be held still, but its marks go by `listed`, the ids that are on the list now.
 pub view FloorPlan(plan: Plan, listed: [Text]) {
+  live removed = plan.parties.map(party => party.place.id).filter(id => not listed.has(id))
+
   if plan.parties.is_empty() {
     <div class="cloth bare"><Icon name={icons.utensils}/></div>
   } else {
-    <div class="floor">
-      for party in plan.parties key party.place.id {
-        <PartyTable party={party} is_removed={not listed.has(party.place.id)}/>
-      }
-    </div>
+    <Tables parties={plan.parties} removed={@removed}/>
     if not plan.left_out.is_empty() {
       <p class="alert warning left-out">{wording.left_out(plan)}</p>
     }
   }
 }
 
-pub view PartyTable(party: ShownParty, is_removed: Bool = false) {
+// Draw any tables with this, since floor_plan.css lays out only what this file's views create.
+pub view Tables(parties: [ShownParty], removed: [Text] = []) {
+  <div class="floor">
+    for party in parties key party.place.id {
+      <PartyTable party={party} is_removed={removed.has(party.place.id)}/>
+    }
+  </div>
+}
+
+view PartyTable(party: ShownParty, is_removed: Bool) {
   live place = party.place.details
   live far_side = party.guests.size.ceil_div(2)
 

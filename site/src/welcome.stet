@@ -3,7 +3,7 @@ import router
 import ../../src/people { Person }
 import ../../src/places { Details, ShownPlace }
 import ../../src/today { Guest, ShownParty }
-import ./floor_plan { PartyTable }
+import ./floor_plan { Tables }
 import ./sign_in { SignInForm }
 
 pub view Welcome() {
@@ -23,10 +23,12 @@ pub view Welcome() {
       <SignInForm/>
     </div>
     <div aria-hidden="true">
-      <div class="floor">
-        <PartyTable party={pictured("Noodle Bar", ["Ann", "Kenji", "Priya", "Tom"])}/>
-        <PartyTable party={pictured("Taqueria", ["Sofia", "Marcus", "Leila"])}/>
-      </div>
+      <Tables
+        parties={[
+          pictured("Noodle Bar", ["Ann", "Kenji", "Priya", "Tom"]),
+          pictured("Taqueria", ["Sofia", "Marcus", "Leila"]),
+        ]}
+      />
     </div>
   </main>
 }
